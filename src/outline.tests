@@ -1,0 +1,46 @@
+fn Outline.area(self) -> F64 {
+  var twice = 0.0
+  for i, point in @points { twice += point.cross(@points[(i + 1) % @points.size]) }
+  twice.abs() / 2.0
+}
+
+fn corner(x: F64, y: F64, radius: F64 = 0.0) -> Corner { Corner { point: vec2(x, y), radius } }
+
+test "a circle has a circle's area" {
+  expect (circle(vec2(3.0, 4.0), 10.0).area() - 100.0 * pi).abs() < 0.02
+}
+
+test "a rectangle that's rounded as far as it goes is a slot" {
+  slot = rectangle(vec2(30.0, 10.0), vec2(0.0, 0.0), 5.0)
+  expect (slot.area() - (200.0 + 25.0 * pi)).abs() < 0.01
+}
+
+test "rounding an inside corner adds a fillet, whichever way the outline runs" {
+  var corners: List<Corner> = [
+    corner(0.0, 0.0),
+    corner(20.0, 0.0),
+    corner(20.0, 10.0),
+    corner(10.0, 10.0, 4.0),
+    corner(10.0, 20.0),
+    corner(0.0, 20.0),
+  ]
+  if each(false, true) { corners.reverse() }
+  expect (polygon(corners).area() - (300.0 + 16.0 - 4.0 * pi)).abs() < 0.01
+}
+
+test "a side has to have a length, and room for its arcs" {
+  expect rectangle(vec2(0.0, 0.0), vec2(5.0, 0.0)) fails BadSide.no_length(1)
+  expect rectangle(vec2(0.0, 0.0), vec2(30.0, 10.0), 5.1) fails BadSide.too_short_to_round(1)
+}
+
+test "a line crosses a rectangle at its sides" {
+  shape = rectangle(vec2(1.0, 2.0), vec2(5.0, 9.0))
+  expect shape.crossings(:x, 3.0).sorted_by(at => at) == [1.0, 5.0]
+  expect shape.crossings(:y, 3.0).sorted_by(at => at) == [2.0, 9.0]
+  expect shape.crossings(:x, 10.0).is_empty()
+}
+
+test "a line that enters an outline leaves it" (points: List<(i8, i8)>, axis: Axis, level: i8) {
+  shape = Outline { points: points.map(((x, y)) => vec2(F64(x), F64(y))) }
+  expect shape.crossings(axis, F64(level)).size % 2 == 0
+}
