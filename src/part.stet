@@ -1,0 +1,38 @@
+// A flat part as the teacher describes it. Lengths are in millimeters, forces in newtons, and so
+// stresses in megapascals.
+import ./outline { Outline, Point }
+
+// These are typical values. The fringe value is the stress times the thickness, in N/mm, that adds
+// one band in sodium light.
+pub table Material | youngs_modulus: F64 | poissons_ratio: F64 | fringe_value: F64 {
+  polycarbonate    | 2400.0              | 0.38                | 7.0
+  epoxy            | 3300.0              | 0.37                | 11.0
+  acrylic          | 3000.0              | 0.38                | 130.0
+}
+
+// Each shape adds plastic or cuts it away, on top of the shapes before it.
+pub data Shape { line: Int, is_solid: Bool, outline: Outline }
+
+// Where a support or a load meets the part.
+pub type Place = at(Point) | along(Point, Point)
+
+pub data Support { line: Int, place: Place, stops_x: Bool, stops_y: Bool }
+
+// `force` is the total, however widely it's spread.
+pub data Load { line: Int, place: Place, force: Point }
+
+pub data Part {
+  title: Text? = none,
+  material: Material = :polycarbonate,
+  thickness: F64 = 6.0,
+  shapes: List<Shape> = [],
+  supports: List<Support> = [],
+  loads: List<Load> = [],
+}
+
+// Why no picture can be made, and the line of the description that's at fault, if one is.
+pub data Refusal { line: Int? = none, reason: Text }
+
+pub fn Refusal.message(self) -> Text {
+  if @line is some(line) { "line {line}: {@reason}" } else { @reason }
+}
