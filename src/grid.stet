@@ -1,0 +1,54 @@
+// The square pixels that a part is drawn on, and the larger cells that it's solved on.
+import vectors { vec2 }
+import ./outline { Point }
+
+pub const pixels_per_cell = 8
+const margin_cells = 2
+
+// How many cells there are along the part's longer side. A square part takes about 2 GB at the
+// most.
+pub type Cells = Int where 4 <= it <= 400
+
+// A pixel, counted from the bottom left of the picture. It also names its own bottom left corner.
+pub data Pixel { x: Int, y: Int }
+
+pub fn Pixel.moved(self, x: Int, y: Int) -> Pixel { Pixel { x: @x + x, y: @y + y } }
+
+pub fn Pixel.neighbors(self) -> [Pixel; 4] {
+  [@moved(1, 0), @moved(0, 1), @moved(-1, 0), @moved(0, -1)]
+}
+
+pub data Grid { width: Int, height: Int, origin: Point, pixel_mm: F64 }
+
+// Returns a grid of whole cells that covers the box, with a margin.
+pub fn Grid.around(low: Point, high: Point, cells: Cells) -> Grid {
+  size = high - low
+  longest = size.max_abs_component()
+  margin = longest / F64(cells) * F64(margin_cells)
+  Grid {
+    width: pixels_across(size.x / longest, cells),
+    height: pixels_across(size.y / longest, cells),
+    origin: low - vec2(margin, margin),
+    pixel_mm: longest / F64(cells * pixels_per_cell),
+  }
+}
+
+fn pixels_across(share: F64, cells: Cells) -> Int {
+  covered = (share * F64(cells)).ceil().to_int(0, cells) else panic("the box has no size")
+  (covered + 2 * margin_cells) * pixels_per_cell
+}
+
+pub fn Grid.size(self) -> Int { @width * @height }
+
+pub fn Grid.has(self, pixel: Pixel) -> Bool { 0 <= pixel.x < @width and 0 <= pixel.y < @height }
+
+// A list with an item for each pixel goes row by row, from the bottom.
+pub fn Grid.index(self, pixel: Pixel) -> Int { pixel.y * @width + pixel.x }
+
+pub fn Grid.pixel(self, index: Int) -> Pixel { Pixel { x: index % @width, y: index / @width } }
+
+pub fn Grid.to_pixels(self, point: Point) -> Point { (point - @origin) / @pixel_mm }
+
+pub fn Grid.center_mm(self, pixel: Pixel) -> Point {
+  @origin + vec2(F64(pixel.x) + 0.5, F64(pixel.y) + 0.5) * @pixel_mm
+}

@@ -1,0 +1,148 @@
+// Which pixels are plastic.
+import ./grid { Cells, Grid, Pixel }
+import ./outline { Axis }
+import ./part { Refusal, Shape }
+
+pub type Mask { pub readonly grid: Grid, solid: List<Bool> }
+
+const smallest_part_mm = 0.01
+
+// Two edges this close together are one edge, and differ only by rounding.
+const same_edge_mm = 1e-9
+
+pub fn Mask.new(shapes: [Shape], cells: Cells) -> Mask {
+  area = grid_around(shapes, cells)
+  var mask = Mask { grid: area, solid: List.filled(area.size(), true) }
+  mask.clear_gaps(shapes, :x)
+  mask.clear_gaps(shapes, :y)
+  mask.clear_crumbs()
+  if not mask.solid.has(true) {
+    fail Refusal { reason: "no plastic is left, or it's all too thin for the grid" }
+  }
+
+  mask
+}
+
+pub fn Mask.is_solid(self, pixel: Pixel) -> Bool { @grid.has(pixel) and @solid[@grid.index(pixel)] }
+
+fn grid_around(shapes: [Shape], cells: Cells) -> Grid {
+  points = shapes.filter(shape => shape.is_solid).flat_map(shape => shape.outline.points)
+  first = points.first() else fail Refusal { reason: "the part has no solid shape" }
+  var low = first, high = first
+  for point in points { (low, high) = (low.min(point), high.max(point)) }
+  if (high - low).max_abs_component() < smallest_part_mm {
+    fail Refusal { reason: "the part is under {smallest_part_mm} mm across" }
+  }
+
+  Grid.around(low, high, cells)
+}
+
+// Scans the middle of each row or column. A gap that's too thin to hold a pixel's center still
+// clears a pixel, or a hairline cut would heal and a loose piece would seem to be held.
+fn Mask.clear_gaps(edit self, shapes: [Shape], axis: Axis) {
+  (length, lines) = if axis is :x {
+    (@grid.width, @grid.height)
+  } else {
+    (@grid.height, @grid.width)
+  }
+
+  origin = outline.with_axis_first(@grid.origin, axis)
+  for line in 0..lines {
+    for (from_mm, to_mm) in gaps(shapes, axis, origin.y + (F64(line) + 0.5) * @grid.pixel_mm) {
+      from = ((from_mm - origin.x) / @grid.pixel_mm).clamp(0.0, F64(length))
+      to = ((to_mm - origin.x) / @grid.pixel_mm).clamp(0.0, F64(length))
+      middle = ((from + to) / 2.0).to_int_clamped(0, length - 1)
+      first = from.round().to_int_clamped(0, middle)
+      end = to.round().to_int_clamped(middle + 1, length)
+      for at in first..end {
+        pixel = if axis is :x { Pixel { x: at, y: line } } else { Pixel { x: line, y: at } }
+        @solid[@grid.index(pixel)] = false
+      }
+    }
+  }
+}
+
+// Returns the stretches of an endless line that have no plastic.
+fn gaps(shapes: [Shape], axis: Axis, level: F64) -> List<(F64, F64)> {
+  var crossings = List<(F64, Int)>()
+  for index, shape in shapes {
+    for at in shape.outline.crossings(axis, level) { crossings.push((at, index)) }
+  }
+
+  crossings.sort_by(crossing => crossing.0)
+
+  var found = List<(F64, F64)>(), is_inside = List.filled(shapes.size, false)
+  var from = -F64.infinity(), plastic_ended = -F64.infinity()
+  for (to, index) in crossings {
+    is_plastic = is_inside.find_last_where(inside => inside) is some(top) and shapes[top].is_solid
+    if is_plastic and to - from > same_edge_mm {
+      if from - plastic_ended > same_edge_mm { found.push((plastic_ended, from)) }
+      plastic_ended = to
+    }
+
+    is_inside[index] = not is_inside[index]
+    from = to
+  }
+
+  found.push((plastic_ended, F64.infinity()))
+  found
+}
+
+// The tip of a sharp wedge breaks up into stray pixels, which mustn't be taken for loose pieces.
+// So this clears each piece that's nowhere two pixels thick.
+fn Mask.clear_crumbs(edit self) {
+  pieces = @pieces()
+  var is_thick = List.filled(pieces.seeds.size, false)
+  for index in 0..@grid.size() {
+    pixel = @grid.pixel(index)
+    piece = pieces.at(pixel) else continue
+    if [(1, 0), (0, 1), (1, 1)].all(((x, y)) => @is_solid(pixel.moved(x, y))) {
+      is_thick[piece] = true
+    }
+  }
+
+  for index in 0..@grid.size() {
+    @solid[index] = pieces.at(@grid.pixel(index)) is some(piece) and is_thick[piece]
+  }
+}
+
+// Numbered patches of plastic. A patch's pixels are joined by their sides, and not just by corners.
+// `seeds` has the lowest pixel of each.
+pub type Patches { grid: Grid, numbers: List<i32>, pub readonly seeds: List<Pixel> }
+
+const no_patch: i32 = -1
+
+pub fn Patches.at(self, pixel: Pixel) -> Int? {
+  if not @grid.has(pixel) { return none }
+  number = @numbers[@grid.index(pixel)]
+  if number == no_patch { none } else { Int(number) }
+}
+
+// Returns the separate pieces that the part is in.
+pub fn Mask.pieces(self) -> Patches { @patches(max(@grid.width, @grid.height)) }
+
+// Returns the pieces that there would be if the part were diced into squares of `tile` pixels.
+pub fn Mask.patches(self, tile: Int) -> Patches {
+  var numbers = List.filled(@solid.size, no_patch), seeds = List<Pixel>(), waiting = List<Pixel>()
+  for index, is_solid in @solid {
+    if not is_solid or numbers[index] != no_patch { continue }
+
+    seed = @grid.pixel(index)
+    low = seed.moved(-(seed.x % tile), -(seed.y % tile))
+    numbers[index] = i32(seeds.size)
+    waiting.push(seed)
+    while waiting.pop() is some(pixel) {
+      for next in pixel.neighbors() {
+        is_in_tile = 0 <= next.x - low.x < tile and 0 <= next.y - low.y < tile
+        if is_in_tile and @is_solid(next) and numbers[@grid.index(next)] == no_patch {
+          numbers[@grid.index(next)] = i32(seeds.size)
+          waiting.push(next)
+        }
+      }
+    }
+
+    seeds.push(seed)
+  }
+
+  Patches { grid: @grid, numbers, seeds }
+}

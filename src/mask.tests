@@ -1,0 +1,53 @@
+import math { pi }
+import ./description
+
+// For a part that's 80 mm long, a pixel is 1 mm.
+fn mask_of(text: Str) -> Mask { Mask(description.parse(text).shapes, 10) }
+
+fn area_of(text: Str) -> Int { mask_of(text).solid.count(is_solid => is_solid) }
+
+fn pieces_of(text: Str) -> Int { mask_of(text).pieces().seeds.size }
+
+test "later shapes lie on top of earlier ones" {
+  expect area_of("solid rect 0,0 80,20") == 1600
+  expect area_of("solid rect 0,0 80,20\nhole rect 10,10 20,500") == 1500
+  expect area_of("solid rect 0,0 80,20\nhole rect 10,10 20,500\nsolid rect 0,10 15,20") == 1550
+  expect area_of("hole rect 10,10 20,500\nsolid rect 0,0 80,20") == 1600
+  expect (F64(area_of("solid circle -7,3 40\nhole circle -7,3 20")) - 1200.0 * pi).abs() < 20.0
+}
+
+test "shapes that share a side are one piece, and those that share a corner are two" {
+  expect pieces_of("solid rect 0,0 33.3,20\nsolid rect 33.3,0 80,20") == 1
+  expect area_of("solid polygon 0,0 80,0 80,31\nsolid polygon 0,0 80,31 0,31") == 80 * 31
+  expect pieces_of("solid rect 0,0 40,40\nsolid rect 40,40 80,80") == 2
+}
+
+test "a hairline cut parts the plastic at any slant" (bottom: u8, top: u8) {
+  (a, b) = (10.0 + F64(bottom) / 5.0, 10.0 + F64(top) / 5.0)
+  cut = "hole polygon {a},-1 {a + 0.001},-1 {b + 0.001},21 {b},21"
+  expect pieces_of("solid rect 0,0 80,20\n{cut}") == 2
+}
+
+test "a sharp wedge stays in one piece" (tip: u8) {
+  expect pieces_of("solid polygon 0,0 0,8 80,{F64(tip) / 4.0}") == 1
+}
+
+test "a part with no plastic is refused" {
+  expect mask_of(each("", "hole circle 0,0 5")) fails Refusal {
+    reason: "the part has no solid shape",
+    ..,
+  }
+
+  expect mask_of("solid circle 0,0 0") fails Refusal {
+    reason: "the part is under 0.01 mm across",
+    ..,
+  }
+
+  expect mask_of(
+    each("solid circle 0,0 5\nhole circle 0,0 6", "solid rect 0,0 80,1")
+  ) fails Refusal { reason: "no plastic is left, or it's all too thin for the grid", .. }
+}
+
+test "a hole that just misses the plastic takes none of it" {
+  expect area_of("solid rect 0,0 80,19.7\nhole rect 10,19.8 20,30") == 1600
+}
