@@ -61,11 +61,7 @@ pub fn touching(mask: Mask, place: Place) -> List<Contact> {
 }
 
 fn touching_point(mask: Mask, point: Point) -> List<Contact> {
-  if contact_near(mask, nearest_corner(point), point_reach) is some(contact) {
-    [contact]
-  } else {
-    []
-  }
+  if contact_near(mask, point, point_reach) is some(contact) { [contact] } else { [] }
 }
 
 // Walks a pixel at a time along the axis that the line mostly follows.
@@ -78,8 +74,8 @@ fn touching_line(mask: Mask, start: Point, end: Point) -> List<Contact> {
   var found = List<Contact>()
   for step in max(first, 0)..=min(last, max(mask.grid.width, mask.grid.height)) {
     across = from.y + (to.y - from.y) * (F64(step) - from.x) / (to.x - from.x)
-    corner = nearest_corner(outline.with_axis_first(vec2(F64(step), across), axis))
-    if contact_near(mask, corner, 1) is some(contact) { found.push(contact) }
+    point = outline.with_axis_first(vec2(F64(step), across), axis)
+    if contact_near(mask, point, 1) is some(contact) { found.push(contact) }
   }
 
   found
@@ -91,15 +87,21 @@ fn rounded(pixels: F64) -> Int {
   pixels.round().to_int() else panic("coordinates have a range")
 }
 
-fn contact_near(mask: Mask, corner: Pixel, reach: Int) -> Contact? {
-  var nearby = List<Pixel>()
-  for y in -reach..reach {
-    for x in -reach..reach {
-      if mask.is_solid(corner.moved(x, y)) { nearby.push(corner.moved(x, y)) }
+// Looks for plastic whose center is within `reach` each way. The slack is for an edge that runs
+// through the centers of pixels, which the mask and the corner may round in opposite directions.
+fn contact_near(mask: Mask, point: Point, reach: Int) -> Contact? {
+  corner = nearest_corner(point)
+  var nearby = List<(Pixel, F64)>()
+  for y in -reach - 1..=reach {
+    for x in -reach - 1..=reach {
+      pixel = corner.moved(x, y)
+      offset = vec2(F64(pixel.x) + 0.5, F64(pixel.y) + 0.5) - point
+      if mask.is_solid(pixel) and offset.max_abs_component() < F64(reach) + 0.001 {
+        nearby.push((pixel, offset.length()))
+      }
     }
   }
 
-  pixel =
-    try nearby.min_by(near => (F64(near.x - corner.x) + 0.5).hypot(F64(near.y - corner.y) + 0.5))
-  Contact { corner, pixel }
+  nearest = try nearby.min_by(((_, distance)) => distance)
+  Contact { corner, pixel: nearest.0 }
 }

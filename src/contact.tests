@@ -39,3 +39,8 @@ test "a load or a support in the air is refused" {
     reason: "this support doesn't touch the plastic",
   }
 }
+
+test "a line touches an edge that runs through the centers of pixels" {
+  described = description.parse("solid rect 0,0 80,25.5\nhold along 0,25.5 80,25.5")
+  expect holds(Mask(described.shapes, 10), described.supports[0]).size == 81
+}
