@@ -49,6 +49,11 @@ pub fn Grid.pixel(self, index: Int) -> Pixel { Pixel { x: index % @width, y: ind
 
 pub fn Grid.to_pixels(self, point: Point) -> Point { (point - @origin) / @pixel_mm }
 
-pub fn Grid.center_mm(self, pixel: Pixel) -> Point {
-  @origin + vec2(F64(pixel.x) + 0.5, F64(pixel.y) + 0.5) * @pixel_mm
+// Returns a pixel's corner as a description would give it, to about the nearest pixel.
+pub fn Grid.corner_text(self, corner: Pixel) -> Text {
+  point = @origin + vec2(F64(corner.x), F64(corner.y)) * @pixel_mm
+  places = (-@pixel_mm.log10()).ceil().to_int_clamped(1, 9)
+
+  // Adding 0 turns -0 into 0.
+  [point.x, point.y].map(mm => (mm.round_to(places) + 0.0).to_fixed(places)).join(",")
 }
