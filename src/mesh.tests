@@ -1,0 +1,18 @@
+import ./description
+
+fn mesh_of(text: Str) -> Mesh { Mesh(Mask(description.parse(text).shapes, 10)) }
+
+test "a plain sheet has a node for each cell, and a ring of them around it" {
+  sheet = mesh_of("solid rect 0,0 80,20")
+  expect sheet.elements.size == 10 * 3
+  expect sheet.total_nodes == 12 * 5
+  expect sheet.pixels_of(29) == List.filled(32, true) + List.filled(32, false)
+}
+
+test "the two sides of a slit in one cell share no node" {
+  slit = mesh_of("solid rect 0,0 80,80\nhole rect 44,20 45,80")
+  left = slit.element_at(Pixel { x: 59, y: 90 }) else panic("it's plastic")
+  right = slit.element_at(Pixel { x: 61, y: 90 }) else panic("it's plastic")
+  expect left.corner == right.corner
+  expect not left.nodes.any(node => right.nodes.has(node))
+}
