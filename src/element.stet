@@ -95,10 +95,11 @@ fn add_stiffness(edit matrix: Triangle, at: Point, area: F64, poissons_ratio: F6
 // Air gets a trace of stiffness, so that a cell with only a sliver of plastic can't flap about.
 const air_stiffness = 1e-4
 
-pub fn PixelStiffness.of_cell(self, is_solid: [Bool]) -> Triangle {
+// `plastic` has 1 for a full pixel, and 0 for air.
+pub fn PixelStiffness.of_cell(self, plastic: [F64]) -> Triangle {
   var total = solver.zeros(unknown_count)
   for pixel, matrix in @matrices {
-    share = if is_solid[pixel] { 1.0 } else { air_stiffness }
+    share = max(plastic[pixel], air_stiffness)
     for i, row in matrix {
       for j, entry in row { total[i][j] += share * entry }
     }

@@ -21,7 +21,7 @@ test "the nodes blend into the point itself" (x: u8, y: u8) {
 
 test "sliding and turning are free, and stretching costs by the area of plastic" {
   solid = each(1, 20, 64)
-  matrix = PixelStiffness(0.25).of_cell(List.filled_by(64, pixel => pixel < solid))
+  matrix = PixelStiffness(0.25).of_cell(List.filled_by(64, pixel => F64(Int(pixel < solid))))
   expect work(matrix, point => vec2(3.0, -2.0) + point.perpendicular()).abs() < 1e-9
   expect (work(matrix, point => vec2(point.x, -0.25 * point.y)) - F64(solid)).abs() < 0.01
   expect (work(matrix, point => vec2(point.y, 0.0)) - F64(solid) / 2.5).abs() < 0.01

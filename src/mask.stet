@@ -3,7 +3,10 @@ import ./grid { Cells, Grid, Pixel }
 import ./outline { Axis }
 import ./part { Refusal, Shape }
 
-pub type Mask { pub readonly grid: Grid, solid: List<Bool> }
+// `coverage` says how much of each pixel the true shape covers, out of `full_coverage`.
+pub type Mask { pub readonly grid: Grid, solid: List<Bool>, coverage: List<u8> }
+
+pub const full_coverage = 240
 
 const smallest_part_mm = 0.01
 
@@ -12,9 +15,14 @@ const same_edge_mm = 1e-9
 
 pub fn Mask.new(shapes: [Shape], cells: Cells) -> Mask {
   area = grid_around(shapes, cells)
-  var mask = Mask { grid: area, solid: List.filled(area.size(), true) }
-  mask.clear_gaps(shapes, :x)
-  mask.clear_gaps(shapes, :y)
+  var mask = Mask {
+    grid: area,
+    solid: List.filled(area.size(), true),
+    coverage: List.filled(area.size(), u8(0)),
+  }
+
+  mask.scan(shapes, :x)
+  mask.scan(shapes, :y)
   mask.clear_crumbs()
   if not mask.solid.has(true) {
     fail Refusal { reason: "no plastic is left, or it's all too thin for the grid" }
@@ -39,7 +47,7 @@ fn grid_around(shapes: [Shape], cells: Cells) -> Grid {
 
 // Scans the middle of each row or column. A gap that's too thin to hold a pixel's center still
 // clears a pixel, or a hairline cut would heal and a loose piece would seem to be held.
-fn Mask.clear_gaps(edit self, shapes: [Shape], axis: Axis) {
+fn Mask.scan(edit self, shapes: [Shape], axis: Axis) {
   (length, lines) = if axis is :x {
     (@grid.width, @grid.height)
   } else {
@@ -48,18 +56,49 @@ fn Mask.clear_gaps(edit self, shapes: [Shape], axis: Axis) {
 
   origin = outline.with_axis_first(@grid.origin, axis)
   for line in 0..lines {
+    var is_plastic = List.filled(length, true), share = List.filled(length, 1.0)
     for (from_mm, to_mm) in gaps(shapes, axis, origin.y + (F64(line) + 0.5) * @grid.pixel_mm) {
       from = ((from_mm - origin.x) / @grid.pixel_mm).clamp(0.0, F64(length))
       to = ((to_mm - origin.x) / @grid.pixel_mm).clamp(0.0, F64(length))
       middle = ((from + to) / 2.0).to_int_clamped(0, length - 1)
       first = from.round().to_int_clamped(0, middle)
       end = to.round().to_int_clamped(middle + 1, length)
-      for at in first..end {
-        pixel = if axis is :x { Pixel { x: at, y: line } } else { Pixel { x: line, y: at } }
-        @solid[@grid.index(pixel)] = false
+      for at in first..end { is_plastic[at] = false }
+      for at in from.to_int_clamped(0, length)..to.ceil().to_int_clamped(0, length) {
+        share[at] -= min(to, F64(at + 1)) - max(from, F64(at))
       }
     }
+
+    for at in 0..length {
+      pixel = if axis is :x { Pixel { x: at, y: line } } else { Pixel { x: line, y: at } }
+      @record(pixel, is_plastic[at], share[at])
+    }
   }
+}
+
+// Each pixel is scanned twice. The scan that crosses an edge more squarely measures the pixel
+// better, and that's the one whose share is nearer to a half.
+fn Mask.record(edit self, pixel: Pixel, is_plastic: Bool, share: F64) {
+  index = @grid.index(pixel)
+  if not is_plastic { @solid[index] = false }
+  coverage = (share * F64(full_coverage)).round().to_int_clamped(0, full_coverage)
+  half = full_coverage / 2
+  if (coverage - half).abs() <= (Int(@coverage[index]) - half).abs() {
+    @coverage[index] = u8(coverage)
+  }
+}
+
+// Returns how much plastic a solid pixel stands for, out of `full_coverage`: its own, and a share
+// of what spills into the air beside it. Without this, each step of a curve would act as a notch.
+pub fn Mask.bulk(self, pixel: Pixel) -> Int {
+  var total = Int(@coverage[@grid.index(pixel)])
+  for next in pixel.neighbors() {
+    if not @is_solid(next) {
+      total += Int(@coverage[@grid.index(next)]) / next.neighbors().count(other => @is_solid(other))
+    }
+  }
+
+  total
 }
 
 // Returns the stretches of an endless line that have no plastic.

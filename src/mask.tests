@@ -51,3 +51,17 @@ test "a part with no plastic is refused" {
 test "a hole that just misses the plastic takes none of it" {
   expect area_of("solid rect 0,0 80,19.7\nhole rect 10,19.8 20,30") == 1600
 }
+
+fn bulk_of(text: Str) -> F64 {
+  mask = mask_of(text)
+  pixels = List.filled_by(mask.grid.size(), index => mask.grid.pixel(index))
+  F64(pixels.filter(pixel => mask.is_solid(pixel)).sum(pixel => mask.bulk(pixel)))
+    / F64(full_coverage)
+}
+
+test "the pixels' bulk adds up to the true area" {
+  height = each(19.7, 20.0, 20.4)
+  expect (bulk_of("solid rect 0,0 80,{height}") - 80.0 * height).abs() < 0.01
+  expect (bulk_of("solid rect 0,0 80,20\nhole circle {height},10 5") - (1600.0 - 25.0 * pi)).abs()
+    < 0.5
+}

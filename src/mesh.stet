@@ -54,11 +54,12 @@ fn slot(patch: Int, node: Int) -> Size { patch * node_count + node }
 
 pub fn Mesh.element_at(self, pixel: Pixel) -> Element? { @elements[try @patches.at(pixel)] }
 
-// Says which of its cell's pixels belong to an element, row by row from the bottom.
-pub fn Mesh.pixels_of(self, index: Int) -> List<Bool> {
+// Returns the bulk that an element has in each pixel of its cell, row by row from the bottom.
+pub fn Mesh.bulks(self, mask: Mask, index: Int) -> List<Int> {
   corner = @elements[index].corner
   List.filled_by(pixels_per_cell * pixels_per_cell, i => {
-    @patches.at(corner.moved(i % pixels_per_cell, i / pixels_per_cell)) == index
+    pixel = corner.moved(i % pixels_per_cell, i / pixels_per_cell)
+    if @patches.at(pixel) == index { mask.bulk(pixel) } else { 0 }
   })
 }
 

@@ -3,10 +3,11 @@ import ./description
 fn mesh_of(text: Str) -> Mesh { Mesh(Mask(description.parse(text).shapes, 10)) }
 
 test "a plain sheet has a node for each cell, and a ring of them around it" {
-  sheet = mesh_of("solid rect 0,0 80,20")
+  plastic = Mask(description.parse("solid rect 0,0 80,20").shapes, 10)
+  sheet = Mesh(plastic)
   expect sheet.elements.size == 10 * 3
   expect sheet.total_nodes == 12 * 5
-  expect sheet.pixels_of(29) == List.filled(32, true) + List.filled(32, false)
+  expect sheet.bulks(plastic, 29) == List.filled(32, mask.full_coverage) + List.filled(32, 0)
 }
 
 test "the two sides of a slit in one cell share no node" {

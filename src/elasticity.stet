@@ -1,0 +1,136 @@
+// Solves how a part stretches under its loads, and gives the stress at each pixel.
+import vectors { vec2 }
+import ./contact { Contact, Hold, Push }
+import ./element { PixelStiffness, Stress }
+import ./grid { Cells, Pixel }
+import ./mask { Mask, full_coverage }
+import ./mesh { Element, Mesh }
+import ./outline { Point }
+import ./part { Material, Part, Refusal }
+import ./rigidity
+import ./solver { Block, System }
+
+// `movements` has each node's movement, times the part's modulus and thickness.
+pub type Solution {
+  pub readonly mask: Mask,
+  mesh: Mesh,
+  movements: List<Point>,
+  material: Material,
+  thickness: F64,
+}
+
+const too_slender = "the part is too slender, or too weakly held, to solve accurately"
+
+pub fn solve(part: Part, cells: Cells) -> Solution {
+  mask = Mask(part.shapes, cells)
+  holds = part.supports.flat_map(support => contact.holds(mask, support))
+  pushes = part.loads.flat_map(load => contact.pushes(mask, load))
+  rigidity.check_held(mask, holds)
+
+  mesh = Mesh(mask)
+  system = equations(mask, mesh, part.material, holds, pushes)
+  values = solver.solve(system) catch _ { fail Refusal { reason: too_slender } }
+  movements = List.filled_by(mesh.total_nodes, node => vec2(values[2 * node], values[2 * node + 1]))
+  solution = Solution { mask, mesh, movements, material: part.material, thickness: part.thickness }
+  if not solution.is_balanced(holds, pushes) { fail Refusal { reason: too_slender } }
+  solution
+}
+
+fn equations(mask: Mask, mesh: Mesh, material: Material, holds: [Hold], pushes: [Push]) -> System {
+  var system = System { blocks: [], matrices: [], forces: List.filled(2 * mesh.total_nodes, 0.0) }
+
+  // Elements with the same pixels share a matrix.
+  stiffness = PixelStiffness(material.poissons_ratio)
+  var patterns = Map<List<Int>, Int>()
+  for index, cell in mesh.elements {
+    bulks = mesh.bulks(mask, index)
+    matrix = patterns.get_or_insert(bulks, system.matrices.size)
+    if matrix == system.matrices.size {
+      system.matrices.push(stiffness.of_cell(bulks.map(bulk => F64(bulk) / F64(full_coverage))))
+    }
+
+    system.blocks.push(block(cell, matrix))
+  }
+
+  for hold in holds {
+    cell = touched(mesh, hold.contact)
+    system.blocks.push(block(cell, system.matrices.size))
+    system.matrices.push(element.springs(cell.locate(hold.contact.corner), spring_stiffness(hold)))
+  }
+
+  for push in pushes {
+    cell = touched(mesh, push.contact)
+    for i, node in cell.nodes {
+      share = push.force * element.weight(i, cell.locate(push.contact.corner))
+      system.forces[2 * node] += share.x
+      system.forces[2 * node + 1] += share.y
+    }
+  }
+
+  system
+}
+
+fn block(cell: Element, matrix: Int) -> Block {
+  Block { x: cell.corner.x, y: cell.corner.y, unknowns: cell.unknowns(), matrix }
+}
+
+fn touched(mesh: Mesh, contact: Contact) -> Element {
+  mesh.element_at(contact.pixel) else panic("a contact's pixel is plastic")
+}
+
+// A support is a stiff spring. A line of them gives about as much as one more pixel of plastic
+// would. Any stiffer, and the steps of a slanted line would show up as false stress.
+fn spring_stiffness(hold: Hold) -> Point {
+  stiffness = if hold.is_point { 100.0 } else { 1.0 }
+  vec2(if hold.stops_x { stiffness } else { 0.0 }, if hold.stops_y { stiffness } else { 0.0 })
+}
+
+// Whether the supports push back as hard as the loads push. They don't if rounding has swamped the
+// answer.
+fn Solution.is_balanced(self, holds: [Hold], pushes: [Push]) -> Bool {
+  var left_over = vec2(0.0, 0.0)
+  for push in pushes { left_over += push.force }
+  for hold in holds {
+    left_over -= @movement(touched(@mesh, hold.contact), hold.contact.corner)
+      .times(spring_stiffness(hold))
+  }
+
+  left_over.length() <= 0.01 * pushes.sum(push => push.force.length()) + 1e-12
+}
+
+fn Solution.movement(self, cell: Element, corner: Pixel) -> Point {
+  var total = vec2(0.0, 0.0)
+  for i, node in cell.nodes {
+    total += @movements[node] * element.weight(i, cell.locate(corner))
+  }
+
+  total
+}
+
+pub fn Solution.largest_movement_mm(self) -> F64 {
+  var largest = 0.0
+  for index in 0..@mask.grid.size() {
+    pixel = @mask.grid.pixel(index)
+    cell = @mesh.element_at(pixel) else continue
+    largest = max(largest, @movement(cell, pixel).length())
+  }
+
+  largest / (@material.youngs_modulus * @thickness)
+}
+
+// Returns the stress at a pixel's center, in MPa. Air has none.
+pub fn Solution.stress(self, pixel: Pixel) -> Stress {
+  cell = @mesh.element_at(pixel) else return element.no_stress
+  center = cell.locate(pixel) + vec2(0.5, 0.5)
+  var total = element.no_stress
+  for i, node in cell.nodes {
+    total += element.stress_from(i, @movements[node], center, @material.poissons_ratio)
+  }
+
+  total / (@mask.grid.pixel_mm * @thickness)
+}
+
+// Returns how many bands of sodium light a stress makes. This is the stress-optic law.
+pub fn Solution.band_count(self, stress: Stress) -> F64 {
+  stress.principal_difference() * @thickness / @material.fringe_value
+}

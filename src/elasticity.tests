@@ -1,0 +1,97 @@
+// The expected values come from Timoshenko's Theory of Elasticity and Peterson's charts.
+import math { pi }
+import ./description
+
+fn solved(text: Str, cells: Cells) -> Solution { solve(description.parse(text), cells) }
+
+fn Solution.stress_near(self, x: F64, y: F64) -> Stress {
+  at = @mask.grid.to_pixels(vec2(x, y))
+  @stress(Pixel { x: at.x.to_int_clamped(), y: at.y.to_int_clamped() })
+}
+
+fn Solution.peak(self) -> F64 {
+  var peak = 0.0
+  for index in 0..@mask.grid.size() {
+    peak = max(peak, @stress(@mask.grid.pixel(index)).von_mises())
+  }
+
+  peak
+}
+
+fn percent_off(actual: F64, expected: F64) -> F64 { (actual / expected - 1.0).abs() * 100.0 }
+
+const pulled_bar = """
+  thickness 5
+  solid rect 0,-10 80,10
+  hold x along 0,-10 0,10
+  hold y at 0,0
+  load 700,0 along 80,-10 80,10
+  """
+
+test "a pulled bar has force over area, and stretches by Hooke's law" {
+  bar = solved(pulled_bar, 20)
+  for x in [20.0, 40.0, 70.0] {
+    for y in [-9.9, 0.0, 9.9] {
+      expect (bar.stress_near(x, y) - Stress { xx: 7.0, yy: 0.0, xy: 0.0 }).von_mises() < 0.01
+    }
+  }
+
+  expect percent_off(bar.band_count(bar.stress_near(40.0, 0.0)), 5.0) < 0.1
+  expect percent_off(bar.largest_movement_mm(), 7.0 * 80.0 / 2400.0) < 0.5
+}
+
+test "a cantilever bends as beam theory says" {
+  beam =
+    solved("thickness 1\nsolid rect 0,-4 80,4\nhold along 0,-4 0,4\nload 0,-1 along 80,-4 80,4", 40)
+  inertia = 8.0.powi(3) / 12.0
+  expect percent_off(beam.stress_near(40.125, 3.875).xx, 39.875 * 3.875 / inertia) < 0.5
+  expect percent_off(beam.stress_near(40.375, 0.375).xy, -(16.0 - 0.375.powi(2)) / (2.0 * inertia))
+    < 2.0
+  expect percent_off(beam.largest_movement_mm(), 80.0.powi(3) / (3.0 * 2400.0 * inertia)) < 2.0
+}
+
+test "a squeezed disk has Hertz's stresses at its center, at any slant" {
+  (x, y) = each((0.0, 20.0), (12.0, 16.0))
+  disk = solved(
+    "solid circle 0,0 20\nhold at {-x},{-y}\nhold x at {x},{y}\nload {-5.0 * x},{-5.0 * y} at {x},{y}",
+    40,
+  )
+  center = disk.stress_near(0.0, 0.0)
+  unit = 100.0 / (pi * 40.0 * 6.0)
+  expect percent_off(center.principal_difference(), 8.0 * unit) < 0.5
+  expect percent_off(center.xx + center.yy, -4.0 * unit) < 0.5
+}
+
+test "a hole a quarter as wide as its strip multiplies the stress by 3.23" {
+  quarter = """
+    thickness 1
+    solid rect 0,0 40,20
+    hole circle 0,0 5
+    hold x along 0,0 0,20
+    hold y along 0,0 40,0
+    load 20,0 along 40,0 40,20
+    """
+  expect percent_off(solved(quarter, 48).peak(), 3.23) < 1.0
+
+  // This grid is an unlucky one, which leaves only a sliver of a cell where the stress peaks.
+  expect percent_off(solved(quarter, 61).peak(), 3.23) < 4.0
+}
+
+test "no force crosses a slit" {
+  fork = solved(
+    "solid rect 0,0 80,24\nhole rect 10,12 81,12.01\nhold along 0,0 0,24\nload 0,-100 at 80,0",
+    10,
+  )
+  expect fork.stress_near(60.0, 11.5).von_mises() > 10.0
+  expect fork.stress_near(60.0, 13.5).von_mises() < 0.1
+}
+
+test "an answer that leaves the loads unbalanced is noticed" {
+  described = description.parse(pulled_bar)
+  bar = solve(described, 10)
+  holds = described.supports.flat_map(support => contact.holds(bar.mask, support))
+  pushes = contact.pushes(bar.mask, described.loads[0])
+  expect not Solution { ..bar, movements: bar.movements.map(moved => moved * 1.02) }.is_balanced(
+    holds, pushes,
+  )
+}
