@@ -1,0 +1,63 @@
+// These tests run the real main on a simulated machine.
+import server/scenarios { CommandResult, read_file, read_file_bytes, run_command, write_file }
+
+const shelf = "solid rect 0,0 80,16\nsolid rect 0,0 16,40\nhold along 0,40 16,40\n"
+const loaded_shelf = shelf + "load 0,-30 along 80,0 80,16\n"
+
+fn with_part(text: Str, scene: fn()) {
+  scenarios.run(main, autostart: false, files: [("part", text)], scene)
+}
+
+fn saved(name: Str) -> List<u8> { read_file_bytes("out/{name}") else panic("it wasn't saved") }
+
+test "with no load, both pictures are black" with scenarios {
+  with_part(shelf, () => {
+    expect run_command("part -o out --cells 10 {each("", "--angle 30")}").exit_code == 0
+    black = concat(["P6\n112 72\n255\n", List.filled(112 * 72 * 3, u8(0))])
+    expect saved("fringes.ppm") == black and saved("bands.ppm") == black
+  })
+}
+
+test "plain filters change the fringes, but not the bands for counting" with scenarios {
+  with_part(loaded_shelf, () => {
+    expect run_command("part -o out --cells 10").exit_code == 0
+    (fringes, bands) = (saved("fringes.ppm"), saved("bands.ppm"))
+    expect run_command("part -o out --cells 10 --angle 0").exit_code == 0
+    expect saved("fringes.ppm") != fringes and saved("bands.ppm") == bands
+  })
+}
+
+test "nothing is saved for a part that's refused" with scenarios {
+  (text, reason) = each(
+    ("solid rect 0,0 80,20", "the part is free to slide left and right"),
+    ("solid rect 0,0 80,20\nhold at 5,5", "the part is free to spin about 5.0,5.0"),
+    ("solid rect 0,0 80,twenty", "line 1: expected a coordinate, but found 'twenty'"),
+  )
+  with_part(text, () => {
+    expect run_command("part -o out --cells 10")
+      == CommandResult { exit_code: 1, stderr: "fringes: part: {reason}\n" }
+    expect read_file_bytes("out/fringes.ppm") is none
+  })
+}
+
+test "the description is never overwritten" with scenarios {
+  with_part(shelf, () => {
+    write_file("bands.ppm", shelf)
+    expect run_command("bands.ppm -o . --cells 10").exit_code == 1
+    expect read_file("bands.ppm") == shelf
+  })
+}
+
+test "a bad option or file exits with 2" with scenarios {
+  with_part(shelf, () => {
+    for arguments in [
+      "part",
+      "missing -o out",
+      "part -o part --cells 10",
+      "part -o out --cells 401",
+      "part -o out --angle 1e99",
+    ] {
+      expect run_command(arguments).exit_code == 2
+    }
+  })
+}

@@ -1,0 +1,39 @@
+import ./description
+
+const black: Rgb = [0, 0, 0]
+
+fn solved(text: Str, cells: Int) -> Solution { elasticity.solve(description.parse(text), cells) }
+
+test "with no load, every pixel is exactly black" {
+  load = each("", "load 0,0 at 80,20")
+  unloaded =
+    solved("solid rect 0,0 80,30 round 4\nhole circle 30,12 7\nhold along 0,0 0,30\n{load}", 8)
+  for shown in [fringes(unloaded, :circular), fringes(unloaded, :plain(20.0)), bands(unloaded)] {
+    expect shown.pixels == List.filled(96 * 56, black)
+  }
+}
+
+test "counting the bands across a beam gives back its stress" {
+  // Halfway along, beam theory gives 6 * 12 * 40 / 8^2 = 45 N/mm at each edge, or 6.4 bands.
+  shown = bands(solved("solid rect 0,0 80,8\nhold along 0,0 0,8\nload 0,-12 along 80,0 80,8", 80))
+  column = List.filled_by(64, y => shown.pixels[(16 + y) * shown.width + shown.width / 2][0])
+  dark_lines = List
+    .filled_by(62, y => y + 1)
+    .count(y => column[y] < column[y - 1] and column[y] <= column[y + 1])
+
+  // There is no band 0 in the middle, where shear alone makes 0.64 of a band.
+  expect dark_lines == 6 + 6
+}
+
+test "the picture is the right way up" {
+  ell = "solid rect 0,0 80,80\nhole rect 40,40 81,81\nhold along 0,80 40,80\nload 0,-50 at 80,20"
+  shown = fringes(solved(ell, 10), :circular)
+  expect shown.pixels[36 * shown.width + 76] == black
+  expect shown.pixels[36 * shown.width + 20] != black
+  expect shown.pixels[76 * shown.width + 76] != black
+}
+
+test "a PPM is a header and then the pixels" {
+  shown = Picture { width: 2, height: 1, pixels: [['a', 'b', 'c'], ['d', 'e', 'f']] }
+  expect shown.ppm() == "P6\n2 1\n255\nabcdef".bytes
+}
