@@ -18,6 +18,11 @@ pub fn Pixel.neighbors(self) -> [Pixel; 4] {
   [@moved(1, 0), @moved(0, 1), @moved(-1, 0), @moved(0, -1)]
 }
 
+pub fn Pixel.is_within(self, radius: Int, other: Pixel) -> Bool {
+  (x, y) = (@x - other.x, @y - other.y)
+  x * x + y * y < radius * radius
+}
+
 pub data Grid { width: Int, height: Int, origin: Point, pixel_mm: F64 }
 
 // Returns a grid of whole cells that covers the box, with a margin.

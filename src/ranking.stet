@@ -1,0 +1,83 @@
+// Chooses which peaks of stress go in the list of hot spots.
+import ./grid { Pixel }
+
+pub type Megapascals = F64 where it >= 0.0
+
+pub data Peak { at: Pixel, stress: Megapascals }
+
+spec fn distance_squared(a: Pixel, b: Pixel) -> Int {
+  (a.x - b.x) * (a.x - b.x) + (a.y - b.y) * (a.y - b.y)
+}
+
+spec fn is_ranked(spots: [Peak]) -> Bool {
+  every j in 0..spots.size {
+    every i in 0..j { spots[i].stress >= spots[j].stress }
+  }
+}
+
+spec fn is_spread_out(spots: [Peak], apart: Int) -> Bool {
+  every j in 0..spots.size {
+    every i in 0..j { distance_squared(spots[i].at, spots[j].at) >= apart * apart }
+  }
+}
+
+spec fn is_covered(peak: Peak, spots: [Peak], apart: Int) -> Bool {
+  any spot in spots {
+    spot.stress >= peak.stress and distance_squared(spot.at, peak.at) < apart * apart
+  }
+}
+
+// Returns up to `count` peaks, worst first, that are at least `apart` pixels from each other.
+pub fn choose(peaks: [Peak], count: Int, apart: Int) -> List<Peak> {
+  require count >= 1, apart >= 1
+
+  claim is_ranked(result)
+  claim is_spread_out(result, apart)
+  claim result.size <= count
+  claim every spot in result { peaks.has(spot) }
+
+  // A peak is left out only if one as bad is listed nearby, or the list is full of ones as bad.
+  claim every peak in peaks {
+    is_covered(peak, result, apart)
+      or (result.size == count and every spot in result { spot.stress >= peak.stress })
+  }
+
+  // The list never makes a part look safer than it is.
+  claim every peak in peaks { result.size > 0 and result[0].stress >= peak.stress }
+
+  var spots = List<Peak>()
+  while spots.size < count {
+    invariant is_ranked(spots) and is_spread_out(spots, apart)
+    invariant every peak in peaks {
+      is_covered(peak, spots, apart) or every spot in spots { spot.stress >= peak.stress }
+    }
+
+    spots.push(worst_remaining(peaks, spots, apart) else break)
+  }
+
+  spots
+}
+
+spec fn is_clear(peak: Peak, spots: [Peak], apart: Int) -> Bool {
+  every spot in spots { distance_squared(spot.at, peak.at) >= apart * apart }
+}
+
+fn worst_remaining(peaks: [Peak], spots: [Peak], apart: Int) -> Peak? {
+  claim if result is some(found) { peaks.has(found) and is_clear(found, spots, apart) }
+  claim every peak in peaks {
+    if is_clear(peak, spots, apart) { result is some(found) and found.stress >= peak.stress }
+  }
+
+  var worst: Peak? = none
+  for done, peak in peaks {
+    invariant if worst is some(found) { peaks.has(found) and is_clear(found, spots, apart) }
+    invariant every seen in peaks[..done] {
+      if is_clear(seen, spots, apart) { worst is some(found) and found.stress >= seen.stress }
+    }
+
+    if worst is some(found) and found.stress >= peak.stress { continue }
+    if not spots.any(spot => spot.at.is_within(apart, peak.at)) { worst = peak }
+  }
+
+  worst
+}
