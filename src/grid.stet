@@ -45,6 +45,11 @@ fn pixels_across(share: F64, cells: Cells) -> Int {
 
 pub fn Grid.size(self) -> Int { @width * @height }
 
+// The length of the part's longer side.
+pub fn Grid.part_length_mm(self) -> F64 {
+  F64(max(@width, @height) - 2 * margin_cells * pixels_per_cell) * @pixel_mm
+}
+
 pub fn Grid.has(self, pixel: Pixel) -> Bool { 0 <= pixel.x < @width and 0 <= pixel.y < @height }
 
 // A list with an item for each pixel goes row by row, from the bottom.
@@ -54,9 +59,13 @@ pub fn Grid.pixel(self, index: Int) -> Pixel { Pixel { x: index % @width, y: ind
 
 pub fn Grid.to_pixels(self, point: Point) -> Point { (point - @origin) / @pixel_mm }
 
+pub fn Grid.corner_mm(self, corner: Pixel) -> Point {
+  @origin + vec2(F64(corner.x), F64(corner.y)) * @pixel_mm
+}
+
 // Returns a pixel's corner as a description would give it, to about the nearest pixel.
 pub fn Grid.corner_text(self, corner: Pixel) -> Text {
-  point = @origin + vec2(F64(corner.x), F64(corner.y)) * @pixel_mm
+  point = @corner_mm(corner)
   places = (-@pixel_mm.log10()).ceil().to_int_clamped(1, 9)
 
   // Adding 0 turns -0 into 0.

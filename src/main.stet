@@ -4,11 +4,15 @@ import system
 import ./description
 import ./elasticity
 import ./grid
+import ./hot_spots
 import ./optics { Filters }
 import ./part { Refusal }
 import ./picture
+import ./report { Report }
 
 type Degrees = F64 where -360.0 <= it <= 360.0, "must be from -360 to 360"
+type Count = Int where it >= 1, "must be at least 1"
+type Distance = F64 where it > 0.0, "must be more than 0"
 
 // Shows the stress in a flat plastic part, as the colored bands that polarized light reveals.
 data Options {
@@ -16,20 +20,33 @@ data Options {
   out: cli.File,            // the folder to save in
   cells: grid.Cells = 150,  // grid cells along the part's longer side, each 8 pixels wide
   angle: Degrees?,          // use plain filters at this angle, in place of circular ones
+  spots: Count = 6,         // list at most this many hot spots
+  apart: Distance?,         // keep them this far apart (default: a 16th of the longer side)
 }
 
 Options is cli.Cli {
-  part as "PART", out as "-o --out FOLDER", angle as "--angle DEGREES"
+  part as "PART", out as "-o --out FOLDER", angle as "--angle DEGREES", apart as "--apart MM"
 }
 
 fn run(options: Options) {
   described = description.parse(io.read_text(options.part.path()))
   solution = elasticity.solve(described, options.cells)
+  area = solution.mask.grid
+  apart_mm = options.apart else (area.part_length_mm() / 16.0)
+  findings = Report {
+    part: described,
+    grid: area,
+    movement_mm: solution.largest_movement_mm(),
+    spots: hot_spots.find(described, solution, options.spots, apart_mm),
+  }
+
   filters: Filters = if options.angle is some(degrees) { :plain(degrees) } else { :circular }
   save_all(options, [
     ("fringes.ppm", picture.fringes(solution, filters).ppm()),
     ("bands.ppm", picture.bands(solution).ppm()),
+    ("hot-spots.txt", findings.text().into_bytes()),
   ])
+  io.write_stdout(findings.text())
 }
 
 fn save_all(options: Options, files: [(Str, List<u8>)]) {

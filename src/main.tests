@@ -27,6 +27,19 @@ test "plain filters change the fringes, but not the bands for counting" with sce
   })
 }
 
+fn rows_listed(options: Str) -> Int {
+  printed = run_command("part -o out --cells 20 {options}").stdout
+  expect printed.bytes == saved("hot-spots.txt")
+  printed.lines().count(line => line.contains("tension") or line.contains("compression"))
+}
+
+test "the list is printed and saved, with as many spots as the options allow" with scenarios {
+  with_part(loaded_shelf, () => {
+    expect rows_listed("--spots 3") == 3
+    expect rows_listed("--apart 1e300") == 1
+  })
+}
+
 test "nothing is saved for a part that's refused" with scenarios {
   (text, reason) = each(
     ("solid rect 0,0 80,20", "the part is free to slide left and right"),
@@ -56,6 +69,8 @@ test "a bad option or file exits with 2" with scenarios {
       "part -o part --cells 10",
       "part -o out --cells 401",
       "part -o out --angle 1e99",
+      "part -o out --spots 0",
+      "part -o out --apart 0",
     ] {
       expect run_command(arguments).exit_code == 2
     }

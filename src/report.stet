@@ -1,0 +1,64 @@
+// The list of hot spots, in words.
+import printf
+import unicode
+import ./grid { Grid }
+import ./hot_spots { HotSpot, Site }
+import ./part { Part }
+
+pub data Report { part: Part, grid: Grid, movement_mm: F64, spots: List<HotSpot> }
+
+pub fn Report.title(self) -> Text {
+  printf.replace_control_chars(@part.title else "Untitled part")
+}
+
+pub fn Report.summary(self) -> Text {
+  "{@part.thickness} mm {@part.material.name}, which moves by up to {@movement_mm.to_fixed(2)} mm"
+}
+
+// What a reader should know before trusting the numbers.
+pub fn Report.remarks(self) -> List<Text> {
+  var remarks = List<Text>()
+  if @spots.is_empty() { remarks.push("No hot spots: there's no stress to speak of.") }
+  if @spots.any(spot => spot.site is :sharp_corner) {
+    remarks.push("A sharp corner's stress keeps rising as the grid gets finer. Try rounding it.")
+  }
+
+  if @movement_mm > @grid.part_length_mm() / 10.0 {
+    remarks.push("The part bends too far for these numbers to be trusted. Try a lighter load.")
+  }
+
+  remarks
+}
+
+pub fn site_text(site: Site) -> Text {
+  match site {
+    :sharp_corner => "sharp inside corner"
+    :load(line) => "load on line {line}"
+    :support(line) => "support on line {line}"
+    :hole(line) => "hole on line {line}"
+    :edge => "edge"
+    :interior => "interior"
+  }
+}
+
+pub fn Report.text(self) -> Text {
+  var rows: List<List<Text>> = [["#", "MPa", "bands", "at (mm)", "kind", "where"]]
+  for index, spot in @spots {
+    rows.push([
+      "{index + 1}",
+      spot.peak.stress.to_fixed(2),
+      spot.bands.to_fixed(1),
+      @grid.corner_text(spot.peak.at),
+      spot.kind.name,
+      site_text(spot.site),
+    ])
+  }
+
+  var text = "{@title()}\n{@summary()}\n"
+  if not @spots.is_empty() {
+    text.add("\n{unicode.format_table(rows, [:right, :right, :right])}")
+  }
+
+  for remark in @remarks() { text.add("\n{remark}\n") }
+  text
+}
