@@ -9,6 +9,7 @@ import ./optics { Filters }
 import ./part { Refusal }
 import ./picture
 import ./report { Report }
+import ./sheet
 
 type Degrees = F64 where -360.0 <= it <= 360.0, "must be from -360 to 360"
 type Count = Int where it >= 1, "must be at least 1"
@@ -41,10 +42,12 @@ fn run(options: Options) {
   }
 
   filters: Filters = if options.angle is some(degrees) { :plain(degrees) } else { :circular }
+  fringes = picture.fringes(solution, filters)
   save_all(options, [
-    ("fringes.ppm", picture.fringes(solution, filters).ppm()),
+    ("fringes.ppm", fringes.ppm()),
     ("bands.ppm", picture.bands(solution).ppm()),
     ("hot-spots.txt", findings.text().into_bytes()),
+    ("sheet.svg", sheet.svg(findings, solution.mask, fringes).into_bytes()),
   ])
   io.write_stdout(findings.text())
 }

@@ -40,6 +40,15 @@ test "the list is printed and saved, with as many spots as the options allow" wi
   })
 }
 
+test "the sheet holds the picture, and a ring for each spot" with scenarios {
+  with_part(loaded_shelf, () => {
+    expect run_command("part -o out --cells 20 --spots 2").exit_code == 0
+    page = saved("sheet.svg").utf8_lossy()
+    expect page.contains("data:image/png;base64,iVBOR")
+    expect page.count(`r="18" fill="none" stroke="white"`) == 2
+  })
+}
+
 test "nothing is saved for a part that's refused" with scenarios {
   (text, reason) = each(
     ("solid rect 0,0 80,20", "the part is free to slide left and right"),

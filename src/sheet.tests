@@ -1,0 +1,33 @@
+import ./description
+import ./hot_spots { HotSpot }
+import ./ranking { Peak }
+
+// The picture is 72 pixels by 56, so each is 12.5 wide on the page.
+fn page_of(rest: Str, spots: List<HotSpot>) -> Text {
+  described = description.parse("solid rect 0,0 40,24\n{rest}")
+  plastic = Mask(described.shapes, 5)
+  blank = Picture { width: 72, height: 56, pixels: List.filled(72 * 56, [u8(0); 3]) }
+  svg(Report { part: described, grid: plastic.grid, movement_mm: 0.0, spots }, plastic, blank)
+}
+
+test "a hot spot is ringed where it is, and listed" {
+  spot = HotSpot {
+    peak: Peak { at: Pixel { x: 20, y: 16 }, stress: 7.0 },
+    bands: 6.0,
+    kind: :tension,
+    site: :edge,
+  }
+
+  page = page_of("", [spot])
+  expect page.contains(`<circle cx="330" cy="670" r="18"`)
+  expect page.contains(">7.00 MPa, tension<") and page.contains(">6.0 bands, edge<")
+}
+
+test "a load shows its size, and a load of nothing has no arrow" {
+  page = page_of("load 30,-40 at 40,24\nload 0,0 at 0,24\nhold at 0,0", [])
+  expect page.contains(">50 N<") and page.count("<line") == 1 and page.count("<polygon") == 2
+}
+
+test "a title can't break the page" {
+  expect page_of("title <Tom & Ann>", []).contains(">&lt;Tom &amp; Ann&gt;<")
+}
