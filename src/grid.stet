@@ -5,8 +5,7 @@ import ./outline { Point }
 pub const pixels_per_cell = 8
 const margin_cells = 2
 
-// How many cells there are along the part's longer side. A square part takes about 2 GB at the
-// most.
+// How many cells there are along the part's longer side. At 400, a square takes over 1 GB.
 pub type Cells = Int where 4 <= it <= 400
 
 // A pixel, counted from the bottom left of the picture. It also names its own bottom left corner.

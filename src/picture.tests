@@ -37,3 +37,15 @@ test "a PPM is a header and then the pixels" {
   shown = Picture { width: 2, height: 1, pixels: [['a', 'b', 'c'], ['d', 'e', 'f']] }
   expect shown.ppm() == "P6\n2 1\n255\nabcdef".bytes
 }
+
+test "with no load, any part is black or else refused" (corners: [(u8, u8); 4], degrees: u8) {
+  points = corners.map(((x, y)) => "{x},{y}").join(" ")
+  unloaded = solved(
+    "solid rect 0,0 255,255\nhole polygon {points}\nhold along 0,0 255,0",
+    4,
+  ) catch _ {
+    return
+  }
+
+  expect fringes(unloaded, :plain(F64(degrees))).pixels.all(pixel => pixel == black)
+}
