@@ -11,3 +11,14 @@
 4. Hot spots are kept apart, so one sharp corner never fills the list.
 5. The stresses are the ones in the textbook, and counting the bands gives them back.
 6. A mistake in a description is pointed out, and no picture is made from it.
+
+## Other rules
+- A cut parts the plastic however thin it is, and takes at least a pixel of it. Shapes that meet only at a corner aren't joined.
+- Pieces are judged on the grid. A neck that's thinner than a pixel may break, and a separate piece that's nowhere two pixels thick is left out, not refused.
+- Supports and loads go to the nearest corner of a pixel, so two pins that round to the same one act as one pin.
+- A point may miss the plastic by four pixels, and a line by one. A support or a load that touches nothing is refused.
+- A support pulls as well as pushes, so a foot never lifts off the floor.
+- The part has no weight of its own, and never yields, buckles or touches itself. The list warns if it moves by over a tenth of its length.
+- A hot spot has the highest stress within three cells, at least 0.01 MPa, and at least 1% of the worst. So the list may be short or empty. A sharp corner's spot can be a cell away from the corner.
+- Coordinates and radii go up to 100,000 mm, forces to 10,000,000 N, and the thickness from 0.01 to 1,000 mm. A part is at least 0.01 mm across.
+- A refused part leaves the output folder as it was. Otherwise the four files are replaced one at a time, and never if one of them is the description.
