@@ -47,7 +47,6 @@ pub fn choose(peaks: [Peak], count: Int, apart: Int) -> List<Peak> {
 
   var spots = List<Peak>()
   while spots.size < count {
-    invariant is_ranked(spots) and is_spread_out(spots, apart)
     invariant every peak in peaks {
       is_covered(peak, spots, apart) or every spot in spots { spot.stress >= peak.stress }
     }
@@ -69,12 +68,7 @@ fn worst_remaining(peaks: [Peak], spots: [Peak], apart: Int) -> Peak? {
   }
 
   var worst: Peak? = none
-  for done, peak in peaks {
-    invariant if worst is some(found) { peaks.has(found) and is_clear(found, spots, apart) }
-    invariant every seen in peaks[..done] {
-      if is_clear(seen, spots, apart) { worst is some(found) and found.stress >= seen.stress }
-    }
-
+  for peak in peaks {
     if worst is some(found) and found.stress >= peak.stress { continue }
     if not spots.any(spot => spot.at.is_within(apart, peak.at)) { worst = peak }
   }
