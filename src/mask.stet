@@ -2,6 +2,7 @@
 import ./grid { Cells, Grid, Pixel }
 import ./outline { Axis }
 import ./part { Refusal, Shape }
+import ./side { same_place_mm }
 
 // `coverage` says how much of each pixel the true shape covers, out of `full_coverage`.
 pub type Mask { pub readonly grid: Grid, solid: List<Bool>, coverage: List<u8> }
@@ -9,9 +10,6 @@ pub type Mask { pub readonly grid: Grid, solid: List<Bool>, coverage: List<u8> }
 pub const full_coverage = 240
 
 const smallest_part_mm = 0.01
-
-// Two edges this close together are one edge, and differ only by rounding.
-const same_edge_mm = 1e-9
 
 pub fn Mask.new(shapes: [Shape], cells: Cells) -> Mask {
   area = grid_around(shapes, cells)
@@ -114,8 +112,8 @@ fn gaps(shapes: [Shape], axis: Axis, level: F64) -> List<(F64, F64)> {
   var from = -F64.infinity(), plastic_ended = -F64.infinity()
   for (to, index) in crossings {
     is_plastic = is_inside.find_last_where(inside => inside) is some(top) and shapes[top].is_solid
-    if is_plastic and to - from > same_edge_mm {
-      if from - plastic_ended > same_edge_mm { found.push((plastic_ended, from)) }
+    if is_plastic and to - from > same_place_mm {
+      if from - plastic_ended > same_place_mm { found.push((plastic_ended, from)) }
       plastic_ended = to
     }
 

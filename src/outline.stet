@@ -15,7 +15,7 @@ pub type BadSide = no_length(Int) | too_short_to_round(Int)
 // With a side for each degree, a curve strays by under a tenth of a pixel on the finest grid.
 const sides_per_turn = 360
 
-fn direction(angle: F64) -> Point { vec2(angle.cos(), angle.sin()) }
+pub fn direction(angle: F64) -> Point { vec2(angle.cos(), angle.sin()) }
 
 pub fn circle(center: Point, radius: F64) -> Outline {
   step = tau / F64(sides_per_turn)

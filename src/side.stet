@@ -1,0 +1,123 @@
+// Straight lines and arcs, kept exact, so that a small curve can be told from a corner.
+import math { tau }
+import ./outline { Point, direction }
+
+// Two points or edges this close together are the same one, and differ only by rounding.
+pub const same_place_mm = 1e-9
+
+// A side leaves `from` along the unit vector `heading`, and turns left by `curvature` radians in
+// each millimeter. It turns by at most a half circle in all.
+pub data Side { from: Point, to: Point, heading: Point, length: F64, curvature: F64 = 0.0 }
+
+// Returns the arc that turns left by `turn` radians.
+pub fn Side.arc(from: Point, heading: Point, radius: F64, turn: F64) -> Side {
+  require radius > 0.0
+
+  curvature = (if turn > 0.0 { 1.0 } else { -1.0 }) / radius
+  arc = Side { from, to: from, heading, length: radius * turn.abs(), curvature }
+  Side { ..arc, to: arc.point_at(arc.length) }
+}
+
+fn Side.is_straight(self) -> Bool { @curvature == 0.0 }
+
+// A straight side's is infinite.
+pub fn Side.radius(self) -> F64 { 1.0 / @curvature.abs() }
+
+fn Side.center(self) -> Point { @from + @heading.perpendicular() / @curvature }
+
+// A position is a distance along the side from its start.
+pub fn Side.heading_at(self, position: F64) -> Point {
+  @heading.rotate(direction(@curvature * position))
+}
+
+pub fn Side.point_at(self, position: F64) -> Point {
+  if @is_straight() { return @from + @heading * position }
+  @center() - @heading_at(position).perpendicular() / @curvature
+}
+
+fn Side.nearest_position(self, point: Point) -> F64 {
+  if @is_straight() { return (point - @from).dot(@heading).clamp(0.0, @length) }
+
+  middle = @length / 2.0
+  to_middle = -@heading_at(middle).perpendicular() / @curvature
+  (middle + angle_between(to_middle, point - @center()) / @curvature).clamp(0.0, @length)
+}
+
+pub fn Side.distance_to(self, point: Point) -> F64 {
+  (point - @point_at(@nearest_position(point))).length()
+}
+
+// Returns how far to the left of one vector another is, from -pi to pi.
+pub fn angle_between(from: Point, to: Point) -> F64 { from.cross(to).atan2(from.dot(to)) }
+
+// Returns how far someone at `point` turns to the left, in looking along the whole side.
+pub fn Side.angle_seen_from(self, point: Point) -> F64 {
+  angle = angle_between(@from - point, @to - point)
+
+  // From inside its circle, an arc is always seen to go the way that it turns.
+  is_long_way = angle * @curvature < 0.0 and (point - @center()).length() < @radius()
+  if not is_long_way { return angle }
+  if angle < 0.0 { angle + tau } else { angle - tau }
+}
+
+// Returns where two sides cross or touch, and the ends of any stretch that they share. A point may
+// be given more than once.
+pub fn meetings(a: Side, b: Side) -> List<Point> {
+  var points = match (a.is_straight(), b.is_straight()) {
+    (true, true) => line_and_line(a, b)
+    (true, false) => line_and_circle(a, b)
+    (false, true) => line_and_circle(b, a)
+    (false, false) => circle_and_circle(a, b)
+  }
+
+  points.extend([a.from, a.to, b.from, b.to])
+  points.filter(point => max(a.distance_to(point), b.distance_to(point)) <= same_place_mm)
+}
+
+fn line_and_line(a: Side, b: Side) -> List<Point> {
+  slant = a.heading.cross(b.heading)
+  if slant.abs() < F64.epsilon() { return [] }
+  [a.point_at((b.from - a.from).cross(b.heading) / slant)]
+}
+
+// Curves that just touch have to meet at one point. The square root would turn a rounding error
+// into two points, or none.
+fn line_and_circle(line: Side, arc: Side) -> List<Point> {
+  foot = line.point_at((arc.center() - line.from).dot(line.heading))
+  apart = (arc.center() - foot).length()
+  overlap = arc.radius() - apart
+  if overlap <= same_place_mm { return [foot] }
+
+  half_chord = line.heading * (overlap * (arc.radius() + apart)).sqrt()
+  [foot - half_chord, foot + half_chord]
+}
+
+fn circle_and_circle(a: Side, b: Side) -> List<Point> {
+  // Measuring from the smaller circle loses less to rounding.
+  (small, large) = if a.radius() <= b.radius() { (a, b) } else { (b, a) }
+  apart = (large.center() - small.center()).length()
+  if apart <= same_place_mm { return [] }
+
+  toward = (large.center() - small.center()) / apart
+  outside = apart - large.radius()
+  if small.radius() - outside.abs() <= same_place_mm { return [small.center() + toward * outside] }
+
+  to_chord = (outside * (apart + large.radius()) + small.radius().powi(2)) / (2.0 * apart)
+  foot = small.center() + toward * to_chord
+  half_chord = toward.perpendicular() * (small.radius().powi(2) - to_chord.powi(2)).sqrt()
+  [foot - half_chord, foot + half_chord]
+}
+
+// Cuts the side at points that lie on it, and returns the pieces that have a length.
+pub fn Side.cut_at(self, points: [Point]) -> List<Side> {
+  var pieces = List<Side>(), from = @from, start = 0.0
+  for to in points.sorted_by(point => @nearest_position(point)) + [@to] {
+    end = @nearest_position(to)
+    if end - start <= same_place_mm { continue }
+
+    pieces.push(Side { ..self, from, to, heading: @heading_at(start), length: end - start })
+    (from, start) = (to, end)
+  }
+
+  pieces
+}
