@@ -41,6 +41,39 @@ test "a line crosses a rectangle at its sides" {
 }
 
 test "a line that enters an outline leaves it" (points: List<(i8, i8)>, axis: Axis, level: i8) {
-  shape = Outline { points: points.map(((x, y)) => vec2(F64(x), F64(y))) }
+  shape = Outline { points: points.map(((x, y)) => vec2(F64(x), F64(y))), sides: [] }
   expect shape.crossings(axis, F64(level)).size % 2 == 0
+}
+
+fn samples() -> List<Outline> {
+  star = [(0.0, 20.0), (12.0, -16.0), (-19.0, 6.0), (19.0, 6.0), (-12.0, -16.0)]
+  [
+    circle(vec2(3.0, 4.0), 10.0),
+    rectangle(vec2(15.0, -5.0), vec2(-15.0, 5.0), 5.0),
+    polygon([
+      corner(-20.0, -20.0),
+      corner(20.0, 0.0, 1.0),
+      corner(0.0, 0.0, 6.0),
+      corner(0.0, 20.0),
+    ]),
+    polygon(star.map(((x, y)) => corner(x, y, 1e-30))),
+  ]
+}
+
+test "the exact sides join end to end" {
+  for shape in samples() {
+    for i, before in shape.sides {
+      expect (shape.sides[(i + 1) % shape.sides.size].from - before.to).length() < 1e-12
+    }
+  }
+}
+
+test "the exact sides enclose what's drawn" (x: i8, y: i8) {
+  point = vec2(F64(x), F64(y)) / 5.0
+  for shape in samples() {
+    // A drawn curve strays from the exact one by less than this.
+    if shape.sides.any(near => near.distance_to(point) < 0.001) { continue }
+    expect shape.encloses(point)
+      == (shape.crossings(:x, point.y).count(at => at > point.x) % 2 == 1)
+  }
 }
