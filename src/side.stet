@@ -35,6 +35,10 @@ pub fn Side.point_at(self, position: F64) -> Point {
   @center() - @heading_at(position).perpendicular() / @curvature
 }
 
+pub fn Side.reversed(self) -> Side {
+  Side { ..self, from: @to, to: @from, heading: -@heading_at(@length), curvature: -@curvature }
+}
+
 fn Side.nearest_position(self, point: Point) -> F64 {
   if @is_straight() { return (point - @from).dot(@heading).clamp(0.0, @length) }
 

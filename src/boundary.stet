@@ -1,0 +1,96 @@
+// The plastic's edge as it's described, whatever the grid makes of it.
+import math { pi, tau }
+import ./outline { Point }
+import ./part { Shape }
+import ./side { Side, meetings, same_place_mm }
+
+// The edge within `reach` of `center`. Each stretch has plastic on its left and air on its right.
+// Where shapes share an edge, each of them gives a stretch for it.
+pub type Boundary { center: Point, reach: F64, stretches: List<Side> }
+
+pub fn Boundary.around(shapes: [Shape], center: Point, radius: F64) -> Boundary {
+  reach = radius + same_place_mm
+
+  // This is a little farther, so that a corner at the very limit has all of its stretches.
+  gather = reach + hair_mm
+  sides = shapes.flat_map(shape => shape.outline.sides)
+  var stretches = List<Side>()
+  for index, whole in sides {
+    if whole.distance_to(center) > gather { continue }
+
+    // With the earlier side first, two sides are cut at just the same point, despite rounding.
+    cuts = sides[..index].flat_map(earlier => meetings(earlier, whole))
+      + sides[index + 1..].flat_map(later => meetings(whole, later))
+    pieces = whole.cut_at(cuts).filter(piece => piece.distance_to(center) <= gather)
+    stretches.append(pieces.filter_map(piece => as_stretch(shapes, piece)))
+  }
+
+  Boundary { center, reach, stretches }
+}
+
+// Returns none if another shape covers the piece, or cuts it away.
+fn as_stretch(shapes: [Shape], piece: Side) -> Side? {
+  middle = piece.point_at(piece.length / 2.0)
+  left = piece.heading_at(piece.length / 2.0).perpendicular() * same_place_mm
+  match (is_plastic(shapes, middle + left), is_plastic(shapes, middle - left)) {
+    (true, false) => piece
+    (false, true) => piece.reversed()
+    else => none
+  }
+}
+
+fn is_plastic(shapes: [Shape], point: Point) -> Bool {
+  shapes.last_where(shape => shape.outline.encloses(point)) is some(top) and top.is_solid
+}
+
+pub fn Boundary.has_sharp_inside_corner(self) -> Bool {
+  @stretches.any(stretch => {
+    (stretch.from - @center).length() <= @reach and is_sharp_inside(@wedges_of_air(stretch.from))
+  })
+}
+
+const least_sharp_turn = 20.0 * pi / 180.0
+
+// Two angles this close together differ only by rounding.
+const same_angle = 1e-6
+
+// A point has several wedges of air around it where shapes touch at just that point.
+fn is_sharp_inside(wedges_of_air: [F64]) -> Bool {
+  is_mostly_plastic = wedges_of_air.sum() < pi - same_angle
+  is_mostly_plastic and wedges_of_air.any(wedge => pi - wedge >= least_sharp_turn - same_angle)
+}
+
+// A stretch as it's seen from one of its ends. Going counterclockwise around that point, air starts
+// at a stretch that arrives there, and stops at one that leaves.
+data Spoke { bearing: F64, arrives: Bool }
+
+// A bearing is taken this far along, so that curves which set off together are in their true order.
+const hair_mm = 10.0 * same_place_mm
+
+// Returns the angle of each wedge of air that has its tip at the point.
+fn Boundary.wedges_of_air(self, point: Point) -> List<F64> {
+  var spokes = List<Spoke>()
+  for stretch in @stretches {
+    if (stretch.from - point).length() <= same_place_mm {
+      spokes.push(Spoke { bearing: bearing(stretch), arrives: false })
+    }
+
+    if (stretch.to - point).length() <= same_place_mm {
+      spokes.push(Spoke { bearing: bearing(stretch.reversed()), arrives: true })
+    }
+  }
+
+  spokes.sort_by(spoke => spoke.bearing)
+  var wedges = List<F64>()
+  for index, spoke in spokes {
+    next = spokes.get(index + 1) else Spoke { ..spokes[0], bearing: spokes[0].bearing + tau }
+    if spoke.arrives and not next.arrives { wedges.push(next.bearing - spoke.bearing) }
+  }
+
+  wedges
+}
+
+fn bearing(stretch: Side) -> F64 {
+  heading = stretch.heading_at(hair_mm)
+  heading.y.atan2(heading.x)
+}
