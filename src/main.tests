@@ -85,3 +85,31 @@ test "a bad option or file exits with 2" with scenarios {
     }
   })
 }
+
+fn rail(holes: Str) -> Text {
+  "solid rect 0,0 450,60\n{holes}\nhold x along 0,0 0,60\nhold y at 0,30\nload 900,0 along 450,0 450,60"
+}
+
+fn bracket(shapes: Str) -> Text {
+  "{shapes}\nhold along 0,80 40,80\nload 0,-20 along 150,0 150,20"
+}
+
+test "round isn't called sharp, and sharp is" with scenarios {
+  (text, row) = each(
+    (rail("hole circle 225,30 3"), "1  6.42    4.9  225.0,33.0  tension  hole on line 2"),
+    (rail("hole rect 222,27 228,33"), "1  6.88    5.3  225.0,33.0  tension  sharp inside corner"),
+    (
+      bracket("solid polygon 0,0 150,0 150,20 40,20 round 1 40,80 0,80"),
+      "1  14.23   11.3  40.5,20.0  tension  edge",
+    ),
+    (
+      bracket("solid polygon 0,0 150,0 150,20 57,20 40,30 40,80 0,80"),
+      "1  9.22    7.5  56.8,20.0  tension  sharp inside corner",
+    ),
+  )
+  with_part(text, () => {
+    printed = run_command("part -o out --spots 1").stdout
+    expect printed.lines()[4] == row
+    expect printed.contains("Try rounding it.") == row.ends_with("sharp inside corner")
+  })
+}
