@@ -1,4 +1,6 @@
+import vectors { vec2 }
 import ./description
+import ./outline { Point, direction }
 
 // At 40 cells, a pixel is a quarter of a millimeter.
 fn spots_of(text: Str, apart_mm: F64) -> List<HotSpot> {
@@ -62,4 +64,103 @@ test "stress gathers at both sides of a hole" {
 
 test "with no load there are no hot spots" {
   expect spots_of("solid rect 0,0 80,10\nhold along 0,0 0,10", 6.0).is_empty()
+}
+
+type FewCells = Int where 4 <= it <= 30
+
+// Tries pixels all over the part. `corners` has each of its sharp inside corners.
+fn expect_sharp_just_near(corners: [Point], text: Str, cells: FewCells) {
+  described = description.parse(text)
+  plastic = Mask(described.shapes, cells)
+  area = plastic.grid
+  two_cells = 2.0 * area.part_length_mm() / F64(cells) + 1e-9
+  for sample in 0..300 {
+    at = area.pixel(sample * 7919 % area.size())
+    if not plastic.is_solid(at) { continue }
+
+    is_near = corners.any(corner => (corner - area.corner_mm(at)).length() <= two_cells)
+    expect (site_of(described, plastic, at) is :sharp_corner) == is_near
+  }
+}
+
+// A rectangle on a board of 5 by 5 squares, whose sides are 10 mm. It spares the bottom row.
+type Column = Int where 0 <= it <= 4
+type Row = Int where 1 <= it <= 4
+data Block { is_solid: Bool, columns: (Column, Column), rows: (Row, Row) }
+
+fn span(ends: (Int, Int)) -> (Int, Int) { (min(ends.0, ends.1), max(ends.0, ends.1) + 1) }
+
+test "blocks at any slant are sharp just where three squares of four are plastic" (
+  blocks: [Block; 4],
+  degrees: u8,
+  cells: FewCells,
+) {
+  slant = direction(F64(degrees).to_radians()) * 10.0
+  var text = "", is_plastic = Map<(Int, Int), Bool>()
+  var layers: List<(Bool, (Int, Int), (Int, Int))> = [(true, (0, 5), (0, 3))]
+  for block in blocks {
+    layers.push((block.is_solid, span(block.columns), span(block.rows)))
+  }
+
+  for (is_solid, (left, right), (bottom, top)) in layers {
+    text.add(if is_solid { "\nsolid polygon" } else { "\nhole polygon" })
+    for (x, y) in [(left, bottom), (right, bottom), (right, top), (left, top)] {
+      point = vec2(F64(x), F64(y)).rotate(slant)
+      text.add(" {point.x},{point.y}")
+    }
+
+    for x in left..right {
+      for y in bottom..top { is_plastic[(x, y)] = is_solid }
+    }
+  }
+
+  var corners = List<Point>()
+  for x in 0..=5 {
+    for y in 0..=5 {
+      squares = [(x, y), (x - 1, y), (x, y - 1), (x - 1, y - 1)]
+      if squares.count(square => is_plastic.get(square) == true) == 3 {
+        corners.push(vec2(F64(x), F64(y)).rotate(slant))
+      }
+    }
+  }
+
+  expect_sharp_just_near(corners, text, cells)
+}
+
+type Turn = Int where 1 <= it <= 120
+
+// The top of each part has a valley at 0,0, where its edge turns by this much.
+fn expect_valleys_named(degrees: Turn, cells: FewCells) {
+  rim = direction(F64(degrees).to_radians() / 2.0) * 20.0
+  (left, right) = ("{-rim.x},{rim.y}", "{rim.x},{rim.y}")
+  corners: List<Point> = if degrees >= 20 { [vec2(0.0, 0.0)] } else { [] }
+  for (before, after) in [
+    ("solid polygon -20,-20 20,-20 {right}", left),
+    ("solid polygon 20,-20 -20,-20 {left}", right),
+    ("solid rect -20,-20 20,{rim.y}\nhole polygon {left}", right),
+  ] {
+    expect_sharp_just_near(corners, "{before} 0,0 {after}", cells)
+    for radius in ["1e-12", "0.5"] {
+      expect_sharp_just_near([], "{before} 0,0 round {radius} {after}", cells)
+    }
+  }
+
+  hills = """
+    solid circle {-rim.y},{-rim.x} 20
+    solid circle {rim.y},{-rim.x} 20
+    hole rect -50,-50 50,{-rim.x}
+    """
+  expect_sharp_just_near(corners, hills, cells)
+  expect_sharp_just_near([], "{hills}\nhole circle 0,0 1", cells)
+}
+
+test "a valley is sharp just if it's unrounded and turns by 20 degrees or more" (
+  degrees: Turn,
+  cells: FewCells,
+) {
+  expect_valleys_named(degrees, cells)
+}
+
+test "a turn of exactly 20 degrees is sharp, and one of 19 isn't" {
+  expect_valleys_named(each(19, 20), 10)
 }
