@@ -46,6 +46,8 @@ Lengths are in millimeters and forces in newtons. x runs right and y runs up, an
 
 A SHAPE is `rect CORNER OPPOSITE-CORNER`, `circle CENTER RADIUS` or `polygon CORNER CORNER CORNER …`. Put `round RADIUS` after a rect, or after any corner of a polygon. A PLACE is `at POINT`, or `along POINT POINT` for all the plastic that the line between them meets.
 
+A spot is listed at a "sharp inside corner" just when the part as described has one within two cells of it. That's a point where the plastic's edge turns at once by 20 degrees or more, with more plastic than air around it: an unrounded corner of a solid or a hole, or a place where shapes meet. A corner that another shape covers or cuts away doesn't count, and a circle or a rounded corner is never sharp, however small.
+
 The stress at a sharp inside corner, at a single point that's loaded or held, and at the end of a support keeps rising as the grid gets finer. So compare such spots only between parts of the same size and `--cells`. A leg or a fillet needs to be a few cells across for its numbers to be good.
 
 ## How far to trust it
@@ -58,6 +60,7 @@ Proved:
 Only tested:
 - With no load, every pixel of both pictures is exactly black, with either kind of filter.
 - The stresses match the textbook: within 2% for a pulled bar, a cantilever and a squeezed disk, and within 4% at the edge of a hole. A beam shows the right number of bands.
+- Which spots are at sharp inside corners.
 - The colors, the messages about mistakes, and the sheet.
 
 Checked on every run: the supports balance the loads to within 1%, or the part is refused.

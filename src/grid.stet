@@ -44,6 +44,8 @@ fn pixels_across(share: F64, cells: Cells) -> Int {
 
 pub fn Grid.size(self) -> Int { @width * @height }
 
+pub fn Grid.cell_mm(self) -> F64 { F64(pixels_per_cell) * @pixel_mm }
+
 // The length of the part's longer side.
 pub fn Grid.part_length_mm(self) -> F64 {
   F64(max(@width, @height) - 2 * margin_cells * pixels_per_cell) * @pixel_mm

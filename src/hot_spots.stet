@@ -1,5 +1,6 @@
 // Finds where the stress gathers, and what's there.
 import parallel
+import ./boundary { Boundary }
 import ./contact
 import ./elasticity { Solution }
 import ./element { Stress }
@@ -83,9 +84,15 @@ fn kind_of(stress: Stress) -> Kind {
 const near = pixels_per_cell
 const nearby: List<Pixel> = disk(near)
 
+// A corner or a curve bears on a spot that's within this many cells of it.
+const reach_cells = 2.0
+
+fn boundary_near(part: Part, area: Grid, at: Pixel) -> Boundary {
+  Boundary.around(part.shapes, area.corner_mm(at), reach_cells * area.cell_mm())
+}
+
 fn site_of(part: Part, mask: Mask, at: Pixel) -> Site {
-  air = nearby.map(offset => at.moved(offset.x, offset.y)).filter(pixel => not mask.is_solid(pixel))
-  if air.any(pixel => is_in_notch(mask, pixel)) { return :sharp_corner }
+  if boundary_near(part, mask.grid, at).has_sharp_inside_corner() { return :sharp_corner }
   if part.loads.first_where(load => is_near_place(mask, load.place, at)) is some(load) {
     return :load(load.line)
   }
@@ -94,16 +101,11 @@ fn site_of(part: Part, mask: Mask, at: Pixel) -> Site {
     return :support(support.line)
   }
 
-  if air.is_empty() { return :interior }
+  if nearby.all(offset => mask.is_solid(at.moved(offset.x, offset.y))) { return :interior }
 
   hole =
     part.shapes.last_where(shape => not shape.is_solid and is_near_outline(mask.grid, shape, at))
   if hole is some(shape) { :hole(shape.line) } else { :edge }
-}
-
-// Air by a straight edge has under half plastic around it, and air in a square corner has 70%.
-fn is_in_notch(mask: Mask, air: Pixel) -> Bool {
-  100 * nearby.count(offset => mask.is_solid(air.moved(offset.x, offset.y))) > 58 * nearby.size
 }
 
 fn is_near_place(mask: Mask, place: Place, at: Pixel) -> Bool {
