@@ -94,22 +94,137 @@ fn bracket(shapes: Str) -> Text {
   "{shapes}\nhold along 0,80 40,80\nload 0,-20 along 150,0 150,20"
 }
 
-test "round isn't called sharp, and sharp is" with scenarios {
-  (text, row) = each(
-    (rail("hole circle 225,30 3"), "1  6.42    4.9  225.0,33.0  tension  hole on line 2"),
-    (rail("hole rect 222,27 228,33"), "1  6.88    5.3  225.0,33.0  tension  sharp inside corner"),
-    (
-      bracket("solid polygon 0,0 150,0 150,20 40,20 round 1 40,80 0,80"),
-      "1  14.23   11.3  40.5,20.0  tension  edge",
-    ),
-    (
-      bracket("solid polygon 0,0 150,0 150,20 57,20 40,30 40,80 0,80"),
-      "1  9.22    7.5  56.8,20.0  tension  sharp inside corner",
-    ),
-  )
+fn expect_list(text: Str, options: Str, list: Str) {
   with_part(text, () => {
-    printed = run_command("part -o out --spots 1").stdout
-    expect printed.lines()[4] == row
-    expect printed.contains("Try rounding it.") == row.ends_with("sharp inside corner")
+    expect run_command("part -o out {options}")
+      == CommandResult { exit_code: 0, stdout: "{list}\n" }
+    expect read_file("out/hot-spots.txt") == "{list}\n"
+
+    // A remark has no columns, and a row's last one is the spot's name.
+    page = saved("sheet.svg").utf8_lossy().replace("&#39;", "'")
+    for line in list.lines()[4..] {
+      if line.split_text("  ").last() is some(words) { expect page.contains("{words}</text>") }
+    }
   })
+}
+
+test "a dowel hole is called a hole, with a warning" with scenarios {
+  text = rail("hole circle 225,30 3")
+  expect_list(
+    text,
+    "--spots 1",
+    """
+      Untitled part
+      6 mm polycarbonate, which moves by up to 0.47 mm
+
+      #   MPa  bands  at (mm)     kind     where
+      1  6.42    4.9  225.0,33.0  tension  hole on line 2
+
+      The grid is too coarse for the curve at #1, so the stress there may be far off.
+      """,
+  )
+}
+
+test "one warning names each spot on a tight curve" with scenarios {
+  text = rail("hole circle 150,30 3\nhole circle 300,30 5")
+  expect_list(
+    text,
+    "--spots 2",
+    """
+      Untitled part
+      6 mm polycarbonate, which moves by up to 0.47 mm
+
+      #   MPa  bands  at (mm)     kind     where
+      1  7.36    5.0  299.6,34.9  tension  hole on line 3
+      2  6.42    4.9  150.0,33.0  tension  hole on line 2
+
+      The grid is too coarse for the curve at #1, #2, so the stress there may be far off.
+      """,
+  )
+}
+
+test "with enough cells, a hole needs no warning" with scenarios {
+  text = rail("hole circle 225,30 4")
+  expect_list(
+    text,
+    "--spots 1 --cells 400",
+    """
+      Untitled part
+      6 mm polycarbonate, which moves by up to 0.47 mm
+
+      #   MPa  bands  at (mm)     kind     where
+      1  7.57    6.3  224.9,25.9  tension  hole on line 2
+      """,
+  )
+}
+
+test "a square hole is sharp" with scenarios {
+  text = rail("hole rect 222,27 228,33")
+  expect_list(
+    text,
+    "--spots 1",
+    """
+      Untitled part
+      6 mm polycarbonate, which moves by up to 0.47 mm
+
+      #   MPa  bands  at (mm)     kind     where
+      1  6.88    5.3  225.0,33.0  tension  sharp inside corner
+
+      A sharp corner's stress keeps rising as the grid gets finer. Try rounding it.
+      """,
+  )
+}
+
+test "a small fillet is an edge, with a warning" with scenarios {
+  text = bracket("solid polygon 0,0 150,0 150,20 40,20 round 1 40,80 0,80")
+  expect_list(
+    text,
+    "--spots 1",
+    """
+      Untitled part
+      6 mm polycarbonate, which moves by up to 1.53 mm
+
+      #    MPa  bands  at (mm)    kind     where
+      1  14.23   11.3  40.5,20.0  tension  edge
+
+      The grid is too coarse for the curve at #1, so the stress there may be far off.
+      """,
+  )
+}
+
+test "a brace's 150 degree corner is sharp" with scenarios {
+  text = bracket("solid polygon 0,0 150,0 150,20 57,20 40,30 40,80 0,80")
+  expect_list(
+    text,
+    "--spots 1",
+    """
+      Untitled part
+      6 mm polycarbonate, which moves by up to 1.21 mm
+
+      #   MPa  bands  at (mm)    kind     where
+      1  9.22    7.5  56.8,20.0  tension  sharp inside corner
+
+      A sharp corner's stress keeps rising as the grid gets finer. Try rounding it.
+      """,
+  )
+}
+
+test "the warning follows the remark on sharp corners" with scenarios {
+  text = bracket("solid rect 0,0 150,20\nsolid rect 0,0 40,80\nhole circle 70,16 1")
+  expect_list(
+    text,
+    "--spots 2",
+    """
+      Untitled part
+      6 mm polycarbonate, which moves by up to 1.54 mm
+
+      #    MPa  bands  at (mm)    kind     where
+      1  14.76   11.0  40.9,19.9  tension  sharp inside corner
+      2   7.07    5.5  70.0,17.0  tension  hole on line 3
+
+      A sharp corner's stress keeps rising as the grid gets finer. Try rounding it.
+
+      The grid is too coarse for the curve at #2, so the stress there may be far off.
+      """,
+  )
 }
