@@ -1,5 +1,9 @@
+import arrays
 import vectors { vec2 }
+import ./description
+import ./elasticity
 import ./grid { Pixel }
+import ./outline { Point, direction }
 import ./ranking { Peak }
 
 fn report_of(movement_mm: F64, spots: List<HotSpot>) -> Report {
@@ -46,4 +50,59 @@ test "an empty list says why" {
 test "a part that bends by over a tenth of its length gets a warning" {
   expect report_of(8.1, []).text().contains("bends too far")
   expect not report_of(7.9, []).text().contains("bends too far")
+}
+
+// An arc that runs counterclockwise between two angles, in degrees.
+data Curve { center: Point, radius: F64, from: Int, to: Int }
+
+fn Curve.is_within(self, distance: F64, point: Point) -> Bool {
+  for tenths in 10 * @from..=10 * @to {
+    on_curve = @center + direction((F64(tenths) / 10.0).to_radians()) * @radius
+    if (on_curve - point).length() <= distance + 1e-5 { return true }
+  }
+
+  false
+}
+
+type Halves = Int where 1 <= it <= 20
+type FewCells = Int where 10 <= it <= 30
+
+test "the warning names just the spots near a tight inward curve" (
+  radii: [Halves; 4],
+  cells: FewCells,
+) {
+  [fillet, hole, notch, boss] = arrays.map(radii, halves => F64(halves) / 2.0)
+
+  // The top half of the hole is filled in again, and the boss curves outward.
+  described = description.parse("""
+    solid polygon 0,0 60,0 60,25 20,25 round {fillet} 20,50 0,50
+    hole circle 40,15 {hole}
+    solid rect 30,15 50,25
+    hole circle 0,30 {notch}
+    solid circle 20,0 {boss}
+    hold along 0,50 20,50
+    load 0,-40 along 60,0 60,25
+    """)
+  curves = [
+    Curve { center: vec2(20.0 + fillet, 25.0 + fillet), radius: fillet, from: 180, to: 270 },
+    Curve { center: vec2(40.0, 15.0), radius: hole, from: 180, to: 360 },
+    Curve { center: vec2(0.0, 30.0), radius: notch, from: -90, to: 90 },
+  ]
+
+  solution = elasticity.solve(described, cells)
+  area = solution.mask.grid
+  spots = hot_spots.find(described, solution, 20, 1.0)
+  cell_mm = 60.0 / F64(cells)
+  tight = curves.filter(curve => curve.radius * F64(cells) < 3.0 * 60.0)
+  var numbers = List<Text>()
+  for index, spot in spots {
+    if tight.any(curve => curve.is_within(2.0 * cell_mm, area.corner_mm(spot.peak.at))) {
+      numbers.push("#{index + 1}")
+    }
+  }
+
+  findings = Report { part: described, grid: area, movement_mm: 0.0, spots }
+  warnings = findings.remarks().filter(remark => remark.contains("too coarse"))
+  expect warnings.size == min(numbers.size, 1)
+  expect warnings.all(warning => warning.contains("the curve at {numbers.join(", ")}, so"))
 }
