@@ -9,6 +9,7 @@
 6. A mistake in a description is pointed out, and no picture is made from it.
 7. A part with no sharp inside corner is never said to have one, on any grid.
 8. A spot at a sharp inside corner is named as one.
+9. A spot on a curve that's too tight for the grid always comes with the warning.
 
 ## Other rules
 - A cut parts the plastic however thin it is, and takes at least a pixel of it. Shapes that meet only at a corner aren't joined.
@@ -18,7 +19,7 @@
 - A support pulls as well as pushes, so a foot never lifts off the floor.
 - The part has no weight of its own, and never yields, buckles or touches itself. The list warns if it moves by over a tenth of its length.
 - A hot spot has the highest stress within three cells, at least 0.01 MPa, and at least 1% of the worst. So the list may be short or empty. A sharp corner's spot can be a cell away from the corner.
-- A spot's distance from a corner is measured from its listed position, through air or plastic, and exactly two cells is within two. A sharp corner names a spot even if a load or a support is there too.
+- A spot's distance from a corner or a curve is measured from its listed position, through air or plastic, and exactly two cells is within two. A sharp corner names a spot even if a load or a support is there too. The warning about a curve comes whatever the spot is named.
 - Where shapes touch at just a point, that's a sharp inside corner if all the plastic around it adds up to more than the air. So a disk that rests on a rail makes one, and two squares that share a corner don't.
 - Edges within a billionth of a millimeter are one edge. In naming spots, a radius that's above 0 and under a ten-millionth of a millimeter counts as that much.
  go up to 100,000 mm, forces to 10,000,000 N, and the thickness from 0.01 to 1,000 mm. A part is at least 0.01 mm across.

@@ -59,8 +59,9 @@ Proved:
 
 Only tested:
 - With no load, every pixel of both pictures is exactly black, with either kind of filter.
-- The stresses match the textbook: within 2% for a pulled bar, a cantilever and a squeezed disk, and within 4% at the edge of a hole. A beam shows the right number of bands.
-- Which spots are at sharp inside corners.
+- The stresses match the textbook: within 2% for a pulled bar, a cantilever and a squeezed disk, and within 4% at the edge of a hole with a radius of six cells or more. A beam shows the right number of bands.
+- A hole or a fillet needs a radius of at least three cells. Holes that were tried were within 5% at three cells, and up to a third too low at one. The list and the sheet warn of each spot that's within two cells of an inward curve whose radius is under three. More cells help, so raise `--cells`.
+- Which spots are at sharp inside corners, and which get that warning.
 - The colors, the messages about mistakes, and the sheet.
 
 Checked on every run: the supports balance the loads to within 1%, or the part is refused.

@@ -43,6 +43,15 @@ fn is_plastic(shapes: [Shape], point: Point) -> Bool {
   shapes.last_where(shape => shape.outline.encloses(point)) is some(top) and top.is_solid
 }
 
+// With the plastic on its left, the edge of a round hole or a fillet turns right.
+pub fn Boundary.has_inward_curve_under(self, radius: F64) -> Bool {
+  @stretches.any(stretch => {
+    stretch.curvature < 0.0
+      and stretch.radius() < radius - same_place_mm
+      and stretch.distance_to(@center) <= @reach
+  })
+}
+
 pub fn Boundary.has_sharp_inside_corner(self) -> Bool {
   @stretches.any(stretch => {
     (stretch.from - @center).length() <= @reach and is_sharp_inside(@wedges_of_air(stretch.from))

@@ -78,3 +78,28 @@ test "shapes that touch at a point are sharp only if there's more plastic than a
   expect is_sharp(each("solid polygon 50,20 60,40 40,40", "solid circle 50,25 5"))
   expect not is_sharp("hole rect 40,10 50,19\nhole rect 50,19 60,30")
 }
+
+fn is_tight(shapes: Str) -> Bool { on_rail(shapes).has_inward_curve_under(3.0) }
+
+test "a curve is tight if its radius is under the limit, however small it is" {
+  radius = each("2.999", "0.001", "1e-9", "1e-300")
+  expect is_tight("hole circle 51.5,19.5 {radius}")
+  expect is_tight("hole rect 50,19.5 60,30 round {radius}")
+  expect not is_tight("hole circle 50,18.5 {each(0, 3)}")
+}
+
+test "a tight curve counts as far away as the limit" {
+  expect is_tight("hole circle 50,17 1") and not is_tight("hole circle 50,16.999 1")
+}
+
+test "a curve doesn't count where it's outward, covered, cut away or straight" {
+  expect not is_tight(
+    each(
+      "solid circle 50,20 1",
+      "hole circle 50,17 2\nsolid rect 40,17 60,20",
+      "hole circle 50,18 1\nhole rect 40,10 60,19",
+      "hole circle 50,21 1",
+      "hole polygon 40,19 50,19 round 1 60,19 50,30",
+    )
+  )
+}

@@ -15,7 +15,7 @@ pub type Site = sharp_corner | load(Int) | support(Int) | hole(Int) | edge | int
 
 pub type Kind = tension | compression | shear
 
-pub data HotSpot { peak: Peak, bands: F64, kind: Kind, site: Site }
+pub data HotSpot { peak: Peak, bands: F64, kind: Kind, site: Site, is_on_tight_curve: Bool }
 
 pub fn find(part: Part, solution: Solution, count: Int, apart_mm: F64) -> List<HotSpot> {
   require count >= 1, apart_mm > 0.0
@@ -31,6 +31,7 @@ pub fn find(part: Part, solution: Solution, count: Int, apart_mm: F64) -> List<H
       bands: solution.band_count(stress),
       kind: kind_of(stress),
       site: site_of(part, solution.mask, peak.at),
+      is_on_tight_curve: is_on_tight_curve(part, area, peak.at),
     }
   })
 }
@@ -89,6 +90,13 @@ const reach_cells = 2.0
 
 fn boundary_near(part: Part, area: Grid, at: Pixel) -> Boundary {
   Boundary.around(part.shapes, area.corner_mm(at), reach_cells * area.cell_mm())
+}
+
+// The grid can't follow a curve with a smaller radius, and may get its stress a third too low.
+const least_radius_cells = 3.0
+
+fn is_on_tight_curve(part: Part, area: Grid, at: Pixel) -> Bool {
+  boundary_near(part, area, at).has_inward_curve_under(least_radius_cells * area.cell_mm())
 }
 
 fn site_of(part: Part, mask: Mask, at: Pixel) -> Site {

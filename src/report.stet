@@ -23,6 +23,18 @@ pub fn Report.remarks(self) -> List<Text> {
     remarks.push("A sharp corner's stress keeps rising as the grid gets finer. Try rounding it.")
   }
 
+  var on_tight_curves = List<Text>()
+  for index, spot in @spots {
+    if spot.is_on_tight_curve { on_tight_curves.push("#{index + 1}") }
+  }
+
+  if not on_tight_curves.is_empty() {
+    numbers = on_tight_curves.join(", ")
+    remarks.push(
+      "The grid is too coarse for the curve at {numbers}, so the stress there may be far off."
+    )
+  }
+
   if @movement_mm > @grid.part_length_mm() / 10.0 {
     remarks.push("The part bends too far for these numbers to be trusted. Try a lighter load.")
   }

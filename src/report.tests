@@ -21,6 +21,7 @@ test "the list has a row for each spot" {
     bands: 10.58,
     kind: :tension,
     site: :sharp_corner,
+    is_on_tight_curve: false,
   }
 
   foot = HotSpot {
@@ -28,6 +29,7 @@ test "the list has a row for each spot" {
     bands: 2.0,
     kind: :compression,
     site: :support(4),
+    is_on_tight_curve: false,
   }
 
   expect report_of(0.5, [corner, foot]).text() == """
@@ -50,6 +52,23 @@ test "an empty list says why" {
 test "a part that bends by over a tenth of its length gets a warning" {
   expect report_of(8.1, []).text().contains("bends too far")
   expect not report_of(7.9, []).text().contains("bends too far")
+}
+
+test "one warning about curves comes between the remarks on corners and on bending" {
+  tight = HotSpot {
+    peak: Peak { at: Pixel { x: 40, y: 36 }, stress: 3.0 },
+    bands: 2.0,
+    kind: :tension,
+    site: :sharp_corner,
+    is_on_tight_curve: true,
+  }
+
+  expect report_of(9.0, [tight, HotSpot { ..tight, is_on_tight_curve: false }, tight]).remarks()
+    == [
+      "A sharp corner's stress keeps rising as the grid gets finer. Try rounding it.",
+      "The grid is too coarse for the curve at #1, #3, so the stress there may be far off.",
+      "The part bends too far for these numbers to be trusted. Try a lighter load.",
+    ]
 }
 
 // An arc that runs counterclockwise between two angles, in degrees.

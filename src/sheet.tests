@@ -16,6 +16,7 @@ test "a hot spot is ringed where it is, and listed" {
     bands: 6.0,
     kind: :tension,
     site: :edge,
+    is_on_tight_curve: false,
   }
 
   page = page_of("", [spot])
