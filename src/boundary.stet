@@ -71,21 +71,27 @@ fn is_sharp_inside(wedges_of_air: [F64]) -> Bool {
 
 // A stretch as it's seen from one of its ends. Going counterclockwise around that point, air starts
 // at a stretch that arrives there, and stops at one that leaves.
-data Spoke { bearing: F64, arrives: Bool }
+data Spoke { bearing: F64, veer: F64, arrives: Bool }
 
 // A bearing is taken this far along, so that curves which set off together are in their true order.
+// `veer` is how far the stretch has turned by then.
 const hair_mm = 10.0 * same_place_mm
+
+fn Spoke.new(outward: Side, arrives: Bool) -> Spoke {
+  heading = outward.heading_at(hair_mm)
+  Spoke { bearing: heading.y.atan2(heading.x), veer: outward.curvature * hair_mm, arrives }
+}
 
 // Returns the angle of each wedge of air that has its tip at the point.
 fn Boundary.wedges_of_air(self, point: Point) -> List<F64> {
   var spokes = List<Spoke>()
   for stretch in @stretches {
     if (stretch.from - point).length() <= same_place_mm {
-      spokes.push(Spoke { bearing: bearing(stretch), arrives: false })
+      spokes.push(Spoke(stretch, arrives: false))
     }
 
     if (stretch.to - point).length() <= same_place_mm {
-      spokes.push(Spoke { bearing: bearing(stretch.reversed()), arrives: true })
+      spokes.push(Spoke(stretch.reversed(), arrives: true))
     }
   }
 
@@ -93,13 +99,10 @@ fn Boundary.wedges_of_air(self, point: Point) -> List<F64> {
   var wedges = List<F64>()
   for index, spoke in spokes {
     next = spokes.get(index + 1) else Spoke { ..spokes[0], bearing: spokes[0].bearing + tau }
-    if spoke.arrives and not next.arrives { wedges.push(next.bearing - spoke.bearing) }
+    if spoke.arrives and not next.arrives {
+      wedges.push((next.bearing - next.veer) - (spoke.bearing - spoke.veer))
+    }
   }
 
   wedges
-}
-
-fn bearing(stretch: Side) -> F64 {
-  heading = stretch.heading_at(hair_mm)
-  heading.y.atan2(heading.x)
 }

@@ -103,3 +103,7 @@ test "a curve doesn't count where it's outward, covered, cut away or straight" {
     )
   )
 }
+
+test "a small hole's curve doesn't tip an even split of plastic and air" {
+  expect not is_sharp("solid circle 50,25 5\nhole circle 50.01,20 0.01")
+}
