@@ -67,6 +67,9 @@ pub fn Side.angle_seen_from(self, point: Point) -> F64 {
 // Returns where two sides cross or touch, and the ends of any stretch that they share. A point may
 // be given more than once.
 pub fn meetings(a: Side, b: Side) -> List<Point> {
+  // Most pairs are too far apart to need the slower work below.
+  if (a.from - b.from).length() > a.length + b.length + 2.0 * same_place_mm { return [] }
+
   var points = match (a.is_straight(), b.is_straight()) {
     (true, true) => line_and_line(a, b)
     (true, false) => line_and_circle(a, b)
