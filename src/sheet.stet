@@ -2,6 +2,7 @@
 import codec
 import markup
 import vectors { vec2 }
+import unicode/wrapping
 import ./contact { Contact }
 import ./grid { Pixel }
 import ./mask { Mask }
@@ -17,6 +18,7 @@ const figure_size = 900.0
 const figure_top_center = vec2(530.0, 170.0)
 const panel_left = 1080
 const row_height = 56
+const remark_columns = 150.0
 
 pub fn svg(findings: Report, mask: Mask, fringes: Picture) -> Text {
   figure = Figure { mask, scale: figure_size / F64(max(fringes.width, fringes.height)) }
@@ -26,6 +28,7 @@ pub fn svg(findings: Report, mask: Mask, fringes: Picture) -> Text {
     F64(list_top + row_height * findings.spots.size + 10),
   )
   remarks = findings.remarks()
+    .flat_map(remark => wrapping.at_spaces(remark, remark_columns, word => F64(word.size)))
   height = (bottom + 26.0 * F64(remarks.size) + 10.0).ceil()
 
   var items: List<Html> = [figure.image(fringes), figure.edges(), color_key(findings.part)]

@@ -24,6 +24,20 @@ test "a hot spot is ringed where it is, and listed" {
   expect page.contains(">7.00 MPa, tension<") and page.contains(">6.0 bands, edge<")
 }
 
+test "a warning about many spots is wrapped, so that it stays on the page" {
+  spot = HotSpot {
+    peak: Peak { at: Pixel { x: 20, y: 16 }, stress: 7.0 },
+    bands: 6.0,
+    kind: :tension,
+    site: :hole(2),
+    is_on_tight_curve: true,
+  }
+
+  page = page_of("", List.filled(30, spot))
+  expect page.contains("#23, #24,</text>") and page.contains(">#25, #26,")
+  expect page.contains("#30, so the stress there may be far off.</text>")
+}
+
 test "a load shows its size, and a load of nothing has no arrow" {
   page = page_of("load 30,-40 at 40,24\nload 0,0 at 0,24\nhold at 0,0", [])
   expect page.contains(">50 N<") and page.count("<line") == 1 and page.count("<polygon") == 2
