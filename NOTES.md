@@ -22,5 +22,5 @@
 - A spot's distance from a corner or a curve is measured from its listed position, through air or plastic, and exactly two cells is within two. A sharp corner names a spot even if a load or a support is there too. The warning about a curve comes whatever the spot is named.
 - Where shapes touch at just a point, that's a sharp inside corner if all the plastic around it adds up to more than the air. So a disk that rests on a rail makes one, and two squares that share a corner don't.
 - Edges within a billionth of a millimeter are one edge. In naming spots, a radius that's above 0 and under a ten-millionth of a millimeter counts as that much.
- go up to 100,000 mm, forces to 10,000,000 N, and the thickness from 0.01 to 1,000 mm. A part is at least 0.01 mm across.
+- Coordinates and radii go up to 100,000 mm, forces to 10,000,000 N, and the thickness from 0.01 to 1,000 mm. A part is at least 0.01 mm across.
 - A refused part leaves the output folder as it was. Otherwise the four files are replaced one at a time, and never if one of them is the description.
