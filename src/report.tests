@@ -1,4 +1,3 @@
-import arrays
 import vectors { vec2 }
 import ./description
 import ./elasticity
@@ -90,7 +89,7 @@ test "the warning names just the spots near a tight inward curve" (
   radii: [Halves; 4],
   cells: FewCells,
 ) {
-  [fillet, hole, notch, boss] = arrays.map(radii, halves => F64(halves) / 2.0)
+  [fillet, hole, notch, boss] = radii.map(halves => F64(halves) / 2.0) else panic("there are four")
 
   // The top half of the hole is filled in again, and the boss curves outward.
   described = description.parse("""
