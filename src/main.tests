@@ -228,3 +228,82 @@ test "the warning follows the remark on sharp corners" with scenarios {
       """,
   )
 }
+
+test "a scooped bar is worst at the scoop, and not at its loaded end" with scenarios {
+  text = """
+    solid rect 0,0 220,65
+    hole circle 103,363 300
+    hold x along 0,0 0,65
+    hold y at 0,0
+    load 100,0 along 220,0 220,65
+    """
+  expect_list(
+    text,
+    "--spots 1",
+    """
+      Untitled part
+      6 mm polycarbonate, which moves by up to 0.02 mm
+
+      #   MPa  bands  at (mm)     kind     where
+      1  0.31    0.3  102.7,62.9  tension  hole on line 2
+      """,
+  )
+}
+
+test "an even bar that's 5% under the least stress has no hot spots" with scenarios {
+  (sheet_of, options, text) = each(
+    (
+      "6 mm polycarbonate",
+      "",
+      "solid rect 0,0 220,65\nhold x along 0,0 0,65\nhold y at 0,0\nload 3.705,0 along 220,0 220,65",
+    ),
+    (
+      "6 mm polycarbonate",
+      "",
+      "solid rect 0,0 320,50\nhold y along 0,0 320,0\nhold x at 0,0\nload 0,-18.24 along 0,50 320,50",
+    ),
+    (
+      "6 mm polycarbonate",
+      "",
+      "solid rect 0,0 55,290\nhold y along -20,0 80,0\nhold x at 0,0\nload 0,-3.135 along 80,290 -20,290",
+    ),
+    (
+      "6 mm polycarbonate",
+      "--cells 100",
+      "solid rect 0,0 450,60\nhold x along 0,0 0,60\nhold y at 0,30\nload 3.42,0 along 450,0 450,60",
+    ),
+    (
+      "3 mm epoxy",
+      "",
+      """
+        material epoxy
+        thickness 3
+        solid rect -100,10 290,30
+        hold x along 290,10 290,30
+        hold y at 290,20
+        load -0.57,0 along -100,10 -100,30
+        """,
+    ),
+  )
+  expect_list(text, options, """
+    Untitled part
+    {sheet_of}, which moves by up to 0.00 mm
+
+    No hot spots: there's no stress to speak of.
+    """)
+}
+
+test "a point load and a pin are hot spots" with scenarios {
+  expect_list(
+    "solid rect 0,0 150,40\nhold at 10,0\nhold y at 140,0\nload 0,-40 at 60.3,40",
+    "--spots 2",
+    """
+      Untitled part
+      6 mm polycarbonate, which moves by up to 0.04 mm
+
+      #   MPa  bands  at (mm)    kind         where
+      1  6.41    1.7  60.3,39.9  compression  load on line 4
+      2  3.06    0.5  9.9,0.0    compression  support on line 2
+      """,
+  )
+}
