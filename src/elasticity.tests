@@ -1,5 +1,6 @@
 // The expected values come from Timoshenko's Theory of Elasticity and Peterson's charts.
 import math { pi }
+import random
 import ./description
 
 fn solved(text: Str, cells: Cells) -> Solution { solve(description.parse(text), cells) }
@@ -38,6 +39,71 @@ test "a pulled bar has force over area, and stretches by Hooke's law" {
 
   expect percent_off(bar.band_count(bar.stress_near(40.0, 0.0)), 5.0) < 0.1
   expect percent_off(bar.largest_movement_mm(), 7.0 * 80.0 / 2400.0) < 0.5
+}
+
+// How far the worst pixel is from an even stress, either as it's listed or by its bands.
+fn Solution.percent_uneven(self, expected: F64) -> F64 {
+  bands = expected * @thickness / @material.fringe_value
+  var worst = 0.0
+  for index in 0..@mask.grid.size() {
+    pixel = @mask.grid.pixel(index)
+    if not @mask.is_solid(pixel) { continue }
+
+    stress = @stress(pixel)
+    worst = max(worst, percent_off(stress.von_mises(), expected))
+    worst = max(worst, percent_off(@band_count(stress), bands))
+  }
+
+  worst
+}
+
+// A bar runs from `corner` along `heading`, and its depth is to the left.
+data Bar { corner: Point, heading: Point, length: F64, depth: F64 }
+
+fn pair(point: Point) -> Text { "{point.x},{point.y}" }
+
+fn Bar.at(self, along: F64, across: F64) -> Text {
+  pair(@corner + vec2(along, across).rotate(@heading))
+}
+
+fn Bar.line_across(self, along: F64, overshoot: F64) -> Text {
+  "along {@at(along, -overshoot)} {@at(along, @depth + overshoot)}"
+}
+
+// The force that gives this stress, in the default thickness.
+fn Bar.force(self, stress: F64) -> Text { pair(@heading * (stress * @depth * 6.0)) }
+
+fn between(edit rng: random.Rng, low: F64, high: F64) -> F64 { low + (high - low) * rng.float() }
+
+test "a level or upright bar on rollers has force over area in every pixel" (seed: u64) {
+  var rng = random.new(seed)
+  cells = 4 + rng.below(9)
+  cell_mm = between(edit rng, 0.1, 30.0)
+  var sides = [F64(cells) * cell_mm, between(edit rng, 4.0, F64(cells)) * cell_mm]
+  rng.shuffle(edit sides)
+  bar = Bar {
+    corner: vec2(between(edit rng, -999.0, 999.0), between(edit rng, -999.0, 999.0)),
+    heading: [vec2(1.0, 0.0), vec2(0.0, 1.0), vec2(-1.0, 0.0), vec2(0.0, -1.0)][rng.below(4)],
+    length: sides[0],
+    depth: sides[1],
+  }
+
+  (lengthwise, sideways) = if bar.heading.y == 0.0 { ("x", "y") } else { ("y", "x") }
+  overshoot = F64(rng.below(2)) * between(edit rng, 0.0, 3.0 * cell_mm)
+  text = """
+    material {Material.all[rng.below(3)].name}
+    solid rect {bar.at(0.0, 0.0)} {bar.at(bar.length, bar.depth)}
+    hold {lengthwise} {bar.line_across(0.0, overshoot)}
+    hold {sideways} at {bar.at(0.0, bar.depth * F64(rng.below(3)) / 2.0)}
+    load {bar.force([5.0, -5.0][rng.below(2)])} {bar.line_across(bar.length, overshoot)}
+    """
+  expect solved(text, cells).percent_uneven(5.0) < 1.5
+
+  // A larger sheet that's cut away moves the grid, so that no side is on the border of a pixel.
+  spare = List.filled_by(4, _ => between(edit rng, 0.0, cell_mm))
+  sheet =
+    "rect {bar.at(-spare[0], -spare[1])} {bar.at(bar.length + spare[2], bar.depth + spare[3])}"
+  expect solved("solid {sheet}\nhole {sheet}\n{text}", cells + 2).percent_uneven(5.0) < 5.0
 }
 
 test "a cantilever bends as beam theory says" {

@@ -62,6 +62,22 @@ test "stress gathers at both sides of a hole" {
   }
 }
 
+test "a real hot spot at a load or a support is listed, however deep the bar is" {
+  depth = each(20.0, 20.14, 20.36, 21.0)
+  rollers = "hold x along 0,0 0,{depth}\nhold y at 0,10"
+  pull = "load 600,0 along 80,0 80,{depth}"
+  for (lines, site) in [
+    ("load 600,0 at 80,10\n{rollers}", Site.load(2)),
+    ("load 600,0 along 80,8 80,12\n{rollers}", :load(2)),
+    ("hold along 0,0 0,{depth}\n{pull}", :support(2)),
+    ("hold at 0,10\nhold y at 40,10\n{pull}", :support(2)),
+    ("hold x along 0,8 0,12\nhold y at 40,10\n{pull}", :support(2)),
+  ] {
+    worst = spots_of("solid rect 0,0 80,{depth}\n{lines}", 5.0)[0]
+    expect worst.site == site and worst.peak.stress > 1.4 * 100.0 / depth
+  }
+}
+
 test "with no load there are no hot spots" {
   expect spots_of("solid rect 0,0 80,10\nhold along 0,0 0,10", 6.0).is_empty()
 }
