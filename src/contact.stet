@@ -1,5 +1,6 @@
 // Finds where supports and loads touch the plastic.
 import vectors { vec2 }
+import ./footprint { Footprint, Share }
 import ./grid { Pixel }
 import ./mask { Mask }
 import ./outline { Axis, Point }
@@ -10,9 +11,16 @@ import ./part { Load, Place, Refusal, Support }
 // described as level stay level, and a part that can spin on them is seen to.
 pub data Contact { corner: Pixel, pixel: Pixel }
 
-pub data Hold { contact: Contact, stops_x: Bool, stops_y: Bool, is_point: Bool }
+fn Contact.share(self, weight: F64) -> Share {
+  Share { pixel: @pixel, at: @corner.point(), weight }
+}
 
-pub data Push { contact: Contact, force: Point }
+// A spring that ties the mean movement of its footprint to the ground.
+pub data Spring { footprint: Footprint, stiffness: F64 }
+
+pub data Hold { contact: Contact, stops_x: Bool, stops_y: Bool, spring: Spring }
+
+pub data Push { footprint: Footprint, force: Point }
 
 // How many pixels a point may miss by, since the grid blunts a sharp tip.
 const point_reach = 4
@@ -23,32 +31,31 @@ pub fn holds(mask: Mask, support: Support) -> List<Hold> {
     fail Refusal { line: support.line, reason: "this support doesn't touch the plastic" }
   }
 
+  // A line of springs gives about as much as one more pixel of plastic would. Any stiffer, and the
+  // steps of a slanted line would show up as false stress.
+  stiffness = if found.size == 1 { 100.0 } else { 1.0 }
   found.map(contact => Hold {
     contact,
     stops_x: support.stops_x,
     stops_y: support.stops_y,
-    is_point: found.size == 1,
+    spring: Spring { footprint: [contact.share(1.0)], stiffness },
   })
 }
 
 // Spreads the load evenly over the plastic that it touches.
-pub fn pushes(mask: Mask, load: Load) -> List<Push> {
+pub fn push(mask: Mask, load: Load) -> Push {
   found = touching(mask, load.place)
   if found.is_empty() {
     fail Refusal { line: load.line, reason: "this load doesn't touch the plastic" }
   }
 
   // A contact at the end of a run stands for only half a pixel of edge.
-  weights = List.filled_by(found.size, i => {
+  shares = List.filled_by(found.size, i => {
     is_inner = 0 < i < found.size - 1 and steps_apart(found[i - 1].corner, found[i + 1].corner) == 2
-    if is_inner { 2 } else { 1 }
+    found[i].share(if is_inner { 1.0 } else { 0.5 })
   })
 
-  total = F64(weights.sum())
-  List.filled_by(found.size, i => Push {
-    contact: found[i],
-    force: load.force * (F64(weights[i]) / total),
-  })
+  Push { footprint: footprint.normalized(shares), force: load.force }
 }
 
 fn steps_apart(a: Pixel, b: Pixel) -> Int { max((a.x - b.x).abs(), (a.y - b.y).abs()) }

@@ -3,32 +3,33 @@ import ./description
 // A pixel is 1 mm, and the margin is 16 pixels.
 const arch = "solid rect 0,0 80,40\nhole rect 10,0 70,30"
 
-fn pushes_of(place: Str) -> List<Push> {
+fn push_of(place: Str) -> Push {
   described = description.parse("{arch}\nload 0,-100 {place}")
-  pushes(Mask(described.shapes, 10), described.loads[0])
+  push(Mask(described.shapes, 10), described.loads[0])
 }
 
 test "a point on the part's far corner touches it" {
-  contact = Contact { corner: Pixel { x: 96, y: 56 }, pixel: Pixel { x: 95, y: 55 } }
-  expect pushes_of(each("at 80,40", "along 80,40 80,40"))
-    == [Push { contact, force: vec2(0.0, -100.0) }]
+  share = Share { pixel: Pixel { x: 95, y: 55 }, at: vec2(96.0, 56.0), weight: 1.0 }
+  expect push_of(each("at 80,40", "along 80,40 80,40"))
+    == Push { footprint: [share], force: vec2(0.0, -100.0) }
 }
 
 test "a line bears only on the plastic that it meets" {
-  found = pushes_of("along 100000,0 -100000,0")
+  found = push_of("along 100000,0 -100000,0").footprint
   foot: List<F64> = [-2.5] + List.filled(9, -5.0) + [-2.5]
-  expect found.map(push => push.force.y) == foot + foot
-  expect found.all(push => push.contact.corner.y == 16 and not (26 < push.contact.corner.x < 86))
+  expect found.map(share => -100.0 * share.weight) == foot + foot
+  expect found.all(share => share.at.y == 16.0 and not (26.0 < share.at.x < 86.0))
 }
 
 test "none of a load is lost" (x: i8, y: i8) {
-  total = pushes_of("along 5,35 {x},{y}").sum(push => push.force.y)
+  found = push_of("along 5,35 {x},{y}")
+  total = found.footprint.sum(share => found.force.y * share.weight)
   expect (total + 100.0).abs() < 1e-9
 }
 
 test "a load or a support in the air is refused" {
   place = each("at 40,10", "at 900,900", "along 20,0 60,0", "along 0,42 80,42")
-  expect pushes_of(place) fails Refusal {
+  expect push_of(place) fails Refusal {
     line: some(3),
     reason: "this load doesn't touch the plastic",
   }

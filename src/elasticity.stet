@@ -1,7 +1,8 @@
 // Solves how a part stretches under its loads, and gives the stress at each pixel.
 import vectors { vec2 }
-import ./contact { Contact, Hold, Push }
+import ./contact { Hold, Push }
 import ./element { PixelStiffness, Stress }
+import ./footprint { Share }
 import ./grid { Cells, Pixel }
 import ./mask { Mask, full_coverage }
 import ./mesh { Element, Mesh }
@@ -24,7 +25,7 @@ const too_slender = "the part is too slender, or too weakly held, to solve accur
 pub fn solve(part: Part, cells: Cells) -> Solution {
   mask = Mask(part.shapes, cells)
   holds = part.supports.flat_map(support => contact.holds(mask, support))
-  pushes = part.loads.flat_map(load => contact.pushes(mask, load))
+  pushes = part.loads.map(load => contact.push(mask, load))
   rigidity.check_held(mask, holds)
 
   mesh = Mesh(mask)
@@ -49,39 +50,52 @@ fn equations(mask: Mask, mesh: Mesh, material: Material, holds: [Hold], pushes: 
       system.matrices.push(stiffness.of_cell(bulks.map(bulk => F64(bulk) / F64(full_coverage))))
     }
 
-    system.blocks.push(block(cell, matrix))
+    system.blocks.push(block(cell, cell.nodes, matrix))
   }
 
   for hold in holds {
-    cell = touched(mesh, hold.contact)
-    system.blocks.push(block(cell, system.matrices.size))
-    system.matrices.push(element.springs(cell.locate(hold.contact.corner), spring_stiffness(hold)))
+    weights = node_weights(mesh, hold.spring.footprint)
+    system.blocks.push(
+      block(touched(mesh, hold.contact.pixel), weights.keys(), system.matrices.size)
+    )
+    system.matrices.push(element.springs(weights.values(), spring_stiffness(hold)))
   }
 
   for push in pushes {
-    cell = touched(mesh, push.contact)
-    for i, node in cell.nodes {
-      share = push.force * element.weight(i, cell.locate(push.contact.corner))
-      system.forces[2 * node] += share.x
-      system.forces[2 * node + 1] += share.y
+    for node, weight in node_weights(mesh, push.footprint) {
+      system.forces[2 * node] += push.force.x * weight
+      system.forces[2 * node + 1] += push.force.y * weight
     }
   }
 
   system
 }
 
-fn block(cell: Element, matrix: Int) -> Block {
-  Block { x: cell.corner.x, y: cell.corner.y, unknowns: cell.unknowns(), matrix }
+fn block(cell: Element, nodes: [Int], matrix: Int) -> Block {
+  unknowns = List.filled_by(2 * nodes.size, i => 2 * nodes[i / 2] + i % 2)
+  Block { x: cell.corner.x, y: cell.corner.y, unknowns, matrix }
 }
 
-fn touched(mesh: Mesh, contact: Contact) -> Element {
-  mesh.element_at(contact.pixel) else panic("a contact's pixel is plastic")
+fn touched(mesh: Mesh, pixel: Pixel) -> Element {
+  mesh.element_at(pixel) else panic("a force acts through plastic")
 }
 
-// A support is a stiff spring. A line of them gives about as much as one more pixel of plastic
-// would. Any stiffer, and the steps of a slanted line would show up as false stress.
+// Returns how much of each node's movement is felt over a footprint.
+fn node_weights(mesh: Mesh, shares: [Share]) -> Map<Int, F64> {
+  var weights = Map<Int, F64>()
+  for share in shares {
+    cell = touched(mesh, share.pixel)
+    for i, node in cell.nodes {
+      weights.get_or_insert(node, 0.0) += share.weight
+        * element.weight(i, share.at - cell.corner.point())
+    }
+  }
+
+  weights
+}
+
 fn spring_stiffness(hold: Hold) -> Point {
-  stiffness = if hold.is_point { 100.0 } else { 1.0 }
+  stiffness = hold.spring.stiffness
   vec2(if hold.stops_x { stiffness } else { 0.0 }, if hold.stops_y { stiffness } else { 0.0 })
 }
 
@@ -91,8 +105,9 @@ fn Solution.is_balanced(self, holds: [Hold], pushes: [Push]) -> Bool {
   var left_over = vec2(0.0, 0.0)
   for push in pushes { left_over += push.force }
   for hold in holds {
-    left_over -= @movement(touched(@mesh, hold.contact), hold.contact.corner)
-      .times(spring_stiffness(hold))
+    for node, weight in node_weights(@mesh, hold.spring.footprint) {
+      left_over -= @movements[node].times(spring_stiffness(hold)) * weight
+    }
   }
 
   left_over.length() <= 0.01 * pushes.sum(push => push.force.length()) + 1e-12

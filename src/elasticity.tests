@@ -156,7 +156,7 @@ test "an answer that leaves the loads unbalanced is noticed" {
   described = description.parse(pulled_bar)
   bar = solve(described, 10)
   holds = described.supports.flat_map(support => contact.holds(bar.mask, support))
-  pushes = contact.pushes(bar.mask, described.loads[0])
+  pushes = [contact.push(bar.mask, described.loads[0])]
   expect not Solution { ..bar, movements: bar.movements.map(moved => moved * 1.02) }.is_balanced(
     holds, pushes,
   )

@@ -10,7 +10,7 @@ import ./solver { Triangle }
 
 // The nodes go in rows of three from the bottom. Node n moves by unknown 2n in x and 2n + 1 in y.
 pub const node_count = 9
-pub const unknown_count = 2 * node_count
+const unknown_count = 2 * node_count
 
 pub data Stress { xx: F64, yy: F64, xy: F64 }
 
@@ -108,12 +108,12 @@ pub fn PixelStiffness.of_cell(self, plastic: [F64]) -> Triangle {
   total
 }
 
-// Returns the stiffness of springs that tie a point to the ground, one in x and one in y.
-pub fn springs(at: Point, stiffness: Point) -> Triangle {
-  var matrix = solver.zeros(unknown_count)
-  for i in 0..unknown_count {
+// Returns the stiffness of springs that tie a blend of nodes to the ground, one in x and one in y.
+pub fn springs(weights: [F64], stiffness: Point) -> Triangle {
+  var matrix = solver.zeros(2 * weights.size)
+  for i in 0..matrix.size {
     for j in i % 2..=i by 2 {
-      matrix[i][j] = stiffness.component(i % 2) * weight(i / 2, at) * weight(j / 2, at)
+      matrix[i][j] = stiffness.component(i % 2) * weights[i / 2] * weights[j / 2]
     }
   }
 

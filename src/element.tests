@@ -28,7 +28,8 @@ test "sliding and turning are free, and stretching costs by the area of plastic"
 }
 
 test "a spring resists only in its own direction" {
-  matrix = springs(vec2(2.0, 7.0), vec2(0.0, 10.0))
+  matrix =
+    springs(List.filled_by(node_count, node => weight(node, vec2(2.0, 7.0))), vec2(0.0, 10.0))
   expect (work(matrix, point => point) - 490.0).abs() < 1e-9
 }
 

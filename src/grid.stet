@@ -13,6 +13,8 @@ pub data Pixel { x: Int, y: Int }
 
 pub fn Pixel.moved(self, x: Int, y: Int) -> Pixel { Pixel { x: @x + x, y: @y + y } }
 
+pub fn Pixel.point(self) -> Point { vec2(F64(@x), F64(@y)) }
+
 pub fn Pixel.neighbors(self) -> [Pixel; 4] {
   [@moved(1, 0), @moved(0, 1), @moved(-1, 0), @moved(0, -1)]
 }

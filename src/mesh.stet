@@ -63,10 +63,6 @@ pub fn Mesh.bulks(self, mask: Mask, index: Int) -> List<Int> {
   })
 }
 
-pub fn Element.unknowns(self) -> List<Int> {
-  List.filled_by(element.unknown_count, i => 2 * @nodes[i / 2] + i % 2)
-}
-
 // Returns where a pixel's corner is within this element's cell.
 pub fn Element.locate(self, corner: Pixel) -> Point {
   vec2(F64(corner.x - @corner.x), F64(corner.y - @corner.y))
