@@ -1,7 +1,8 @@
 // Finds where supports and loads touch the plastic.
 import vectors { vec2 }
+import ./bearing { Bearing }
 import ./footprint { Footprint, Share }
-import ./grid { Pixel }
+import ./grid { Grid, Pixel }
 import ./mask { Mask }
 import ./outline { Axis, Point }
 import ./part { Load, Place, Refusal, Support }
@@ -11,8 +12,12 @@ import ./part { Load, Place, Refusal, Support }
 // described as level stay level, and a part that can spin on them is seen to.
 pub data Contact { corner: Pixel, pixel: Pixel }
 
-fn Contact.share(self, weight: F64) -> Share {
+pub fn Contact.share(self, weight: F64) -> Share {
   Share { pixel: @pixel, at: @corner.point(), weight }
+}
+
+pub fn Contact.steps_from(self, other: Contact) -> Int {
+  max((@corner.x - other.corner.x).abs(), (@corner.y - other.corner.y).abs())
 }
 
 // A spring that ties the mean movement of its footprint to the ground.
@@ -31,15 +36,35 @@ pub fn holds(mask: Mask, support: Support) -> List<Hold> {
     fail Refusal { line: support.line, reason: "this support doesn't touch the plastic" }
   }
 
-  // A line of springs gives about as much as one more pixel of plastic would. Any stiffer, and the
-  // steps of a slanted line would show up as false stress.
-  stiffness = if found.size == 1 { 100.0 } else { 1.0 }
-  found.map(contact => Hold {
-    contact,
+  springs = rollers(mask, support, found) else corner_springs(found)
+  List.filled_by(found.size, i => Hold {
+    contact: found[i],
     stops_x: support.stops_x,
     stops_y: support.stops_y,
-    spring: Spring { footprint: [contact.share(1.0)], stiffness },
+    spring: springs[i],
   })
+}
+
+// A line of these gives about as much as one more pixel of plastic would. Any stiffer, and the
+// steps of a slanted line would show up as false stress.
+fn corner_springs(found: [Contact]) -> List<Spring> {
+  stiffness = if found.size == 1 { 100.0 } else { 1.0 }
+  found.map(contact => Spring { footprint: [contact.share(1.0)], stiffness })
+}
+
+// Returns none unless the support is rollers along a whole side. Only those can leave the stress
+// even, since one that grips the side or stops partway along it has a real peak at its end.
+fn rollers(mask: Mask, support: Support, found: [Contact]) -> List<Spring>? {
+  line = try line_through(mask, support.place, found)
+  grips = if line.axis is :x { support.stops_x } else { support.stops_y }
+  (first, last) = line.steps()
+  stops_partway = [first - 2, last + 2].any(step => line.contact_at(mask, step) is not none)
+  if grips or stops_partway { none } else { Bearing(mask, line, found).rollers() }
+}
+
+// A line with just one contact acts as a point.
+fn line_through(mask: Mask, place: Place, found: [Contact]) -> Line? {
+  if found.size > 1 and place is :along(from, to) { Line(mask.grid, from, to) } else { none }
 }
 
 // Spreads the load evenly over the plastic that it touches.
@@ -49,21 +74,20 @@ pub fn push(mask: Mask, load: Load) -> Push {
     fail Refusal { line: load.line, reason: "this load doesn't touch the plastic" }
   }
 
-  // A contact at the end of a run stands for only half a pixel of edge.
-  shares = List.filled_by(found.size, i => {
-    is_inner = 0 < i < found.size - 1 and steps_apart(found[i - 1].corner, found[i + 1].corner) == 2
-    found[i].share(if is_inner { 1.0 } else { 0.5 })
-  })
+  var shares = List<Share>()
+  if line_through(mask, load.place, found) is some(line) {
+    shares = Bearing(mask, line, found).load()
+  }
 
+  // A point has no width, and nor has a line that only brushes past a tip.
+  if footprint.width(shares) < 0.5 { shares = found.map(contact => contact.share(1.0)) }
   Push { footprint: footprint.normalized(shares), force: load.force }
 }
-
-fn steps_apart(a: Pixel, b: Pixel) -> Int { max((a.x - b.x).abs(), (a.y - b.y).abs()) }
 
 pub fn touching(mask: Mask, place: Place) -> List<Contact> {
   match place {
     :at(point) => touching_point(mask, mask.grid.to_pixels(point))
-    :along(from, to) => touching_line(mask, mask.grid.to_pixels(from), mask.grid.to_pixels(to))
+    :along(from, to) => touching_line(mask, Line(mask.grid, from, to))
   }
 }
 
@@ -72,17 +96,15 @@ fn touching_point(mask: Mask, point: Point) -> List<Contact> {
 }
 
 // Walks a pixel at a time along the axis that the line mostly follows.
-fn touching_line(mask: Mask, start: Point, end: Point) -> List<Contact> {
-  axis: Axis = if (end - start).dominant_axis() == 0 { :x } else { :y }
-  (from, to) = (outline.with_axis_first(start, axis), outline.with_axis_first(end, axis))
-  (first, last) = (nearest_corner(from.min(to)).x, nearest_corner(from.max(to)).x)
-  if first == last { return touching_point(mask, start.mix(end, 0.5)) }
+fn touching_line(mask: Mask, line: Line) -> List<Contact> {
+  (first, last) = line.steps()
+  if first == last {
+    return touching_point(mask, outline.with_axis_first(line.from.mix(line.to, 0.5), line.axis))
+  }
 
   var found = List<Contact>()
   for step in max(first, 0)..=min(last, max(mask.grid.width, mask.grid.height)) {
-    across = from.y + (to.y - from.y) * (F64(step) - from.x) / (to.x - from.x)
-    point = outline.with_axis_first(vec2(F64(step), across), axis)
-    if contact_near(mask, point, 1) is some(contact) { found.push(contact) }
+    if line.contact_at(mask, step) is some(contact) { found.push(contact) }
   }
 
   found
@@ -111,4 +133,26 @@ fn contact_near(mask: Mask, point: Point, reach: Int) -> Contact? {
 
   nearest = try nearby.min_by(((_, distance)) => distance)
   Contact { corner, pixel: nearest.0 }
+}
+
+// A line in pixels, which mostly follows `axis`. Its ends have that axis first.
+pub type Line { pub readonly axis: Axis, from: Point, to: Point }
+
+fn Line.new(area: Grid, start_mm: Point, end_mm: Point) -> Line {
+  (start, end) = (area.to_pixels(start_mm), area.to_pixels(end_mm))
+  axis: Axis = if (end - start).dominant_axis() == 0 { :x } else { :y }
+  Line { axis, from: outline.with_axis_first(start, axis), to: outline.with_axis_first(end, axis) }
+}
+
+pub fn Line.slope(self) -> F64 { (@to.y - @from.y) / (@to.x - @from.x) }
+
+pub fn Line.point_at(self, step: F64) -> Point {
+  across = @from.y + (@to.y - @from.y) * (step - @from.x) / (@to.x - @from.x)
+  outline.with_axis_first(vec2(step, across), @axis)
+}
+
+fn Line.steps(self) -> (Int, Int) { (rounded(min(@from.x, @to.x)), rounded(max(@from.x, @to.x))) }
+
+fn Line.contact_at(self, mask: Mask, step: Int) -> Contact? {
+  contact_near(mask, @point_at(F64(step)), 1)
 }

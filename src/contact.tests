@@ -16,9 +16,21 @@ test "a point on the part's far corner touches it" {
 
 test "a line bears only on the plastic that it meets" {
   found = push_of("along 100000,0 -100000,0").footprint
-  foot: List<F64> = [-2.5] + List.filled(9, -5.0) + [-2.5]
-  expect found.map(share => -100.0 * share.weight) == foot + foot
+  for x in 0..112 {
+    force = found.filter(share => share.pixel.x == x).sum(share => -100.0 * share.weight)
+    expect force == if 16 <= x < 26 or 86 <= x < 96 { -5.0 } else { 0.0 }
+  }
+
   expect found.all(share => share.at.y == 16.0 and not (26.0 < share.at.x < 86.0))
+}
+
+test "a row takes force by its bulk, at an end or inside the plastic" {
+  (depth, top_row, bulk) = each((20.25, 35, 1.25), (20.75, 36, 0.75))
+  x = each(0, 40, 80)
+  described = description.parse("solid rect 0,0 80,{depth}\nload 1,0 along {x},0 {x},{depth}")
+  found = push(Mask(described.shapes, 10), described.loads[0]).footprint
+  on_top = footprint.width(found.filter(share => share.pixel.y == top_row))
+  expect (on_top - bulk / depth).abs() < 1e-12
 }
 
 test "none of a load is lost" (x: i8, y: i8) {

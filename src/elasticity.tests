@@ -140,7 +140,7 @@ test "a hole a quarter as wide as its strip multiplies the stress by 3.23" {
   expect percent_off(solved(quarter, 48).peak(), 3.23) < 1.0
 
   // This grid is an unlucky one, which leaves only a sliver of a cell where the stress peaks.
-  expect percent_off(solved(quarter, 61).peak(), 3.23) < 4.0
+  expect percent_off(solved(quarter, 61).peak(), 3.23) < 1.0
 }
 
 test "no force crosses a slit" {

@@ -15,6 +15,12 @@ pub fn Pixel.moved(self, x: Int, y: Int) -> Pixel { Pixel { x: @x + x, y: @y + y
 
 pub fn Pixel.point(self) -> Point { vec2(F64(@x), F64(@y)) }
 
+pub fn Pixel.under(point: Point) -> Pixel { Pixel { x: floored(point.x), y: floored(point.y) } }
+
+fn floored(pixels: F64) -> Int {
+  pixels.floor().to_int() else panic("coordinates have a range")
+}
+
 pub fn Pixel.neighbors(self) -> [Pixel; 4] {
   [@moved(1, 0), @moved(0, 1), @moved(-1, 0), @moved(0, -1)]
 }

@@ -1,0 +1,102 @@
+// Spreads a line of force over the plastic that it touches.
+import vectors { vec2 }
+import ./contact { Contact, Line, Spring }
+import ./footprint { Footprint, Ray, Share }
+import ./grid { Pixel }
+import ./mask { Mask }
+import ./outline { Point }
+
+// A line that's mostly inside the plastic acts where it is. Any other acts on the edge beside it.
+pub type Bearing { mask: read Mask, line: Line, contacts: [Contact], is_mostly_inside: Bool }
+
+pub fn Bearing.new(mask: Mask, line: Line, contacts: [Contact]) -> Bearing {
+  inside = contacts.count(touch => facing(mask, line, touch) == 0)
+  Bearing { mask, line, contacts, is_mostly_inside: 2 * inside > contacts.size }
+}
+
+// Returns 1 if the plastic goes on only above the line or to its right, -1 if it goes on only the
+// other way, and otherwise 0.
+fn facing(mask: Mask, line: Line, touch: Contact) -> Int {
+  (x, y) = if line.axis is :x { (0, 1) } else { (1, 0) }
+  Int(mask.is_solid(touch.pixel.moved(x, y))) - Int(mask.is_solid(touch.pixel.moved(-x, -y)))
+}
+
+// A pixel at a slanted corner can't tell which way its edge faces, so those this near have a say.
+const voting_reach = 4
+
+// Returns the way into the plastic, if the line acts on an edge at this contact.
+fn Bearing.inward(self, index: Int) -> Point? {
+  if @is_mostly_inside { return none }
+
+  votes = @contacts[max(index - voting_reach, 0)..].first_items(2 * voting_reach + 1)
+    .filter(voter => voter.steps_from(@contacts[index]) <= voting_reach)
+    .sum(voter => facing(@mask, @line, voter))
+  (outline.with_axis_first(vec2(-@line.slope(), 1.0), @line.axis) * F64(votes.sign())).normalize()
+}
+
+const rays_per_pixel = 8
+
+// Returns the shares of the stretch of line that a contact stands for, which goes halfway to each
+// of its neighbors. Their weights add up to the width of plastic there, in pixels.
+fn Bearing.stretch(self, index: Int) -> Footprint {
+  touch = @contacts[index]
+  ways = [-1, 1].filter(way => @contacts.get(index + way)?.steps_from(touch) == 1)
+  if ways.is_empty() { return [touch.share(0.5)] }
+
+  middle = outline.with_axis_first(touch.corner.point(), @line.axis).x
+  inward = @inward(index)
+  var shares = List<Share>()
+  for way in ways {
+    for i in 0..rays_per_pixel / 2 {
+      step = middle + F64(way) * (F64(i) + 0.5) / F64(rays_per_pixel)
+      shares.append(@shares_at(step, touch, inward))
+    }
+  }
+
+  shares.map(share => Share { ..share, weight: share.weight / F64(rays_per_pixel) })
+}
+
+fn Bearing.shares_at(self, step: F64, touch: Contact, inward: Point?) -> Footprint {
+  from = @line.point_at(step)
+  pixel = Pixel.under(from)
+  is_solid = @mask.is_solid(pixel)
+  if inward is some(heading) {
+    if Ray { from, heading }.through_edge(@mask) is some(shares) { return shares }
+    if not is_solid { return [] }
+  } else if not is_solid or facing(@mask, @line, touch) != 0 {
+    return [touch.share(1.0)]
+  }
+
+  across = outline.with_axis_first(touch.corner.point(), @line.axis).y
+  at = outline.with_axis_first(vec2(step, across), @line.axis)
+  [Share { pixel, at, weight: footprint.fullness(@mask, pixel) }]
+}
+
+pub fn Bearing.load(self) -> Footprint {
+  var shares = List<Share>()
+  for index in 0..@contacts.size { shares.append(@stretch(index)) }
+  shares
+}
+
+// How many pixels the rollers' rail is behind the plastic that juts out farthest. Much more would
+// give enough to ease a real peak, such as at a hole on a line of symmetry.
+const rail_gap = 0.05
+
+// Returns a spring for each contact, or none unless they're all on an edge. Each gives as plastic
+// would that reached from its footprint to a straight rail, so an even stress stays even.
+pub fn Bearing.rollers(self) -> List<Spring>? {
+  var springs = List<Spring>(), depths = List<F64>()
+  for index in 0..@contacts.size {
+    inward = try @inward(index)
+    shares = @stretch(index)
+    if shares.is_empty() { return none }
+
+    mean = footprint.normalized(shares)
+    springs.push(Spring { footprint: mean, stiffness: footprint.width(shares) })
+    depths.push(mean.sum(share => share.weight * (share.at - @line.point_at(0.0)).dot(inward)))
+  }
+
+  rail = (try depths.min_by(depth => depth)) - rail_gap
+  for index, depth in depths { springs[index].stiffness /= depth - rail }
+  springs
+}
