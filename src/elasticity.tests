@@ -106,6 +106,23 @@ test "a level or upright bar on rollers has force over area in every pixel" (see
   expect solved("solid {sheet}\nhole {sheet}\n{text}", cells + 2).percent_uneven(5.0) < 5.0
 }
 
+// The two pulls balance, so the pins carry nothing.
+fn Bar.pulled_from_both_ends(self, stress: F64, overshoot: F64) -> Text {
+  sideways = if @heading.dominant_axis() == 0 { "y" } else { "x" }
+  """
+    solid polygon {@at(0.0, 0.0)} {@at(@length, 0.0)} {@at(@length, @depth)} {@at(0.0, @depth)}
+    hold at {@at(0.25 * @length, @depth / 2.0)}
+    hold {sideways} at {@at(0.75 * @length, @depth / 2.0)}
+    load {@force(-stress)} {@line_across(0.0, overshoot)}
+    load {@force(stress)} {@line_across(@length, overshoot)}
+    """
+}
+
+test "a slanted bar has no hot spot at its loads" {
+  bar = Bar { corner: vec2(0.0, 0.0), heading: vec2(0.8, 0.6), length: 200.0, depth: 50.0 }
+  expect percent_off(solved(bar.pulled_from_both_ends(5.0, 0.0), 60).peak(), 5.0) < 3.0
+}
+
 test "a cantilever bends as beam theory says" {
   beam =
     solved("thickness 1\nsolid rect 0,-4 80,4\nhold along 0,-4 0,4\nload 0,-1 along 80,-4 80,4", 40)
