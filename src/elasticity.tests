@@ -123,6 +123,21 @@ test "a slanted bar has no hot spot at its loads" {
   expect percent_off(solved(bar.pulled_from_both_ends(5.0, 0.0), 60).peak(), 5.0) < 3.0
 }
 
+test "a bar at any slant is near force over area in every pixel" (seed: u64) {
+  var rng = random.new(seed)
+  bar = Bar {
+    corner: vec2(between(edit rng, -999.0, 999.0), between(edit rng, -999.0, 999.0)),
+    heading: outline.direction(between(edit rng, -pi, pi)),
+    length: between(edit rng, 50.0, 100.0),
+    depth: between(edit rng, 28.0, 50.0),
+  }
+
+  text = bar.pulled_from_both_ends([5.0, -5.0][rng.below(2)], [0.0, 9.0][rng.below(2)])
+  solution = solved(text, 16 + rng.below(8))
+  expect solution.peak() < 1.06 * 5.0
+  expect solution.percent_uneven(5.0) < 9.0
+}
+
 test "a cantilever bends as beam theory says" {
   beam =
     solved("thickness 1\nsolid rect 0,-4 80,4\nhold along 0,-4 0,4\nload 0,-1 along 80,-4 80,4", 40)
