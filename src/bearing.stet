@@ -38,22 +38,39 @@ const rays_per_pixel = 8
 
 // Returns the shares of the stretch of line that a contact stands for, which goes halfway to each
 // of its neighbors. Their weights add up to the width of plastic there, in pixels.
-fn Bearing.stretch(self, index: Int) -> Footprint {
+fn Bearing.stretch(self, index: Int, follows_sides: Bool) -> Footprint {
   touch = @contacts[index]
-  ways = [-1, 1].filter(way => @contacts.get(index + way)?.steps_from(touch) == 1)
-  if ways.is_empty() { return [touch.share(0.5)] }
+  if not @goes_on(index, -1) and not @goes_on(index, 1) { return [touch.share(0.5)] }
 
-  middle = outline.with_axis_first(touch.corner.point(), @line.axis).x
+  middle = if @line.axis is :x { touch.corner.x } else { touch.corner.y }
   inward = @inward(index)
   var shares = List<Share>()
-  for way in ways {
-    for i in 0..rays_per_pixel / 2 {
-      step = middle + F64(way) * (F64(i) + 0.5) / F64(rays_per_pixel)
-      shares.append(@shares_at(step, touch, inward))
+  for way in [-1, 1] {
+    // Where the plastic ends, the steps of its side can reach two pixels past the last contact.
+    goes_on = @goes_on(index, way)
+    if not goes_on and @line.contact_at(@mask, middle + 2 * way) is not none { continue }
+
+    rays = if goes_on { rays_per_pixel / 2 } else { 2 * rays_per_pixel }
+    for i in 0..rays {
+      step = F64(middle) + F64(way) * (F64(i) + 0.5) / F64(rays_per_pixel)
+      if follows_sides and @side_shares_at(step, inward) is some(on_side) {
+        shares.extend(on_side)
+      } else if goes_on {
+        shares.append(@shares_at(step, touch, inward))
+      }
     }
   }
 
   shares.map(share => Share { ..share, weight: share.weight / F64(rays_per_pixel) })
+}
+
+fn Bearing.goes_on(self, index: Int, way: Int) -> Bool {
+  @contacts.get(index + way)?.steps_from(@contacts[index]) == 1
+}
+
+fn Bearing.side_shares_at(self, step: F64, inward: Point?) -> Footprint? {
+  ray = Ray { from: @line.point_at(step), heading: try inward }
+  if ray.grazes_side(@mask) { ray.along_side(@mask) } else { none }
 }
 
 fn Bearing.shares_at(self, step: F64, touch: Contact, inward: Point?) -> Footprint {
@@ -74,7 +91,10 @@ fn Bearing.shares_at(self, step: F64, touch: Contact, inward: Point?) -> Footpri
 
 pub fn Bearing.load(self) -> Footprint {
   var shares = List<Share>()
-  for index in 0..@contacts.size { shares.append(@stretch(index)) }
+  for index in 0..@contacts.size {
+    shares.append(@stretch(index, follows_sides: @line.slope() != 0.0))
+  }
+
   shares
 }
 
@@ -88,7 +108,7 @@ pub fn Bearing.rollers(self) -> List<Spring>? {
   var springs = List<Spring>(), depths = List<F64>()
   for index in 0..@contacts.size {
     inward = try @inward(index)
-    shares = @stretch(index)
+    shares = @stretch(index, follows_sides: false)
     if shares.is_empty() { return none }
 
     mean = footprint.normalized(shares)

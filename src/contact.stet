@@ -153,6 +153,6 @@ pub fn Line.point_at(self, step: F64) -> Point {
 
 fn Line.steps(self) -> (Int, Int) { (rounded(min(@from.x, @to.x)), rounded(max(@from.x, @to.x))) }
 
-fn Line.contact_at(self, mask: Mask, step: Int) -> Contact? {
+pub fn Line.contact_at(self, mask: Mask, step: Int) -> Contact? {
   contact_near(mask, @point_at(F64(step)), 1)
 }

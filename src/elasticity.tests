@@ -103,7 +103,7 @@ test "a level or upright bar on rollers has force over area in every pixel" (see
   spare = List.filled_by(4, _ => between(edit rng, 0.0, cell_mm))
   sheet =
     "rect {bar.at(-spare[0], -spare[1])} {bar.at(bar.length + spare[2], bar.depth + spare[3])}"
-  expect solved("solid {sheet}\nhole {sheet}\n{text}", cells + 2).percent_uneven(5.0) < 5.0
+  expect solved("solid {sheet}\nhole {sheet}\n{text}", cells + 2).percent_uneven(5.0) < 3.0
 }
 
 // The two pulls balance, so the pins carry nothing.

@@ -4,7 +4,7 @@
 // the stress to be even, each pixel has to carry force in proportion to its bulk, and the force has
 // to come in just where the bulk changes. Any other spread shows up as false stress, and most of
 // all in a cell that has only a sliver of plastic.
-import ./grid { Pixel }
+import ./grid { Pixel, pixels_per_cell }
 import ./mask { Mask, full_coverage }
 import ./outline { Point }
 
@@ -41,6 +41,34 @@ pub fn Ray.through_edge(self, mask: Mask) -> Footprint? {
   @changes_in_bulk(mask, inside[..(end else inside.size)])
 }
 
+// Along a side, a force is felt in full to a depth of `edge_reach`, and not at all beyond this.
+const side_depth = F64(pixels_per_cell)
+
+// A ray that's this far from a straight side misses its steps, and the pixels that make up for
+// them.
+const side_clearance = 2.2
+
+// Whether the ray runs along a side of the plastic, as it does at the corner of a bar.
+pub fn Ray.grazes_side(self, mask: Mask) -> Bool {
+  [side_clearance, -side_clearance].any(distance => {
+    aside = @heading.perpendicular() * distance
+    [0.25, 0.5, 0.75, 1.0].all(part => {
+      point = @point_at(part * side_depth)
+      mask.is_solid(Pixel.under(point + aside)) and not mask.is_solid(Pixel.under(point - aside))
+    })
+  })
+}
+
+// On a slant, the steps of a loaded end run on into those of its side, and there's no one place
+// where the force can stop without making a notch. So it fades out, over steps that cancel.
+pub fn Ray.along_side(self, mask: Mask) -> Footprint {
+  @changes_in_bulk(mask, @path(-edge_reach, side_depth)).map(share => {
+    depth = (share.at - @from).dot(@heading)
+    fade = min((side_depth - depth) / (side_depth - edge_reach), 1.0)
+    Share { ..share, weight: share.weight * fade }
+  })
+}
+
 // Where a ray enters a pixel.
 data Entry { depth: F64, pixel: Pixel }
 
@@ -67,10 +95,11 @@ fn Ray.path(self, start: F64, end: F64) -> List<Entry> {
 // Returns a share for each change in bulk along a path that comes out of the air.
 fn Ray.changes_in_bulk(self, mask: Mask, path: [Entry]) -> Footprint {
   var shares = List<Share>(), before = 0.0
-  for entry in path {
+  for i, entry in path {
     bulk = fullness(mask, entry.pixel)
     if bulk != before {
-      shares.push(Share { pixel: entry.pixel, at: @point_at(entry.depth), weight: bulk - before })
+      pixel = if bulk > 0.0 { entry.pixel } else { path[i - 1].pixel }
+      shares.push(Share { pixel, at: @point_at(entry.depth), weight: bulk - before })
     }
 
     before = bulk
