@@ -42,7 +42,7 @@ fn Bearing.stretch(self, index: Int, follows_sides: Bool) -> Footprint {
   touch = @contacts[index]
   if not @goes_on(index, -1) and not @goes_on(index, 1) { return [touch.share(0.5)] }
 
-  middle = if @line.axis is :x { touch.corner.x } else { touch.corner.y }
+  middle = @step_of(index)
   inward = @inward(index)
   var shares = List<Share>()
   for way in [-1, 1] {
@@ -62,6 +62,11 @@ fn Bearing.stretch(self, index: Int, follows_sides: Bool) -> Footprint {
   }
 
   shares.map(share => Share { ..share, weight: share.weight / F64(rays_per_pixel) })
+}
+
+fn Bearing.step_of(self, index: Int) -> Int {
+  corner = @contacts[index].corner
+  if @line.axis is :x { corner.x } else { corner.y }
 }
 
 fn Bearing.goes_on(self, index: Int, way: Int) -> Bool {
@@ -102,9 +107,11 @@ pub fn Bearing.load(self) -> Footprint {
 // give enough to ease a real peak, such as at a hole on a line of symmetry.
 const rail_gap = 0.05
 
-// Returns a spring for each contact, or none unless they're all on an edge. Each gives as plastic
+// Returns a spring for each contact, or none unless they cover a whole side. Each gives as plastic
 // would that reached from its footprint to a straight rail, so an even stress stays even.
 pub fn Bearing.rollers(self) -> List<Spring>? {
+  if @spreads_past(0, -1) or @spreads_past(@contacts.size - 1, 1) { return none }
+
   var springs = List<Spring>(), depths = List<F64>()
   for index in 0..@contacts.size {
     inward = try @inward(index)
@@ -119,4 +126,10 @@ pub fn Bearing.rollers(self) -> List<Spring>? {
   rail = (try depths.min_by(depth => depth)) - rail_gap
   for index, depth in depths { springs[index].stiffness /= depth - rail }
   springs
+}
+
+// Whether the edge goes on past a contact, or only curves away, in place of turning a corner.
+fn Bearing.spreads_past(self, index: Int, way: Int) -> Bool {
+  beyond = @line.point_at(F64(@step_of(index)) + 1.5 * F64(way))
+  @inward(index) is some(inward) and @mask.is_solid(Pixel.under(beyond + inward * 2.5))
 }

@@ -52,14 +52,13 @@ fn corner_springs(found: [Contact]) -> List<Spring> {
   found.map(contact => Spring { footprint: [contact.share(1.0)], stiffness })
 }
 
-// Returns none unless the support is rollers along a whole side. Only those can leave the stress
-// even, since one that grips the side or stops partway along it has a real peak at its end.
+// Returns none unless the support is rollers along a whole level or upright side. Only those can
+// leave the stress even, since any other support has a real peak at its end.
 fn rollers(mask: Mask, support: Support, found: [Contact]) -> List<Spring>? {
   line = try line_through(mask, support.place, found)
   grips = if line.axis is :x { support.stops_x } else { support.stops_y }
-  (first, last) = line.steps()
-  stops_partway = [first - 2, last + 2].any(step => line.contact_at(mask, step) is not none)
-  if grips or stops_partway { none } else { Bearing(mask, line, found).rollers() }
+  is_slanted = line.slope().abs() * F64(found.size) > 1.0
+  if grips or is_slanted { none } else { Bearing(mask, line, found).rollers() }
 }
 
 // A line with just one contact acts as a point.
@@ -97,7 +96,7 @@ fn touching_point(mask: Mask, point: Point) -> List<Contact> {
 
 // Walks a pixel at a time along the axis that the line mostly follows.
 fn touching_line(mask: Mask, line: Line) -> List<Contact> {
-  (first, last) = line.steps()
+  (first, last) = (rounded(min(line.from.x, line.to.x)), rounded(max(line.from.x, line.to.x)))
   if first == last {
     return touching_point(mask, outline.with_axis_first(line.from.mix(line.to, 0.5), line.axis))
   }
@@ -150,8 +149,6 @@ pub fn Line.point_at(self, step: F64) -> Point {
   across = @from.y + (@to.y - @from.y) * (step - @from.x) / (@to.x - @from.x)
   outline.with_axis_first(vec2(step, across), @axis)
 }
-
-fn Line.steps(self) -> (Int, Int) { (rounded(min(@from.x, @to.x)), rounded(max(@from.x, @to.x))) }
 
 pub fn Line.contact_at(self, mask: Mask, step: Int) -> Contact? {
   contact_near(mask, @point_at(F64(step)), 1)

@@ -106,6 +106,17 @@ test "a level or upright bar on rollers has force over area in every pixel" (see
   expect solved("solid {sheet}\nhole {sheet}\n{text}", cells + 2).percent_uneven(5.0) < 3.0
 }
 
+test "a clamp, and rollers that stop short or slant, have a peak at their end" {
+  (text, peak) = each(
+    ("solid rect 0,0 80,21\nhold along 0,0 0,21", 7.85),
+    ("solid rect 0,0 80,21\nhold x along 0,5 0,16", 10.54),
+    ("solid rect 0,0 80,21 round 4\nhold x along 0,0 0,21", 9.84),
+    ("solid polygon -5,0 80,0 80,21 5,21\nhold x along -5,0 5,21", 5.29),
+  )
+  bar = solved("{text}\nhold y at 40,10\nload 600,0 along 70,0 70,21", 40)
+  expect percent_off(bar.peak(), peak) < 2.0
+}
+
 // The two pulls balance, so the pins carry nothing.
 fn Bar.pulled_from_both_ends(self, stress: F64, overshoot: F64) -> Text {
   sideways = if @heading.dominant_axis() == 0 { "y" } else { "x" }
