@@ -118,20 +118,31 @@ test "a clamp, and rollers that stop short or slant, have a peak at their end" {
 }
 
 // The two pulls balance, so the pins carry nothing.
-fn Bar.pulled_from_both_ends(self, stress: F64, overshoot: F64) -> Text {
+fn Bar.pulled_from_both_ends(self, stress: F64, overshoot: F64, miss: F64 = 0.0) -> Text {
   sideways = if @heading.dominant_axis() == 0 { "y" } else { "x" }
   """
     solid polygon {@at(0.0, 0.0)} {@at(@length, 0.0)} {@at(@length, @depth)} {@at(0.0, @depth)}
     hold at {@at(0.25 * @length, @depth / 2.0)}
     hold {sideways} at {@at(0.75 * @length, @depth / 2.0)}
-    load {@force(-stress)} {@line_across(0.0, overshoot)}
-    load {@force(stress)} {@line_across(@length, overshoot)}
+    load {@force(-stress)} {@line_across(-miss, overshoot)}
+    load {@force(stress)} {@line_across(@length + miss, overshoot)}
     """
 }
 
 test "a slanted bar has no hot spot at its loads" {
   bar = Bar { corner: vec2(0.0, 0.0), heading: vec2(0.8, 0.6), length: 200.0, depth: 50.0 }
   expect percent_off(solved(bar.pulled_from_both_ends(5.0, 0.0), 60).peak(), 5.0) < 3.0
+}
+
+test "a slanted bar that's described to a tenth of a millimeter has no hot spot" {
+  bar = """
+    solid polygon 0,0 200,1.6 199.7,33.2 -0.2,31.6
+    hold at 50,16
+    hold y at 150,17
+    load -948,-7.6 along 0.1,-10 -0.3,41.6
+    load 948,7.6 along 200.1,-8.4 199.7,43.2
+    """
+  expect solved(bar, 60).percent_uneven(5.0) < 5.0
 }
 
 test "a bar at any slant is near force over area in every pixel" (seed: u64) {
@@ -143,7 +154,8 @@ test "a bar at any slant is near force over area in every pixel" (seed: u64) {
     depth: between(edit rng, 28.0, 50.0),
   }
 
-  text = bar.pulled_from_both_ends([5.0, -5.0][rng.below(2)], [0.0, 9.0][rng.below(2)])
+  miss = between(edit rng, -0.1, 0.1)
+  text = bar.pulled_from_both_ends([5.0, -5.0][rng.below(2)], [0.0, 9.0][rng.below(2)], miss)
   solution = solved(text, 16 + rng.below(8))
   expect solution.peak() < 1.06 * 5.0
   expect solution.percent_uneven(5.0) < 9.0
