@@ -75,7 +75,8 @@ pub fn push(mask: Mask, load: Load) -> Push {
 
   var shares = List<Share>()
   if line_through(mask, load.place, found) is some(line) {
-    shares = Bearing(mask, line, found).load()
+    contacts = touching_line(mask, line, reaches_steps: line.slope() != 0.0)
+    shares = Bearing(mask, line, contacts).load()
   }
 
   // A point has no width, and nor has a line that only brushes past a tip.
@@ -95,7 +96,7 @@ fn touching_point(mask: Mask, point: Point) -> List<Contact> {
 }
 
 // Walks a pixel at a time along the axis that the line mostly follows.
-fn touching_line(mask: Mask, line: Line) -> List<Contact> {
+fn touching_line(mask: Mask, line: Line, reaches_steps: Bool = false) -> List<Contact> {
   (first, last) = (rounded(min(line.from.x, line.to.x)), rounded(max(line.from.x, line.to.x)))
   if first == last {
     return touching_point(mask, outline.with_axis_first(line.from.mix(line.to, 0.5), line.axis))
@@ -103,7 +104,11 @@ fn touching_line(mask: Mask, line: Line) -> List<Contact> {
 
   var found = List<Contact>()
   for step in max(first, 0)..=min(last, max(mask.grid.width, mask.grid.height)) {
-    if line.contact_at(mask, step) is some(contact) { found.push(contact) }
+    if line.contact_at(mask, step) is some(contact) {
+      found.push(contact)
+    } else if reaches_steps and line.contact_behind_step(mask, step) is some(contact) {
+      found.push(contact)
+    }
   }
 
   found
@@ -152,4 +157,16 @@ pub fn Line.point_at(self, step: F64) -> Point {
 
 pub fn Line.contact_at(self, mask: Mask, step: Int) -> Contact? {
   contact_near(mask, @point_at(F64(step)), 1)
+}
+
+// A pixel of a slanted edge can be half a pixel short of the plastic that it stands for. It still
+// has to take its share of a load that only just misses the true edge.
+fn Line.contact_behind_step(self, mask: Mask, step: Int) -> Contact? {
+  for across in [-0.5, 0.5] {
+    point = @point_at(F64(step)) + outline.with_axis_first(vec2(0.0, across), @axis)
+    contact = contact_near(mask, point, 1) else continue
+    if footprint.fullness(mask, contact.pixel) > 1.0 { return contact }
+  }
+
+  none
 }
