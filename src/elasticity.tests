@@ -145,6 +145,19 @@ test "a slanted bar that's described to a tenth of a millimeter has no hot spot"
   expect solved(bar, 60).percent_uneven(5.0) < 5.0
 }
 
+// With whole numbers, an edge often runs through the very centers of pixels.
+test "a bar at just 45 degrees is even" {
+  (length, depth, cells) = (each(4.0, 5.0, 6.0, 7.0), each(3.0, 4.0), each(9..=16))
+  bar = """
+    solid polygon 0,0 {length},{length} {length - depth},{length + depth} {-depth},{depth}
+    hold at 0,0
+    hold y at {length},{length}
+    load {-30.0 * depth},{-30.0 * depth} along 0,0 {-depth},{depth}
+    load {30.0 * depth},{30.0 * depth} along {length},{length} {length - depth},{length + depth}
+    """
+  expect solved(bar, cells).percent_uneven(5.0) < 5.0
+}
+
 test "a bar at any slant is near force over area in every pixel" (seed: u64) {
   var rng = random.new(seed)
   bar = Bar {
