@@ -17,7 +17,9 @@ pub fn Bearing.new(mask: Mask, line: Line, contacts: [Contact]) -> Bearing {
 // Returns 1 if the plastic goes on only above the line or to its right, -1 if it goes on only the
 // other way, and otherwise 0.
 fn facing(mask: Mask, line: Line, touch: Contact) -> Int {
-  (x, y) = if line.axis is :x { (0, 1) } else { (1, 0) }
+  // On a slant this looks diagonally, or it could land on the next step of the same edge.
+  lean = Int(line.slope() < 0.0) - Int(line.slope() > 0.0)
+  (x, y) = if line.axis is :x { (lean, 1) } else { (1, lean) }
   Int(mask.is_solid(touch.pixel.moved(x, y))) - Int(mask.is_solid(touch.pixel.moved(-x, -y)))
 }
 
@@ -29,7 +31,7 @@ fn Bearing.inward(self, index: Int) -> Point? {
   if @is_mostly_inside { return none }
 
   votes = @contacts[max(index - voting_reach, 0)..].first_items(2 * voting_reach + 1)
-    .filter(voter => voter.steps_from(@contacts[index]) <= voting_reach)
+    .filter(voter => (@step_of(voter) - @step_of(@contacts[index])).abs() <= voting_reach)
     .sum(voter => facing(@mask, @line, voter))
   (outline.with_axis_first(vec2(-@line.slope(), 1.0), @line.axis) * F64(votes.sign())).normalize()
 }
@@ -42,7 +44,7 @@ fn Bearing.stretch(self, index: Int, follows_sides: Bool) -> Footprint {
   touch = @contacts[index]
   if not @goes_on(index, -1) and not @goes_on(index, 1) { return [touch.share(0.5)] }
 
-  middle = @step_of(index)
+  middle = @step_of(touch)
   inward = @inward(index)
   var shares = List<Share>()
   for way in [-1, 1] {
@@ -64,13 +66,12 @@ fn Bearing.stretch(self, index: Int, follows_sides: Bool) -> Footprint {
   shares.map(share => Share { ..share, weight: share.weight / F64(rays_per_pixel) })
 }
 
-fn Bearing.step_of(self, index: Int) -> Int {
-  corner = @contacts[index].corner
-  if @line.axis is :x { corner.x } else { corner.y }
+fn Bearing.step_of(self, touch: Contact) -> Int {
+  if @line.axis is :x { touch.corner.x } else { touch.corner.y }
 }
 
 fn Bearing.goes_on(self, index: Int, way: Int) -> Bool {
-  @contacts.get(index + way)?.steps_from(@contacts[index]) == 1
+  @contacts.get(index + way) is some(next) and @step_of(next) == @step_of(@contacts[index]) + way
 }
 
 fn Bearing.side_shares_at(self, step: F64, inward: Point?) -> Footprint? {
@@ -130,6 +131,6 @@ pub fn Bearing.rollers(self) -> List<Spring>? {
 
 // Whether the edge goes on past a contact, or only curves away, in place of turning a corner.
 fn Bearing.spreads_past(self, index: Int, way: Int) -> Bool {
-  beyond = @line.point_at(F64(@step_of(index)) + 1.5 * F64(way))
+  beyond = @line.point_at(F64(@step_of(@contacts[index])) + 1.5 * F64(way))
   @inward(index) is some(inward) and @mask.is_solid(Pixel.under(beyond + inward * 2.5))
 }

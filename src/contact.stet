@@ -16,10 +16,6 @@ pub fn Contact.share(self, weight: F64) -> Share {
   Share { pixel: @pixel, at: @corner.point(), weight }
 }
 
-pub fn Contact.steps_from(self, other: Contact) -> Int {
-  max((@corner.x - other.corner.x).abs(), (@corner.y - other.corner.y).abs())
-}
-
 // A spring that ties the mean movement of its footprint to the ground.
 pub data Spring { footprint: Footprint, stiffness: F64 }
 

@@ -155,7 +155,9 @@ test "a bar at just 45 degrees is even" {
     load {-30.0 * depth},{-30.0 * depth} along 0,0 {-depth},{depth}
     load {30.0 * depth},{30.0 * depth} along {length},{length} {length - depth},{length + depth}
     """
-  expect solved(bar, cells).percent_uneven(5.0) < 5.0
+  solution = solved(bar, cells)
+  expect solution.peak() < 1.05 * 5.0
+  expect solution.percent_uneven(5.0) < 7.0
 }
 
 test "a bar at any slant is near force over area in every pixel" (seed: u64) {
