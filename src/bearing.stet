@@ -39,7 +39,8 @@ fn Bearing.inward(self, index: Int) -> Point? {
 const rays_per_pixel = 8
 
 // Returns the shares of the stretch of line that a contact stands for, which goes halfway to each
-// of its neighbors. Their weights add up to the width of plastic there, in pixels.
+// of its neighbors. Their weights add up to the width of plastic there, in pixels. Only a slanted
+// load needs to follow the sides that it ends at.
 fn Bearing.stretch(self, index: Int, follows_sides: Bool) -> Footprint {
   touch = @contacts[index]
   if not @goes_on(index, -1) and not @goes_on(index, 1) { return [touch.share(0.5)] }
@@ -79,6 +80,7 @@ fn Bearing.side_shares_at(self, step: F64, inward: Point?) -> Footprint? {
   if ray.grazes_side(@mask) { ray.along_side(@mask) } else { none }
 }
 
+// Where there's no edge to act on, the force stays on the line, at the nearest border of a pixel.
 fn Bearing.shares_at(self, step: F64, touch: Contact, inward: Point?) -> Footprint {
   from = @line.point_at(step)
   pixel = Pixel.under(from)
@@ -117,10 +119,11 @@ pub fn Bearing.rollers(self) -> List<Spring>? {
   for index in 0..@contacts.size {
     inward = try @inward(index)
     shares = @stretch(index, follows_sides: false)
-    if shares.is_empty() { return none }
+    width = footprint.width(shares)
+    if width <= 0.0 { return none }
 
     mean = footprint.normalized(shares)
-    springs.push(Spring { footprint: mean, stiffness: footprint.width(shares) })
+    springs.push(Spring { footprint: mean, stiffness: width })
     depths.push(mean.sum(share => share.weight * (share.at - @line.point_at(0.0)).dot(inward)))
   }
 

@@ -91,7 +91,8 @@ fn touching_point(mask: Mask, point: Point) -> List<Contact> {
   if contact_near(mask, point, point_reach) is some(contact) { [contact] } else { [] }
 }
 
-// Walks a pixel at a time along the axis that the line mostly follows.
+// Walks a pixel at a time along the axis that the line mostly follows. `reaches_steps` is for
+// spreading a load, and has no say in whether one touches.
 fn touching_line(mask: Mask, line: Line, reaches_steps: Bool = false) -> List<Contact> {
   (first, last) = (rounded(min(line.from.x, line.to.x)), rounded(max(line.from.x, line.to.x)))
   if first == last {
