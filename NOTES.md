@@ -1,5 +1,8 @@
 # Notes
 
+## Open question
+- Should clamps, and rollers that slant or stop partway along a side, be spread as rollers along a whole side are? The peak at such a support's end would depend less on how the grid falls, but it would move by up to a tenth in the examples, and earlier answers may only shift by 2%. So they aren't.
+
 ## Rules that must always hold
 1. A part that is free to slide or spin is refused, and so is one with any loose piece. A part that's held isn't called loose.
 2. With no load, every pixel between crossed filters is exactly black.
@@ -10,11 +13,14 @@
 7. A part with no sharp inside corner is never said to have one, on any grid.
 8. A spot at a sharp inside corner is named as one.
 9. A spot on a curve that's too tight for the grid always comes with the warning.
+10. An evenly pulled or squeezed bar, level or upright, is within 5% of force over area everywhere.
+11. A real hot spot at a load or a support is listed.
 
 ## Other rules
 - A cut parts the plastic however thin it is, and takes at least a pixel of it. Shapes that meet only at a corner aren't joined.
 - Pieces are judged on the grid. A neck that's thinner than a pixel may break, and a separate piece that's nowhere two pixels thick is left out, not refused.
-- Supports and loads go to the nearest corner of a pixel, so two pins that round to the same one act as one pin.
+- A point, or the end of a line, goes to the nearest corner of a pixel, so two pins that round to the same one act as one pin.
+- A load along an edge acts on the edge itself, even if its line misses by a little, and so do rollers along a whole level or upright side. A line that's mostly inside the plastic, and any other support, acts at the nearest corners of pixels.
 - A point may miss the plastic by four pixels, and a line by one. A support or a load that touches nothing is refused.
 - A support pulls as well as pushes, so a foot never lifts off the floor.
 - The part has no weight of its own, and never yields, buckles or touches itself. The list warns if it moves by over a tenth of its length.

@@ -48,7 +48,9 @@ A SHAPE is `rect CORNER OPPOSITE-CORNER`, `circle CENTER RADIUS` or `polygon COR
 
 A spot is listed at a "sharp inside corner" just when the part as described has one within two cells of it. That's a point where the plastic's edge turns at once by 20 degrees or more, with more plastic than air around it: an unrounded corner of a solid or a hole, or a place where shapes meet. A corner that another shape covers or cuts away doesn't count, and a circle or a rounded corner is never sharp, however small.
 
-The stress at a sharp inside corner, at a single point that's loaded or held, and at the end of a support keeps rising as the grid gets finer. So compare such spots only between parts of the same size and `--cells`. A leg or a fillet needs to be a few cells across for its numbers to be good.
+The stress at a sharp inside corner, at a single point that's loaded or held, at the end of a clamp (`hold along`), and where rollers stop partway along a side keeps rising as the grid gets finer. So compare such spots only between parts of the same size and `--cells`. A leg or a fillet needs to be a few cells across for its numbers to be good.
+
+A bar's ends make no hot spot if it has rollers along one whole side and a straight push or pull along the whole opposite side. The lines may overshoot the plastic. Such a bar's list still has spots, since some pixel is always the highest, but they're all at force over area.
 
 ## How far to trust it
 
@@ -60,6 +62,9 @@ Proved:
 Only tested:
 - With no load, every pixel of both pictures is exactly black, with either kind of filter.
 - The stresses match the textbook: within 2% for a pulled bar, a cantilever and a squeezed disk, and within 4% at the edge of a hole with a radius of six cells or more. A beam shows the right number of bands.
+- A level or upright bar that's four or more cells across, and is pulled or squeezed against rollers in that way, is within 5% of force over area in every pixel, corners included. That goes for both the list and the bands. Of some 8,000 that were tried, the worst pixels were 0.5% high and 2.2% low.
+- A slanted bar that's four or more cells across, with square ends, and is pulled from both, is up to 6% high and 9% low in its worst pixels, at its ends or along its sides. That's the worst of some 12,000, and most are within 3%. It needs exact numbers, since a pull that's off center really bends a bar. With everything rounded to a tenth, bars 14 mm or more wide were up to 10% high and 20% low, and narrower ones were far worse.
+- The real hot spots at a point load, a pin and the end of a clamp are listed.
 - A hole or a fillet needs a radius of at least three cells. Holes that were tried were within 5% at three cells, and up to a third too low at one. The list and the sheet warn of each spot that's within two cells of an inward curve whose radius is under three. More cells help, so raise `--cells`.
 - Which spots are at sharp inside corners, and which get that warning.
 - The colors, the messages about mistakes, and the sheet.
