@@ -33,7 +33,7 @@ fn Bearing.inward(self, index: Int) -> Point? {
   votes = @contacts[max(index - voting_reach, 0)..].first_items(2 * voting_reach + 1)
     .filter(voter => (@step_of(voter) - @step_of(@contacts[index])).abs() <= voting_reach)
     .sum(voter => facing(@mask, @line, voter))
-  (outline.with_axis_first(vec2(-@line.slope(), 1.0), @line.axis) * F64(votes.sign())).normalize()
+  if votes == 0 { none } else { @line.normal() * F64(votes.sign()) }
 }
 
 const rays_per_pixel = 8
@@ -122,9 +122,8 @@ pub fn Bearing.rollers(self) -> List<Spring>? {
     width = footprint.width(shares)
     if width <= 0.0 { return none }
 
-    mean = footprint.normalized(shares)
-    springs.push(Spring { footprint: mean, stiffness: width })
-    depths.push(mean.sum(share => share.weight * (share.at - @line.point_at(0.0)).dot(inward)))
+    springs.push(Spring { footprint: footprint.normalized(shares), stiffness: width })
+    depths.push(Ray { from: @line.point_at(0.0), heading: inward }.mean_depth(shares))
   }
 
   rail = (try depths.min_by(depth => depth)) - rail_gap

@@ -1,7 +1,7 @@
 // Finds where supports and loads touch the plastic.
 import vectors { vec2 }
 import ./bearing { Bearing }
-import ./footprint { Footprint, Share }
+import ./footprint { Footprint, Ray, Share }
 import ./grid { Grid, Pixel }
 import ./mask { Mask }
 import ./outline { Axis, Point }
@@ -147,6 +147,11 @@ fn Line.new(area: Grid, start_mm: Point, end_mm: Point) -> Line {
 
 pub fn Line.slope(self) -> F64 { (@to.y - @from.y) / (@to.x - @from.x) }
 
+// This points up from a line that's mostly level, and otherwise to the right.
+pub fn Line.normal(self) -> Point {
+  outline.with_axis_first(vec2(-@slope(), 1.0), @axis) / @slope().hypot(1.0)
+}
+
 pub fn Line.point_at(self, step: F64) -> Point {
   across = @from.y + (@to.y - @from.y) * (step - @from.x) / (@to.x - @from.x)
   outline.with_axis_first(vec2(step, across), @axis)
@@ -156,13 +161,19 @@ pub fn Line.contact_at(self, mask: Mask, step: Int) -> Contact? {
   contact_near(mask, @point_at(F64(step)), 1)
 }
 
+// From about this many pixels off a slanted edge, a line touches half of its steps anyway.
+const true_edge_reach = 0.7
+
 // A pixel of a slanted edge can be half a pixel short of the plastic that it stands for. It still
 // has to take its share of a load that only just misses the true edge.
 fn Line.contact_behind_step(self, mask: Mask, step: Int) -> Contact? {
-  for across in [-0.5, 0.5] {
-    point = @point_at(F64(step)) + outline.with_axis_first(vec2(0.0, across), @axis)
-    contact = contact_near(mask, point, 1) else continue
-    if footprint.fullness(mask, contact.pixel) > 1.0 { return contact }
+  from = @point_at(F64(step))
+  for heading in [@normal(), -@normal()] {
+    contact = contact_near(mask, from + heading * true_edge_reach, 1) else continue
+    ray = Ray { from, heading }
+    if ray.through_edge(mask) is some(shares) and ray.mean_depth(shares) < true_edge_reach {
+      return contact
+    }
   }
 
   none

@@ -41,6 +41,10 @@ pub fn Ray.through_edge(self, mask: Mask) -> Footprint? {
   @changes_in_bulk(mask, inside[..(end else inside.size)])
 }
 
+pub fn Ray.mean_depth(self, shares: [Share]) -> F64 {
+  shares.sum(share => share.weight * @depth_of(share.at)) / width(shares)
+}
+
 // Along a side, a force is felt in full to a depth of `edge_reach`, and not at all beyond this.
 const side_depth = F64(pixels_per_cell)
 
@@ -63,8 +67,7 @@ pub fn Ray.grazes_side(self, mask: Mask) -> Bool {
 // where the force can stop without making a notch. So it fades out, over steps that cancel.
 pub fn Ray.along_side(self, mask: Mask) -> Footprint {
   @changes_in_bulk(mask, @path(-edge_reach, side_depth)).map(share => {
-    depth = (share.at - @from).dot(@heading)
-    fade = min((side_depth - depth) / (side_depth - edge_reach), 1.0)
+    fade = min((side_depth - @depth_of(share.at)) / (side_depth - edge_reach), 1.0)
     Share { ..share, weight: share.weight * fade }
   })
 }
@@ -73,6 +76,8 @@ pub fn Ray.along_side(self, mask: Mask) -> Footprint {
 data Entry { depth: F64, pixel: Pixel }
 
 fn Ray.point_at(self, depth: F64) -> Point { @from + @heading * depth }
+
+fn Ray.depth_of(self, point: Point) -> F64 { (point - @from).dot(@heading) }
 
 fn Ray.path(self, start: F64, end: F64) -> List<Entry> {
   var depths: List<F64> = [start, end]
