@@ -156,6 +156,17 @@ test "a slanted load that misses by a third of a pixel still covers the end" {
   expect solved(bar.pulled_from_both_ends(5.0, 9.0, 0.0883), 23).percent_uneven(5.0) < 5.0
 }
 
+test "a step just beside a loaded corner makes no hot spot" {
+  bar = Bar {
+    corner: vec2(0.0, 0.0),
+    heading: outline.direction(1.6524),
+    length: 94.14,
+    depth: 31.615,
+  }
+
+  expect solved(bar.pulled_from_both_ends(5.0, 9.0), 23).percent_uneven(5.0) < 5.0
+}
+
 // With whole numbers, an edge often runs through the very centers of pixels.
 test "a bar at just 45 degrees is even" {
   (length, depth, cells) = (each(4.0, 5.0, 6.0, 7.0), each(3.0, 4.0), each(9..=16))

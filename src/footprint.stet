@@ -46,7 +46,7 @@ pub fn Ray.mean_depth(self, shares: [Share]) -> F64 {
 }
 
 // Along a side, a force is felt in full to a depth of `edge_reach`, and not at all beyond this.
-const side_depth = F64(pixels_per_cell)
+const side_depth = F64(2 * pixels_per_cell)
 
 // A ray that's this far from a straight side misses its steps, and the pixels that make up for
 // them.
