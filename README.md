@@ -63,7 +63,7 @@ Only tested:
 - With no load, every pixel of both pictures is exactly black, with either kind of filter.
 - The stresses match the textbook: within 2% for a pulled bar, a cantilever and a squeezed disk, and within 4% at the edge of a hole with a radius of six cells or more. A beam shows the right number of bands.
 - A level or upright bar that's four or more cells across, and is pulled or squeezed against rollers in that way, is within 5% of force over area in every pixel, corners included. That goes for both the list and the bands. Of some 8,000 that were tried, the worst pixels were 0.5% high and 2.2% low.
-- A slanted bar that's four or more cells across, with square ends, and is pulled from both, is up to 6% high and 9% low in its worst pixels, at its ends or along its sides. That's the worst of some 12,000, and most are within 3%. It needs exact numbers, since a pull that's off center really bends a bar. With everything rounded to a tenth, bars 14 mm or more wide were up to 10% high and 20% low, and narrower ones were far worse.
+- A slanted bar that's four or more cells across, with square ends, and is pulled from both, is up to 5% high and 8% low in its worst pixels, at its ends or along its sides. That's the worst of 28,000, and most are within 3%. Give its points and forces to two decimals or more. A pull that's off center really bends a bar, and a line that misses the end by over half a pixel may load only part of it.
 - The real hot spots at a point load, a pin and the end of a clamp are listed.
 - A hole or a fillet needs a radius of at least three cells. Holes that were tried were within 5% at three cells, and up to a third too low at one. The list and the sheet warn of each spot that's within two cells of an inward curve whose radius is under three. More cells help, so raise `--cells`.
 - Which spots are at sharp inside corners, and which get that warning.
