@@ -20,6 +20,7 @@
 - A cut parts the plastic however thin it is, and takes at least a pixel of it. Shapes that meet only at a corner aren't joined.
 - Pieces are judged on the grid. A neck that's thinner than a pixel may break, and a separate piece that's nowhere two pixels thick is left out, not refused.
 - A point, or the end of a line, goes to the nearest corner of a pixel, so two pins that round to the same one act as one pin.
+- In judging whether a part is held, a line counts only where it meets the part as described. So under a wheel or a tip it's one point, though its force is still spread over the pixels that it reaches. A straight side lies along a line if it stays within a pixel and a half of it, and slants from it by under 1 in 10.
 - A load along an edge acts on the edge itself, even if its line misses by a little, and so do rollers along a whole level or upright side. A line that's mostly inside the plastic, and any other support, acts at the nearest corners of pixels.
 - A point may miss the plastic by four pixels, and a line by one. A support or a load that touches nothing is refused.
 - A support pulls as well as pushes, so a foot never lifts off the floor.

@@ -13,19 +13,28 @@ pub fn Boundary.around(shapes: [Shape], center: Point, radius: F64) -> Boundary 
 
   // This is a little farther, so that a corner at the very limit has all of its stretches.
   gather = reach + hair_mm
+  Boundary {
+    center,
+    reach,
+    stretches: stretches(shapes, edge => edge.distance_to(center) <= gather),
+  }
+}
+
+// Returns the stretches of the plastic's edge that are near enough to matter.
+pub fn stretches(shapes: [Shape], is_near: fn(Side) -> Bool) -> List<Side> {
   sides = shapes.flat_map(shape => shape.outline.sides)
-  var stretches = List<Side>()
+  var found = List<Side>()
   for index, whole in sides {
-    if whole.distance_to(center) > gather { continue }
+    if not is_near(whole) { continue }
 
     // With the earlier side first, two sides are cut at just the same point, despite rounding.
     cuts = sides[..index].flat_map(earlier => meetings(earlier, whole))
       + sides[index + 1..].flat_map(later => meetings(whole, later))
-    pieces = whole.cut_at(cuts).filter(piece => piece.distance_to(center) <= gather)
-    stretches.append(pieces.filter_map(piece => as_stretch(shapes, piece)))
+    pieces = whole.cut_at(cuts).filter(piece => is_near(piece))
+    found.append(pieces.filter_map(piece => as_stretch(shapes, piece)))
   }
 
-  Boundary { center, reach, stretches }
+  found
 }
 
 // Returns none if another shape covers the piece, or cuts it away.

@@ -1,11 +1,13 @@
 // Finds where supports and loads touch the plastic.
 import vectors { vec2 }
 import ./bearing { Bearing }
+import ./foothold { Ground }
 import ./footprint { Footprint, Ray, Share }
 import ./grid { Grid, Pixel }
 import ./mask { Mask }
 import ./outline { Axis, Point }
 import ./part { Load, Place, Refusal, Support }
+import ./side { Side }
 
 // A contact is at a corner of the pixel grid, and acts through the plastic of `pixel`. The corner
 // is the described place rounded, and is never moved toward the plastic. So supports that were
@@ -19,7 +21,9 @@ pub fn Contact.share(self, weight: F64) -> Share {
 // A spring that ties the mean movement of its footprint to the ground.
 pub data Spring { footprint: Footprint, stiffness: F64 }
 
-pub data Hold { contact: Contact, stops_x: Bool, stops_y: Bool, spring: Spring }
+// `anchor` is the corner where it counts in keeping a piece from spinning. That's the contact's
+// own, unless its plastic only curves or tapers toward a line, and rests on it somewhere else.
+pub data Hold { contact: Contact, anchor: Pixel, stops_x: Bool, stops_y: Bool, spring: Spring }
 
 pub data Push { footprint: Footprint, force: Point }
 
@@ -33,11 +37,30 @@ pub fn holds(mask: Mask, support: Support) -> List<Hold> {
   }
 
   springs = rollers(mask, support, found) else corner_springs(found)
+  anchors = anchors_of(mask, support.place, found)
   List.filled_by(found.size, i => Hold {
     contact: found[i],
+    anchor: anchors[i],
     stops_x: support.stops_x,
     stops_y: support.stops_y,
     spring: springs[i],
+  })
+}
+
+fn anchors_of(mask: Mask, place: Place, found: [Contact]) -> List<Pixel> {
+  area = mask.grid
+  corners = found.map(contact => contact.corner)
+  :along(from, to) = place else return corners
+  line = Line(area, from, to)
+  if line.is_a_point() { return corners }
+
+  ground = Ground(mask.shapes, Side.straight(from, to), area.pixel_mm)
+  found.map(contact => {
+    rest = ground.resting_point(area.center_mm(contact.pixel)) else return contact.corner
+
+    // Without its rounding errors, a point that's right below a pin goes to the same column.
+    at = area.to_pixels(rest.map(mm => mm.round_to(9)))
+    nearest_corner(line.point_at(outline.with_axis_first(at, line.axis).x))
   })
 }
 
@@ -94,11 +117,11 @@ fn touching_point(mask: Mask, point: Point) -> List<Contact> {
 // Walks a pixel at a time along the axis that the line mostly follows. `reaches_steps` is for
 // spreading a load, and has no say in whether one touches.
 fn touching_line(mask: Mask, line: Line, reaches_steps: Bool = false) -> List<Contact> {
-  (first, last) = (rounded(min(line.from.x, line.to.x)), rounded(max(line.from.x, line.to.x)))
-  if first == last {
+  if line.is_a_point() {
     return touching_point(mask, outline.with_axis_first(line.from.mix(line.to, 0.5), line.axis))
   }
 
+  (first, last) = (rounded(min(line.from.x, line.to.x)), rounded(max(line.from.x, line.to.x)))
   var found = List<Contact>()
   for step in max(first, 0)..=min(last, max(mask.grid.width, mask.grid.height)) {
     if line.contact_at(mask, step) is some(contact) {
@@ -144,6 +167,8 @@ fn Line.new(area: Grid, start_mm: Point, end_mm: Point) -> Line {
   axis: Axis = if (end - start).dominant_axis() == 0 { :x } else { :y }
   Line { axis, from: outline.with_axis_first(start, axis), to: outline.with_axis_first(end, axis) }
 }
+
+fn Line.is_a_point(self) -> Bool { rounded(@from.x) == rounded(@to.x) }
 
 pub fn Line.slope(self) -> F64 { (@to.y - @from.y) / (@to.x - @from.x) }
 

@@ -2,6 +2,7 @@
 import math { pi }
 import random
 import ./description
+import ./drawn { between, pair }
 
 fn solved(text: Str, cells: Cells) -> Solution { solve(description.parse(text), cells) }
 
@@ -60,8 +61,6 @@ fn Solution.percent_uneven(self, expected: F64) -> F64 {
 // A bar runs from `corner` along `heading`, and its depth is to the left.
 data Bar { corner: Point, heading: Point, length: F64, depth: F64 }
 
-fn pair(point: Point) -> Text { "{point.x},{point.y}" }
-
 fn Bar.at(self, along: F64, across: F64) -> Text {
   pair(@corner + vec2(along, across).rotate(@heading))
 }
@@ -72,8 +71,6 @@ fn Bar.line_across(self, along: F64, overshoot: F64) -> Text {
 
 // The force that gives this stress, in the default thickness.
 fn Bar.force(self, stress: F64) -> Text { pair(@heading * (stress * @depth * 6.0)) }
-
-fn between(edit rng: random.Rng, low: F64, high: F64) -> F64 { low + (high - low) * rng.float() }
 
 test "a level or upright bar on rollers has force over area in every pixel" (seed: u64) {
   var rng = random.new(seed)

@@ -72,6 +72,10 @@ pub fn Grid.corner_mm(self, corner: Pixel) -> Point {
   @origin + vec2(F64(corner.x), F64(corner.y)) * @pixel_mm
 }
 
+pub fn Grid.center_mm(self, pixel: Pixel) -> Point {
+  @origin + (pixel.point() + vec2(0.5, 0.5)) * @pixel_mm
+}
+
 // Returns a pixel's corner as a description would give it, to about the nearest pixel.
 pub fn Grid.corner_text(self, corner: Pixel) -> Text {
   point = @corner_mm(corner)

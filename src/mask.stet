@@ -4,8 +4,13 @@ import ./outline { Axis }
 import ./part { Refusal, Shape }
 import ./side { same_place_mm }
 
-// `coverage` says how much of each pixel the true shape covers, out of `full_coverage`.
-pub type Mask { pub readonly grid: Grid, solid: List<Bool>, coverage: List<u8> }
+// `coverage` says how much of each pixel the true `shapes` cover, out of `full_coverage`.
+pub type Mask {
+  pub readonly shapes: List<Shape>,
+  pub readonly grid: Grid,
+  solid: List<Bool>,
+  coverage: List<u8>,
+}
 
 pub const full_coverage = 240
 
@@ -14,6 +19,7 @@ const smallest_part_mm = 0.01
 pub fn Mask.new(shapes: [Shape], cells: Cells) -> Mask {
   area = grid_around(shapes, cells)
   var mask = Mask {
+    shapes: copy shapes,
     grid: area,
     solid: List.filled(area.size(), true),
     coverage: List.filled(area.size(), u8(0)),

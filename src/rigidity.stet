@@ -9,8 +9,8 @@ type Freedom = slides_sideways | slides_vertically | spins_about(Pixel)
 // Any small rigid motion is a slide by (x, y) and a turn about the origin.
 spec fn allows(holds: [Hold], x: Int, y: Int, turn: Int) -> Bool {
   every hold in holds {
-    (not hold.stops_x or x - turn * hold.contact.corner.y == 0)
-      and (not hold.stops_y or y + turn * hold.contact.corner.x == 0)
+    (not hold.stops_x or x - turn * hold.anchor.y == 0)
+      and (not hold.stops_y or y + turn * hold.anchor.x == 0)
   }
 }
 
@@ -32,10 +32,9 @@ fn freedom(holds: [Hold]) -> Freedom? {
   vertical = holds.first_where(hold => hold.stops_y) else return :slides_vertically
 
   // Those two leave just one point to spin about. Another hold has to have leverage on it.
-  pivot = Pixel { x: vertical.contact.corner.x, y: sideways.contact.corner.y }
+  pivot = Pixel { x: vertical.anchor.x, y: sideways.anchor.y }
   has_leverage = holds.any(hold => {
-    (hold.stops_x and hold.contact.corner.y != pivot.y)
-      or (hold.stops_y and hold.contact.corner.x != pivot.x)
+    (hold.stops_x and hold.anchor.y != pivot.y) or (hold.stops_y and hold.anchor.x != pivot.x)
   })
 
   if has_leverage { none } else { :spins_about(pivot) }

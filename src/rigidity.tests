@@ -1,8 +1,13 @@
+import random
+import vectors { vec2 }
 import ./description
+import ./drawn { between, pair }
+import ./grid { Cells }
+import ./outline { direction }
 
-fn verdict(text: Str) -> Text {
+fn verdict(text: Str, cells: Cells = 10) -> Text {
   described = description.parse(text)
-  plastic = Mask(described.shapes, 10)
+  plastic = Mask(described.shapes, cells)
   holds = described.supports.flat_map(support => contact.holds(plastic, support))
   check_held(plastic, holds) catch refusal { return refusal.message() }
   "held"
@@ -46,4 +51,80 @@ test "each piece has to be held by itself" {
 test "a piece that hangs by a corner is refused" {
   expect verdict("solid rect 0,0 40,40\nsolid rect 40,40 80,80\nhold along 0,0 40,0")
     .contains("is free")
+}
+
+fn wheel(rest: Str, cells: Cells) -> Text { verdict("solid circle 0,0 20\n{rest}", cells) }
+
+test "a wheel on the floor can spin on its axle" {
+  supports = "hold y along -30,-20 30,-20\nhold at 0,0"
+  expect wheel(supports, 150) == "the part is free to spin about 0.00,0.00"
+  expect wheel(supports, each(4..=20)) == "the part is free to spin about 0.0,0.0"
+}
+
+test "a line that touches at one point is a pin there" {
+  pinned = "the part is free to spin about 0.0,-20.0"
+  for ends in ["-30,-20 30,-20", "0,-20 30,-20", "-1,-20 1,-20", "100000,-20 -100000,-20"] {
+    expect wheel("hold along {ends}", 20) == pinned
+    expect verdict("solid polygon 0,-20 20,-16 0,20 -20,-16\nhold along {ends}", 20) == pinned
+  }
+
+  expect verdict("solid rect -20,-20 20,0\nhold along -20,-21 0,-20", 20) == pinned
+}
+
+test "a wheel is held by a line that cuts into it, or by one more point" {
+  cells = each(4, 20, 40)
+  expect wheel("hold along -30,-19.9 30,-19.9", cells) == "held"
+  expect wheel("hold along -30,-20 30,-20\nhold at 0,0", cells) == "held"
+  expect wheel("hold y along -30,-20 30,-20\nhold at 2,0", cells) == "held"
+}
+
+test "one line holds a part that rests on it at two points, however low the arch between" {
+  for shapes in [
+    "solid circle -3,20 20\nsolid circle 3,20 20",
+    "solid polygon -20,0 0,0.1 20,0 40,5 -40,5",
+    "solid polygon 0,-5 40,5 -40,5\nhole circle 0,-999.9 1000.1",
+  ] {
+    expect verdict("{shapes}\nhold along -50,0 50,0") == "held"
+  }
+}
+
+test "a wheel gets no hold from a rail on the other side of its line" {
+  y = each(-20, 20)
+  rail = "solid rect -40,{y} 40,{2 * y}\nhold along -40,{2 * y} 40,{2 * y}"
+  expect wheel("{rail}\nhold y along -40,{y} 40,{y}\nhold at 0,0", 10)
+    .ends_with("spin about 0.0,0.0")
+}
+
+// The plank sets the grid, so that the axle is at times just halfway between two corners of pixels.
+test "a foot right below a pin has no leverage on it, wherever the grid falls" {
+  x = F64(each(600..=640)) / 20.0
+  rocker = "solid rect 0,10 80,20\nsolid circle {x},9.3 9.3\nhold y along -7.7,0 90,0"
+  expect verdict("{rocker}\nhold at {x},15", 20).contains("free to spin")
+  expect verdict("{rocker}\nhold at {x + 1.0},15", 20) == "held"
+}
+
+test "at any slant, a clamp holds a flat or sunken foot, or two feet, but not one point" (
+  seed: u64,
+) {
+  var rng = random.new(seed)
+  origin = vec2(between(edit rng, -999.0, 999.0), between(edit rng, -999.0, 999.0))
+  slant = direction(between(edit rng, -4.0, 4.0) * F64(min(rng.below(4), 1)))
+  (cells, size) = (8 + rng.below(12), between(edit rng, 8.0, 15.0))
+  var text = "solid polygon {drawn.placed([(-40.0, 7.0), (40.0, 7.0), (0.0, 40.0)], origin, slant)}"
+  text.add("\nhold along {drawn.placed([(-50.0, 0.0), (50.0, 0.0)], origin, slant)}")
+
+  var points = 0
+  for x in [-20.0, 20.0] {
+    (shape, corners, radius, touches): (Str, List<(F64, F64)>, Text, Int) = match rng.below(4) {
+      0 => ("circle", [(x, size)], "{size}", 1)
+      1 => ("polygon", [(x, 0.0), (x + size, 2.0), (x, 25.0), (x - size, 2.0)], "", 1)
+      2 => ("circle", [(x, size - 0.5)], "{size}", 2)
+      else => ("polygon", [(x - size, 0.0), (x + size, 0.0), (x, 25.0)], "", 2)
+    }
+
+    text.add("\nsolid {shape} {drawn.placed(corners, origin, slant)} {radius}")
+    points += touches
+    expect verdict(text, cells)
+      .starts_with(if points > 1 { "held" } else { "the part is free to spin" })
+  }
 }

@@ -9,6 +9,10 @@ pub const same_place_mm = 1e-9
 // each millimeter. It turns by at most a half circle in all.
 pub data Side { from: Point, to: Point, heading: Point, length: F64, curvature: F64 = 0.0 }
 
+pub fn Side.straight(from: Point, to: Point) -> Side {
+  Side { from, to, heading: (to - from).normalize_or_zero(), length: (to - from).length() }
+}
+
 // Returns the arc that turns left by `turn` radians.
 pub fn Side.arc(from: Point, heading: Point, radius: F64, turn: F64) -> Side {
   require radius > 0.0
@@ -18,7 +22,7 @@ pub fn Side.arc(from: Point, heading: Point, radius: F64, turn: F64) -> Side {
   Side { ..arc, to: arc.point_at(arc.length) }
 }
 
-fn Side.is_straight(self) -> Bool { @curvature == 0.0 }
+pub fn Side.is_straight(self) -> Bool { @curvature == 0.0 }
 
 // A straight side's is infinite.
 pub fn Side.radius(self) -> F64 { 1.0 / @curvature.abs() }
@@ -47,8 +51,28 @@ fn Side.nearest_position(self, point: Point) -> F64 {
   (middle + angle_between(to_middle, point - @center()) / @curvature).clamp(0.0, @length)
 }
 
-pub fn Side.distance_to(self, point: Point) -> F64 {
-  (point - @point_at(@nearest_position(point))).length()
+pub fn Side.nearest_point(self, point: Point) -> Point { @point_at(@nearest_position(point)) }
+
+pub fn Side.distance_to(self, point: Point) -> F64 { (point - @nearest_point(point)).length() }
+
+// Returns points of this side between which it only gets nearer to a straight one, or only farther.
+pub fn Side.turning_points(self, line: Side) -> List<Point> {
+  var targets: List<Point> = [line.from, line.to]
+  if not @is_straight() {
+    across = line.heading.perpendicular() * @radius()
+    targets.extend(
+      [across, -across, @center() - line.from, @center() - line.to].map(way => @center() + way)
+    )
+  }
+
+  meetings(line, self) + targets.map(target => @nearest_point(target)) + [@from, @to]
+}
+
+// Returns how near this side comes to a straight one.
+pub fn Side.gap_to(self, line: Side) -> F64 {
+  var gap = F64.infinity()
+  for point in @turning_points(line) { gap = min(gap, line.distance_to(point)) }
+  gap
 }
 
 // Returns how far to the left of one vector another is, from -pi to pi.

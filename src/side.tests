@@ -1,9 +1,7 @@
 import math { pi }
 import vectors { vec2 }
 
-fn line(from: Point, to: Point) -> Side {
-  Side { from, to, heading: (to - from).normalize_or_zero(), length: (to - from).length() }
-}
+fn line(from: Point, to: Point) -> Side { Side.straight(from, to) }
 
 // The top half of a circle, which runs counterclockwise.
 fn arch(x: F64, y: F64, radius: F64) -> Side {

@@ -1,0 +1,52 @@
+// Finds where a line of support really touches the part, whatever the grid makes of it.
+//
+// A wheel is within a pixel of the floor for dozens of pixels, but it rests on just one point.
+import ./boundary
+import ./outline { Point }
+import ./part { Shape }
+import ./side { Side, meetings, same_place_mm }
+
+// `slopes` has the plastic's edge near the line, but for what lies flat on it. It's cut into pieces
+// that each only get nearer to the line, or only farther.
+pub type Ground { line: Side, slopes: List<Side> }
+
+// Any pixel that the line is found to touch has its center within this many pixels of it.
+const reach = 3.0
+
+pub fn Ground.new(shapes: [Shape], line: Side, pixel_mm: F64) -> Ground {
+  slopes = boundary
+    .stretches(shapes, edge => edge.gap_to(line) <= reach * pixel_mm)
+    .flat_map(edge => edge.cut_at(edge.turning_points(line)))
+    .filter(piece => not lies_flat(piece, line, pixel_mm))
+  Ground { line, slopes }
+}
+
+// A slanted side is described by rounded numbers, so its line may stray by this many pixels.
+const flat_gap = 1.5
+const flat_slant = 0.1
+
+fn lies_flat(edge: Side, line: Side, pixel_mm: F64) -> Bool {
+  edge.is_straight()
+    and edge.heading.cross(line.heading).abs() < flat_slant
+    and max(line.distance_to(edge.from), line.distance_to(edge.to)) < flat_gap * pixel_mm
+}
+
+// Returns the point of the line that the plastic at `start` rests on, by following its edge
+// downhill. Returns none if that plastic lies flat on the line, or reaches straight to it.
+pub fn Ground.resting_point(self, start: Point) -> Point? {
+  drop = Side.straight(start, @line.nearest_point(start))
+  var at =
+    try @slopes.flat_map(slope => meetings(drop, slope)).min_by(exit => (exit - start).length())
+  while @step_down(at) is some(lower) { at = lower }
+  @line.nearest_point(at)
+}
+
+fn Ground.step_down(self, at: Point) -> Point? {
+  var ends = List<Point>()
+  for slope in @slopes {
+    if slope.distance_to(at) <= same_place_mm { ends.extend([slope.from, slope.to]) }
+  }
+
+  lowest = try ends.min_by(end => @line.distance_to(end))
+  if @line.distance_to(lowest) < @line.distance_to(at) { lowest } else { none }
+}
