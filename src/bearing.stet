@@ -31,7 +31,7 @@ fn Bearing.inward(self, index: Int) -> Point? {
   if @is_mostly_inside { return none }
 
   votes = @contacts[max(index - voting_reach, 0)..].first_items(2 * voting_reach + 1)
-    .filter(voter => (@step_of(voter) - @step_of(@contacts[index])).abs() <= voting_reach)
+    .filter(voter => (@line.step_of(voter) - @line.step_of(@contacts[index])).abs() <= voting_reach)
     .sum(voter => facing(@mask, @line, voter))
   if votes == 0 { none } else { @line.normal() * F64(votes.sign()) }
 }
@@ -45,7 +45,7 @@ fn Bearing.stretch(self, index: Int, follows_sides: Bool) -> Footprint {
   touch = @contacts[index]
   if not @goes_on(index, -1) and not @goes_on(index, 1) { return [touch.share(0.5)] }
 
-  middle = @step_of(touch)
+  middle = @line.step_of(touch)
   inward = @inward(index)
   var shares = List<Share>()
   for way in [-1, 1] {
@@ -67,12 +67,9 @@ fn Bearing.stretch(self, index: Int, follows_sides: Bool) -> Footprint {
   shares.map(share => Share { ..share, weight: share.weight / F64(rays_per_pixel) })
 }
 
-fn Bearing.step_of(self, touch: Contact) -> Int {
-  if @line.axis is :x { touch.corner.x } else { touch.corner.y }
-}
-
 fn Bearing.goes_on(self, index: Int, way: Int) -> Bool {
-  @contacts.get(index + way) is some(next) and @step_of(next) == @step_of(@contacts[index]) + way
+  @contacts.get(index + way) is some(next)
+    and @line.step_of(next) == @line.step_of(@contacts[index]) + way
 }
 
 fn Bearing.side_shares_at(self, step: F64, inward: Point?) -> Footprint? {
@@ -133,6 +130,6 @@ pub fn Bearing.rollers(self) -> List<Spring>? {
 
 // Whether the edge goes on past a contact, or only curves away, in place of turning a corner.
 fn Bearing.spreads_past(self, index: Int, way: Int) -> Bool {
-  beyond = @line.point_at(F64(@step_of(@contacts[index])) + 1.5 * F64(way))
+  beyond = @line.point_at(F64(@line.step_of(@contacts[index])) + 1.5 * F64(way))
   @inward(index) is some(inward) and @mask.is_solid(Pixel.under(beyond + inward * 2.5))
 }

@@ -51,12 +51,11 @@ fn anchors_of(mask: Mask, place: Place, found: [Contact]) -> List<Pixel> {
   area = mask.grid
   corners = found.map(contact => contact.corner)
   :along(from, to) = place else return corners
-  line = Line(area, from, to)
+  line = Line(mask, from, to)
   if line.is_a_point() { return corners }
 
-  ground = Ground(mask.shapes, Side.straight(from, to), area.pixel_mm)
   found.map(contact => {
-    rest = ground.resting_point(area.center_mm(contact.pixel)) else return contact.corner
+    rest = line.ground.resting_point(area.center_mm(contact.pixel)) else return contact.corner
 
     // Without its rounding errors, a point that's right below a pin goes to the same column.
     at = area.to_pixels(rest.map(mm => mm.round_to(9)))
@@ -82,7 +81,7 @@ fn rollers(mask: Mask, support: Support, found: [Contact]) -> List<Spring>? {
 
 // A line with just one contact acts as a point.
 fn line_through(mask: Mask, place: Place, found: [Contact]) -> Line? {
-  if found.size > 1 and place is :along(from, to) { Line(mask.grid, from, to) } else { none }
+  if found.size > 1 and place is :along(from, to) { Line(mask, from, to) } else { none }
 }
 
 // Spreads the load evenly over the plastic that it touches.
@@ -106,7 +105,7 @@ pub fn push(mask: Mask, load: Load) -> Push {
 pub fn touching(mask: Mask, place: Place) -> List<Contact> {
   match place {
     :at(point) => touching_point(mask, mask.grid.to_pixels(point))
-    :along(from, to) => touching_line(mask, Line(mask.grid, from, to))
+    :along(from, to) => touching_line(mask, Line(mask, from, to))
   }
 }
 
@@ -131,7 +130,13 @@ fn touching_line(mask: Mask, line: Line, reaches_steps: Bool = false) -> List<Co
     }
   }
 
-  found
+  // The grid blunts a tip, so where the line truly meets the plastic it reaches as far as a point.
+  for point in line.ground.meeting_points() {
+    tip = contact_near(mask, mask.grid.to_pixels(point), point_reach) else continue
+    if not found.any(other => other.pixel.is_within(point_reach, tip.pixel)) { found.push(tip) }
+  }
+
+  found.sorted_by(contact => line.step_of(contact))
 }
 
 fn nearest_corner(point: Point) -> Pixel { Pixel { x: rounded(point.x), y: rounded(point.y) } }
@@ -160,15 +165,24 @@ fn contact_near(mask: Mask, point: Point, reach: Int) -> Contact? {
 }
 
 // A line in pixels, which mostly follows `axis`. Its ends have that axis first.
-pub type Line { pub readonly axis: Axis, from: Point, to: Point }
+pub type Line { pub readonly axis: Axis, from: Point, to: Point, ground: Ground }
 
-fn Line.new(area: Grid, start_mm: Point, end_mm: Point) -> Line {
-  (start, end) = (area.to_pixels(start_mm), area.to_pixels(end_mm))
+fn Line.new(mask: Mask, start_mm: Point, end_mm: Point) -> Line {
+  (start, end) = (mask.grid.to_pixels(start_mm), mask.grid.to_pixels(end_mm))
   axis: Axis = if (end - start).dominant_axis() == 0 { :x } else { :y }
-  Line { axis, from: outline.with_axis_first(start, axis), to: outline.with_axis_first(end, axis) }
+  Line {
+    axis,
+    from: outline.with_axis_first(start, axis),
+    to: outline.with_axis_first(end, axis),
+    ground: Ground(mask.shapes, Side.straight(start_mm, end_mm), mask.grid.pixel_mm),
+  }
 }
 
 fn Line.is_a_point(self) -> Bool { rounded(@from.x) == rounded(@to.x) }
+
+pub fn Line.step_of(self, contact: Contact) -> Int {
+  if @axis is :x { contact.corner.x } else { contact.corner.y }
+}
 
 pub fn Line.slope(self) -> F64 { (@to.y - @from.y) / (@to.x - @from.x) }
 

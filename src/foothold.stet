@@ -31,6 +31,11 @@ fn lies_flat(edge: Side, line: Side, pixel_mm: F64) -> Bool {
     and max(line.distance_to(edge.from), line.distance_to(edge.to)) < flat_gap * pixel_mm
 }
 
+// Returns where the line crosses or just touches the plastic's edge.
+pub fn Ground.meeting_points(self) -> List<Point> {
+  @slopes.flat_map(slope => meetings(@line, slope))
+}
+
 // Returns the point of the line that the plastic at `start` rests on, by following its edge
 // downhill. Returns none if that plastic lies flat on the line, or reaches straight to it.
 pub fn Ground.resting_point(self, start: Point) -> Point? {

@@ -88,6 +88,11 @@ test "one line holds a part that rests on it at two points, however low the arch
   }
 }
 
+test "a floor holds two pointed legs, though the grid blunts them" {
+  stool = "solid polygon 0,20 7.3,0 20,20 60,20 71,0 80,20 40,30"
+  expect verdict("{stool}\nhold along 0,0 80,0", each(4..=30)) == "held"
+}
+
 test "a wheel gets no hold from a rail on the other side of its line" {
   y = each(-20, 20)
   rail = "solid rect -40,{y} 40,{2 * y}\nhold along -40,{2 * y} 40,{2 * y}"
