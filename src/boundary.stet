@@ -67,6 +67,28 @@ pub fn Boundary.has_sharp_inside_corner(self) -> Bool {
   })
 }
 
+// Returns where sides meet, but for where one only leads on to the next.
+pub fn junctions(shapes: [Shape]) -> List<Point> {
+  sides = shapes.flat_map(shape => shape.outline.sides)
+  var found = List<Point>()
+  for index, earlier in sides {
+    for gap, later in sides[index + 1..] {
+      for point in meetings(earlier, later) {
+        is_joint = gap == 0
+          and (point - earlier.to).length() + (point - later.from).length() <= same_place_mm
+        if not is_joint { found.push(point) }
+      }
+    }
+  }
+
+  found
+}
+
+// Whether plastic touches plastic at just this point, with air on both sides.
+pub fn is_pinched(shapes: [Shape], point: Point) -> Bool {
+  Boundary.around(shapes, point, 0.0).wedges_of_air(point).size > 1
+}
+
 const least_sharp_turn = 20.0 * pi / 180.0
 
 // Two angles this close together differ only by rounding.

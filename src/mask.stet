@@ -1,4 +1,5 @@
 // Which pixels are plastic.
+import ./boundary
 import ./grid { Cells, Grid, Pixel }
 import ./outline { Axis }
 import ./part { Refusal, Shape }
@@ -27,6 +28,7 @@ pub fn Mask.new(shapes: [Shape], cells: Cells) -> Mask {
 
   mask.scan(shapes, :x)
   mask.scan(shapes, :y)
+  mask.clear_pinches()
   mask.clear_crumbs()
   if not mask.solid.has(true) {
     fail Refusal { reason: "no plastic is left, or it's all too thin for the grid" }
@@ -129,6 +131,17 @@ fn gaps(shapes: [Shape], axis: Axis, level: F64) -> List<(F64, F64)> {
 
   found.push((plastic_ended, F64.infinity()))
   found
+}
+
+// A scan that goes right through the point where two shapes touch finds no gap, and would join
+// them.
+fn Mask.clear_pinches(edit self) {
+  for point in boundary.junctions(@shapes) {
+    pixel = Pixel.under(@grid.to_pixels(point))
+    offset = (point - @grid.center_mm(pixel)).abs()
+    is_scanned = min(offset.x, offset.y) < @grid.pixel_mm / 1000.0
+    if is_scanned and boundary.is_pinched(@shapes, point) { @solid[@grid.index(pixel)] = false }
+  }
 }
 
 // The tip of a sharp wedge breaks up into stray pixels, which mustn't be taken for loose pieces.

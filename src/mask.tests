@@ -22,6 +22,26 @@ test "shapes that share a side are one piece, and those that share a corner are 
   expect pieces_of("solid rect 0,0 40,40\nsolid rect 40,40 80,80") == 2
 }
 
+// At a half, a row or a column of pixels is scanned right through the point.
+test "shapes that touch at a point are two pieces, wherever the grid falls" {
+  (x, y) = (each(40.0, 40.3, 40.5), each(20.0, 20.3, 20.5))
+  rail = "solid rect 0,0 80,{y}"
+  for shapes in [
+    "{rail}\nsolid polygon {x},{y} 60,50 20,50",
+    "{rail}\nsolid circle {x},{y + 15.0} 15",
+    "solid rect 0,0 {x},80\nsolid circle {x + 15.0},{y} 15",
+    "solid rect 0,0 {x},{y}\nsolid rect {x},{y} 80,40",
+    "solid rect 0,{y} {x},40\nsolid rect {x},0 80,{y}",
+    "solid rect 0,0 80,40\nhole polygon {x},{y} 0,-9 80,-9\nhole polygon {x},{y} 0,49 80,49",
+    "solid polygon 0,0 80,0 {x},{y} 80,40 0,40 {x},{y}",
+    "solid polygon 0,0 80,0 {1.5 * x - 40.0},{1.5 * y} {1.5 * x},{1.5 * y}",
+  ] {
+    expect pieces_of(shapes) == 2
+  }
+
+  expect pieces_of("{rail}\nsolid circle {x},{y + 14.9} 15") == 1
+}
+
 test "a hairline cut parts the plastic at any slant" (bottom: u8, top: u8) {
   (a, b) = (10.0 + F64(bottom) / 5.0, 10.0 + F64(top) / 5.0)
   cut = "hole polygon {a},-1 {a + 0.001},-1 {b + 0.001},21 {b},21"

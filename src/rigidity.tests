@@ -133,3 +133,8 @@ test "at any slant, a clamp holds a flat or sunken foot, or two feet, but not on
       .starts_with(if points > 1 { "held" } else { "the part is free to spin" })
   }
 }
+
+test "a disk that only rests on a rail is refused, even at the middle of a pixel" {
+  expect bar("solid circle {each(40.0, 40.5)},35 15\nhold along 0,0 80,0")
+    .contains("is in 2 pieces")
+}
