@@ -12,6 +12,7 @@ pub type Mask {
   solid: List<Bool>,
   coverage: List<u8>,
 }
+  claim @grid.width > 0 and @solid.size == @grid.width * @grid.height
 
 pub const full_coverage = 240
 
@@ -165,8 +166,27 @@ fn Mask.clear_crumbs(edit self) {
 // Numbered patches of plastic. A patch's pixels are joined by their sides, and not just by corners.
 // `seeds` has the lowest pixel of each.
 pub type Patches { grid: Grid, numbers: List<i32>, pub readonly seeds: List<Pixel> }
+  claim @numbers.size == @grid.width * @grid.height
 
 const no_patch: i32 = -1
+
+fn Patches.new(area: Grid) -> Patches {
+  claim identical(result.grid, area) and result.seeds.is_empty()
+  claim every pixel: Pixel { result.at(pixel) is none }
+
+  Patches { grid: area, numbers: List.filled(area.size(), no_patch), seeds: [] }
+}
+
+fn Patches.mark(edit self, pixel: Pixel, patch: Size) {
+  proved require @grid.has(pixel)
+
+  claim identical(@grid, old @grid) and @seeds == old @seeds
+  claim every other: Pixel {
+    if other == pixel { @at(other) == patch } else { @at(other) == (old self).at(other) }
+  }
+
+  @numbers[@grid.index(pixel)] = i32(patch)
+}
 
 pub fn Patches.at(self, pixel: Pixel) -> Int? {
   if not @grid.has(pixel) { return none }
@@ -174,31 +194,141 @@ pub fn Patches.at(self, pixel: Pixel) -> Int? {
   if number == no_patch { none } else { Int(number) }
 }
 
+// Whether two pixels are both plastic, and share a side.
+pub spec fn Mask.joins(self, a: Pixel, b: Pixel) -> Bool {
+  @is_solid(a) and @is_solid(b) and (a.x - b.x).abs() + (a.y - b.y).abs() == 1
+}
+
+// Whether no plastic leads out of a region.
+pub spec fn Mask.is_cut_off(self, region: [Pixel]) -> Bool {
+  every a: Pixel, b: Pixel {
+    if @joins(a, b) and region.has(a) { region.has(b) }
+  }
+}
+
+// Whether plastic leads all the way from one pixel to another.
+pub spec fn Mask.leads(self, from: Pixel, to: Pixel) -> Bool {
+  every region: List<Pixel> {
+    if @is_cut_off(region) and region.has(from) { region.has(to) }
+  }
+}
+
+// The pieces have all the plastic and no air, no two are joined, and none is in two parts.
+pub spec fn Mask.falls_into(self, pieces: Patches) -> Bool {
+  (every pixel: Pixel { (pieces.at(pixel) is not none) == @is_solid(pixel) })
+    and (every a: Pixel, b: Pixel {
+      if @joins(a, b) { pieces.at(a) == pieces.at(b) }
+    })
+    and (every piece, seed in pieces.seeds { pieces.at(seed) == piece })
+    and every pixel: Pixel {
+      if pieces.at(pixel) is some(piece) {
+        0 <= piece < pieces.seeds.size and @leads(pieces.seeds[piece], pixel)
+      }
+    }
+}
+
 // Returns the separate pieces that the part is in.
-pub fn Mask.pieces(self) -> Patches { @patches(max(@grid.width, @grid.height)) }
+pub fn Mask.pieces(self) -> Patches {
+  claim @falls_into(result)
+
+  @patches(max(@grid.width, @grid.height))
+}
 
 // Returns the pieces that there would be if the part were diced into squares of `tile` pixels.
 pub fn Mask.patches(self, tile: Int) -> Patches {
-  var numbers = List.filled(@solid.size, no_patch), seeds = List<Pixel>(), waiting = List<Pixel>()
-  for index, is_solid in @solid {
-    if not is_solid or numbers[index] != no_patch { continue }
+  claim if @fits_in(tile) { @falls_into(result) }
 
-    seed = @grid.pixel(index)
-    low = seed.moved(-(seed.x % tile), -(seed.y % tile))
-    numbers[index] = i32(seeds.size)
-    waiting.push(seed)
-    while waiting.pop() is some(pixel) {
-      for next in pixel.neighbors() {
-        is_in_tile = 0 <= next.x - low.x < tile and 0 <= next.y - low.y < tile
-        if is_in_tile and @is_solid(next) and numbers[@grid.index(next)] == no_patch {
-          numbers[@grid.index(next)] = i32(seeds.size)
-          waiting.push(next)
-        }
-      }
+  var found = Patches(@grid)
+  for y in 0..@grid.height {
+    invariant identical(found.grid, @grid) and @is_sound(found)
+    invariant if @fits_in(tile) { @is_filled(found, []) }
+    invariant every pixel: Pixel {
+      if pixel.y < y and @is_solid(pixel) { found.at(pixel) is not none }
     }
 
-    seeds.push(seed)
+    for x in 0..@grid.width {
+      invariant every pixel: Pixel {
+        if (pixel.y < y or (pixel.y == y and pixel.x < x)) and @is_solid(pixel) {
+          found.at(pixel) is not none
+        }
+      }
+
+      seed = Pixel { x, y }
+      if @is_solid(seed) and found.at(seed) is none { @flood(edit found, seed, tile) }
+    }
   }
 
-  Patches { grid: @grid, numbers, seeds }
+  found
+}
+
+spec fn Mask.fits_in(self, tile: Int) -> Bool { tile >= max(@grid.width, @grid.height) }
+
+// Each pixel that has a number is plastic, and can be reached from its patch's seed.
+spec fn Mask.is_sound(self, found: Patches) -> Bool {
+  (every patch, seed in found.seeds { found.at(seed) == patch }) and every pixel: Pixel {
+    if found.at(pixel) is some(patch) {
+      @is_solid(pixel) and 0 <= patch < found.seeds.size and @leads(found.seeds[patch], pixel)
+    }
+  }
+}
+
+// Each pixel that has a number has passed it on to its neighbors, or is waiting to.
+spec fn Mask.is_filled(self, found: Patches, waiting: [Pixel]) -> Bool {
+  every a: Pixel, b: Pixel {
+    if @joins(a, b) and found.at(a) is not none and not waiting.has(a) {
+      found.at(a) == found.at(b)
+    }
+  }
+}
+
+// Adds a patch, with all the plastic in its tile that can be reached from `seed`.
+fn Mask.flood(self, edit found: Patches, seed: Pixel, tile: Int) {
+  proved require identical(found.grid, @grid) and @is_sound(found)
+  proved require @is_solid(seed) and found.at(seed) is none
+  proved require if @fits_in(tile) { @is_filled(found, []) }
+
+  claim identical(found.grid, @grid) and @is_sound(found)
+  claim every pixel: Pixel {
+    if pixel == seed or (old found).at(pixel) is not none { found.at(pixel) is not none }
+  }
+
+  claim if @fits_in(tile) { @is_filled(found, []) }
+
+  low = seed.moved(-(seed.x % tile), -(seed.y % tile))
+  patch = found.seeds.size
+  found.seeds.push(seed)
+  found.mark(seed, patch)
+  var waiting: List<Pixel> = [seed]
+  while waiting.pop() is some(pixel) {
+    invariant if @fits_in(tile) { @is_filled(found, waiting) }
+
+    neighbors = pixel.neighbors()
+    for done, next in neighbors {
+      invariant identical(found.grid, @grid) and @is_sound(found) and found.seeds.get(patch) == seed
+      invariant every other: Pixel {
+        if (old found).at(other) is not none {
+          found.at(other) == (old found).at(other)
+        } else {
+          found.at(other) is none or found.at(other) == patch
+        }
+      }
+
+      invariant found.at(pixel) == patch and every other in waiting { found.at(other) == patch }
+      invariant if @fits_in(tile) {
+        @is_filled(found, waiting + [pixel]) and every i in 0..done {
+          if @is_solid(neighbors[i]) { found.at(neighbors[i]) == patch }
+        }
+      }
+
+      is_in_tile = 0 <= next.x - low.x < tile and 0 <= next.y - low.y < tile
+      prove if @is_solid(next) {
+        @joins(pixel, next) and @joins(next, pixel) and @leads(seed, next)
+      }
+
+      if is_in_tile and @is_solid(next) and found.at(next) is none {
+        found.mark(next, patch)
+        waiting.push(next)
+      }
+    }
+  }
 }
