@@ -31,6 +31,22 @@ pub data Push { footprint: Footprint, force: Point }
 const point_reach = 4
 
 pub fn holds(mask: Mask, support: Support) -> List<Hold> {
+  // A support holds wherever it touches, and only in its own directions.
+  claim if succeeds {
+    result.map(hold => hold.contact) == touching(mask, support.place)
+  }
+
+  claim if succeeds {
+    every hold in result {
+      hold.stops_x == support.stops_x and hold.stops_y == support.stops_y
+    }
+  }
+
+  // A pin holds at just one point, so it can't stop a spin.
+  claim if succeeds and support.place is :at(point) {
+    result.size == 1 and result[0].anchor == nearest_corner(mask.grid.to_pixels(point))
+  }
+
   found = touching(mask, support.place)
   if found.is_empty() {
     fail Refusal { line: support.line, reason: "this support doesn't touch the plastic" }
@@ -102,7 +118,16 @@ pub fn push(mask: Mask, load: Load) -> Push {
   Push { footprint: footprint.normalized(shares), force: load.force }
 }
 
+spec fn is_on_plastic(contact: Contact, mask: Mask) -> Bool {
+  mask.is_solid(contact.pixel)
+    and -5 <= contact.pixel.x - contact.corner.x < 5
+    and -5 <= contact.pixel.y - contact.corner.y < 5
+}
+
 pub fn touching(mask: Mask, place: Place) -> List<Contact> {
+  // Nothing holds or pushes the air, or plastic that's far from its contact.
+  claim every contact in result { is_on_plastic(contact, mask) }
+
   match place {
     :at(point) => touching_point(mask, mask.grid.to_pixels(point))
     :along(from, to) => touching_line(mask, Line(mask, from, to))
@@ -116,6 +141,8 @@ fn touching_point(mask: Mask, point: Point) -> List<Contact> {
 // Walks a pixel at a time along the axis that the line mostly follows. `reaches_steps` is for
 // spreading a load, and has no say in whether one touches.
 fn touching_line(mask: Mask, line: Line, reaches_steps: Bool = false) -> List<Contact> {
+  claim every contact in result { is_on_plastic(contact, mask) }
+
   if line.is_a_point() {
     return touching_point(mask, outline.with_axis_first(line.from.mix(line.to, 0.5), line.axis))
   }
@@ -123,6 +150,8 @@ fn touching_line(mask: Mask, line: Line, reaches_steps: Bool = false) -> List<Co
   (first, last) = (rounded(min(line.from.x, line.to.x)), rounded(max(line.from.x, line.to.x)))
   var found = List<Contact>()
   for step in max(first, 0)..=min(last, max(mask.grid.width, mask.grid.height)) {
+    invariant every contact in found { is_on_plastic(contact, mask) }
+
     if line.contact_at(mask, step) is some(contact) {
       found.push(contact)
     } else if reaches_steps and line.contact_behind_step(mask, step) is some(contact) {
@@ -132,6 +161,8 @@ fn touching_line(mask: Mask, line: Line, reaches_steps: Bool = false) -> List<Co
 
   // The grid blunts a tip, so where the line truly meets the plastic it reaches as far as a point.
   for point in line.ground.meeting_points() {
+    invariant every contact in found { is_on_plastic(contact, mask) }
+
     tip = contact_near(mask, mask.grid.to_pixels(point), point_reach) else continue
     if not found.any(other => other.pixel.is_within(point_reach, tip.pixel)) { found.push(tip) }
   }
@@ -148,10 +179,20 @@ fn rounded(pixels: F64) -> Int {
 // Looks for plastic whose center is within `reach` each way. The slack is for an edge that runs
 // through the centers of pixels, which the mask and the corner may round in opposite directions.
 fn contact_near(mask: Mask, point: Point, reach: Int) -> Contact? {
+  claim if result is some(contact) and reach <= 4 { is_on_plastic(contact, mask) }
+
   corner = nearest_corner(point)
   var nearby = List<(Pixel, F64)>()
   for y in -reach - 1..=reach {
+    invariant every near in nearby {
+      reach > 4 or is_on_plastic(Contact { corner, pixel: near.0 }, mask)
+    }
+
     for x in -reach - 1..=reach {
+      invariant every near in nearby {
+        reach > 4 or is_on_plastic(Contact { corner, pixel: near.0 }, mask)
+      }
+
       pixel = corner.moved(x, y)
       offset = vec2(F64(pixel.x) + 0.5, F64(pixel.y) + 0.5) - point
       if mask.is_solid(pixel) and offset.max_abs_component() < F64(reach) + 0.001 {
@@ -197,6 +238,8 @@ pub fn Line.point_at(self, step: F64) -> Point {
 }
 
 pub fn Line.contact_at(self, mask: Mask, step: Int) -> Contact? {
+  claim if result is some(contact) { is_on_plastic(contact, mask) }
+
   contact_near(mask, @point_at(F64(step)), 1)
 }
 
@@ -206,6 +249,8 @@ const true_edge_reach = 0.7
 // A pixel of a slanted edge can be half a pixel short of the plastic that it stands for. It still
 // has to take its share of a load that only just misses the true edge.
 fn Line.contact_behind_step(self, mask: Mask, step: Int) -> Contact? {
+  claim if result is some(contact) { is_on_plastic(contact, mask) }
+
   from = @point_at(F64(step))
   for heading in [@normal(), -@normal()] {
     contact = contact_near(mask, from + heading * true_edge_reach, 1) else continue

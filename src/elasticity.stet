@@ -23,8 +23,11 @@ pub type Solution {
 const too_slender = "the part is too slender, or too weakly held, to solve accurately"
 
 pub fn solve(part: Part, cells: Cells) -> Solution {
+  // No part is solved unless its own supports hold all of its plastic.
+  claim if succeeds { rigidity.is_held(result.mask, holds_of(part, result.mask)) }
+
   mask = Mask(part.shapes, cells)
-  holds = part.supports.flat_map(support => contact.holds(mask, support))
+  holds = holds_of(part, mask)
   pushes = part.loads.map(load => contact.push(mask, load))
   rigidity.check_held(mask, holds)
 
@@ -35,6 +38,10 @@ pub fn solve(part: Part, cells: Cells) -> Solution {
   solution = Solution { mask, mesh, movements, material: part.material, thickness: part.thickness }
   if not solution.is_balanced(holds, pushes) { fail Refusal { reason: too_slender } }
   solution
+}
+
+fn holds_of(part: Part, mask: Mask) -> List<Hold> {
+  part.supports.flat_map(support => contact.holds(mask, support))
 }
 
 fn equations(mask: Mask, mesh: Mesh, material: Material, holds: [Hold], pushes: [Push]) -> System {

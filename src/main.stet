@@ -29,6 +29,11 @@ Options is cli.Cli {
   part as "PART", out as "-o --out FOLDER", angle as "--angle DEGREES", apart as "--apart MM"
 }
 
+// Nothing is saved or listed for a part that's loose, or whose description has a mistake.
+claim before save_all(_, _) { description.parse returned _ and elasticity.solve returned _ }
+claim before io.write_stdout(_) { save_all returned _ }
+claim never uses files except [files.read, save_all]
+
 fn run(options: Options) {
   described = description.parse(io.read_text(options.part.path()))
   solution = elasticity.solve(described, options.cells)

@@ -209,7 +209,7 @@ pub spec fn Mask.is_cut_off(self, region: [Pixel]) -> Bool {
 // Whether plastic leads all the way from one pixel to another.
 pub spec fn Mask.leads(self, from: Pixel, to: Pixel) -> Bool {
   every region: List<Pixel> {
-    if @is_cut_off(region) and region.has(from) { region.has(to) }
+    if @is_cut_off(region) { region.has(from) == region.has(to) }
   }
 }
 
