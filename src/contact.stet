@@ -47,11 +47,7 @@ pub fn holds(mask: Mask, support: Support) -> List<Hold> {
     result.size == 1 and result[0].anchor == nearest_corner(mask.grid.to_pixels(point))
   }
 
-  found = touching(mask, support.place)
-  if found.is_empty() {
-    fail Refusal { line: support.line, reason: "this support doesn't touch the plastic" }
-  }
-
+  found = of_support(mask, support)
   springs = rollers(mask, support, found) else corner_springs(found)
   anchors = anchors_of(mask, support.place, found)
   List.filled_by(found.size, i => Hold {
@@ -102,11 +98,7 @@ fn line_through(mask: Mask, place: Place, found: [Contact]) -> Line? {
 
 // Spreads the load evenly over the plastic that it touches.
 pub fn push(mask: Mask, load: Load) -> Push {
-  found = touching(mask, load.place)
-  if found.is_empty() {
-    fail Refusal { line: load.line, reason: "this load doesn't touch the plastic" }
-  }
-
+  found = of_load(mask, load)
   var shares = List<Share>()
   if line_through(mask, load.place, found) is some(line) {
     contacts = touching_line(mask, line, reaches_steps: line.slope() != 0.0)
@@ -116,6 +108,27 @@ pub fn push(mask: Mask, load: Load) -> Push {
   // A point has no width, and nor has a line that only brushes past a tip.
   if footprint.width(shares) < 0.5 { shares = found.map(contact => contact.share(1.0)) }
   Push { footprint: footprint.normalized(shares), force: load.force }
+}
+
+pub fn of_support(mask: Mask, support: Support) -> List<Contact> {
+  touching_or_refuse(mask, support.place, support.line, "support")
+}
+
+pub fn of_load(mask: Mask, load: Load) -> List<Contact> {
+  touching_or_refuse(mask, load.place, load.line, "load")
+}
+
+fn touching_or_refuse(mask: Mask, place: Place, line: Int, noun: Str) -> List<Contact> {
+  claim fails == touching(mask, place).is_empty()
+  claim if succeeds { result == touching(mask, place) }
+  claim if succeeds { result.size > 0 }
+
+  found = touching(mask, place)
+  if found.is_empty() {
+    fail Refusal { line, reason: "this {noun} doesn't touch the plastic" }
+  }
+
+  found
 }
 
 spec fn is_on_plastic(contact: Contact, mask: Mask) -> Bool {

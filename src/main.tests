@@ -53,6 +53,11 @@ test "nothing is saved for a part that's refused" with scenarios {
   (text, reason) = each(
     ("solid rect 0,0 80,20", "the part is free to slide left and right"),
     ("solid rect 0,0 80,20\nhold at 5,5", "the part is free to spin about 5.0,5.0"),
+    (
+      "solid circle 0,0 20\nhold y along -30,-20 30,-20\nhold at 0,0\nload 0,-10 at 20,0",
+      "the part is free to spin about 0.0,0.0",
+    ),
+    ("solid rect 0,0 80,20\nload 0,-1 at 0,90", "line 2: this load doesn't touch the plastic"),
     ("solid rect 0,0 80,twenty", "line 1: expected a coordinate, but found 'twenty'"),
   )
   with_part(text, () => {

@@ -8,7 +8,7 @@ import ./grid { Pixel }
 import ./mask { Mask }
 import ./optics
 import ./outline { Point }
-import ./part { Load, Part, Place, Support }
+import ./part { Load, Part, Support }
 import ./picture { Picture }
 import ./png
 import ./report { Report }
@@ -143,20 +143,22 @@ fn Figure.ring(self, at: Pixel, number: Int) -> Html {
 }
 
 // Returns a few evenly spaced contacts to draw a symbol at.
-fn Figure.marks(self, place: Place) -> List<Contact> {
-  all = contact.touching(@mask, place)
+fn Figure.marks(self, all: [Contact]) -> List<Contact> {
+  proved require all.size > 0
+
   count = (F64(all.size) * @scale / 18.0).to_int_clamped(1, all.size)
   List.filled_by(count, i => all[(2 * i + 1) * all.size / (2 * count)])
 }
 
 fn Figure.support(self, support: Support) -> List<Html> {
   color = if support.stops_x and support.stops_y { "#aab" } else { "black" }
-  @marks(support.place).map(mark => triangle(@position(mark.corner), -@outward(mark.pixel), color))
+  @marks(contact.of_support(@mask, support))
+    .map(mark => triangle(@position(mark.corner), -@outward(mark.pixel), color))
 }
 
 fn Figure.load(self, load: Load) -> List<Html> {
   heading = vec2(load.force.x, -load.force.y).normalize() else return []
-  marks = @marks(load.place)
+  marks = @marks(contact.of_load(@mask, load))
   var items = List<Html>()
   for index, mark in marks {
     // A push ends at the plastic and a pull starts there, so that neither hides the fringes.

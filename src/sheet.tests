@@ -46,3 +46,9 @@ test "a load shows its size, and a load of nothing has no arrow" {
 test "a title can't break the page" {
   expect page_of("title <Tom & Ann>", []).contains(">&lt;Tom &amp; Ann&gt;<")
 }
+
+test "a load or a support that touches nothing is refused here too" {
+  (keyword, noun) = each(("load 0,-10", "load"), ("hold", "support"))
+  expected = part.Refusal { line: 2, reason: "this {noun} doesn't touch the plastic" }
+  expect page_of("{keyword} {each("at 90,90", "along 0,30 40,30")}", []) fails expected
+}
