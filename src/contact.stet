@@ -98,6 +98,8 @@ fn line_through(mask: Mask, place: Place, found: [Contact]) -> Line? {
 
 // Spreads the load evenly over the plastic that it touches.
 pub fn push(mask: Mask, load: Load) -> Push {
+  claim if succeeds { identical(result.force, load.force) }
+
   found = of_load(mask, load)
   var shares = List<Share>()
   if line_through(mask, load.place, found) is some(line) {

@@ -1,5 +1,6 @@
 // Solves how a part stretches under its loads, and gives the stress at each pixel.
 import vectors { vec2 }
+import ./blank { are_blank, is_blank, is_blank_pair, is_blank_stress }
 import ./contact { Hold, Push }
 import ./element { PixelStiffness, Stress }
 import ./footprint { Share }
@@ -20,11 +21,16 @@ pub type Solution {
   thickness: F64,
 }
 
+pub spec fn Solution.is_at_rest(self) -> Bool {
+  every movement in @movements { is_blank_pair(movement) }
+}
+
 const too_slender = "the part is too slender, or too weakly held, to solve accurately"
 
 pub fn solve(part: Part, cells: Cells) -> Solution {
   // No part is solved unless its own supports hold all of its plastic.
   claim if succeeds { rigidity.is_held(result.mask, holds_of(part, result.mask)) }
+  claim if succeeds and part.is_unloaded() { result.is_at_rest() }
 
   mask = Mask(part.shapes, cells)
   holds = holds_of(part, mask)
@@ -45,6 +51,8 @@ fn holds_of(part: Part, mask: Mask) -> List<Hold> {
 }
 
 fn equations(mask: Mask, mesh: Mesh, material: Material, holds: [Hold], pushes: [Push]) -> System {
+  claim if every push in pushes { is_blank_pair(push.force) } { are_blank(result.forces) }
+
   var system = System { blocks: [], matrices: [], forces: List.filled(2 * mesh.total_nodes, 0.0) }
 
   // Elements with the same pixels share a matrix.
@@ -142,6 +150,8 @@ pub fn Solution.largest_movement_mm(self) -> F64 {
 
 // Returns the stress at a pixel's center, in MPa. Air has none.
 pub fn Solution.stress(self, pixel: Pixel) -> Stress {
+  claim if @is_at_rest() { is_blank_stress(result) }
+
   cell = @mesh.element_at(pixel) else return element.no_stress
   center = cell.locate(pixel) + vec2(0.5, 0.5)
   var total = element.no_stress
@@ -154,5 +164,7 @@ pub fn Solution.stress(self, pixel: Pixel) -> Stress {
 
 // Returns how many bands of sodium light a stress makes. This is the stress-optic law.
 pub fn Solution.band_count(self, stress: Stress) -> F64 {
+  claim if is_blank_stress(stress) { is_blank(result) }
+
   stress.principal_difference() * @thickness / @material.fringe_value
 }

@@ -4,6 +4,7 @@
 // Here a length is in pixels from the cell's bottom left corner, and the sheet's modulus and
 // thickness are both 1.
 import vectors { vec2 }
+import ./blank { is_blank_pair, is_blank_stress }
 import ./grid { pixels_per_cell }
 import ./outline { Point }
 import ./solver { Triangle }
@@ -46,6 +47,8 @@ fn gradient(node: Int, at: Point) -> Point {
 
 // Returns the stress at a point when just one node moves. This is Hooke's law.
 pub fn stress_from(node: Int, movement: Point, at: Point, poissons_ratio: F64) -> Stress {
+  claim if is_blank_pair(movement) { is_blank_stress(result) }
+
   slope = gradient(node, at)
   stretch = slope.times(movement)
   shear = slope.y * movement.x + slope.x * movement.y

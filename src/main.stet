@@ -34,6 +34,11 @@ claim before save_all(_, _) { description.parse returned _ and elasticity.solve 
 claim before io.write_stdout(_) { save_all returned _ }
 claim never uses files except [files.read, save_all]
 
+// The pictures that are saved for a part with no load are black.
+claim before picture.Picture.ppm(shown) {
+  last description.parse returned described and (not described.is_unloaded() or shown.is_black())
+}
+
 fn run(options: Options) {
   described = description.parse(io.read_text(options.part.path()))
   solution = elasticity.solve(described, options.cells)

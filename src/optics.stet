@@ -5,6 +5,7 @@
 import colors
 import math { pi }
 import vectors { Vec3, vec3 }
+import ./blank { is_blank }
 import ./element { Stress }
 
 // Plain filters also go dark wherever the stress lines up with them. Their angle is in degrees.
@@ -21,21 +22,31 @@ const spectrum: List<Wavelength> = white_light()
 
 // `bands` is the delay in waves of sodium light, and `brightness` comes from `Filters.brightness`.
 pub fn rainbow(bands: F64, brightness: F64 = 1.0) -> Rgb {
+  claim if is_blank(bands) { result == [0, 0, 0] }
+
   var total = vec3(0.0, 0.0, 0.0)
   for wave in spectrum {
+    invariant if is_blank(bands) {
+      is_blank(total.x) and is_blank(total.y) and is_blank(total.z)
+    }
+
     total += wave.light * transmitted(bands * sodium_nm / wave.nm)
   }
 
   encode(total * brightness)
 }
 
-pub fn sodium(bands: F64) -> Rgb { encode(vec3(1.0, 0.55, 0.02) * transmitted(bands)) }
+pub fn sodium(bands: F64) -> Rgb {
+  claim if is_blank(bands) { result == [0, 0, 0] }
 
-const no_delay_is_black = rainbow(0.0) == [0, 0, 0] and sodium(0.0) == [0, 0, 0]
+  encode(vec3(1.0, 0.55, 0.02) * transmitted(bands))
+}
 
-claim no_delay_is_black
+fn transmitted(waves_of_delay: F64) -> F64 {
+  claim if is_blank(waves_of_delay) { is_blank(result) }
 
-fn transmitted(waves_of_delay: F64) -> F64 { (pi * waves_of_delay).sin().powi(2) }
+  (pi * waves_of_delay).sin().powi(2)
+}
 
 pub fn Filters.brightness(self, stress: Stress) -> F64 {
   match self {
@@ -51,6 +62,8 @@ pub fn Filters.brightness(self, stress: Stress) -> F64 {
 fn encode(light: Vec3<F64>) -> Rgb { [channel(light.x), channel(light.y), channel(light.z)] }
 
 fn channel(light: F64) -> u8 {
+  claim if is_blank(light) { result == 0 }
+
   u8((colors.linear_to_srgb(light.clamp(0.0, 1.0)) * 255.0).round().to_int_clamped(0, 255))
 }
 

@@ -30,6 +30,10 @@ pub data Part {
   loads: List<Load> = [],
 }
 
+pub spec fn Part.is_unloaded(self) -> Bool {
+  every load in @loads { load.force.x == 0.0 and load.force.y == 0.0 }
+}
+
 // Why no picture can be made, and the line of the description that's at fault, if one is.
 pub data Refusal { line: Int? = none, reason: Text }
 

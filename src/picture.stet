@@ -1,11 +1,16 @@
 // Pictures of a solved part between crossed filters.
 import parallel
 import ./elasticity { Solution }
-import ./grid { Pixel }
+import ./grid { Cells, Pixel }
 import ./optics { Filters, Rgb }
+import ./part { Part }
 
 // The pixels go row by row from the top, as picture files have them.
 pub data Picture { width: Int, height: Int, pixels: List<Rgb> }
+
+pub spec fn Picture.is_black(self) -> Bool {
+  every pixel in @pixels { pixel == [0, 0, 0] }
+}
 
 type Light = white(Filters) | sodium
 
@@ -16,7 +21,20 @@ pub fn fringes(solution: Solution, filters: Filters) -> Picture {
 // This always has circular filters, since a plain filter's dark brushes would be counted as bands.
 pub fn bands(solution: Solution) -> Picture { render(solution, :sodium) }
 
+// With no load, every pixel of both pictures is exactly black, between any filters.
+pub proof fn no_load_is_black(part: Part, cells: Cells, filters: Filters) {
+  require part.is_unloaded()
+
+  claim if elasticity.solve(part, cells) returns solution {
+    (if fringes(solution, filters) returns shown { shown.is_black() })
+      and (if bands(solution) returns shown { shown.is_black() })
+  }
+}
+
 fn render(solution: Solution, light: Light) -> Picture {
+  claim result.pixels.size == result.width * result.height
+  claim if solution.is_at_rest() { result.is_black() }
+
   (width, height) = (solution.mask.grid.width, solution.mask.grid.height)
   pixels = parallel.filled_by(width * height, index => {
     stress = solution.stress(Pixel { x: index % width, y: height - 1 - index / width })

@@ -5,6 +5,7 @@
 // slender legs or by cells with only a sliver of plastic.
 import math
 import parallel
+import ./blank { are_blank, is_blank }
 
 // A symmetric matrix. Row i has columns 0 to i.
 pub type Triangle = List<List<F64>>
@@ -21,6 +22,9 @@ pub data System { blocks: List<Block>, matrices: List<Triangle>, forces: List<F6
 pub data Singular {}
 
 pub fn solve(system: System) -> List<F64> {
+  // With no force, nothing moves.
+  claim if succeeds and are_blank(system.forces) { are_blank(result) }
+
   var uses = List.filled(system.forces.size, 0)
   for block in system.blocks {
     for unknown in block.unknowns { uses[unknown] += 1 }
@@ -28,7 +32,7 @@ pub fn solve(system: System) -> List<F64> {
 
   if uses.has(0) { fail Singular {} }
 
-  whole = reduce(system, uses, List.filled_by(system.blocks.size, i => i))
+  whole = reduce(system, uses, List.filled_by(system.blocks.size, i => i)) else fail Singular {}
   var values = List.filled(system.forces.size, 0.0)
   for step in reverse whole.steps { step.substitute(edit values) }
   values
@@ -47,15 +51,36 @@ type Region {
 // The columns of the Cholesky factor for the first `forces.size` of `unknowns`.
 type Step { unknowns: List<Int>, factor: List<List<F64>>, forces: List<F64> }
 
+spec fn Region.is_unloaded(self) -> Bool {
+  are_blank(@forces) and every step in @steps { are_blank(step.forces) }
+}
+
 const blocks_in_a_leaf = 16
 
-fn reduce(system: System, all_uses: [Int], members: [Int]) -> Region fails Singular {
+// Returns none if it's singular. A proof can't follow a parallel call that may fail.
+fn reduce(system: System, all_uses: [Int], members: [Int]) -> Region? {
+  claim if result is some(region) and are_blank(system.forces) { region.is_unloaded() }
+
   (low, high) = halves(system.blocks, members)
+  var parts = List<Region>()
   if members.size <= blocks_in_a_leaf or high.is_empty() {
-    return join(system, all_uses, members.map(member => region_of(system, system.blocks[member])))
+    parts = members.map(member => region_of(system, system.blocks[member]))
+  } else {
+    reduced = parallel.map([low, high], half => reduce(system, all_uses, half))
+    prove every half in reduced {
+      if half is some(region) and are_blank(system.forces) { region.is_unloaded() }
+    }
+
+    for half in take reduced {
+      invariant if are_blank(system.forces) {
+        every region in parts { region.is_unloaded() }
+      }
+
+      parts.push(try half)
+    }
   }
 
-  join(system, all_uses, parallel.map([low, high], half => reduce(system, all_uses, half)))
+  join(system, all_uses, parts) catch _ { none }
 }
 
 // Cuts across the longer side, which keeps the seam short.
@@ -80,6 +105,8 @@ fn halves(blocks: [Block], members: [Int]) -> (List<Int>, List<Int>) {
 fn extent(numbers: [Int]) -> (Int, Int) { (numbers.min() else 0, numbers.max() else 0) }
 
 fn region_of(system: System, block: Block) -> Region {
+  claim result.is_unloaded()
+
   size = block.unknowns.size
   Region {
     unknowns: block.unknowns,
@@ -92,6 +119,9 @@ fn region_of(system: System, block: Block) -> Region {
 
 // Adds the parts together, and eliminates each unknown that no other block uses.
 fn join(system: System, all_uses: [Int], take parts: List<Region>) -> Region {
+  spec is_unloaded = are_blank(system.forces) and every region in old parts { region.is_unloaded() }
+  claim if succeeds and is_unloaded { result.is_unloaded() }
+
   var uses = Map<Int, Int>()
   for region in parts {
     for i, unknown in region.unknowns { uses.get_or_insert(unknown, 0) += region.uses[i] }
@@ -112,8 +142,14 @@ fn join(system: System, all_uses: [Int], take parts: List<Region>) -> Region {
   var matrix = zeros(unknowns.size), steps = List<Step>()
   var forces = inner.map(unknown => system.forces[unknown]) + List.filled(outer.size, 0.0)
   for region in take parts {
+    invariant if is_unloaded {
+      are_blank(forces) and every step in steps { are_blank(step.forces) }
+    }
+
     at = region.unknowns.map(unknown => rows.get(unknown) else panic("each unknown has a row"))
     for i, row in region.matrix {
+      invariant if is_unloaded { are_blank(forces) }
+
       forces[at[i]] += region.forces[i]
       for j, entry in row { matrix[max(at[i], at[j])][min(at[i], at[j])] += entry }
     }
@@ -141,7 +177,11 @@ fn join(system: System, all_uses: [Int], take parts: List<Region>) -> Region {
 // Turns the first `count` columns into the Cholesky factor's, and the rest into the system that
 // remains for the other unknowns.
 simd fn eliminate(edit matrix: Triangle, edit forces: [F64], count: Int) {
+  claim if are_blank(old forces) { are_blank(forces) }
+
   for i in 0..matrix.size {
+    invariant if are_blank(old forces) { are_blank(forces) }
+
     var row = replace(edit matrix[i], [])
     for j in 0..i {
       above = matrix[j]
@@ -152,7 +192,7 @@ simd fn eliminate(edit matrix: Triangle, edit forces: [F64], count: Int) {
 
     done = min(i, count)
     row[i] -= math.dot(row[..done], row[..done])
-    forces[i] -= math.dot(row[..done], forces[..done])
+    forces[i] -= passed_on(row[..done], forces[..done])
     if i < count {
       if not (row[i] > 0.0) { fail Singular {} }
       row[i] = row[i].sqrt()
@@ -163,10 +203,23 @@ simd fn eliminate(edit matrix: Triangle, edit forces: [F64], count: Int) {
   }
 }
 
+// The test changes no answer. It's here because the prover can't follow zeros through `math.dot`.
+inline fn passed_on(row: [F64], forces: [F64]) -> F64 {
+  claim if are_blank(forces) { is_blank(result) }
+
+  if forces.any(force => force.abs() > 0.0) { math.dot(row, forces) } else { 0.0 }
+}
+
 // Works out this step's own unknowns, once the later steps' are in `values`.
 fn Step.substitute(self, edit values: [F64]) {
+  claim if are_blank(@forces) and are_blank(old values) { are_blank(values) }
+
   var remaining = copy @forces
   for i, row in reverse @factor {
+    invariant if are_blank(@forces) and are_blank(old values) {
+      are_blank(values) and are_blank(remaining)
+    }
+
     if i < remaining.size { values[@unknowns[i]] = remaining[i] / row[i] }
     value = values[@unknowns[i]]
     for j in 0..min(i, remaining.size) { remaining[j] -= row[j] * value }
