@@ -1,7 +1,8 @@
 // Helpers for the tests that draw their parts at random.
+import math { tau }
 import random
 import vectors { vec2 }
-import ./outline { Point }
+import ./outline { Point, direction }
 
 pub fn pair(point: Point) -> Text { "{point.x},{point.y}" }
 
@@ -12,4 +13,17 @@ pub fn between(edit rng: random.Rng, low: F64, high: F64) -> F64 {
 // Turns some points by `slant`, moves them to `origin`, and writes them as a description would.
 pub fn placed(points: [(F64, F64)], origin: Point, slant: Point) -> Text {
   points.map(((x, y)) => pair(origin + vec2(x, y).rotate(slant))).join(" ")
+}
+
+// Returns the corners of a ragged star, which has plastic for at least 8 mm around 0,0.
+pub fn star(edit rng: random.Rng) -> List<Point> {
+  count = 5 + rng.below(6)
+  List.filled_by(count, i => {
+    angle = (F64(i) + between(edit rng, -0.3, 0.3)) * tau / F64(count)
+    direction(angle) * between(edit rng, 16.0, 40.0)
+  })
+}
+
+pub fn near_middle(edit rng: random.Rng, mm: F64) -> Point {
+  direction(between(edit rng, 0.0, tau)) * between(edit rng, 0.0, mm)
 }

@@ -30,6 +30,32 @@ pub fn Pixel.is_within(self, radius: Int, other: Pixel) -> Bool {
   x * x + y * y < radius * radius
 }
 
+// Returns the offsets that are within a radius, nearest first.
+pub fn disk(radius: Int) -> List<Pixel> {
+  require radius >= 0
+
+  claim every at: Pixel {
+    result.has(at) == (at.x * at.x + at.y * at.y < radius * radius)
+  }
+
+  var offsets = List<Pixel>()
+  for y in -radius..radius {
+    invariant every at: Pixel {
+      offsets.has(at) == (at.y < y and at.x * at.x + at.y * at.y < radius * radius)
+    }
+
+    for x in -radius..radius {
+      invariant every at: Pixel {
+        offsets.has(at) == ((at.y, at.x) < (y, x) and at.x * at.x + at.y * at.y < radius * radius)
+      }
+
+      if x * x + y * y < radius * radius { offsets.push(Pixel { x, y }) }
+    }
+  }
+
+  offsets.sorted_by(at => at.x * at.x + at.y * at.y)
+}
+
 pub data Grid { width: Int, height: Int, origin: Point, pixel_mm: F64 }
 
 // Returns a grid of whole cells that covers the box, with a margin.

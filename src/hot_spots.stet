@@ -8,6 +8,7 @@ import ./grid { Grid, Pixel, pixels_per_cell }
 import ./mask { Mask }
 import ./outline { Axis }
 import ./part { Part, Place, Shape }
+import ./peaks
 import ./ranking { Peak }
 
 // A number is a line of the description.
@@ -20,60 +21,75 @@ pub data HotSpot { peak: Peak, bands: F64, kind: Kind, site: Site, is_on_tight_c
 pub fn find(part: Part, solution: Solution, count: Int, apart_mm: F64) -> List<HotSpot> {
   require count >= 1, apart_mm > 0.0
 
-  area = solution.mask.grid
+  spec listed = result.map(spot => spot.peak)
+  claim listed.size <= count and ranking.is_ranked(listed)
 
-  // No two pixels are as far apart as the upper bound, so a greater distance would act the same.
-  apart = (apart_mm / area.pixel_mm).ceil().to_int_clamped(1, area.width + area.height)
-  ranking.choose(peaks(solution), count, apart).map(peak => {
-    stress = solution.stress(peak.at)
-    HotSpot {
-      peak,
-      bands: solution.band_count(stress),
-      kind: kind_of(stress),
-      site: site_of(part, solution.mask, peak.at),
-      is_on_tight_curve: is_on_tight_curve(part, area, peak.at),
+  // However near they're allowed to be, no two spots are within three cells.
+  claim ranking.is_spread_out(listed, 3 * pixels_per_cell)
+
+  // Each spot has its own pixel's stress.
+  claim every peak in listed { peak.stress == solution.stress(peak.at).von_mises() }
+
+  // The list never makes a part look safer than its worst pixel.
+  claim every pixel: Pixel {
+    if solution.mask.grid.has(pixel) and solution.stress(pixel).von_mises() >= 0.01 {
+      listed.size > 0 and listed[0].stress >= solution.stress(pixel).von_mises()
     }
-  })
-}
-
-// The answer ripples for a few cells around a sharp corner, so a peak has to beat all of those.
-const peak_radius = 3 * pixels_per_cell
-
-const least_stress = 0.01
-const least_share_of_worst = 0.01
-
-// Only true peaks can be hot spots. The slope around a bad corner is often higher than any other
-// peak, and would otherwise fill the list from just beyond the required distance.
-fn peaks(solution: Solution) -> List<Peak> {
-  area = solution.mask.grid
-  stresses =
-    parallel.filled_by(area.size(), index => solution.stress(area.pixel(index)).von_mises())
-  var floor = least_stress
-  for stress in stresses { floor = max(floor, stress * least_share_of_worst) }
-
-  around = disk(peak_radius)
-  var found = List<Peak>()
-  for index, stress in stresses {
-    if stress < floor { continue }
-
-    at = area.pixel(index)
-    is_beaten = around.any(offset => {
-      other = at.moved(offset.x, offset.y)
-      area.has(other) and stresses[area.index(other)] > stress
-    })
-
-    if not is_beaten { found.push(Peak { at, stress }) }
   }
 
-  found
+  area = solution.mask.grid
+  stresses = all_stresses(solution)
+
+  // No two pixels are as far apart as the upper bound, so a greater distance would act the same.
+  asked = (apart_mm / area.pixel_mm).ceil().to_int_clamped(1, area.width + area.height)
+
+  // Pixels that tie are all peaks, as they can be on both sides of a notch's tip.
+  apart = max(asked, peaks.radius)
+  found = peaks.find(area, stresses)
+  chosen = ranking.choose(found, count, apart)
+  prove every peak in found {
+    area.has(peak.at) and peak.stress == solution.stress(peak.at).von_mises()
+  }
+
+  prove every stress in stresses {
+    if stress >= 0.01 { chosen.size > 0 and chosen[0].stress >= stress }
+  }
+
+  chosen.map(peak => describe(part, solution, peak))
 }
 
-// Returns the offsets that are within a radius, nearest first.
-fn disk(radius: Int) -> List<Pixel> {
-  center = Pixel { x: 0, y: 0 }
-  side = 2 * radius + 1
-  square = List.filled_by(side * side, i => Pixel { x: i % side - radius, y: i / side - radius })
-  square.filter(at => at.is_within(radius, center)).sorted_by(at => at.x * at.x + at.y * at.y)
+fn all_stresses(solution: Solution) -> List<F64> {
+  claim result.size == solution.mask.grid.width * solution.mask.grid.height
+  claim every pixel: Pixel {
+    if solution.mask.grid.has(pixel) {
+      result.get(pixel.y * solution.mask.grid.width + pixel.x) is some(stress)
+        and identical(stress, solution.stress(pixel).von_mises())
+    }
+  }
+
+  area = solution.mask.grid
+  size = area.size()
+  prove every pixel: Pixel {
+    if area.has(pixel) {
+      0 <= pixel.y * area.width + pixel.x < size
+        and area.pixel(pixel.y * area.width + pixel.x) == pixel
+    }
+  }
+
+  parallel.filled_by(size, index => solution.stress(area.pixel(index)).von_mises())
+}
+
+fn describe(part: Part, solution: Solution, peak: Peak) -> HotSpot {
+  claim identical(result.peak, peak)
+
+  stress = solution.stress(peak.at)
+  HotSpot {
+    peak,
+    bands: solution.band_count(stress),
+    kind: kind_of(stress),
+    site: site_of(part, solution.mask, peak.at),
+    is_on_tight_curve: is_on_tight_curve(part, solution.mask.grid, peak.at),
+  }
 }
 
 fn kind_of(stress: Stress) -> Kind {
@@ -83,7 +99,7 @@ fn kind_of(stress: Stress) -> Kind {
 }
 
 const near = pixels_per_cell
-const nearby: List<Pixel> = disk(near)
+const nearby: List<Pixel> = grid.disk(near)
 
 // A corner or a curve bears on a spot that's within this many cells of it.
 const reach_cells = 2.0

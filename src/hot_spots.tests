@@ -1,5 +1,7 @@
+import random
 import vectors { vec2 }
 import ./description
+import ./drawn { between, near_middle, pair }
 import ./outline { Point, direction }
 
 // At 40 cells, a pixel is a quarter of a millimeter.
@@ -30,6 +32,23 @@ test "a sharp corner comes first and only once, however close the spots may be" 
   expect around.map(spot => spot.site) == [:sharp_corner, :interior] and around[1].kind == :shear
   expect spots.any(spot => spot.site == :load(3) and spot.kind == :compression)
   expect spots.any(spot => spot.site == :support(2))
+}
+
+fn notched_bar(tip: F64, mouth: F64, force: F64) -> Text {
+  """
+    solid rect -40,0 40,40
+    hole polygon 0,{tip} {mouth},41 {-mouth},41
+    hold along -2,0 2,0
+    load {force},0 along 40,0 40,40
+    load {-force},0 along -40,0 -40,40
+    """
+}
+
+test "a notch whose two sides tie exactly takes one place" {
+  (tip, force, cells) = each((34.0, 100.0, 15), (29.0, 10.0, 12))
+  described = description.parse(notched_bar(tip, 10.0, force))
+  spots = find(described, elasticity.solve(described, cells), 2, 0.1)
+  expect spots.count(spot => spot.site is :sharp_corner) == 1
 }
 
 test "spots are ranked, and as many millimeters apart as was asked" {
@@ -179,4 +198,68 @@ test "a valley is sharp just if it's unrounded and turns by 20 degrees or more" 
 
 test "a turn of exactly 20 degrees is sharp, and one of 19 isn't" {
   expect_valleys_named(each(19, 20), 10)
+}
+
+// The list as NOTES.md words it, by going down all the pixels from the worst.
+fn plain_list(solution: Solution, count: Int, apart_mm: F64) -> List<Peak> {
+  area = solution.mask.grid
+  var pixels = List<Peak>(), listed = List<Peak>()
+  for y in 0..area.height {
+    for x in 0..area.width {
+      at = Pixel { x, y }
+      pixels.push(Peak { at, stress: solution.stress(at).von_mises() })
+    }
+  }
+
+  pixels.sort_by(pixel => -pixel.stress)
+  for rank, pixel in pixels {
+    if listed.size == count or pixel.stress < max(0.01, pixels[0].stress / 100.0) { break }
+
+    is_beaten =
+      pixels[..rank].any(other => other.stress > pixel.stress and gap(other, pixel) < 24.0)
+    is_crowded =
+      listed.any(other => gap(other, pixel) < max((apart_mm / area.pixel_mm).ceil(), 24.0))
+    if not is_beaten and not is_crowded { listed.push(pixel) }
+  }
+
+  listed
+}
+
+fn gap(a: Peak, b: Peak) -> F64 { (a.at.point() - b.at.point()).length() }
+
+// Returns a part with sharp corners, and where they are. Some are mirrored, so that peaks tie.
+fn cornered_part(edit rng: random.Rng) -> (Text, List<Point>) {
+  force = 10.0.pow(between(edit rng, -1.0, 4.0))
+  if rng.below(2) == 0 {
+    (tip, mouth) = (between(edit rng, 10.0, 35.0), 10.0.pow(between(edit rng, -2.0, 1.5)))
+    return (notched_bar(tip, mouth, force), [vec2(0.0, tip)])
+  }
+
+  corners = drawn.star(edit rng)
+  star = """
+    solid polygon {corners.map(pair).join(" ")}
+    hold along {pair(corners[0])} {pair(corners[1])}
+    load {pair(near_middle(edit rng, force))} along {pair(corners[3])} {pair(corners[4])}
+    """
+  (star, corners)
+}
+
+test "a drawn part's list starts at its worst pixel, and has each corner at most once" (seed: u64) {
+  var rng = random.new(seed)
+  (text, corners) = cornered_part(edit rng)
+  described = description.parse(text)
+  solution = elasticity.solve(described, 6 + rng.below(10))
+  area = solution.mask.grid
+  (count, apart_mm) = (1 + rng.below(12), [0.001, between(edit rng, 1.0, 60.0)][rng.below(2)])
+  listed = find(described, solution, count, apart_mm).map(spot => spot.peak)
+  expect listed == plain_list(solution, count, apart_mm)
+
+  places = listed.map(peak => area.corner_mm(peak.at))
+  for i, place in places {
+    expect places[..i].all(other => (other - place).length() >= apart_mm)
+  }
+
+  for corner in corners {
+    expect places.count(place => (place - corner).length() <= 2.0 * area.cell_mm()) <= 1
+  }
 }

@@ -5,17 +5,17 @@ pub type Megapascals = F64 where it >= 0.0
 
 pub data Peak { at: Pixel, stress: Megapascals }
 
-spec fn distance_squared(a: Pixel, b: Pixel) -> Int {
+pub spec fn distance_squared(a: Pixel, b: Pixel) -> Int {
   (a.x - b.x) * (a.x - b.x) + (a.y - b.y) * (a.y - b.y)
 }
 
-spec fn is_ranked(spots: [Peak]) -> Bool {
+pub spec fn is_ranked(spots: [Peak]) -> Bool {
   every j in 0..spots.size {
     every i in 0..j { spots[i].stress >= spots[j].stress }
   }
 }
 
-spec fn is_spread_out(spots: [Peak], apart: Int) -> Bool {
+pub spec fn is_spread_out(spots: [Peak], apart: Int) -> Bool {
   every j in 0..spots.size {
     every i in 0..j { distance_squared(spots[i].at, spots[j].at) >= apart * apart }
   }
