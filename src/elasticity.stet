@@ -114,18 +114,28 @@ fn spring_stiffness(hold: Hold) -> Point {
   vec2(if hold.stops_x { stiffness } else { 0.0 }, if hold.stops_y { stiffness } else { 0.0 })
 }
 
-// Whether the supports push back as hard as the loads push. They don't if rounding has swamped the
-// answer.
+// Whether the supports push back as hard as the loads push, and twist back as hard as they twist.
+// They don't if rounding has swamped the answer.
 fn Solution.is_balanced(self, holds: [Hold], pushes: [Push]) -> Bool {
-  var left_over = vec2(0.0, 0.0)
-  for push in pushes { left_over += push.force }
-  for hold in holds {
-    for node, weight in node_weights(@mesh, hold.spring.footprint) {
-      left_over -= @movements[node].times(spring_stiffness(hold)) * weight
-    }
+  area = @mask.grid
+  middle = vec2(F64(area.width), F64(area.height)) / 2.0
+  var force = vec2(0.0, 0.0), moment = 0.0
+  for push in pushes + holds.map(hold => @reaction(hold)) {
+    force += push.force
+    moment += (footprint.center(push.footprint) - middle).cross(push.force) * area.pixel_mm
   }
 
-  left_over.length() <= 0.01 * pushes.sum(push => push.force.length()) + 1e-12
+  allowed = 0.01 * pushes.sum(push => push.force.length()) + 1e-12
+  force.length() <= allowed and moment.abs() <= allowed * area.part_length_mm() / 2.0
+}
+
+fn Solution.reaction(self, hold: Hold) -> Push {
+  var force = vec2(0.0, 0.0)
+  for node, weight in node_weights(@mesh, hold.spring.footprint) {
+    force -= @movements[node].times(spring_stiffness(hold)) * weight
+  }
+
+  Push { footprint: hold.spring.footprint, force }
 }
 
 fn Solution.movement(self, cell: Element, corner: Pixel) -> Point {

@@ -250,3 +250,17 @@ test "an answer that leaves the loads unbalanced is noticed" {
     holds, pushes,
   )
 }
+
+test "an answer that balances the forces, but not their moments, is noticed" {
+  described = description.parse("solid rect 0,0 80,20\nhold along 0,0 0,20\nload 30,-40 at 60,10")
+  beam = solve(described, 10)
+  for (x, y, is_balanced) in [
+    (60.0, 10.0, true),
+    (63.0, 6.0, true),
+    (61.0, 10.0, false),
+    (60.0, 9.0, false),
+  ] {
+    moved = contact.push(beam.mask, part.Load { ..described.loads[0], place: :at(vec2(x, y)) })
+    expect beam.is_balanced(holds_of(described, beam.mask), [moved]) == is_balanced
+  }
+}

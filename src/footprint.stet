@@ -4,6 +4,7 @@
 // the stress to be even, each pixel has to carry force in proportion to its bulk, and the force has
 // to come in just where the bulk changes. Any other spread shows up as false stress, and most of
 // all in a cell that has only a sliver of plastic.
+import vectors { vec2 }
 import ./grid { Pixel, pixels_per_cell }
 import ./mask { Mask, full_coverage }
 import ./outline { Point }
@@ -14,6 +15,13 @@ pub data Share { pixel: Pixel, at: Point, weight: F64 }
 pub type Footprint = List<Share>
 
 pub fn width(shares: [Share]) -> F64 { shares.sum(share => share.weight) }
+
+// Returns the one point that the force could act at, and turn the part just as much.
+pub fn center(shares: [Share]) -> Point {
+  var total = vec2(0.0, 0.0)
+  for share in shares { total += share.at * share.weight }
+  total / width(shares)
+}
 
 // Scales the weights to add up to 1.
 pub fn normalized(shares: [Share]) -> Footprint {
