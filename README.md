@@ -46,6 +46,14 @@ Lengths are in millimeters and forces in newtons. x runs right and y runs up, an
 
 A SHAPE is `rect CORNER OPPOSITE-CORNER`, `circle CENTER RADIUS` or `polygon CORNER CORNER CORNER …`. Put `round RADIUS` after a rect, or after any corner of a polygon. A PLACE is `at POINT`, or `along POINT POINT` for all the plastic that the line between them meets.
 
+The plastics have these typical values, and a real sheet may differ. Each band is a step in stress of the fringe value over the thickness.
+
+| Material | Fringe value (N/mm) | Young's modulus (MPa) | Poisson's ratio |
+|-|-|-|-|
+| polycarbonate | 7 | 2,400 | 0.38 |
+| epoxy | 11 | 3,300 | 0.37 |
+| acrylic | 130 | 3,000 | 0.38 |
+
 A spot is listed at a "sharp inside corner" just when the part as described has one within two cells of it. That's a point where the plastic's edge turns at once by 20 degrees or more, with more plastic than air around it: an unrounded corner of a solid or a hole, or a place where shapes meet. A corner that another shape covers or cuts away doesn't count, and a circle or a rounded corner is never sharp, however small.
 
 The stress at a sharp inside corner, at a single point that's loaded or held, at the end of a clamp (`hold along`), and where rollers stop partway along a side keeps rising as the grid gets finer. So compare such spots only between parts of the same size and `--cells`. A leg or a fillet needs to be a few cells across for its numbers to be good.

@@ -42,6 +42,18 @@ test "a pulled bar has force over area, and stretches by Hooke's law" {
   expect percent_off(bar.largest_movement_mm(), 7.0 * 80.0 / 2400.0) < 0.5
 }
 
+test "each plastic stretches and narrows by README.md's numbers" {
+  (name, modulus, narrowing) =
+    each(("polycarbonate", 2400.0, 0.38), ("epoxy", 3300.0, 0.37), ("acrylic", 3000.0, 0.38))
+  bar = solved("material {name}\n{pulled_bar}", 20)
+  expect percent_off(bar.largest_movement_mm(), 7.0 * 80.0 / modulus) < 0.5
+
+  // This is at 70,7.
+  corner = Pixel { x: 156, y: 50 }
+  moved = bar.movement(touched(bar.mesh, corner), corner)
+  expect percent_off(-10.0 * moved.y / moved.x, narrowing) < 0.1
+}
+
 // How far the worst pixel is from an even stress, either as it's listed or by its bands.
 fn Solution.percent_uneven(self, expected: F64) -> F64 {
   bands = expected * @thickness / @material.fringe_value

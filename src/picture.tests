@@ -1,6 +1,7 @@
 import ./description
 
 const black: Rgb = [0, 0, 0]
+const yellow: Rgb = [255, 196, 39]
 
 fn solved(text: Str, cells: Int) -> Solution { elasticity.solve(description.parse(text), cells) }
 
@@ -48,4 +49,32 @@ test "with no load, any part is black or else refused" (corners: [(u8, u8); 4], 
   }
 
   expect fringes(unloaded, :plain(F64(degrees))).pixels.all(pixel => pixel == black)
+}
+
+// A band takes this many newtons for each millimeter of a bar's depth, however thick it is. These
+// numbers are README.md's, and are written out so that a slip in the program's table shows.
+const plastics = [("polycarbonate", 7.0), ("epoxy", 11.0), ("acrylic", 130.0)]
+
+fn pulled_bar(material: Str, thickness: Int, force: F64) -> Text {
+  """
+    material {material}
+    thickness {thickness}
+    solid rect 0,0 80,20
+    hold x along 0,0 0,20
+    hold y at 0,0
+    load {force},0 along 80,0 80,20
+    """
+}
+
+test "a pulled bar of each plastic goes dark at each whole band, and is brightest in between" {
+  (name, newtons) = each(plastics)
+  for (band, thickness, color) in [
+    (0.5, 6, yellow),
+    (1.0, 6, black),
+    (9.0, 2, black),
+    (9.5, 2, yellow),
+  ] {
+    shown = bands(solved(pulled_bar(name, thickness, band * newtons * 20.0), 4))
+    expect shown.pixels[20 * shown.width + 32] == color
+  }
 }
