@@ -1,5 +1,9 @@
 // These tests run the real main on a simulated machine.
+import colors
+import math { pi }
+import vectors { vec2 }
 import server/scenarios { CommandResult, read_file, read_file_bytes, run_command, write_file }
+import ./outline { Point, direction }
 
 const shelf = "solid rect 0,0 80,16\nsolid rect 0,0 16,40\nhold along 0,40 16,40\n"
 const loaded_shelf = shelf + "load 0,-30 along 80,0 80,16\n"
@@ -311,4 +315,47 @@ test "a point load and a pin are hot spots" with scenarios {
       2  3.06    0.5  9.9,0.0    compression  support on line 2
       """,
   )
+}
+
+// A disk of radius 20 is squeezed by 100 N between `top` and the point opposite. Hertz's stress is
+// a push that spreads from each, and an even pull that doesn't show. Returns the difference between
+// the stresses along and across `axis`, and twice the shear, both times the thickness.
+fn hertz(point: Point, top: Point, axis: Point) -> Point {
+  var total = vec2(0.0, 0.0)
+  for ray in [point - top, point + top] {
+    push = 2.0 * 100.0 / pi * (ray.dot(top) / 20.0).abs() / ray.length_squared()
+    (along, across) = (axis.dot(ray), axis.cross(ray))
+    total -= vec2(along * along - across * across, 2.0 * along * across) * push
+      / ray.length_squared()
+  }
+
+  total
+}
+
+// Returns the red, green and blue light in each pixel of the disk's fringes, row by row from the
+// top.
+fn disk_light(options: Str) -> List<F64> {
+  expect run_command("part -o out --cells 40 {options}").exit_code == 0
+  file = saved("fringes.ppm")
+  pixels = file.strip_prefix("P6\n352 352\n255\n") else panic("it has another size")
+  pixels.map(level => colors.srgb_to_linear(F64(level) / 255.0))
+}
+
+test "the brushes fall where a squeezed disk's stress lines up with the filters" with scenarios {
+  with_part("solid circle 0,0 20\nhold at -12,-16\nhold x at 12,16\nload -60,-80 at 12,16", () => {
+    circular = disk_light("")
+    for degrees in [0.0, 20.0, -35.0, 170.0] {
+      for index, light in disk_light("--angle {degrees}") {
+        point = vec2(F64(index / 3 % 352) - 175.5, 175.5 - F64(index / 3 / 352)) / 8.0
+
+        // The grid can't follow the stress beside a point load, and the brightest colors are
+        // clipped.
+        if point.length() > 14.0 or circular[index] > 0.999 { continue }
+
+        stress = hertz(point, vec2(12.0, 16.0), direction(degrees.to_radians()))
+        share = stress.y.powi(2) / stress.length_squared()
+        expect (light - share * circular[index]).abs() < 0.015
+      }
+    }
+  })
 }
