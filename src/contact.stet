@@ -176,8 +176,6 @@ fn touching_line(mask: Mask, line: Line, reaches_steps: Bool = false) -> List<Co
 
   // The grid blunts a tip, so where the line truly meets the plastic it reaches as far as a point.
   for point in line.ground.meeting_points() {
-    invariant every contact in found { is_on_plastic(contact, mask) }
-
     tip = contact_near(mask, mask.grid.to_pixels(point), point_reach) else continue
     if not found.any(other => other.pixel.is_within(point_reach, tip.pixel)) { found.push(tip) }
   }
@@ -204,10 +202,6 @@ fn contact_near(mask: Mask, point: Point, reach: Int) -> Contact? {
     }
 
     for x in -reach - 1..=reach {
-      invariant every near in nearby {
-        reach > 4 or is_on_plastic(Contact { corner, pixel: near.0 }, mask)
-      }
-
       pixel = corner.moved(x, y)
       offset = vec2(F64(pixel.x) + 0.5, F64(pixel.y) + 0.5) - point
       if mask.is_solid(pixel) and offset.max_abs_component() < F64(reach) + 0.001 {

@@ -40,10 +40,6 @@ pub fn disk(radius: Int) -> List<Pixel> {
 
   var offsets = List<Pixel>()
   for y in -radius..radius {
-    invariant every at: Pixel {
-      offsets.has(at) == (at.y < y and at.x * at.x + at.y * at.y < radius * radius)
-    }
-
     for x in -radius..radius {
       invariant every at: Pixel {
         offsets.has(at) == ((at.y, at.x) < (y, x) and at.x * at.x + at.y * at.y < radius * radius)

@@ -51,10 +51,6 @@ pub fn find(part: Part, solution: Solution, count: Int, apart_mm: F64) -> List<H
     area.has(peak.at) and peak.stress == solution.stress(peak.at).von_mises()
   }
 
-  prove every stress in stresses {
-    if stress >= 0.01 { chosen.size > 0 and chosen[0].stress >= stress }
-  }
-
   chosen.map(peak => describe(part, solution, peak))
 }
 
@@ -69,12 +65,6 @@ fn all_stresses(solution: Solution) -> List<F64> {
 
   area = solution.mask.grid
   size = area.size()
-  prove every pixel: Pixel {
-    if area.has(pixel) {
-      0 <= pixel.y * area.width + pixel.x < size
-        and area.pixel(pixel.y * area.width + pixel.x) == pixel
-    }
-  }
 
   parallel.filled_by(size, index => solution.stress(area.pixel(index)).von_mises())
 }

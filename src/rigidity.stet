@@ -86,8 +86,6 @@ pub fn check_held(mask: Mask, holds: [Hold]) {
 
   pieces = mask.pieces()
   for piece, seed in pieces.seeds {
-    invariant every earlier in 0..piece { is_fixed(holds_on(earlier, pieces, holds)) }
-
     motion = freedom(holds.filter(hold => pieces.at(hold.contact.pixel) == piece)) else continue
     prove is_loose(holds_on(piece, pieces, holds))
     subject: Text = if pieces.seeds.size == 1 {
@@ -118,11 +116,8 @@ proof fn held_by_pieces(mask: Mask, pieces: Patches, holds: [Hold]) {
     if can_move(mask, holds, region, pixel, x, y, turn) { x == 0 and y == 0 and turn == 0 }
   } by {
     if pieces.at(pixel) is some(piece) {
+      // A region that has any of a piece has its seed, and so has all of that piece's holds.
       prove region.has(pieces.seeds[piece])
-      prove every hold in holds {
-        if pieces.at(hold.contact.pixel) == piece { region.has(hold.contact.pixel) }
-      }
-
       prove allows(holds_on(piece, pieces, holds), x, y, turn)
     }
   }

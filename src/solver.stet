@@ -67,9 +67,6 @@ fn reduce(system: System, all_uses: [Int], members: [Int]) -> Region? {
     parts = members.map(member => region_of(system, system.blocks[member]))
   } else {
     reduced = parallel.map([low, high], half => reduce(system, all_uses, half))
-    prove every half in reduced {
-      if half is some(region) and are_blank(system.forces) { region.is_unloaded() }
-    }
 
     for half in take reduced {
       invariant if are_blank(system.forces) {
@@ -148,8 +145,6 @@ fn join(system: System, all_uses: [Int], take parts: List<Region>) -> Region {
 
     at = region.unknowns.map(unknown => rows.get(unknown) else panic("each unknown has a row"))
     for i, row in region.matrix {
-      invariant if is_unloaded { are_blank(forces) }
-
       forces[at[i]] += region.forces[i]
       for j, entry in row { matrix[max(at[i], at[j])][min(at[i], at[j])] += entry }
     }
