@@ -1,6 +1,8 @@
 # Notes
 
-## Open question
+## Open questions
+- Should a line that cuts only a hair into a wheel hold it? It does, if the chord's ends go to different corners of pixels, since examples/ring.part is clamped by a chord that's a tenth of a millimeter deep. So a slanted floor whose rounded numbers sink it into a wheel can stop that from spinning.
+- Should a wheel that's held in some other way bear on the floor at one point in the solver too? It still bears on every pixel that's within reach of the floor, which resists turning a little. Changing that would move the answers for such parts.
 - Should clamps, and rollers that slant or stop partway along a side, be spread as rollers along a whole side are? The peak at such a support's end would depend less on how the grid falls, but it would move by up to a tenth in the examples, and earlier answers may only shift by 2%. So they aren't.
 
 ## Rules that must always hold
@@ -22,10 +24,10 @@
 - A point, or the end of a line, goes to the nearest corner of a pixel, so two pins that round to the same one act as one pin.
 - In judging whether a part is held, a line counts only where it meets the part as described. So under a wheel or a tip it's one point, though its force is still spread over the pixels that it reaches. A straight side lies along a line if it stays within a pixel and a half of it, and slants from it by under 1 in 10.
 - A load along an edge acts on the edge itself, even if its line misses by a little, and so do rollers along a whole level or upright side. A line that's mostly inside the plastic, and any other support, acts at the nearest corners of pixels.
-- A point may miss the plastic by four pixels, and a line by one. A support or a load that touches nothing is refused.
+- A point may miss the plastic by four pixels, and a line by one. Where a line truly meets a tip or a sliver that the grid has lost, it reaches four too. A support or a load that touches nothing is refused.
 - A support pulls as well as pushes, so a foot never lifts off the floor.
 - The part has no weight of its own, and never yields, buckles or touches itself. The list warns if it moves by over a tenth of its length.
-- A hot spot has the highest stress within three cells, at least 0.01 MPa, and at least 1% of the worst. So the list may be short or empty. A sharp corner's spot can be a cell away from the corner.
+- A hot spot has the highest stress within three cells, at least 0.01 MPa, and at least 1% of the worst. So the list may be short or empty. Spots are at least three cells apart whatever `--apart` says, even if they tie. A sharp corner's spot can be a cell away from the corner.
 - A spot's distance from a corner or a curve is measured from its listed position, through air or plastic, and exactly two cells is within two. A sharp corner names a spot even if a load or a support is there too. The warning about a curve comes whatever the spot is named.
 - Where shapes touch at just a point, that's a sharp inside corner if all the plastic around it adds up to more than the air. So a disk that rests on a rail makes one, and two squares that share a corner don't.
 - Edges within a billionth of a millimeter are one edge. In naming spots, a radius that's above 0 and under a ten-millionth of a millimeter counts as that much.

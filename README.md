@@ -44,7 +44,7 @@ Lengths are in millimeters and forces in newtons. x runs right and y runs up, an
 | `hold x PLACE`, `hold y PLACE` | Stops movement in that direction only, like a roller. |
 | `load FX,FY PLACE` | Pushes with this force in all. |
 
-A SHAPE is `rect CORNER OPPOSITE-CORNER`, `circle CENTER RADIUS` or `polygon CORNER CORNER CORNER …`. Put `round RADIUS` after a rect, or after any corner of a polygon. A PLACE is `at POINT`, or `along POINT POINT` for all the plastic that the line between them meets.
+A SHAPE is `rect CORNER OPPOSITE-CORNER`, `circle CENTER RADIUS` or `polygon CORNER CORNER CORNER …`. Put `round RADIUS` after a rect, or after any corner of a polygon. A PLACE is `at POINT`, or `along POINT POINT` for all the plastic that the line between them meets. A line that only touches a wheel or a tip holds it at one point, which it can turn on. To clamp a curve, sink the line a little way in, as examples/ring.part does.
 
 The plastics have these typical values, and a real sheet may differ. Each band is a step in stress of the fringe value over the thickness.
 
@@ -62,13 +62,21 @@ A bar's ends make no hot spot if it has rollers along one whole side and a strai
 
 ## How far to trust it
 
-Proved:
-- Given the grid points where a piece is held, it's accepted only if no slide or spin is possible, and when it's called loose, it can move in the way that's reported. Finding the pieces and those points is only tested.
-- Given the peaks of stress, the hot spots are chosen from them, worst first, and no two are closer than the required number of pixels. A peak is left out only if one as bad is listed nearby, or the list is full of ones as bad. Finding the peaks, and turning millimeters into pixels, are only tested.
-- Light with no delay is exactly black between circular filters, in white light and in sodium light.
+Proved, for every run that finishes:
+- A part is solved only if none of its plastic can slide or spin, and it's called loose only if one of its pieces can. That covers finding the pieces, and which holds are on each. A support holds only plastic, and only in its own directions, and a pin holds at just one point. The proof starts from which pixels are plastic, and from the points where a line is found to rest. Finding those from the description is only tested, and so is the wording of a refusal.
+- Nothing is saved or listed unless the description was read and the part was solved.
+- With no load, every pixel of both pictures is exactly black, with either kind of filter. That goes from the loads as they were read, through the solver, to the pixels that are saved. Writing those out as a PPM or into the sheet is only tested.
+- The first hot spot is as bad as the worst pixel, unless that's under 0.01 MPa. Each spot has its own pixel's stress, they're worst first, and no two are less than three cells apart. A pixel with a worse one nearer than that is never a peak, and a peak that was found is left out only if one as bad is listed nearby, or the list is full of ones as bad. That every lesser peak is found, turning `--apart` into pixels, and printing the list are only tested.
+- The sheet never tries to mark a load or a support that touches nothing.
+
+It isn't proved that a run always finishes, or never panics.
 
 Only tested:
-- With no load, every pixel of both pictures is exactly black, with either kind of filter.
+- A wheel or a tip rests on a line at one point, at any slant, and a flat side, a chord or two feet are held by it. Shapes that touch at just a point are separate pieces.
+- The list of a drawn part matches a slow search of all its pixels, and has at most one spot within two cells of each corner.
+- A load along a line is spread evenly over the plastic that the line meets. On drawn polygons with holes, the force on each side of any cut is right to within three pixels' share, and its center is within 0.6 of a pixel of the line. The test allows more where the line misses by under a pixel, or the plastic is under two pixels thick. A load on a line that just touches a disk is centered within half a cell.
+- Each plastic shows the bands, the stretch and the narrowing that the table above gives. Nothing checks that table against real plastic.
+- The brushes of `--angle` fall where Hertz's formula puts them, in the middle seven tenths of a squeezed disk.
 - The stresses match the textbook: within 2% for a pulled bar, a cantilever and a squeezed disk, and within 4% at the edge of a hole with a radius of six cells or more. A beam shows the right number of bands.
 - A level or upright bar that's four or more cells across, and is pulled or squeezed against rollers in that way, is within 5% of force over area in every pixel, corners included. That goes for both the list and the bands. Of some 8,000 that were tried, the worst pixels were 0.5% high and 2.2% low.
 - A slanted bar that's four or more cells across, with square ends, and is pulled from both, is up to 5% high and 8% low in its worst pixels, at its ends or along its sides. That's the worst of 28,000, and most are within 3%. Give its points and forces to two decimals or more. A pull that's off center really bends a bar, and a line that misses the end by over half a pixel may load only part of it.
@@ -77,4 +85,4 @@ Only tested:
 - Which spots are at sharp inside corners, and which get that warning.
 - The colors, the messages about mistakes, and the sheet.
 
-Checked on every run: the supports balance the loads to within 1%, or the part is refused.
+Checked on every run: the supports balance the loads, or the part is refused. The force that's left over is at most 1% of the loads' sizes added up, and the moment about the part's middle is at most that force times half its length. This checks the solver, and takes each load to be where it was spread.
