@@ -135,6 +135,7 @@ test "a load is centered where it should be on a curve, a post, a zigzag and two
     ("solid circle {placed([(7.0, -20.0)], origin, slant)} 20", 7.0, 4.0),
     ("solid circle {placed([(7.0, -17.0)], origin, slant)} 20", 7.0, 2.0),
     (base + block(0.0, -20.0, 10.0, 20.0, origin, slant), -15.0, 1.0),
+    (base + block(0.0, -20.0, 60.0, 20.0, origin, slant), 10.0, 1.0),
     (base + block(-10.0, 0.0, 30.0, 20.0, origin, slant), -5.0, 0.5),
     (base + block(30.0, -20.0, 40.0, 0.0, origin, slant), -9.0, 0.5),
   ] {
