@@ -66,7 +66,7 @@ Proved, for every run that finishes:
 - A part is solved only if none of its plastic can slide or spin, and it's called loose only if one of its pieces can. That covers finding the pieces, and which holds are on each. A support holds only plastic, and only in its own directions, and a pin holds at just one point. The proof starts from which pixels are plastic, and from the points where a line is found to rest. Finding those from the description is only tested, and so is the wording of a refusal.
 - Nothing is saved or listed unless the description was read and the part was solved.
 - With no load, every pixel of both pictures is exactly black, with either kind of filter. That goes from the loads as they were read, through the solver, to the pixels that are saved. Writing those out as a PPM or into the sheet is only tested.
-- The first hot spot is as bad as the worst pixel, unless that's under 0.01 MPa. Each spot has its own pixel's stress, they're worst first, and no two are less than three cells apart. A pixel with a worse one nearer than that is never a peak, and a peak that was found is left out only if one as bad is listed nearby, or the list is full of ones as bad. That every lesser peak is found, turning `--apart` into pixels, and printing the list are only tested.
+- The first hot spot is as bad as the worst pixel, unless that's under 0.01 MPa. Each spot has its own pixel's stress, they're worst first, and no two are less than three cells apart. A pixel with a worse one nearer than that is never a peak. Given the peaks, a count and a distance, a peak is left out only if one as bad is listed nearby, or the list is full of ones as bad. Finding every lesser peak, following `--spots` and `--apart`, and printing the list are only tested.
 - The sheet never tries to mark a load or a support that touches nothing.
 
 It isn't proved that a run always finishes, or never panics.

@@ -1,14 +1,14 @@
 // Solves how a part stretches under its loads, and gives the stress at each pixel.
 import vectors { vec2 }
 import ./blank { are_blank, is_blank, is_blank_pair, is_blank_stress }
-import ./contact { Hold, Push }
+import ./contact { Contact, Hold, Push }
 import ./element { PixelStiffness, Stress }
 import ./footprint { Share }
 import ./grid { Cells, Pixel }
 import ./mask { Mask, full_coverage }
 import ./mesh { Element, Mesh }
 import ./outline { Point }
-import ./part { Material, Part, Refusal }
+import ./part { Material, Part, Refusal, Support }
 import ./rigidity
 import ./solver { Block, System }
 
@@ -30,6 +30,10 @@ const too_slender = "the part is too slender, or too weakly held, to solve accur
 pub fn solve(part: Part, cells: Cells) -> Solution {
   // No part is solved unless its own supports hold all of its plastic.
   claim if succeeds { rigidity.is_held(result.mask, holds_of(part, result.mask)) }
+
+  // None is called loose because a support was overlooked.
+  claim before rigidity.check_held(plastic, counted) { identical(counted, holds_of(part, plastic)) }
+
   claim if succeeds and part.is_unloaded() { result.is_at_rest() }
 
   mask = Mask(part.shapes, cells)
@@ -46,8 +50,31 @@ pub fn solve(part: Part, cells: Cells) -> Solution {
   solution
 }
 
+spec fn has_hold(holds: [Hold], support: Support, touch: Contact) -> Bool {
+  any hold in holds {
+    hold.contact == touch and hold.stops_x == support.stops_x and hold.stops_y == support.stops_y
+  }
+}
+
 fn holds_of(part: Part, mask: Mask) -> List<Hold> {
-  part.supports.flat_map(support => contact.holds(mask, support))
+  claim if succeeds {
+    every support in part.supports {
+      every touch in contact.touching(mask, support.place) { has_hold(result, support, touch) }
+    }
+  }
+
+  var holds = List<Hold>()
+  for done, support in part.supports {
+    invariant every earlier in part.supports[..done] {
+      every touch in contact.touching(mask, earlier.place) { has_hold(holds, earlier, touch) }
+    }
+
+    own = contact.holds(mask, support)
+    prove every touch in contact.touching(mask, support.place) { has_hold(own, support, touch) }
+    holds.append(own)
+  }
+
+  holds
 }
 
 fn equations(mask: Mask, mesh: Mesh, material: Material, holds: [Hold], pushes: [Push]) -> System {

@@ -64,9 +64,7 @@ fn all_stresses(solution: Solution) -> List<F64> {
   }
 
   area = solution.mask.grid
-  size = area.size()
-
-  parallel.filled_by(size, index => solution.stress(area.pixel(index)).von_mises())
+  parallel.filled_by(area.size(), index => solution.stress(area.pixel(index)).von_mises())
 }
 
 fn describe(part: Part, solution: Solution, peak: Peak) -> HotSpot {
