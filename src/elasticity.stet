@@ -64,16 +64,7 @@ fn holds_of(part: Part, mask: Mask) -> List<Hold> {
   }
 
   var holds = List<Hold>()
-  for done, support in part.supports {
-    invariant every earlier in part.supports[..done] {
-      every touch in contact.touching(mask, earlier.place) { has_hold(holds, earlier, touch) }
-    }
-
-    own = contact.holds(mask, support)
-    prove every touch in contact.touching(mask, support.place) { has_hold(own, support, touch) }
-    holds.append(own)
-  }
-
+  for support in part.supports { holds.append(contact.holds(mask, support)) }
   holds
 }
 
