@@ -276,3 +276,16 @@ test "an answer that balances the forces, but not their moments, is noticed" {
     expect beam.is_balanced(holds_of(described, beam.mask), [moved]) == is_balanced
   }
 }
+
+test "a bench with round feet on a floor of rollers bends as beam theory says" {
+  text = """
+    solid rect 0,20 200,28
+    solid circle 20,20 20
+    solid circle 180,20 20
+    hold y along -10,0 210,0
+    hold x at 100,24
+    load 0,-20 along 90,28 110,28
+    """
+  (moment, inertia) = (10.0 * 80.0 - 10.0 * 5.0, 6.0 * 8.0.powi(3) / 12.0)
+  expect percent_off(solved(text, 50).stress_near(100.25, 20.25).xx, moment * 3.75 / inertia) < 2.0
+}
