@@ -2,7 +2,7 @@
 import math { pi }
 import random
 import ./description
-import ./drawn { between, pair }
+import ./drawn { between, pair, placed }
 
 fn solved(text: Str, cells: Cells) -> Solution { solve(description.parse(text), cells) }
 
@@ -288,4 +288,46 @@ test "a bench with round feet on a floor of rollers bends as beam theory says" {
     """
   (moment, inertia) = (10.0 * 80.0 - 10.0 * 5.0, 6.0 * 8.0.powi(3) / 12.0)
   expect percent_off(solved(text, 50).stress_near(100.25, 20.25).xx, moment * 3.75 / inertia) < 2.0
+}
+
+// Returns a foot that stands on a floor at `under`, and how far it meets the floor to each side.
+fn drawn_foot(edit rng: random.Rng, under: Point, slant: Point) -> (Text, F64) {
+  size = between(edit rng, 3.0, 7.0)
+  top = placed([(10.0, 14.0), (-10.0, 14.0)], under, slant)
+  match rng.below(4) {
+    0 => ("circle {placed([(0.0, 5.0 + size)], under, slant)} {5.0 + size}", 0.0)
+    1 => ("polygon {top} {placed([(-10.0, size), (0.0, 0.0), (10.0, 2.0)], under, slant)}", 0.0)
+    2 => ("circle {placed([(0.0, 10.0)], under, slant)} {size.hypot(10.0)}", size)
+    else => {
+      heels = [-10.0, 10.0].map(x => "{placed([(x, 0.0)], under, slant)} round {size}")
+      ("polygon {top} {heels.join(" ")}", 10.0 - size)
+    }
+  }
+}
+
+test "a floor holds drawn feet as supports would that cover only where they meet it" (seed: u64) {
+  var rng = random.new(seed)
+  origin = drawn.near_middle(edit rng, 999.0)
+  (hold, slant): (Str, Point) = match rng.below(3) {
+    0 => ("hold y", vec2(1.0, 0.0))
+    1 => ("hold x", vec2(0.0, 1.0))
+    else => ("hold", outline.direction(between(edit rng, -pi, pi)))
+  }
+
+  var bench = """
+    solid polygon {placed([(-40.0, 13.0), (40.0, 13.0), (40.0, 17.0), (-40.0, 17.0)], origin, slant)}
+    {if hold == "hold y" { "hold x" } else { "hold y" }} at {placed([(-30.0, 15.0)], origin, slant)}
+    load {pair(slant.perpendicular() * -20.0)} at {placed([(0.0, 15.0)], origin, slant)}
+    """
+  var one_by_one = ""
+  for x in [-30.0, 30.0] {
+    (foot, reach) = drawn_foot(edit rng, origin + slant * x, slant)
+    bench.add("\nsolid {foot}")
+    one_by_one.add("\n{hold} along {placed([(x - reach, 0.0), (x + reach, 0.0)], origin, slant)}")
+  }
+
+  floor = "\n{hold} along {placed([(-50.0, 0.0), (50.0, 0.0)], origin, slant)}"
+  cells = 16 + rng.below(12)
+  sags = [floor, one_by_one].map(supports => solved(bench + supports, cells).largest_movement_mm())
+  expect percent_off(sags[0], sags[1]) < 3.0
 }
