@@ -2,7 +2,6 @@
 
 ## Open questions
 - Should a line that cuts only a hair into a wheel hold it? It does, if the chord's ends go to different corners of pixels, since examples/ring.part is clamped by a chord that's a tenth of a millimeter deep. So a slanted floor whose rounded numbers sink it into a wheel can stop that from spinning.
-- Should a wheel that's held in some other way bear on the floor at one point in the solver too? It still bears on every pixel that's within reach of the floor, which resists turning a little. Changing that would move the answers for such parts.
 - Should clamps, and rollers that slant or stop partway along a side, be spread as rollers along a whole side are? The peak at such a support's end would depend less on how the grid falls, but it would move by up to a tenth in the examples, and earlier answers may only shift by 2%. So they aren't.
 
 ## Rules that must always hold
@@ -22,7 +21,7 @@
 - A cut parts the plastic however thin it is, and takes at least a pixel of it. Shapes that meet only at a corner aren't joined.
 - Pieces are judged on the grid. A neck that's thinner than a pixel may break, and a separate piece that's nowhere two pixels thick is left out, not refused.
 - A point, or the end of a line, goes to the nearest corner of a pixel, so two pins that round to the same one act as one pin.
-- In judging whether a part is held, a line counts only where it meets the part as described. So under a wheel or a tip it's one point, though its force is still spread over the pixels that it reaches. A straight side lies along a line if it stays within a pixel and a half of it, and slants from it by under 1 in 10.
+- A line of support holds only where it meets the part as described. So under a wheel or a tip it's a pin, on which that foot can rock. A straight side lies along a line if it stays within a pixel and a half of it, and slants from it by under 1 in 10.
 - A load along an edge acts on the edge itself, even if its line misses by a little, and so do rollers along a whole level or upright side. A line that's mostly inside the plastic, and any other support, acts at the nearest corners of pixels.
 - A point may miss the plastic by four pixels, and a line by one. Where a line truly meets a tip or a sliver that the grid has lost, it reaches four too. A support or a load that touches nothing is refused.
 - A support pulls as well as pushes, so a foot never lifts off the floor.

@@ -3,7 +3,7 @@ import vectors { vec2 }
 import ./bearing { Bearing }
 import ./foothold { Ground }
 import ./footprint { Footprint, Ray, Share }
-import ./grid { Grid, Pixel }
+import ./grid { Grid, Pixel, pixels_per_cell }
 import ./mask { Mask }
 import ./outline { Axis, Point }
 import ./part { Load, Place, Refusal, Support }
@@ -23,7 +23,8 @@ pub data Spring { footprint: Footprint, stiffness: F64 }
 
 // `anchor` is the corner where it counts in keeping a piece from spinning. That's the contact's
 // own, unless its plastic only curves or tapers toward a line, and rests on it somewhere else.
-pub data Hold { contact: Contact, anchor: Pixel, stops_x: Bool, stops_y: Bool, spring: Spring }
+// Plastic that's clear of the line in that way has no `spring`.
+pub data Hold { contact: Contact, anchor: Pixel, stops_x: Bool, stops_y: Bool, spring: Spring? }
 
 pub data Push { footprint: Footprint, force: Point }
 
@@ -48,14 +49,18 @@ pub fn holds(mask: Mask, support: Support) -> List<Hold> {
   }
 
   found = of_support(mask, support)
-  springs = rollers(mask, support, found) else corner_springs(found)
+  springs = rollers(mask, support, found) else found.map(contact => contact.spring(line_stiffness))
   anchors = anchors_of(mask, support.place, found)
   List.filled_by(found.size, i => Hold {
     contact: found[i],
     anchor: anchors[i],
     stops_x: support.stops_x,
     stops_y: support.stops_y,
-    spring: springs[i],
+    spring: match rest_of(i, found, anchors) {
+      :on_a_point => Contact { ..found[i], corner: anchors[i] }.spring(pin_stiffness)
+      :on_a_stretch => springs[i]
+      :clear => none
+    },
   })
 }
 
@@ -75,12 +80,32 @@ fn anchors_of(mask: Mask, place: Place, found: [Contact]) -> List<Pixel> {
   })
 }
 
+type Rest = on_a_point | on_a_stretch | clear
+
+// Of the contacts that share an anchor, only the nearest bears on it, so a round foot can rock.
+fn rest_of(index: Int, found: [Contact], anchors: [Pixel]) -> Rest {
+  anchor = anchors[index]
+  var sharers = List<Int>(), is_alone = true
+  for i, other in anchors {
+    if other == anchor {
+      sharers.push(i)
+    } else if other.is_within(pixels_per_cell, anchor) {
+      is_alone = false
+    }
+  }
+
+  nearest = sharers.min_by(i => (found[i].corner.point() - anchor.point()).length())
+  if nearest != index { return :clear }
+  if is_alone { :on_a_point } else { :on_a_stretch }
+}
+
+const pin_stiffness = 100.0
+
 // A line of these gives about as much as one more pixel of plastic would. Any stiffer, and the
 // steps of a slanted line would show up as false stress.
-fn corner_springs(found: [Contact]) -> List<Spring> {
-  stiffness = if found.size == 1 { 100.0 } else { 1.0 }
-  found.map(contact => Spring { footprint: [contact.share(1.0)], stiffness })
-}
+const line_stiffness = 1.0
+
+fn Contact.spring(self, stiffness: F64) -> Spring { Spring { footprint: [@share(1.0)], stiffness } }
 
 // Returns none unless the support is rollers along a whole level or upright side. Only those can
 // leave the stress even, since any other support has a real peak at its end.

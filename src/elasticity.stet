@@ -87,11 +87,12 @@ fn equations(mask: Mask, mesh: Mesh, material: Material, holds: [Hold], pushes: 
   }
 
   for hold in holds {
-    weights = node_weights(mesh, hold.spring.footprint)
+    spring = hold.spring else continue
+    weights = node_weights(mesh, spring.footprint)
     system.blocks.push(
       block(touched(mesh, hold.contact.pixel), weights.keys(), system.matrices.size)
     )
-    system.matrices.push(element.springs(weights.values(), spring_stiffness(hold)))
+    system.matrices.push(element.springs(weights.values(), stopped_ways(hold) * spring.stiffness))
   }
 
   for push in pushes {
@@ -127,9 +128,8 @@ fn node_weights(mesh: Mesh, shares: [Share]) -> Map<Int, F64> {
   weights
 }
 
-fn spring_stiffness(hold: Hold) -> Point {
-  stiffness = hold.spring.stiffness
-  vec2(if hold.stops_x { stiffness } else { 0.0 }, if hold.stops_y { stiffness } else { 0.0 })
+fn stopped_ways(hold: Hold) -> Point {
+  vec2(if hold.stops_x { 1.0 } else { 0.0 }, if hold.stops_y { 1.0 } else { 0.0 })
 }
 
 // Whether the supports push back as hard as the loads push, and twist back as hard as they twist.
@@ -138,7 +138,7 @@ fn Solution.is_balanced(self, holds: [Hold], pushes: [Push]) -> Bool {
   area = @mask.grid
   middle = vec2(F64(area.width), F64(area.height)) / 2.0
   var force = vec2(0.0, 0.0), moment = 0.0
-  for push in pushes + holds.map(hold => @reaction(hold)) {
+  for push in pushes + holds.filter_map(hold => @reaction(hold)) {
     force += push.force
     moment += (footprint.center(push.footprint) - middle).cross(push.force) * area.pixel_mm
   }
@@ -147,13 +147,14 @@ fn Solution.is_balanced(self, holds: [Hold], pushes: [Push]) -> Bool {
   force.length() <= allowed and moment.abs() <= allowed * area.part_length_mm() / 2.0
 }
 
-fn Solution.reaction(self, hold: Hold) -> Push {
+fn Solution.reaction(self, hold: Hold) -> Push? {
+  spring = try hold.spring
   var force = vec2(0.0, 0.0)
-  for node, weight in node_weights(@mesh, hold.spring.footprint) {
-    force -= @movements[node].times(spring_stiffness(hold)) * weight
+  for node, weight in node_weights(@mesh, spring.footprint) {
+    force -= @movements[node].times(stopped_ways(hold) * spring.stiffness) * weight
   }
 
-  Push { footprint: hold.spring.footprint, force }
+  Push { footprint: spring.footprint, force }
 }
 
 fn Solution.movement(self, cell: Element, corner: Pixel) -> Point {
