@@ -253,6 +253,22 @@ test "no force crosses a slit" {
   expect fork.stress_near(60.0, 13.5).von_mises() < 0.1
 }
 
+test "a hairline slit can be pried open, and each prong bends as beam theory says" {
+  (lower, upper) = each(("at 76,12", "at 76,12.1"), ("along 72,12 80,12", "along 72,12.1 80,12.1"))
+  fork = """
+    solid rect 0,0 80,24
+    hole rect 10,12 81,12.1
+    hold along 0,0 0,24
+    load 0,-10 {lower}
+    load 0,10 {upper}
+    """
+  pried = solved(fork, 40)
+  for (y, depth) in [(0.125, 12.0), (23.875, 11.9)] {
+    bending = 10.0 * 35.875 * (depth / 2.0 - 0.125) / (6.0 * depth.powi(3) / 12.0)
+    expect percent_off(pried.stress_near(40.125, y).xx, -bending) < 2.0
+  }
+}
+
 test "an answer that leaves the loads unbalanced is noticed" {
   described = description.parse(pulled_bar)
   bar = solve(described, 10)

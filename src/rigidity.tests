@@ -48,6 +48,12 @@ test "each piece has to be held by itself" {
   expect bar("{cut}\nhold along 80,0 80,20") == "held"
 }
 
+test "a clamp on one face of a hairline cut doesn't hold the other" {
+  cut = "hole rect 40,-1 40.1,21\nhold along 40.1,0 40.1,20"
+  expect bar("{cut}\nhold along 80,0 80,20").contains("the one at 0.0,0.0 is free to slide")
+  expect bar("{cut}\nhold along 0,0 0,20") == "held"
+}
+
 test "a piece that hangs by a corner is refused" {
   expect verdict("solid rect 0,0 40,40\nsolid rect 40,40 80,80\nhold along 0,0 40,0")
     .contains("is free")
