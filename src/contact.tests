@@ -1,4 +1,6 @@
+import random
 import ./description
+import ./drawn { between, placed }
 
 // A pixel is 1 mm, and the margin is 16 pixels.
 const arch = "solid rect 0,0 80,40\nhole rect 10,0 70,30"
@@ -56,4 +58,41 @@ test "a load or a support in the air is refused" {
 test "a line touches an edge that runs through the centers of pixels" {
   described = description.parse("solid rect 0,0 80,25.5\nhold along 0,25.5 80,25.5")
   expect holds(Mask(described.shapes, 10), described.supports[0]).size == 81
+}
+
+test "a load or a support on one side of a drawn gap acts on that side alone" (seed: u64) {
+  var rng = random.new(seed)
+  origin = drawn.near_middle(edit rng, 999.0)
+  slants = [vec2(1.0, 0.0), vec2(0.0, 1.0), outline.direction(between(edit rng, 0.0, 4.0))]
+  slant = slants[min(rng.below(4), 2)] * [1.0, -1.0][rng.below(2)]
+  (gap, depth) = (10.0.pow(between(edit rng, -3.0, 0.3)), between(edit rng, 20.0, 40.0))
+  shapes = """
+    solid polygon {placed([(0.0, 0.0), (40.0, 0.0), (40.0, depth), (0.0, depth)], origin, slant)}
+    solid polygon {placed([(0.0, -gap), (60.0, -gap), (60.0, -20.0), (0.0, -20.0)], origin, slant)}
+    """
+  plastic = Mask(description.parse(shapes).shapes, 8 + rng.below(8))
+  x = between(edit rng, 5.0, 35.0)
+  places: List<List<(F64, F64)>> = [
+    [(0.0, 0.0)],
+    [(40.0, 0.0)],
+    [(x, 0.0)],
+    [(x, 0.1)],
+    [(0.0, 0.0), (40.0, 0.0)],
+    [(x, 0.0), (20.0, 0.0)],
+    [(0.0, 0.0), (0.0, depth)],
+    [(40.0, 0.0), (40.0, depth)],
+    [(x, 0.0), (20.0, 10.0)],
+  ]
+  for points in places {
+    place = "{if points.size == 1 { "at" } else { "along" }} {placed(points, origin, slant)}"
+    described = description.parse("hold {["", "x", "y"][rng.below(3)]} {place}\nload 1,1 {place}")
+    var shares = push(plastic, described.loads[0]).footprint
+    for hold in holds(plastic, described.supports[0]) {
+      shares.push(hold.contact.share(0.0))
+      if hold.spring is some(spring) { shares.extend(spring.footprint) }
+    }
+
+    strays = shares.filter(share => slant.cross(plastic.grid.center_mm(share.pixel) - origin) < 0.0)
+    expect (points, strays) == (points, [])
+  }
 }
