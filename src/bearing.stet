@@ -64,7 +64,9 @@ fn Bearing.stretch(self, index: Int, follows_sides: Bool) -> Footprint {
     }
   }
 
-  shares.map(share => Share { ..share, weight: share.weight / F64(rays_per_pixel) })
+  shares
+    .filter(share => not @line.is_across_gap(@mask.grid, share.at, share.pixel))
+    .map(share => Share { ..share, weight: share.weight / F64(rays_per_pixel) })
 }
 
 fn Bearing.goes_on(self, index: Int, way: Int) -> Bool {

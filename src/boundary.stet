@@ -52,6 +52,21 @@ fn is_plastic(shapes: [Shape], point: Point) -> Bool {
   shapes.last_where(shape => shape.outline.encloses(point)) is some(top) and top.is_solid
 }
 
+// Whether there's air between the plastic at `to`, and the plastic that's at or nearest to `from`.
+// `edge` has the stretches around them.
+pub fn is_across_gap(edge: [Side], from: Point, to: Point) -> Bool {
+  enters_plastic(edge, Side.straight(from, to))
+    and edge.min_by(stretch => stretch.distance_to(from)) is some(nearest)
+    and enters_plastic(edge, Side.straight(nearest.nearest_point(from), to))
+}
+
+fn enters_plastic(edge: [Side], path: Side) -> Bool {
+  edge.any(stretch => meetings(path, stretch).any(point => {
+    (point - path.from).length() > same_place_mm
+      and stretch.heading_at(stretch.nearest_position(point)).cross(path.heading) > same_angle
+  }))
+}
+
 // With the plastic on its left, the edge of a round hole or a fillet turns right.
 pub fn Boundary.has_inward_curve_under(self, radius: F64) -> Bool {
   @stretches.any(stretch => {

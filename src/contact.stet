@@ -169,13 +169,13 @@ pub fn touching(mask: Mask, place: Place) -> List<Contact> {
   claim every contact in result { is_on_plastic(contact, mask) }
 
   match place {
-    :at(point) => touching_point(mask, mask.grid.to_pixels(point))
+    :at(point) => touching_point(mask, Line(mask, point, point), mask.grid.to_pixels(point))
     :along(from, to) => touching_line(mask, Line(mask, from, to))
   }
 }
 
-fn touching_point(mask: Mask, point: Point) -> List<Contact> {
-  if contact_near(mask, point, point_reach) is some(contact) { [contact] } else { [] }
+fn touching_point(mask: Mask, line: Line, point: Point) -> List<Contact> {
+  if contact_near(mask, line, point, point_reach) is some(contact) { [contact] } else { [] }
 }
 
 // Walks a pixel at a time along the axis that the line mostly follows. `reaches_steps` is for
@@ -184,7 +184,11 @@ fn touching_line(mask: Mask, line: Line, reaches_steps: Bool = false) -> List<Co
   claim every contact in result { is_on_plastic(contact, mask) }
 
   if line.is_a_point() {
-    return touching_point(mask, outline.with_axis_first(line.from.mix(line.to, 0.5), line.axis))
+    return touching_point(
+      mask,
+      line,
+      outline.with_axis_first(line.from.mix(line.to, 0.5), line.axis),
+    )
   }
 
   (first, last) = (rounded(min(line.from.x, line.to.x)), rounded(max(line.from.x, line.to.x)))
@@ -201,7 +205,7 @@ fn touching_line(mask: Mask, line: Line, reaches_steps: Bool = false) -> List<Co
 
   // The grid blunts a tip, so where the line truly meets the plastic it reaches as far as a point.
   for point in line.ground.meeting_points() {
-    tip = contact_near(mask, mask.grid.to_pixels(point), point_reach) else continue
+    tip = contact_near(mask, line, mask.grid.to_pixels(point), point_reach) else continue
     if not found.any(other => other.pixel.is_within(point_reach, tip.pixel)) { found.push(tip) }
   }
 
@@ -214,10 +218,27 @@ fn rounded(pixels: F64) -> Int {
   pixels.round().to_int() else panic("coordinates have a range")
 }
 
-// Looks for plastic whose center is within `reach` each way. The slack is for an edge that runs
-// through the centers of pixels, which the mask and the corner may round in opposite directions.
-fn contact_near(mask: Mask, point: Point, reach: Int) -> Contact? {
+// Returns the nearest plastic within `reach` that isn't across a gap.
+fn contact_near(mask: Mask, line: Line, point: Point, reach: Int) -> Contact? {
   claim if result is some(contact) and reach <= 4 { is_on_plastic(contact, mask) }
+
+  nearby = plastic_near(mask, point, reach)
+  for pixel in nearby {
+    if not line.is_across_gap(mask.grid, point, pixel) {
+      return Contact { corner: nearest_corner(point), pixel }
+    }
+  }
+
+  // A thin cut takes a whole pixel, which may all be from this side of it.
+  if reach == 1 and not nearby.is_empty() { contact_near(mask, line, point, 2) } else { none }
+}
+
+// Returns the plastic whose center is within `reach` each way, nearest first. The slack is for an
+// edge through the centers of pixels, which the mask and the corner may round in opposite ways.
+fn plastic_near(mask: Mask, point: Point, reach: Int) -> List<Pixel> {
+  claim every pixel in result {
+    reach > 4 or is_on_plastic(Contact { corner: nearest_corner(point), pixel }, mask)
+  }
 
   corner = nearest_corner(point)
   var nearby = List<(Pixel, F64)>()
@@ -235,8 +256,7 @@ fn contact_near(mask: Mask, point: Point, reach: Int) -> Contact? {
     }
   }
 
-  nearest = try nearby.min_by(((_, distance)) => distance)
-  Contact { corner, pixel: nearest.0 }
+  nearby.sorted_by(((_, distance)) => distance).map(near => near.0)
 }
 
 // A line in pixels, which mostly follows `axis`. Its ends have that axis first.
@@ -271,10 +291,14 @@ pub fn Line.point_at(self, step: F64) -> Point {
   outline.with_axis_first(vec2(step, across), @axis)
 }
 
+pub fn Line.is_across_gap(self, area: Grid, from: Point, pixel: Pixel) -> Bool {
+  @ground.is_across_gap(area.to_mm(from), area.center_mm(pixel))
+}
+
 pub fn Line.contact_at(self, mask: Mask, step: Int) -> Contact? {
   claim if result is some(contact) { is_on_plastic(contact, mask) }
 
-  contact_near(mask, @point_at(F64(step)), 1)
+  contact_near(mask, self, @point_at(F64(step)), 1)
 }
 
 // From about this many pixels off a slanted edge, a line touches half of its steps anyway.
@@ -287,7 +311,7 @@ fn Line.contact_behind_step(self, mask: Mask, step: Int) -> Contact? {
 
   from = @point_at(F64(step))
   for heading in [@normal(), -@normal()] {
-    contact = contact_near(mask, from + heading * true_edge_reach, 1) else continue
+    contact = contact_near(mask, self, from + heading * true_edge_reach, 1) else continue
     ray = Ray { from, heading }
     if ray.through_edge(mask) is some(shares) and ray.mean_depth(shares) < true_edge_reach {
       return contact

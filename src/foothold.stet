@@ -6,19 +6,24 @@ import ./outline { Point }
 import ./part { Shape }
 import ./side { Side, meetings, same_place_mm }
 
-// `slopes` has the plastic's edge near the line, but for what lies flat on it. It's cut into pieces
-// that each only get nearer to the line, or only farther.
-pub type Ground { line: Side, slopes: List<Side> }
+// `edge` has the plastic's edge near the line. `slopes` has that too, but for what lies flat on the
+// line, and cut into pieces that each only get nearer to it, or only farther.
+pub type Ground { line: Side, edge: List<Side>, slopes: List<Side> }
 
 // Any pixel that the line is found to touch has its center within this many pixels of it.
-const reach = 3.0
+const reach = 7.0
 
 pub fn Ground.new(shapes: [Shape], line: Side, pixel_mm: F64) -> Ground {
-  slopes = boundary
-    .stretches(shapes, edge => edge.gap_to(line) <= reach * pixel_mm)
-    .flat_map(edge => edge.cut_at(edge.turning_points(line)))
+  edge = boundary.stretches(shapes, stretch => stretch.gap_to(line) <= reach * pixel_mm)
+  slopes = edge
+    .flat_map(stretch => stretch.cut_at(stretch.turning_points(line)))
     .filter(piece => not lies_flat(piece, line, pixel_mm))
-  Ground { line, slopes }
+  Ground { line, edge, slopes }
+}
+
+// Whether the plastic at `to` is across a gap from what the line meets near `from`.
+pub fn Ground.is_across_gap(self, from: Point, to: Point) -> Bool {
+  boundary.is_across_gap(@edge, @line.nearest_point(from), to)
 }
 
 // A slanted side is described by rounded numbers, so its line may stray by this many pixels.

@@ -90,13 +90,11 @@ pub fn Grid.pixel(self, index: Int) -> Pixel { Pixel { x: index % @width, y: ind
 
 pub fn Grid.to_pixels(self, point: Point) -> Point { (point - @origin) / @pixel_mm }
 
-pub fn Grid.corner_mm(self, corner: Pixel) -> Point {
-  @origin + vec2(F64(corner.x), F64(corner.y)) * @pixel_mm
-}
+pub fn Grid.to_mm(self, point: Point) -> Point { @origin + point * @pixel_mm }
 
-pub fn Grid.center_mm(self, pixel: Pixel) -> Point {
-  @origin + (pixel.point() + vec2(0.5, 0.5)) * @pixel_mm
-}
+pub fn Grid.corner_mm(self, corner: Pixel) -> Point { @to_mm(corner.point()) }
+
+pub fn Grid.center_mm(self, pixel: Pixel) -> Point { @to_mm(pixel.point() + vec2(0.5, 0.5)) }
 
 // Returns a pixel's corner as a description would give it, to about the nearest pixel.
 pub fn Grid.corner_text(self, corner: Pixel) -> Text {

@@ -43,7 +43,7 @@ pub fn Side.reversed(self) -> Side {
   Side { ..self, from: @to, to: @from, heading: -@heading_at(@length), curvature: -@curvature }
 }
 
-fn Side.nearest_position(self, point: Point) -> F64 {
+pub fn Side.nearest_position(self, point: Point) -> F64 {
   if @is_straight() { return (point - @from).dot(@heading).clamp(0.0, @length) }
 
   middle = @length / 2.0
