@@ -347,3 +347,14 @@ test "a floor holds drawn feet as supports would that cover only where they meet
   sags = [floor, one_by_one].map(supports => solved(bench + supports, cells).largest_movement_mm())
   expect percent_off(sags[0], sags[1]) < 3.0
 }
+
+test "a slowly tapered leg carries the load that's above it" {
+  stool = """
+    solid polygon 0,0 10,0 10,70 60,70 66,0 70,70 70,90 0,90
+    hold along -10,0 80,0
+    load 0,-10 at 66,90
+    """
+
+  // Halfway up, the leg is 5 mm wide.
+  expect percent_off(solved(stool, 45).stress_near(65.5, 35.0).yy, -10.0 / (5.0 * 6.0)) < 10.0
+}

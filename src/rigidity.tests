@@ -99,6 +99,12 @@ test "a floor holds two pointed legs, though the grid blunts them" {
   expect verdict("{stool}\nhold along 0,0 80,0", each(4..=30)) == "held"
 }
 
+test "a floor or two pins hold legs that taper slowly to their points" {
+  stool = "solid polygon 0,70 4,0 10,70 60,70 66,0 70,70 70,90 0,90"
+  supports = each("hold along -10,0 80,0", "hold at 4,0\nhold at 66,0")
+  expect verdict("{stool}\n{supports}", 150) == "held"
+}
+
 test "a wheel gets no hold from a rail on the other side of its line" {
   y = each(-20, 20)
   rail = "solid rect -40,{y} 40,{2 * y}\nhold along -40,{2 * y} 40,{2 * y}"
