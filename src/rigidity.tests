@@ -105,6 +105,39 @@ test "a floor or two pins hold legs that taper slowly to their points" {
   expect verdict("{stool}\n{supports}", 150) == "held"
 }
 
+test "supports hold drawn legs at their tips, down to a taper of 5 degrees" (seed: u64) {
+  var rng = random.new(seed)
+  origin = drawn.near_middle(edit rng, 999.0)
+  slant = direction(between(edit rng, -4.0, 4.0) * F64(min(rng.below(4), 1)))
+  seat = drawn.placed([(-40.0, 50.0), (40.0, 50.0), (40.0, 70.0), (-40.0, 70.0)], origin, slant)
+  var stool = "solid polygon {seat}", pins = ""
+  for x in [-20.0, 20.0] {
+    (foot, half) = (x + between(edit rng, -12.0, 12.0), 2.75 * 4.0.pow(rng.float()))
+    top = drawn.placed([(x + half, 60.0), (x - half, 60.0)], origin, slant)
+    point = drawn.placed([(foot, 0.0)], origin, slant)
+    tip: Text = match rng.below(3) {
+      0 => point
+      1 => "{point} round 0.002"
+      else => drawn.placed([(foot - 0.02, 0.0), (foot + 0.02, 0.0)], origin, slant)
+    }
+
+    stool.add("\nsolid polygon {top} {tip}")
+    pins.add("\nhold at {point}")
+  }
+
+  // Rounded numbers may put a floor a little above or below the tips.
+  level = F64(rng.below(2)) * between(edit rng, -0.1, 0.1)
+  floor = "\nhold along {drawn.placed([(-50.0, level), (50.0, level)], origin, slant)}"
+  cells = 10 + rng.below(15)
+  for supports in [pins, floor] { expect verdict(stool + supports, cells) == "held" }
+}
+
+test "a floor or two pins hold the cusps of an arch" {
+  arch = "solid rect 0,0 80,50\nhole circle 40,0 40"
+  supports = each("hold along -10,0 90,0", "hold at 0,0\nhold at 80,0")
+  expect verdict("{arch}\n{supports}", each(4, 10, 25, 40)) == "held"
+}
+
 test "a wheel gets no hold from a rail on the other side of its line" {
   y = each(-20, 20)
   rail = "solid rect -40,{y} 40,{2 * y}\nhold along -40,{2 * y} 40,{2 * y}"
