@@ -67,6 +67,28 @@ fn enters_plastic(edge: [Side], path: Side) -> Bool {
   }))
 }
 
+// Returns the stretch that's nearest to a point.
+pub fn Boundary.nearest(self, point: Point) -> Side? {
+  @stretches.min_by(stretch => stretch.distance_to(point))
+}
+
+// Returns the stretches that the edge leads to from `first`, either way, within reach.
+pub fn Boundary.joined_to(self, first: Side) -> List<Side> {
+  var joined: List<Side> = [first], ends: List<Point> = [first.from, first.to]
+  while ends.pop() is some(end) {
+    if (end - @center).length() > @reach { continue }
+
+    for stretch in @stretches {
+      if stretch.distance_to(end) <= same_place_mm and not joined.has(stretch) {
+        joined.push(stretch)
+        ends.extend([stretch.from, stretch.to])
+      }
+    }
+  }
+
+  joined
+}
+
 // With the plastic on its left, the edge of a round hole or a fillet turns right.
 pub fn Boundary.has_inward_curve_under(self, radius: F64) -> Bool {
   @stretches.any(stretch => {

@@ -1,6 +1,7 @@
 // Finds where supports and loads touch the plastic.
 import vectors { vec2 }
 import ./bearing { Bearing }
+import ./boundary { Boundary }
 import ./foothold { Ground }
 import ./footprint { Footprint, Ray, Share }
 import ./grid { Grid, Pixel, pixels_per_cell }
@@ -14,8 +15,12 @@ import ./side { Side }
 // described as level stay level, and a part that can spin on them is seen to.
 pub data Contact { corner: Pixel, pixel: Pixel }
 
+// Where the grid has lost a long tip, the force acts on the end of what's left. A cell's splines
+// would give far too easily so far outside it.
 pub fn Contact.share(self, weight: F64) -> Share {
-  Share { pixel: @pixel, at: @corner.point(), weight }
+  center = @pixel.point() + vec2(0.5, 0.5)
+  is_near = (center - @corner.point()).max_abs_component() < F64(point_reach + 1)
+  Share { pixel: @pixel, at: if is_near { @corner.point() } else { center }, weight }
 }
 
 // A spring that ties the mean movement of its footprint to the ground.
@@ -30,6 +35,9 @@ pub data Push { footprint: Footprint, force: Point }
 
 // How many pixels a point may miss by, since the grid blunts a sharp tip.
 const point_reach = 4
+
+// How many pixels of a tip the grid may lose. That's enough for a taper of 3 degrees.
+const tip_reach = 4 * pixels_per_cell
 
 pub fn holds(mask: Mask, support: Support) -> List<Hold> {
   // A support holds wherever it touches, and only in its own directions.
@@ -160,8 +168,8 @@ fn touching_or_refuse(mask: Mask, place: Place, line: Int, noun: Str) -> List<Co
 
 spec fn is_on_plastic(contact: Contact, mask: Mask) -> Bool {
   mask.is_solid(contact.pixel)
-    and -5 <= contact.pixel.x - contact.corner.x < 5
-    and -5 <= contact.pixel.y - contact.corner.y < 5
+    and -33 <= contact.pixel.x - contact.corner.x < 33
+    and -33 <= contact.pixel.y - contact.corner.y < 33
 }
 
 pub fn touching(mask: Mask, place: Place) -> List<Contact> {
@@ -175,7 +183,28 @@ pub fn touching(mask: Mask, place: Place) -> List<Contact> {
 }
 
 fn touching_point(mask: Mask, line: Line, point: Point) -> List<Contact> {
-  if contact_near(mask, line, point, point_reach) is some(contact) { [contact] } else { [] }
+  claim result.size <= 1 and every contact in result {
+    is_on_plastic(contact, mask) and contact.corner == nearest_corner(point)
+  }
+
+  found = contact_near(mask, line, point, point_reach) else contact_behind_tip(mask, point)
+  if found is some(contact) { [contact] } else { [] }
+}
+
+// If the point is on a tip that the grid has lost, follows its edge back to what's left.
+fn contact_behind_tip(mask: Mask, point: Point) -> Contact? {
+  area = mask.grid
+  tip = area.to_mm(point)
+
+  // This takes in the corners of the square that's searched.
+  edge = Boundary.around(mask.shapes, tip, 1.5 * F64(tip_reach) * area.pixel_mm)
+  nearest = try edge.nearest(tip)
+  if nearest.distance_to(tip) > F64(point_reach) * area.pixel_mm { return none }
+
+  own = edge.joined_to(nearest)
+  pixel = try plastic_near(mask, point, tip_reach)
+    .first_where(near => edge.nearest(area.center_mm(near)) is some(beside) and own.has(beside))
+  Contact { corner: nearest_corner(point), pixel }
 }
 
 // Walks a pixel at a time along the axis that the line mostly follows. `reaches_steps` is for
@@ -204,8 +233,8 @@ fn touching_line(mask: Mask, line: Line, reaches_steps: Bool = false) -> List<Co
   }
 
   // The grid blunts a tip, so where the line truly meets the plastic it reaches as far as a point.
-  for point in line.ground.meeting_points() {
-    tip = contact_near(mask, line, mask.grid.to_pixels(point), point_reach) else continue
+  for point in line.ground.meeting_points(miss_mm: mask.grid.pixel_mm / 2.0) {
+    [tip] = touching_point(mask, line, mask.grid.to_pixels(point)) else continue
     if not found.any(other => other.pixel.is_within(point_reach, tip.pixel)) { found.push(tip) }
   }
 
@@ -220,7 +249,9 @@ fn rounded(pixels: F64) -> Int {
 
 // Returns the nearest plastic within `reach` that isn't across a gap.
 fn contact_near(mask: Mask, line: Line, point: Point, reach: Int) -> Contact? {
-  claim if result is some(contact) and reach <= 4 { is_on_plastic(contact, mask) }
+  claim if result is some(contact) and reach <= tip_reach {
+    is_on_plastic(contact, mask) and contact.corner == nearest_corner(point)
+  }
 
   nearby = plastic_near(mask, point, reach)
   for pixel in nearby {
@@ -237,14 +268,14 @@ fn contact_near(mask: Mask, line: Line, point: Point, reach: Int) -> Contact? {
 // edge through the centers of pixels, which the mask and the corner may round in opposite ways.
 fn plastic_near(mask: Mask, point: Point, reach: Int) -> List<Pixel> {
   claim every pixel in result {
-    reach > 4 or is_on_plastic(Contact { corner: nearest_corner(point), pixel }, mask)
+    reach > tip_reach or is_on_plastic(Contact { corner: nearest_corner(point), pixel }, mask)
   }
 
   corner = nearest_corner(point)
   var nearby = List<(Pixel, F64)>()
   for y in -reach - 1..=reach {
     invariant every near in nearby {
-      reach > 4 or is_on_plastic(Contact { corner, pixel: near.0 }, mask)
+      reach > tip_reach or is_on_plastic(Contact { corner, pixel: near.0 }, mask)
     }
 
     for x in -reach - 1..=reach {

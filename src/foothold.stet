@@ -36,9 +36,13 @@ fn lies_flat(edge: Side, line: Side, pixel_mm: F64) -> Bool {
     and max(line.distance_to(edge.from), line.distance_to(edge.to)) < flat_gap * pixel_mm
 }
 
-// Returns where the line crosses or just touches the plastic's edge.
-pub fn Ground.meeting_points(self) -> List<Point> {
+// Returns where the line crosses or touches the plastic's edge, or misses a tip by under `miss_mm`.
+pub fn Ground.meeting_points(self, miss_mm: F64) -> List<Point> {
+  near_misses = @slopes
+    .flat_map(slope => [slope.from, slope.to])
+    .filter(end => same_place_mm < @line.distance_to(end) < miss_mm and @step_down(end) is none)
   @slopes.flat_map(slope => meetings(@line, slope))
+    + near_misses.map(tip => @line.nearest_point(tip))
 }
 
 // Returns the point of the line that the plastic at `start` rests on, by following its edge
