@@ -359,3 +359,21 @@ test "the brushes fall where a squeezed disk's stress lines up with the filters"
     }
   })
 }
+
+test "a slat that's cut from a large disk is listed as one that's cut from a plank" with scenarios {
+  rest = """
+    hole circle 0,500 494
+    hole rect -600,-1 -50,1100
+    hole rect 50,-1 600,1100
+    hole rect -600,10 600,1100
+    hole rect -600,-1 600,3
+    hold along -50,0 -50,10
+    load 0,-5 along 50,0 50,10
+    """
+  with_part("solid circle 0,500 500\n{rest}", () => {
+    write_file("plank", "solid rect -50,3 50,10\n{rest}")
+    from_plank = run_command("plank -o out --spots 1")
+    expect from_plank.stdout.contains("The part bends too far")
+    expect run_command("part -o out --spots 1") == from_plank
+  })
+}
