@@ -1,5 +1,8 @@
 import math { pi }
+import random
 import ./description
+import ./drawn { between, pair, placed }
+import ./outline { direction }
 
 // For a part that's 80 mm long, a pixel is 1 mm.
 fn mask_of(text: Str) -> Mask { Mask(description.parse(text).shapes, 10) }
@@ -84,4 +87,33 @@ test "the pixels' bulk adds up to the true area" {
   expect (bulk_of("solid rect 0,0 80,{height}") - 80.0 * height).abs() < 0.01
   expect (bulk_of("solid rect 0,0 80,20\nhole circle {height},10 5") - (1600.0 - 25.0 * pi)).abs()
     < 0.5
+}
+
+test "the grid fits the plastic that's left, whatever was cut away" (seed: u64) {
+  var rng = random.new(seed)
+  (center, slant) = (drawn.near_middle(edit rng, 99.0), direction(between(edit rng, -pi, pi)))
+  (radius, spread) = (between(edit rng, 20.0, 200.0), between(edit rng, 0.8, 3.0))
+
+  // A cap is cut from a disk, and a star may be added. `rim` has points all around what's left.
+  chord = radius * spread.cos()
+  cut = placed([(chord, -999.0), (chord, 999.0), (-999.0, 999.0), (-999.0, -999.0)], center, slant)
+  var text = "solid circle {pair(center)} {radius}\nhole polygon {cut}"
+  var rim = List.filled_by(2001, i => {
+    center + slant.rotate(direction(spread * (F64(i) / 1000.0 - 1.0))) * radius
+  })
+
+  if rng.below(2) == 0 {
+    corners = drawn.star(edit rng)
+    text.add("\nsolid polygon {corners.map(pair).join(" ")}")
+    rim.extend(corners)
+  }
+
+  var low = rim[0], high = rim[0]
+  for point in rim { (low, high) = (low.min(point), high.max(point)) }
+  area = mask_of(text).grid
+  expect (area.part_length_mm() - (high - low).max_abs_component()).abs() < 0.001
+  expect (area.corner_mm(Pixel { x: 16, y: 16 }) - low).length() < 0.001
+
+  spare = area.corner_mm(Pixel { x: area.width - 16, y: area.height - 16 }) - high
+  expect [spare.x, spare.y].all(mm => -0.001 < mm < area.cell_mm() + 0.001)
 }
