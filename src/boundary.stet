@@ -1,5 +1,6 @@
 // The plastic's edge as it's described, whatever the grid makes of it.
 import math { pi, tau }
+import vectors { vec2 }
 import ./outline { Point }
 import ./part { Shape }
 import ./side { Side, meetings, same_place_mm }
@@ -27,14 +28,45 @@ pub fn stretches(shapes: [Shape], is_near: fn(Side) -> Bool) -> List<Side> {
   for index, whole in sides {
     if not is_near(whole) { continue }
 
-    // With the earlier side first, two sides are cut at just the same point, despite rounding.
-    cuts = sides[..index].flat_map(earlier => meetings(earlier, whole))
-      + sides[index + 1..].flat_map(later => meetings(whole, later))
-    pieces = whole.cut_at(cuts).filter(piece => is_near(piece))
+    pieces = cut_by_the_rest(sides, index).filter(piece => is_near(piece))
     found.append(pieces.filter_map(piece => as_stretch(shapes, piece)))
   }
 
   found
+}
+
+// Returns the bottom left and top right of the plastic, or none if there isn't any.
+pub fn bounds(shapes: [Shape]) -> (Point, Point)? {
+  (right, up) = (vec2(1.0, 0.0), vec2(0.0, 1.0))
+  low = -vec2(try extent(shapes, -right), try extent(shapes, -up))
+  high = vec2(try extent(shapes, right), try extent(shapes, up))
+  (low, high)
+}
+
+// Starting with the side that goes farthest, this seldom has to cut more than a few.
+fn extent(shapes: [Shape], way: Point) -> F64? {
+  sides = shapes.flat_map(shape => shape.outline.sides).sorted_by(whole => -whole.extent(way))
+  var farthest = -F64.infinity()
+  for index, whole in sides {
+    if whole.extent(way) <= farthest { break }
+
+    for piece in cut_by_the_rest(sides, index) {
+      if as_stretch(shapes, piece) is not none { farthest = max(farthest, piece.extent(way)) }
+    }
+  }
+
+  // This clears an arc's rounding errors, which could add a row of cells.
+  if farthest.is_finite() { farthest.round_to(9) } else { none }
+}
+
+fn cut_by_the_rest(sides: [Side], index: Int) -> List<Side> {
+  whole = sides[index]
+
+  // With the earlier side first, two sides are cut at just the same point, despite rounding.
+  whole.cut_at(
+    sides[..index].flat_map(earlier => meetings(earlier, whole))
+      + sides[index + 1..].flat_map(later => meetings(whole, later))
+  )
 }
 
 // Returns none if another shape covers the piece, or cuts it away.

@@ -108,11 +108,13 @@ test "a level or upright bar on rollers has force over area in every pixel" (see
     """
   expect solved(text, cells).percent_uneven(5.0) < 1.5
 
-  // A larger sheet that's cut away moves the grid, so that no side is on the border of a pixel.
+  // Two specks that are too small to show move the grid, so that no side is on a pixel's border.
   spare = List.filled_by(4, _ => between(edit rng, 0.0, cell_mm))
-  sheet =
-    "rect {bar.at(-spare[0], -spare[1])} {bar.at(bar.length + spare[2], bar.depth + spare[3])}"
-  expect solved("solid {sheet}\nhole {sheet}\n{text}", cells + 2).percent_uneven(5.0) < 3.0
+  specks = """
+    solid circle {bar.at(-spare[0], -spare[1])} 1e-6
+    solid circle {bar.at(bar.length + spare[2], bar.depth + spare[3])} 1e-6
+    """
+  expect solved("{specks}\n{text}", cells + 2).percent_uneven(5.0) < 3.0
 }
 
 test "a clamp, and rollers that stop short or slant, have a peak at their end" {

@@ -18,6 +18,8 @@ pub const full_coverage = 240
 
 const smallest_part_mm = 0.01
 
+const no_plastic = "no plastic is left, or it's all too thin for the grid"
+
 pub fn Mask.new(shapes: [Shape], cells: Cells) -> Mask {
   area = grid_around(shapes, cells)
   var mask = Mask {
@@ -31,24 +33,21 @@ pub fn Mask.new(shapes: [Shape], cells: Cells) -> Mask {
   mask.scan(shapes, :y)
   mask.clear_pinches()
   mask.clear_crumbs()
-  if not mask.solid.has(true) {
-    fail Refusal { reason: "no plastic is left, or it's all too thin for the grid" }
-  }
-
+  if not mask.solid.has(true) { fail Refusal { reason: no_plastic } }
   mask
 }
 
 pub fn Mask.is_solid(self, pixel: Pixel) -> Bool { @grid.has(pixel) and @solid[@grid.index(pixel)] }
 
 fn grid_around(shapes: [Shape], cells: Cells) -> Grid {
-  points = shapes.filter(shape => shape.is_solid).flat_map(shape => shape.outline.points)
-  first = points.first() else fail Refusal { reason: "the part has no solid shape" }
-  var low = first, high = first
-  for point in points { (low, high) = (low.min(point), high.max(point)) }
-  if (high - low).max_abs_component() < smallest_part_mm {
-    fail Refusal { reason: "the part is under {smallest_part_mm} mm across" }
-  }
+  solids = shapes.filter(shape => shape.is_solid)
+  if solids.is_empty() { fail Refusal { reason: "the part has no solid shape" } }
 
+  too_small = Refusal { reason: "the part is under {smallest_part_mm} mm across" }
+  if solids.all(shape => shape.outline.sides.is_empty()) { fail too_small }
+
+  (low, high) = boundary.bounds(shapes) else fail Refusal { reason: no_plastic }
+  if (high - low).max_abs_component() < smallest_part_mm { fail too_small }
   Grid.around(low, high, cells)
 }
 

@@ -55,6 +55,16 @@ pub fn Side.nearest_point(self, point: Point) -> Point { @point_at(@nearest_posi
 
 pub fn Side.distance_to(self, point: Point) -> F64 { (point - @nearest_point(point)).length() }
 
+// Returns how far the side goes in the direction of a unit vector.
+pub fn Side.extent(self, way: Point) -> F64 {
+  ends = max(@from.dot(way), @to.dot(way))
+  if @is_straight() {
+    ends
+  } else {
+    max(ends, @nearest_point(@center() + way * @radius()).dot(way))
+  }
+}
+
 // Returns points of this side between which it only gets nearer to a straight one, or only farther.
 pub fn Side.turning_points(self, line: Side) -> List<Point> {
   var targets: List<Point> = [line.from, line.to]
