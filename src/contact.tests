@@ -35,6 +35,16 @@ test "a row takes force by its bulk, at an end or inside the plastic" {
   expect (on_top - bulk / depth).abs() < 1e-12
 }
 
+test "a sliver that the grid has lost takes nothing from the corner beside it" {
+  bar = "solid rect 0,0 80,20.75\nload 1,0 along 80,-5 80,25"
+  pushes = ["", "solid rect 79.9,20.9 80,21"].map(sliver => {
+    described = description.parse("{bar}\n{sliver}")
+    push(Mask(described.shapes, 10), described.loads[0])
+  })
+
+  expect pushes[0] == pushes[1]
+}
+
 test "none of a load is lost" (x: i8, y: i8) {
   found = push_of("along 5,35 {x},{y}")
   total = found.footprint.sum(share => found.force.y * share.weight)
