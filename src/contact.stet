@@ -177,17 +177,19 @@ pub fn touching(mask: Mask, place: Place) -> List<Contact> {
   claim every contact in result { is_on_plastic(contact, mask) }
 
   match place {
-    :at(point) => touching_point(mask, Line(mask, point, point), mask.grid.to_pixels(point))
+    :at(point) => touching_point(mask, mask.grid.to_pixels(point))
     :along(from, to) => touching_line(mask, Line(mask, from, to))
   }
 }
 
-fn touching_point(mask: Mask, line: Line, point: Point) -> List<Contact> {
+fn touching_point(mask: Mask, point: Point) -> List<Contact> {
   claim result.size <= 1 and every contact in result {
     is_on_plastic(contact, mask) and contact.corner == nearest_corner(point)
   }
 
-  found = contact_near(mask, line, point, point_reach) else contact_behind_tip(mask, point)
+  at_mm = mask.grid.to_mm(point)
+  found = contact_near(mask, Line(mask, at_mm, at_mm), point, point_reach)
+    else contact_behind_tip(mask, point)
   if found is some(contact) { [contact] } else { [] }
 }
 
@@ -213,11 +215,7 @@ fn touching_line(mask: Mask, line: Line, reaches_steps: Bool = false) -> List<Co
   claim every contact in result { is_on_plastic(contact, mask) }
 
   if line.is_a_point() {
-    return touching_point(
-      mask,
-      line,
-      outline.with_axis_first(line.from.mix(line.to, 0.5), line.axis),
-    )
+    return touching_point(mask, outline.with_axis_first(line.from.mix(line.to, 0.5), line.axis))
   }
 
   (first, last) = (rounded(min(line.from.x, line.to.x)), rounded(max(line.from.x, line.to.x)))
@@ -234,7 +232,7 @@ fn touching_line(mask: Mask, line: Line, reaches_steps: Bool = false) -> List<Co
 
   // The grid blunts a tip, so where the line truly meets the plastic it reaches as far as a point.
   for point in line.ground.meeting_points(miss_mm: mask.grid.pixel_mm / 2.0) {
-    [tip] = touching_point(mask, line, mask.grid.to_pixels(point)) else continue
+    [tip] = touching_point(mask, mask.grid.to_pixels(point)) else continue
     if not found.any(other => other.pixel.is_within(point_reach, tip.pixel)) { found.push(tip) }
   }
 
@@ -255,7 +253,7 @@ fn contact_near(mask: Mask, line: Line, point: Point, reach: Int) -> Contact? {
 
   nearby = plastic_near(mask, point, reach)
   for pixel in nearby {
-    if not line.is_across_gap(mask.grid, point, pixel) {
+    if not line.is_across_gap(mask.grid, pixel) {
       return Contact { corner: nearest_corner(point), pixel }
     }
   }
@@ -322,8 +320,8 @@ pub fn Line.point_at(self, step: F64) -> Point {
   outline.with_axis_first(vec2(step, across), @axis)
 }
 
-pub fn Line.is_across_gap(self, area: Grid, from: Point, pixel: Pixel) -> Bool {
-  @ground.is_across_gap(area.to_mm(from), area.center_mm(pixel))
+pub fn Line.is_across_gap(self, area: Grid, pixel: Pixel) -> Bool {
+  @ground.is_across_gap(area.center_mm(pixel))
 }
 
 pub fn Line.contact_at(self, mask: Mask, step: Int) -> Contact? {

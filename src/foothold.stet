@@ -21,9 +21,9 @@ pub fn Ground.new(shapes: [Shape], line: Side, pixel_mm: F64) -> Ground {
   Ground { line, edge, slopes }
 }
 
-// Whether the plastic at `to` is across a gap from what the line meets near `from`.
-pub fn Ground.is_across_gap(self, from: Point, to: Point) -> Bool {
-  boundary.is_across_gap(@edge, @line.nearest_point(from), to)
+// Whether the plastic at a point is across a gap from what the line meets beside it.
+pub fn Ground.is_across_gap(self, point: Point) -> Bool {
+  boundary.is_across_gap(@edge, @line.nearest_point(point), point)
 }
 
 // A slanted side is described by rounded numbers, so its line may stray by this many pixels.
