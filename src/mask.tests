@@ -117,3 +117,14 @@ test "the grid fits the plastic that's left, whatever was cut away" (seed: u64) 
   spare = area.corner_mm(Pixel { x: area.width - 16, y: area.height - 16 }) - high
   expect [spare.x, spare.y].all(mm => -0.001 < mm < area.cell_mm() + 0.001)
 }
+
+test "a shallow scoop of a large radius is as deep as it's described" {
+  // Such a flat arc is a parabola, which leaves a third of its rise on average.
+  expected = 80.0 * (5.0 + 40.0 * 40.0 / (2.0 * 5000.0) / 3.0)
+  expect (bulk_of("solid rect 0,0 80,10\nhole circle 40,5005 5000") - expected).abs() < 1.0
+}
+
+test "a disk that fills the round end of a slanted slot leaves no crack" {
+  slot = "hole polygon 38,6 round 10 54,18 round 10 42,34 round 10 26,22 round 10"
+  expect area_of("solid rect 0,0 80,40\n{slot}\nsolid circle 40,20 10") == 3200
+}
