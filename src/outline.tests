@@ -1,3 +1,6 @@
+import random
+import ./drawn { between }
+
 fn Outline.area(self) -> F64 {
   var twice = 0.0
   for i, point in @points { twice += point.cross(@points[(i + 1) % @points.size]) }
@@ -75,5 +78,25 @@ test "the exact sides enclose what's drawn" (x: i8, y: i8) {
     if shape.sides.any(near => near.distance_to(point) < 0.001) { continue }
     expect shape.encloses(point)
       == (shape.crossings(:x, point.y).count(at => at > point.x) % 2 == 1)
+  }
+}
+
+test "a drawn outline of any size is crossed just where its exact sides are" (
+  seed: u64,
+  axis: Axis,
+) {
+  var rng = random.new(seed)
+  scale = 10.0.pow(between(edit rng, -2.0, 3.3))
+  star = drawn.star(edit rng).map(point => Corner { point: point * scale, radius: scale * 0.3 })
+  for shape in [polygon(star), circle(drawn.near_middle(edit rng, 9.0 * scale), 30.0 * scale)] {
+    for whole in shape.sides {
+      point = with_axis_first(whole.point_at(whole.length * between(edit rng, 0.1, 0.9)), axis)
+      found = shape.crossings(axis, point.y)
+      expect found.size % 2 == 0 and found.any(at => (at - point.x).abs() < 0.01 * scale)
+      for at in found {
+        crossing = with_axis_first(vec2(at, point.y), axis)
+        expect shape.sides.any(near => near.distance_to(crossing) < 1e-8)
+      }
+    }
   }
 }
