@@ -63,7 +63,8 @@ fn Mask.scan(edit self, shapes: [Shape], axis: Axis) {
   origin = outline.with_axis_first(@grid.origin, axis)
   for line in 0..lines {
     var is_plastic = List.filled(length, true), share = List.filled(length, 1.0)
-    for (from_mm, to_mm) in gaps(shapes, axis, origin.y + (F64(line) + 0.5) * @grid.pixel_mm) {
+    level = origin.y + (F64(line) + 0.5) * @grid.pixel_mm
+    for (from_mm, to_mm) in gaps(shapes, axis, level, stray_mm: @grid.pixel_mm / 10.0) {
       from = ((from_mm - origin.x) / @grid.pixel_mm).clamp(0.0, F64(length))
       to = ((to_mm - origin.x) / @grid.pixel_mm).clamp(0.0, F64(length))
       middle = ((from + to) / 2.0).to_int_clamped(0, length - 1)
@@ -108,10 +109,10 @@ pub fn Mask.bulk(self, pixel: Pixel) -> Int {
 }
 
 // Returns the stretches of an endless line that have no plastic.
-fn gaps(shapes: [Shape], axis: Axis, level: F64) -> List<(F64, F64)> {
+fn gaps(shapes: [Shape], axis: Axis, level: F64, stray_mm: F64) -> List<(F64, F64)> {
   var crossings = List<(F64, Int)>()
   for index, shape in shapes {
-    for at in shape.outline.crossings(axis, level) { crossings.push((at, index)) }
+    for at in shape.outline.crossings(axis, level, stray_mm) { crossings.push((at, index)) }
   }
 
   crossings.sort_by(crossing => crossing.0)
@@ -134,12 +135,12 @@ fn gaps(shapes: [Shape], axis: Axis, level: F64) -> List<(F64, F64)> {
 }
 
 // A scan that goes right through the point where two shapes touch finds no gap, and would join
-// them.
+// them. So would one just beside it, since curves part so slowly.
 fn Mask.clear_pinches(edit self) {
   for point in boundary.junctions(@shapes) {
     pixel = Pixel.under(@grid.to_pixels(point))
     offset = (point - @grid.center_mm(pixel)).abs()
-    is_scanned = min(offset.x, offset.y) < @grid.pixel_mm / 1000.0
+    is_scanned = min(offset.x, offset.y) < @grid.pixel_mm / 10.0
     if is_scanned and boundary.is_pinched(@shapes, point) { @solid[@grid.index(pixel)] = false }
   }
 }

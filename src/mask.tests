@@ -45,6 +45,11 @@ test "shapes that touch at a point are two pieces, wherever the grid falls" {
   expect pieces_of("{rail}\nsolid circle {x},{y + 14.9} 15") == 1
 }
 
+test "a flat curve that touches a rail just beside a scan is still a piece of its own" {
+  trim = "hole rect -9000,0 0,11000\nhole rect 80,0 9000,11000\nhole rect 0,40 80,11000"
+  expect pieces_of("solid circle 40.502,5020 5000\n{trim}\nsolid rect 0,0 80,20") == 2
+}
+
 test "a hairline cut parts the plastic at any slant" (bottom: u8, top: u8) {
   (a, b) = (10.0 + F64(bottom) / 5.0, 10.0 + F64(top) / 5.0)
   cut = "hole polygon {a},-1 {a + 0.001},-1 {b + 0.001},21 {b},21"
@@ -127,4 +132,15 @@ test "a shallow scoop of a large radius is as deep as it's described" {
 test "a disk that fills the round end of a slanted slot leaves no crack" {
   slot = "hole polygon 38,6 round 10 54,18 round 10 42,34 round 10 26,22 round 10"
   expect area_of("solid rect 0,0 80,40\n{slot}\nsolid circle 40,20 10") == 3200
+}
+
+test "shapes that share a drawn curve have no crack between them" (seed: u64) {
+  var rng = random.new(seed)
+  (center, slant) = (drawn.near_middle(edit rng, 9.0), direction(between(edit rng, -pi, pi)))
+  size = between(edit rng, 1.0, 30.0)
+  corners = [(-size, -size), (size, -size), (size, size), (-size, size)].map(
+    corner => "{placed([corner], center, slant)} round {size}"
+  )
+  plugged = "hole polygon {corners.join(" ")}\nsolid circle {pair(center)} {size}"
+  expect area_of("solid rect -40,-40 40,40\n{plugged}") == 6400
 }

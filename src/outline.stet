@@ -8,14 +8,15 @@ pub type Point = Vec2<F64>
 // A corner whose radius is 0 is sharp.
 pub data Corner { point: Point, radius: F64 = 0.0 }
 
-// `sides` is the exact shape. `points` is for drawing it, with each curve as many short lines.
-pub type Outline { pub readonly points: List<Point>, pub readonly sides: List<Side> }
+// `runs` has the sides again, cut wherever they turn back along either axis.
+pub type Outline { pub readonly sides: List<Side>, runs: List<Side> }
+
+fn Outline.new(take sides: List<Side>) -> Outline {
+  Outline { runs: sides.flat_map(whole => whole.quarters()), sides }
+}
 
 // Each case holds the position of the corner where the faulty side starts.
 pub type BadSide = no_length(Int) | too_short_to_round(Int)
-
-// With a side for each degree, a curve strays by under a tenth of a pixel on the finest grid.
-const sides_per_turn = 360
 
 // A tighter curve is given this radius, so that rounding errors can't shrink it to a sharp point.
 const tightest_radius_mm = 100.0 * same_place_mm
@@ -27,11 +28,7 @@ fn traceable(radius: F64) -> F64 {
 pub fn direction(angle: F64) -> Point { vec2(angle.cos(), angle.sin()) }
 
 pub fn circle(center: Point, radius: F64) -> Outline {
-  step = tau / F64(sides_per_turn)
-  Outline {
-    points: List.filled_by(sides_per_turn, i => center + direction(F64(i) * step) * radius),
-    sides: half_circles(center, traceable(radius)),
-  }
+  Outline(half_circles(center, traceable(radius)))
 }
 
 fn half_circles(center: Point, radius: F64) -> List<Side> {
@@ -70,7 +67,7 @@ pub fn polygon(corners: [Corner]) -> Outline {
     if bend.line_to(bends[(i + 1) % count]) is some(line) { exact.push(line) }
   }
 
-  Outline { points: bends.flat_map(bend => bend.points()), sides: exact }
+  Outline(exact)
 }
 
 // The outline arrives at the corner along `heading`, and turns left by `turn` radians.
@@ -81,11 +78,9 @@ fn Bend.new(corner: Corner, heading: Point, next_heading: Point) -> Bend {
 }
 
 // How far from the corner its arc meets each side.
-fn Bend.setback(self) -> F64 { @corner.radius * (@turn.abs() / 2.0).tan() }
+fn Bend.setback(self) -> F64 { traceable(@corner.radius) * (@turn.abs() / 2.0).tan() }
 
-fn Bend.traceable_setback(self) -> F64 { traceable(@corner.radius) * (@turn.abs() / 2.0).tan() }
-
-fn Bend.start(self) -> Point { @corner.point - @heading * @traceable_setback() }
+fn Bend.start(self) -> Point { @corner.point - @heading * @setback() }
 
 fn Bend.arc(self) -> Side? {
   if @corner.radius == 0.0 { return none }
@@ -94,20 +89,10 @@ fn Bend.arc(self) -> Side? {
 
 // There's no line between two arcs that meet.
 fn Bend.line_to(self, next: Bend) -> Side? {
-  from = @corner.point + next.heading * @traceable_setback()
+  from = @corner.point + next.heading * @setback()
   length = (next.start() - from).dot(next.heading)
   if length <= 0.0 { return none }
   Side { from, to: next.start(), heading: next.heading, length }
-}
-
-fn Bend.points(self) -> List<Point> {
-  if @corner.radius == 0.0 { return [@corner.point] }
-
-  to_center =
-    @heading.perpendicular() * (if @turn > 0.0 { @corner.radius } else { -@corner.radius })
-  center = @corner.point - @heading * @setback() + to_center
-  steps = (@turn.abs() / tau * F64(sides_per_turn)).ceil().to_int_clamped(1, sides_per_turn)
-  List.filled_by(steps + 1, i => center - to_center.rotate(direction(@turn * F64(i) / F64(steps))))
 }
 
 // Where an outline loops over itself twice, it encloses nothing, just as its crossings say.
@@ -119,18 +104,43 @@ pub fn Outline.encloses(self, point: Point) -> Bool {
 pub type Axis = x | y
 
 // Returns where the outline crosses the line that runs along `axis`, at `level` on the other axis.
-// A corner that's on the line counts as just below it, so there's always an even number.
-pub fn Outline.crossings(self, axis: Axis, level: F64) -> List<F64> {
+// A corner that's on the line counts as just below it, so there's always an even number. A curve
+// may be off by `stray_mm`.
+pub fn Outline.crossings(self, axis: Axis, level: F64, stray_mm: F64 = 0.0) -> List<F64> {
   var found = List<F64>()
-  for i, point in @points {
-    from = with_axis_first(point, axis)
-    to = with_axis_first(@points[(i + 1) % @points.size], axis)
-    if (from.y <= level) != (to.y <= level) {
-      found.push(from.x + (to.x - from.x) * (level - from.y) / (to.y - from.y))
+  for i, run in @runs {
+    // A run's own end may differ by rounding from the start of the next.
+    from = with_axis_first(run.from, axis)
+    to = with_axis_first(@runs[(i + 1) % @runs.size].from, axis)
+    if (from.y <= level) == (to.y <= level) { continue }
+
+    if run.is_straight() {
+      found.push(crossing_between(from, to, level))
+    } else {
+      center = with_axis_first(run.center(), axis)
+      aside = drawn_half_chord(run, (level - center.y).abs(), stray_mm)
+      found.push(if from.mix(to, 0.5).x < center.x { center.x - aside } else { center.x + aside })
     }
   }
 
   found
+}
+
+const degree = pi / 180.0
+
+// Where it's near enough, a circle is drawn with a corner at each whole degree, as the accepted
+// answers assume (see NOTES.md). An arc follows its whole circle, so shapes that share one agree.
+fn drawn_half_chord(arc: Side, apart: F64, stray_mm: F64) -> F64 {
+  exact = arc.half_chord(apart)
+  if exact == 0.0 or arc.radius() * (1.0 - (degree / 2.0).cos()) > stray_mm { return exact }
+
+  below = (apart.atan2(exact) / degree).floor() * degree
+  (from, to) = (direction(below) * arc.radius(), direction(below + degree) * arc.radius())
+  crossing_between(from, to, apart)
+}
+
+fn crossing_between(from: Point, to: Point, y: F64) -> F64 {
+  from.x + (to.x - from.x) * (y - from.y) / (to.y - from.y)
 }
 
 pub fn with_axis_first(point: Point, axis: Axis) -> Point {

@@ -1,10 +1,15 @@
 import random
 import ./drawn { between }
 
+// This adds up thin slices, for an outline that's between -20 and 20.
 fn Outline.area(self) -> F64 {
-  var twice = 0.0
-  for i, point in @points { twice += point.cross(@points[(i + 1) % @points.size]) }
-  twice.abs() / 2.0
+  var total = 0.0
+  for slice in -4000..4000 {
+    ends = @crossings(:x, (F64(slice) + 0.5) / 200.0).sorted_by(at => at)
+    for i in 0..ends.size by 2 { total += (ends[i + 1] - ends[i]) / 200.0 }
+  }
+
+  total
 }
 
 fn corner(x: F64, y: F64, radius: F64 = 0.0) -> Corner { Corner { point: vec2(x, y), radius } }
@@ -44,8 +49,12 @@ test "a line crosses a rectangle at its sides" {
 }
 
 test "a line that enters an outline leaves it" (points: List<(i8, i8)>, axis: Axis, level: i8) {
-  shape = Outline { points: points.map(((x, y)) => vec2(F64(x), F64(y))), sides: [] }
-  expect shape.crossings(axis, F64(level)).size % 2 == 0
+  corners = points.map(((x, y)) => vec2(F64(x), F64(y)))
+  sides =
+    List.filled_by(corners.size, i => Side.straight(corners[i], corners[(i + 1) % corners.size]))
+  for shape in samples() + [Outline(sides)] {
+    expect shape.crossings(axis, F64(level)).size % 2 == 0
+  }
 }
 
 fn samples() -> List<Outline> {
@@ -74,8 +83,7 @@ test "the exact sides join end to end" {
 test "the exact sides enclose what's drawn" (x: i8, y: i8) {
   point = vec2(F64(x), F64(y)) / 5.0
   for shape in samples() {
-    // A drawn curve strays from the exact one by less than this.
-    if shape.sides.any(near => near.distance_to(point) < 0.001) { continue }
+    if shape.sides.any(near => near.distance_to(point) < same_place_mm) { continue }
     expect shape.encloses(point)
       == (shape.crossings(:x, point.y).count(at => at > point.x) % 2 == 1)
   }
@@ -93,9 +101,11 @@ test "a drawn outline of any size is crossed just where its exact sides are" (
       point = with_axis_first(whole.point_at(whole.length * between(edit rng, 0.1, 0.9)), axis)
       found = shape.crossings(axis, point.y)
       expect found.size % 2 == 0 and found.any(at => (at - point.x).abs() < 0.01 * scale)
-      for at in found {
-        crossing = with_axis_first(vec2(at, point.y), axis)
-        expect shape.sides.any(near => near.distance_to(crossing) < 1e-8)
+      for stray_mm in [0.0, 0.001] {
+        for at in shape.crossings(axis, point.y, stray_mm) {
+          crossing = with_axis_first(vec2(at, point.y), axis)
+          expect shape.sides.any(near => near.distance_to(crossing) < stray_mm + 1e-8)
+        }
       }
     }
   }

@@ -1,5 +1,6 @@
 // Straight lines and arcs, kept exact, so that a small curve can be told from a corner.
 import math { tau }
+import vectors { vec2 }
 import ./outline { Point, direction }
 
 // Two points or edges this close together are the same one, and differ only by rounding.
@@ -27,7 +28,7 @@ pub fn Side.is_straight(self) -> Bool { @curvature == 0.0 }
 // A straight side's is infinite.
 pub fn Side.radius(self) -> F64 { 1.0 / @curvature.abs() }
 
-fn Side.center(self) -> Point { @from + @heading.perpendicular() / @curvature }
+pub fn Side.center(self) -> Point { @from + @heading.perpendicular() / @curvature }
 
 // A position is a distance along the side from its start.
 pub fn Side.heading_at(self, position: F64) -> Point {
@@ -121,15 +122,16 @@ fn line_and_line(a: Side, b: Side) -> List<Point> {
   [a.point_at((b.from - a.from).cross(b.heading) / slant)]
 }
 
-// Curves that just touch have to meet at one point. The square root would turn a rounding error
-// into two points, or none.
+// Returns half the chord that a line cuts from an arc's circle, this far from its center. A line
+// that just touches cuts none, since the square root would turn a rounding error into a gap.
+pub fn Side.half_chord(self, apart: F64) -> F64 {
+  overlap = @radius() - apart
+  if overlap <= same_place_mm { 0.0 } else { (overlap * (@radius() + apart)).sqrt() }
+}
+
 fn line_and_circle(line: Side, arc: Side) -> List<Point> {
   foot = line.point_at((arc.center() - line.from).dot(line.heading))
-  apart = (arc.center() - foot).length()
-  overlap = arc.radius() - apart
-  if overlap <= same_place_mm { return [foot] }
-
-  half_chord = line.heading * (overlap * (arc.radius() + apart)).sqrt()
+  half_chord = line.heading * arc.half_chord((arc.center() - foot).length())
   [foot - half_chord, foot + half_chord]
 }
 
@@ -161,4 +163,12 @@ pub fn Side.cut_at(self, points: [Point]) -> List<Side> {
   }
 
   pieces
+}
+
+// Cuts an arc at the top, bottom, left and right of its circle.
+pub fn Side.quarters(self) -> List<Side> {
+  if @is_straight() { return [self] }
+
+  ways = [vec2(1.0, 0.0), vec2(0.0, 1.0), vec2(-1.0, 0.0), vec2(0.0, -1.0)]
+  @cut_at(ways.map(way => @nearest_point(@center() + way * @radius())))
 }
