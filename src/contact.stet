@@ -40,7 +40,9 @@ const point_reach = 4
 const tip_reach = 4 * pixels_per_cell
 
 pub fn holds(mask: Mask, support: Support) -> List<Hold> {
-  // A support holds wherever it touches, and only in its own directions.
+  claim fails == touching(mask, support.place).is_empty()
+
+  // A support counts wherever it touches, and only in its own directions.
   claim if succeeds {
     result.map(hold => hold.contact) == touching(mask, support.place)
   }
@@ -131,6 +133,7 @@ fn line_through(mask: Mask, place: Place, found: [Contact]) -> Line? {
 
 // Spreads the load evenly over the plastic that it touches.
 pub fn push(mask: Mask, load: Load) -> Push {
+  claim fails == touching(mask, load.place).is_empty()
   claim if succeeds { identical(result.force, load.force) }
 
   found = of_load(mask, load)

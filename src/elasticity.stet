@@ -56,10 +56,21 @@ spec fn has_hold(holds: [Hold], support: Support, touch: Contact) -> Bool {
   }
 }
 
+spec fn comes_from(hold: Hold, support: Support, mask: Mask) -> Bool {
+  contact.holds(mask, support) returns own and any other in own { identical(other, hold) }
+}
+
 fn holds_of(part: Part, mask: Mask) -> List<Hold> {
   claim if succeeds {
     every support in part.supports {
       every touch in contact.touching(mask, support.place) { has_hold(result, support, touch) }
+    }
+  }
+
+  // Nothing holds a part but its own supports.
+  claim if succeeds {
+    every hold in result {
+      any support in part.supports { comes_from(hold, support, mask) }
     }
   }
 
