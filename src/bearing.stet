@@ -65,7 +65,7 @@ fn Bearing.stretch(self, index: Int, follows_sides: Bool) -> Footprint {
   }
 
   shares
-    .filter(share => not @line.is_across_gap(@mask.grid, share.pixel))
+    .filter(share => not @line.ground.is_across_gap(@mask.grid.center_mm(share.pixel)))
     .map(share => Share { ..share, weight: share.weight / F64(rays_per_pixel) })
 }
 

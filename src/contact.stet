@@ -180,18 +180,18 @@ pub fn touching(mask: Mask, place: Place) -> List<Contact> {
   claim every contact in result { is_on_plastic(contact, mask) }
 
   match place {
-    :at(point) => touching_point(mask, mask.grid.to_pixels(point))
+    :at(point) => touching_point(mask, Line(mask, point, point), mask.grid.to_pixels(point))
     :along(from, to) => touching_line(mask, Line(mask, from, to))
   }
 }
 
-fn touching_point(mask: Mask, point: Point) -> List<Contact> {
+// The point is on the line.
+fn touching_point(mask: Mask, line: Line, point: Point) -> List<Contact> {
   claim result.size <= 1 and every contact in result {
     is_on_plastic(contact, mask) and contact.corner == nearest_corner(point)
   }
 
-  at_mm = mask.grid.to_mm(point)
-  found = contact_near(mask, Line(mask, at_mm, at_mm), point, point_reach)
+  found = contact_near(mask, line.ground.at(mask.grid.to_mm(point)), point, point_reach)
     else contact_behind_tip(mask, point)
   if found is some(contact) { [contact] } else { [] }
 }
@@ -218,7 +218,8 @@ fn touching_line(mask: Mask, line: Line, reaches_steps: Bool = false) -> List<Co
   claim every contact in result { is_on_plastic(contact, mask) }
 
   if line.is_a_point() {
-    return touching_point(mask, outline.with_axis_first(line.from.mix(line.to, 0.5), line.axis))
+    middle = outline.with_axis_first(line.from.mix(line.to, 0.5), line.axis)
+    return touching_point(mask, line, middle)
   }
 
   (first, last) = (rounded(min(line.from.x, line.to.x)), rounded(max(line.from.x, line.to.x)))
@@ -235,7 +236,7 @@ fn touching_line(mask: Mask, line: Line, reaches_steps: Bool = false) -> List<Co
 
   // The grid blunts a tip, so where the line truly meets the plastic it reaches as far as a point.
   for point in line.ground.meeting_points(miss_mm: mask.grid.pixel_mm / 2.0) {
-    [tip] = touching_point(mask, mask.grid.to_pixels(point)) else continue
+    [tip] = touching_point(mask, line, mask.grid.to_pixels(point)) else continue
     if not found.any(other => other.pixel.is_within(point_reach, tip.pixel)) { found.push(tip) }
   }
 
@@ -249,20 +250,20 @@ fn rounded(pixels: F64) -> Int {
 }
 
 // Returns the nearest plastic within `reach` that isn't across a gap.
-fn contact_near(mask: Mask, line: Line, point: Point, reach: Int) -> Contact? {
+fn contact_near(mask: Mask, ground: Ground, point: Point, reach: Int) -> Contact? {
   claim if result is some(contact) and reach <= tip_reach {
     is_on_plastic(contact, mask) and contact.corner == nearest_corner(point)
   }
 
   nearby = plastic_near(mask, point, reach)
   for pixel in nearby {
-    if not line.is_across_gap(mask.grid, pixel) {
+    if not ground.is_across_gap(mask.grid.center_mm(pixel)) {
       return Contact { corner: nearest_corner(point), pixel }
     }
   }
 
   // A thin cut takes a whole pixel, which may all be from this side of it.
-  if reach == 1 and not nearby.is_empty() { contact_near(mask, line, point, 2) } else { none }
+  if reach == 1 and not nearby.is_empty() { contact_near(mask, ground, point, 2) } else { none }
 }
 
 // Returns the plastic whose center is within `reach` each way, nearest first. The slack is for an
@@ -292,7 +293,7 @@ fn plastic_near(mask: Mask, point: Point, reach: Int) -> List<Pixel> {
 }
 
 // A line in pixels, which mostly follows `axis`. Its ends have that axis first.
-pub type Line { pub readonly axis: Axis, from: Point, to: Point, ground: Ground }
+pub type Line { pub readonly axis: Axis, from: Point, to: Point, pub readonly ground: Ground }
 
 fn Line.new(mask: Mask, start_mm: Point, end_mm: Point) -> Line {
   (start, end) = (mask.grid.to_pixels(start_mm), mask.grid.to_pixels(end_mm))
@@ -323,14 +324,10 @@ pub fn Line.point_at(self, step: F64) -> Point {
   outline.with_axis_first(vec2(step, across), @axis)
 }
 
-pub fn Line.is_across_gap(self, area: Grid, pixel: Pixel) -> Bool {
-  @ground.is_across_gap(area.center_mm(pixel))
-}
-
 pub fn Line.contact_at(self, mask: Mask, step: Int) -> Contact? {
   claim if result is some(contact) { is_on_plastic(contact, mask) }
 
-  contact_near(mask, self, @point_at(F64(step)), 1)
+  contact_near(mask, @ground, @point_at(F64(step)), 1)
 }
 
 // From about this many pixels off a slanted edge, a line touches half of its steps anyway.
@@ -343,7 +340,7 @@ fn Line.contact_behind_step(self, mask: Mask, step: Int) -> Contact? {
 
   from = @point_at(F64(step))
   for heading in [@normal(), -@normal()] {
-    contact = contact_near(mask, self, from + heading * true_edge_reach, 1) else continue
+    contact = contact_near(mask, @ground, from + heading * true_edge_reach, 1) else continue
     ray = Ray { from, heading }
     if ray.through_edge(mask) is some(shares) and ray.mean_depth(shares) < true_edge_reach {
       return contact

@@ -10,7 +10,7 @@ import ./side { Side, meetings, same_place_mm }
 // line, and cut into pieces that each only get nearer to it, or only farther.
 pub type Ground { line: Side, edge: List<Side>, slopes: List<Side> }
 
-// Any pixel that the line is found to touch has its center within this many pixels of it.
+// But for what's left of a lost tip, any pixel that the line touches is within this many of it.
 const reach = 7.0
 
 pub fn Ground.new(shapes: [Shape], line: Side, pixel_mm: F64) -> Ground {
@@ -19,6 +19,11 @@ pub fn Ground.new(shapes: [Shape], line: Side, pixel_mm: F64) -> Ground {
     .flat_map(stretch => stretch.cut_at(stretch.turning_points(line)))
     .filter(piece => not lies_flat(piece, line, pixel_mm))
   Ground { line, edge, slopes }
+}
+
+// Returns the ground for just one point of the line, without tracing the edge again.
+pub fn Ground.at(self, point: Point) -> Ground {
+  Ground { line: Side.straight(point, point), edge: @edge, slopes: [] }
 }
 
 // Whether the plastic at a point is across a gap from what the line meets beside it.
