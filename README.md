@@ -56,14 +56,14 @@ The plastics have these typical values, and a real sheet may differ. Each band i
 
 A spot is listed at a "sharp inside corner" just when the part as described has one within two cells of it. That's a point where the plastic's edge turns at once by 20 degrees or more, with more plastic than air around it: an unrounded corner of a solid or a hole, or a place where shapes meet. A corner that another shape covers or cuts away doesn't count, and a circle or a rounded corner is never sharp, however small.
 
-The stress at a sharp inside corner, at a single point that's loaded or held, at the end of a clamp (`hold along`), and where rollers stop partway along a side keeps rising as the grid gets finer. So compare such spots only between parts of the same size and `--cells`. A leg or a fillet needs to be a few cells across for its numbers to be good.
+The stress at a sharp inside corner, at a single point that's loaded or held, at the end of a clamp (`hold along`), and where rollers stop partway along a side keeps rising as the grid gets finer. So compare such spots only between parts of the same size and `--cells`. A leg or a fillet needs to be a few cells across for its numbers to be good, and plastic that's under two pixels thick may be left out with no warning.
 
 A bar's ends make no hot spot if it has rollers along one whole side and a straight push or pull along the whole opposite side. The lines may overshoot the plastic. Such a bar's list still has spots, since some pixel is always the highest, but they're all at force over area.
 
 ## How far to trust it
 
 Proved, for every run that finishes:
-- A part is solved only if none of its plastic can slide or spin, and it's called loose only if one of its pieces can. That covers finding the pieces, and which holds are on each. A support holds only plastic, and only in its own directions, and a pin holds at just one point. The proof starts from which pixels are plastic, and from the points where a line is found to rest. Finding those from the description is only tested, and so is the wording of a refusal.
+- A part is solved only if none of its plastic can slide or spin, and it's called loose only if one of its pieces can. That covers finding the pieces, and which holds are on each. Only the described supports count. Each counts only on plastic and in its own directions, and a pin at just one point. The proof starts from which pixels are plastic, and from the points where a line is found to rest. Finding those from the description is only tested, and so are the wording of a refusal, and that the solver holds the part in the same places and directions.
 - Nothing is saved or listed unless the description was read and the part was solved.
 - With no load, every pixel of both pictures is exactly black, with either kind of filter. That goes from the loads as they were read, through the solver, to the pixels that are saved. Writing those out as a PPM or into the sheet is only tested.
 - The first hot spot is as bad as the worst pixel, unless that's under 0.01 MPa. Each spot has its own pixel's stress, they're worst first, and no two are less than three cells apart. A pixel with a worse one nearer than that is never a peak. Given the peaks, a count and a distance, a peak is left out only if one as bad is listed nearby, or the list is full of ones as bad. Finding every lesser peak, following `--spots` and `--apart`, and printing the list are only tested.
@@ -73,6 +73,9 @@ It isn't proved that a run always finishes, or never panics.
 
 Only tested:
 - A wheel or a tip rests on a line at one point, at any slant, and a flat side, a chord or two feet are held by it. Shapes that touch at just a point are separate pieces.
+- A floor holds feet only where they meet it, so a round or a pointed foot can rock. A floor or a pin holds a leg that tapers by as little as 5 degrees.
+- A load or a support on one side of a cut acts on that side alone, however thin the cut is.
+- The grid fits the plastic that the holes leave. A curve of any radius is drawn to a tenth of a pixel, and shapes that share one have no crack between them.
 - The list of a drawn part matches a slow search of all its pixels, and has at most one spot within two cells of each corner.
 - A load along a line is spread evenly over the plastic that the line meets. On drawn polygons with holes, the force on each side of any cut is right to within three pixels' share, and its center is within 0.6 of a pixel of the line. The test allows more where the line misses by under a pixel, or the plastic is under two pixels thick. A load on a line that just touches a disk is centered within half a cell.
 - Each plastic shows the bands, the stretch and the narrowing that the table above gives. Nothing checks that table against real plastic.
