@@ -144,3 +144,8 @@ test "shapes that share a drawn curve have no crack between them" (seed: u64) {
   plugged = "hole polygon {corners.join(" ")}\nsolid circle {pair(center)} {size}"
   expect area_of("solid rect -40,-40 40,40\n{plugged}") == 6400
 }
+
+test "a shape that's given a hundred times is drawn without delay" {
+  set_time_limit(20s)
+  expect pieces_of("solid rect 0,0 80,20.5\n".repeat(100)) == 1
+}
