@@ -136,21 +136,30 @@ pub fn Boundary.has_sharp_inside_corner(self) -> Bool {
   })
 }
 
-// Returns where sides meet, but for where one only leads on to the next.
+// Returns each point where sides meet, once, but for where one only leads on to the next.
 pub fn junctions(shapes: [Shape]) -> List<Point> {
   sides = shapes.flat_map(shape => shape.outline.sides)
-  var found = List<Point>()
+  var found = List<Point>(), seen = Set<(u64, u64)>()
   for index, earlier in sides {
     for gap, later in sides[index + 1..] {
       for point in meetings(earlier, later) {
         is_joint = gap == 0
           and (point - earlier.to).length() + (point - later.from).length() <= same_place_mm
-        if not is_joint { found.push(point) }
+        if is_joint or seen.has(key_of(point)) { continue }
+
+        seen.add(key_of(point))
+        found.push(point)
       }
     }
   }
 
   found
+}
+
+// Adding 0 turns -0 into 0.
+fn key_of(point: Point) -> (u64, u64) {
+  rounded = point.map(mm => mm.round_to(9) + 0.0)
+  (rounded.x.bits(), rounded.y.bits())
 }
 
 // Whether plastic touches plastic at just this point, with air on both sides.
