@@ -377,3 +377,49 @@ test "a slat that's cut from a large disk is listed as one that's cut from a pla
     expect run_command("part -o out --spots 1") == from_plank
   })
 }
+
+const raked_back = "solid polygon 0,0 14,0 45,131 31,131"
+
+test "a load that's typed in whole millimeters acts on a raked edge" with scenarios {
+  expect_list(
+    "{raked_back}\nhold along 0,0 14,0\nload 20,0 along 12,51 23,99",
+    "--spots 2",
+    """
+      Untitled part
+      6 mm polycarbonate, which moves by up to 2.16 mm
+
+      #    MPa  bands  at (mm)   kind         where
+      1  13.22   10.4  14.0,0.1  compression  support on line 2
+      2   8.19    6.5  0.0,0.0   tension      support on line 2
+      """,
+  )
+}
+
+test "a load finds a raked edge on a finer grid too" with scenarios {
+  expect_list(
+    "{raked_back}\nhold along 0,0 14,0\nload 20,0 along 23,99 13,57",
+    "--spots 2 --cells 300",
+    """
+      Untitled part
+      6 mm polycarbonate, which moves by up to 2.29 mm
+
+      #    MPa  bands  at (mm)     kind         where
+      1  16.47   12.7  13.97,0.00  compression  support on line 2
+      2   9.67    7.7  0.00,0.00   tension      support on line 2
+      """,
+  )
+}
+
+test "a clamp that's typed in whole millimeters holds a raked edge" with scenarios {
+  expect_list(
+    "{raked_back}\nhold along 2,7 9,40\nload 20,0 at 38,131",
+    "--spots 1",
+    """
+      Untitled part
+      6 mm polycarbonate, which moves by up to 2.29 mm
+
+      #    MPa  bands  at (mm)   kind     where
+      1  35.74   29.8  9.4,39.8  tension  support on line 2
+      """,
+  )
+}
