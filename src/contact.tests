@@ -106,3 +106,47 @@ test "a load or a support on one side of a drawn gap acts on that side alone" (s
     expect (points, strays) == (points, [])
   }
 }
+
+// Two planks face each other across a gap. The lower one is described in two overlapping parts.
+test "a line that's typed near a drawn edge acts as one that's on it" (seed: u64) {
+  var rng = random.new(seed)
+  origin = drawn.near_middle(edit rng, 999.0)
+  slant = outline.direction(between(edit rng, -4.0, 4.0) * F64(min(rng.below(4), 1)))
+  (length, gap) = (between(edit rng, 10.0, 60.0), 10.0.pow(between(edit rng, -2.0, 0.5)))
+  (seam, depth) = (length * between(edit rng, 0.2, 0.7), length * between(edit rng, 0.1, 0.2))
+  shapes = [
+    (0.0, seam + F64(rng.below(2)), 0.0, -depth),
+    (seam, length, 0.0, -depth),
+    (0.0, length, gap, gap + depth),
+  ].map(((left, right, face, back)) => {
+    corners = [(left, face), (right, face), (right, back), (left, back)]
+    "solid polygon {placed(corners, origin, slant)}"
+  })
+
+  plastic = Mask(description.parse(shapes.join("\n")).shapes, 8 + rng.below(30))
+  allowance = min(0.75, plastic.grid.part_length_mm() / 50.0)
+  var typed = [max(between(edit rng, -0.2, 0.4), 0.0), min(between(edit rng, 0.6, 1.2), 1.0)].map(
+    share => vec2(share * length, 0.0) + drawn.near_middle(edit rng, allowance)
+  )
+  rng.shuffle(edit typed)
+  is_lower = typed[0].y + typed[1].y < gap
+  exact = typed.map(end => vec2(end.x.clamp(0.0, length), if is_lower { 0.0 } else { gap }))
+  ends = placed(typed.map(end => (end.x, end.y)), origin, slant)
+  described = description.parse("hold along {ends}\nload 1,1 along {ends}")
+  [from, to] = exact.map(end => plastic.grid.to_pixels(origin + end.rotate(slant)))
+    else panic("a line has two ends")
+
+  // Both act on the nearer plank alone.
+  shares = push(plastic, described.loads[0]).footprint
+  held = holds(plastic, described.supports[0]).filter(hold => hold.spring is not none)
+  for pixel in shares.map(share => share.pixel) + held.map(hold => hold.contact.pixel) {
+    expect (slant.cross(plastic.grid.center_mm(pixel) - origin) < gap / 2.0) == is_lower
+  }
+
+  // They reach from end to end, and no farther.
+  expect (footprint.center(shares) - from.mix(to, 0.5)).length() < 1.5
+  expect held.all(hold => Side.straight(from, to).distance_to(hold.anchor.point()) < 1.5)
+  for i in 0..=20 {
+    expect held.any(hold => (hold.anchor.point() - from.mix(to, F64(i) / 20.0)).length() < 2.5)
+  }
+}
