@@ -19,10 +19,12 @@
 9. A spot on a curve that's too tight for the grid always comes with the warning.
 10. An evenly pulled or squeezed bar, level or upright, is within 5% of force over area everywhere.
 11. A real hot spot at a load or a support is listed.
+12. A line that's typed within the allowance of a straight edge acts along its whole length, and never across a gap.
 
 ## Other rules
 - A cut parts the plastic however thin it is, and takes at least a pixel of it. Shapes that meet only at a corner aren't joined.
 - Pieces are judged on the grid. A neck that's thinner than a pixel may break, and a separate piece that's nowhere two pixels thick is left out, not refused.
+- For a line's allowance, a straight stretch goes on across a seam between shapes, and ends at any notch, curve or bend, however slight. A line lies exactly along an edge if they share any length. Of stretches that tie, it takes the one that's nearest to its middle. The rules below apply once it has been moved.
 - A point, or the end of a line, goes to the nearest corner of a pixel, so two pins that round to the same one act as one pin.
 - A line of support holds only where it meets the part as described. So under a wheel or a tip it's a pin, on which that foot can rock. A straight side lies along a line if it stays within a pixel and a half of it, and slants from it by under 1 in 10.
 - A load along an edge acts on the edge itself, even if its line misses by a little, and so do rollers along a whole level or upright side. A line that's mostly inside the plastic, and any other support, acts at the nearest corners of pixels.

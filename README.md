@@ -46,6 +46,10 @@ Lengths are in millimeters and forces in newtons. x runs right and y runs up, an
 
 A SHAPE is `rect CORNER OPPOSITE-CORNER`, `circle CENTER RADIUS` or `polygon CORNER CORNER CORNER …`. Put `round RADIUS` after a rect, or after any corner of a polygon. A PLACE is `at POINT`, or `along POINT POINT` for all the plastic that the line between them meets. A line that only touches a wheel or a tip holds it at one point, which it can turn on. To clamp a curve, sink the line a little way in, as examples/ring.part does.
 
+A line may miss a straight edge by an allowance of 0.75 mm, or a fiftieth of the part's longer side if that's less, on any grid. So whole millimeters will do on a part that's 37.5 mm or longer. If both ends are within the allowance of one straight stretch of the plastic's edge, inside or outside, the line acts as if each end were that stretch's nearest point. Of several stretches, it takes the least sum of the two distances. A line stays put if it's under four allowances long, if it already lies exactly along a straight edge, or if it's all outside the stretch and mostly in other plastic, across a gap.
+
+That's all that the allowance covers. It doesn't move a point, a line beside a curve, or one that runs past a corner or a notch by more than the allowance. Such a line acts only where it's within a pixel of the plastic, so give its ends exactly.
+
 The plastics have these typical values, and a real sheet may differ. Each band is a step in stress of the fringe value over the thickness.
 
 | Material | Fringe value (N/mm) | Young's modulus (MPa) | Poisson's ratio |
@@ -74,6 +78,7 @@ It isn't proved that a run always finishes, or never panics.
 Only tested:
 - A wheel or a tip rests on a line at one point, at any slant, and a flat side, a chord or two feet are held by it. Shapes that touch at just a point are separate pieces.
 - A floor holds feet only where they meet it, so a round or a pointed foot can rock. A floor or a pin holds a leg that tapers by as little as 5 degrees.
+- A line that's within the allowance of a straight edge acts on it from end to end, at any slant, and on just the nearer face of a cut.
 - A load or a support on one side of a cut acts on that side alone, however thin the cut is.
 - The grid fits the plastic that the holes leave. A curve of any radius is drawn to a tenth of a pixel, and shapes that share one have no crack between them.
 - The list of a drawn part matches a slow search of all its pixels, and has at most one spot within two cells of each corner.

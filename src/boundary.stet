@@ -92,6 +92,11 @@ pub fn is_across_gap(edge: [Side], from: Point, to: Point) -> Bool {
     and enters_plastic(edge, Side.straight(nearest.nearest_point(from), to))
 }
 
+// Whether a path both leaves the plastic and enters it.
+pub fn spans_gap(edge: [Side], path: Side) -> Bool {
+  enters_plastic(edge, path) and enters_plastic(edge, path.reversed())
+}
+
 fn enters_plastic(edge: [Side], path: Side) -> Bool {
   edge.any(stretch => meetings(path, stretch).any(point => {
     (point - path.from).length() > same_place_mm

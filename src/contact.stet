@@ -9,6 +9,7 @@ import ./mask { Mask }
 import ./outline { Axis, Point }
 import ./part { Load, Place, Refusal, Support }
 import ./side { Side }
+import ./snap
 
 // A contact is at a corner of the pixel grid, and acts through the plastic of `pixel`. The corner
 // is the described place rounded, and is never moved toward the plastic. So supports that were
@@ -296,13 +297,14 @@ fn plastic_near(mask: Mask, point: Point, reach: Int) -> List<Pixel> {
 pub type Line { pub readonly axis: Axis, from: Point, to: Point, pub readonly ground: Ground }
 
 fn Line.new(mask: Mask, start_mm: Point, end_mm: Point) -> Line {
-  (start, end) = (mask.grid.to_pixels(start_mm), mask.grid.to_pixels(end_mm))
+  meant = snap.to_edge(mask.shapes, mask.grid.part_length_mm(), Side.straight(start_mm, end_mm))
+  (start, end) = (mask.grid.to_pixels(meant.from), mask.grid.to_pixels(meant.to))
   axis: Axis = if (end - start).dominant_axis() == 0 { :x } else { :y }
   Line {
     axis,
     from: outline.with_axis_first(start, axis),
     to: outline.with_axis_first(end, axis),
-    ground: Ground(mask.shapes, Side.straight(start_mm, end_mm), mask.grid.pixel_mm),
+    ground: Ground(mask.shapes, meant, mask.grid.pixel_mm),
   }
 }
 

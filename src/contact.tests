@@ -107,6 +107,15 @@ test "a load or a support on one side of a drawn gap acts on that side alone" (s
   }
 }
 
+// The faces run from x = 0 to `length`, at y = 0 and `gap`. Both ends are near the lower one.
+fn means_lower_face(ends: [Point], length: F64, gap: F64, allowance: F64) -> Bool {
+  misses = [0.0, gap].map(y => ends.map(end => (end - vec2(end.x.clamp(0.0, length), y)).length()))
+  if misses[1].any(mm => mm > allowance) { return true }
+
+  lead = misses[1].sum() - misses[0].sum()
+  if lead.abs() < 1e-9 { ends[0].y + ends[1].y < gap } else { lead > 0.0 }
+}
+
 // Two planks face each other across a gap. The lower one is described in two overlapping parts.
 test "a line that's typed near a drawn edge acts as one that's on it" (seed: u64) {
   var rng = random.new(seed)
@@ -129,7 +138,7 @@ test "a line that's typed near a drawn edge acts as one that's on it" (seed: u64
     share => vec2(share * length, 0.0) + drawn.near_middle(edit rng, allowance)
   )
   rng.shuffle(edit typed)
-  is_lower = typed[0].y + typed[1].y < gap
+  is_lower = means_lower_face(typed, length, gap, allowance)
   exact = typed.map(end => vec2(end.x.clamp(0.0, length), if is_lower { 0.0 } else { gap }))
   ends = placed(typed.map(end => (end.x, end.y)), origin, slant)
   described = description.parse("hold along {ends}\nload 1,1 along {ends}")
@@ -143,10 +152,15 @@ test "a line that's typed near a drawn edge acts as one that's on it" (seed: u64
     expect (slant.cross(plastic.grid.center_mm(pixel) - origin) < gap / 2.0) == is_lower
   }
 
+  on_edge = placed(exact.map(end => (end.x, end.y)), origin, slant)
+  meant = push(plastic, description.parse("load 1,1 along {on_edge}").loads[0]).footprint
+  expect (footprint.center(shares) - footprint.center(meant)).length() < 1e-6
+
   // They reach from end to end, and no farther.
-  expect (footprint.center(shares) - from.mix(to, 0.5)).length() < 1.5
   expect held.all(hold => Side.straight(from, to).distance_to(hold.anchor.point()) < 1.5)
   for i in 0..=20 {
-    expect held.any(hold => (hold.anchor.point() - from.mix(to, F64(i) / 20.0)).length() < 2.5)
+    point = from.mix(to, F64(i) / 20.0)
+    expect held.any(hold => (hold.anchor.point() - point).length() < 2.5)
+    expect shares.any(share => (share.at - point).length() < 2.5)
   }
 }
