@@ -423,3 +423,69 @@ test "a clamp that's typed in whole millimeters holds a raked edge" with scenari
       """,
   )
 }
+
+test "a neck that the grid breaks brings a warning" with scenarios {
+  text = rail("hole circle 225,39.9 20")
+  expect_list(
+    text,
+    "--spots 1",
+    """
+      Untitled part
+      6 mm polycarbonate, which moves by up to 15.72 mm
+
+      #    MPa  bands  at (mm)     kind     where
+      1  64.63   54.7  225.0,19.5  tension  hole on line 2
+
+      Some plastic is too thin for the grid, so the stresses may be far off.
+      """,
+  )
+}
+
+test "a strip that the grid loses brings a warning, which comes last" with scenarios {
+  text = """
+    solid rect 0,0 450,60
+    hole rect 100,30 350,70
+    solid rect 150,45 300,45.1
+    hold at 30,0
+    hold y at 420,0
+    load 0,-40 at 60,60
+    """
+  expect_list(
+    text,
+    "--spots 1",
+    """
+      Untitled part
+      6 mm polycarbonate, which moves by up to 0.34 mm
+
+      #   MPa  bands  at (mm)     kind         where
+      1  2.31    1.7  101.6,29.6  compression  sharp inside corner
+
+      A sharp corner's stress keeps rising as the grid gets finer. Try rounding it.
+
+      Some plastic is too thin for the grid, so the stresses may be far off.
+      """,
+  )
+}
+
+test "a refusal says so if some plastic is too thin for the grid" with scenarios {
+  (rest, reason) = each(
+    (
+      "solid rect 250,0 450,40\nsolid rect 190,20.1 260,20.2\nload 5,0 at 450,20",
+      "the part is in 2 pieces on this grid, and the one at 250.1,0.0 is free to slide left and right",
+    ),
+    (
+      "solid rect 250,20.1 450,20.2\nload 5,0 at 450,20",
+      "line 4: this load doesn't touch the plastic",
+    ),
+    (
+      "solid rect 250,20.1 450,20.2\nhold at 450,20",
+      "line 4: this support doesn't touch the plastic",
+    ),
+  )
+  with_part("solid rect 0,0 200,40\nhold along 0,0 0,40\n{rest}", () => {
+    expect run_command("part -o out") == CommandResult {
+      exit_code: 1,
+      stderr: "fringes: part: {reason}; some plastic is too thin for the grid\n",
+    }
+  })
+}
