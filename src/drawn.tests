@@ -27,3 +27,23 @@ pub fn star(edit rng: random.Rng) -> List<Point> {
 pub fn near_middle(edit rng: random.Rng, mm: F64) -> Point {
   direction(between(edit rng, 0.0, tau)) * between(edit rng, 0.0, mm)
 }
+
+// A place and a slant to draw shapes at.
+pub data Frame { origin: Point, slant: Point }
+
+pub fn Frame.draw(edit rng: random.Rng) -> Frame {
+  angles = [0.0, tau / 8.0, between(edit rng, 0.0, tau)]
+  Frame { origin: near_middle(edit rng, 999.0), slant: direction(angles[min(rng.below(4), 2)]) }
+}
+
+pub fn Frame.polygon(self, corners: [(F64, F64)]) -> Text {
+  "polygon {placed(corners, @origin, @slant)}"
+}
+
+pub fn Frame.rect(self, left: F64, bottom: F64, right: F64, top: F64) -> Text {
+  @polygon([(left, bottom), (right, bottom), (right, top), (left, top)])
+}
+
+pub fn Frame.circle(self, x: F64, y: F64, radius: F64) -> Text {
+  "circle {placed([(x, y)], @origin, @slant)} {radius}"
+}

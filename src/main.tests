@@ -1,8 +1,11 @@
 // These tests run the real main on a simulated machine.
 import colors
 import math { pi }
+import random
 import vectors { vec2 }
 import server/scenarios { CommandResult, read_file, read_file_bytes, run_command, write_file }
+import ./drawn { Frame, between }
+import ./mask { Mask }
 import ./outline { Point, direction }
 
 const shelf = "solid rect 0,0 80,16\nsolid rect 0,0 16,40\nhold along 0,40 16,40\n"
@@ -486,6 +489,95 @@ test "a refusal says so if some plastic is too thin for the grid" with scenarios
     expect run_command("part -o out") == CommandResult {
       exit_code: 1,
       stderr: "fringes: part: {reason}; some plastic is too thin for the grid\n",
+    }
+  })
+}
+
+fn mask_of(shapes: Str, cells: grid.Cells) -> Mask { Mask(description.parse(shapes).shapes, cells) }
+
+// It's told in the list or in the refusal, whichever the part gets.
+fn is_told_of_thin_plastic(text: Str, cells: grid.Cells) -> Bool {
+  write_file("part", text)
+  ran = run_command("part -o out --cells {cells}")
+  (ran.stdout + ran.stderr).contains("too thin for the grid")
+}
+
+// Returns plastic that leads from x = -10 to 10, and is `width` thick where it's thinnest.
+fn drawn_neck(edit rng: random.Rng, at: Frame, width: F64) -> Text {
+  y = between(edit rng, -3.0, 0.0)
+  (top, radius) = (y + width, between(edit rng, 3.0, 9.0))
+  match rng.below(7) {
+    0 => "solid {at.rect(-10.0, y, 10.0, top)}"
+    1 => "solid {at.polygon([(-10.0, y), (10.0, y), (10.0, top + radius), (-10.0, top)])}"
+    2 =>
+      "solid {at.rect(-10.0, y, 10.0, top + 2.0)}\nhole {at.circle(y / 3.0, top + radius, radius)}"
+    3 => "solid {at.rect(-10.0, -12.0, y, top)}\nsolid {at.rect(y, y, 10.0, 12.0)}"
+    4 => [-10.0, 10.0].map(x => "solid {at.circle(x, y, x.hypot(width / 2.0))}").join("\n")
+    5 => """
+      solid {at.rect(-10.0, -12.0, 10.0, 12.0)}
+      hole {at.rect(y, -13.0, y + 0.001, y)}
+      hole {at.rect(y, top, y + 0.001, 13.0)}
+      """
+    else => """
+      solid {at.rect(-10.0, -12.0, 9.999, 12.0)}
+      hole {at.rect(-10.0, y - 0.001, 10.0, top + 0.001)}
+      solid {at.rect(-10.0, y, 10.0, top)}
+      """
+  }
+}
+
+test "a drawn neck or tie is told of if it's broken, and not if it's thick" (seed: u64)
+    with scenarios {
+  var rng = random.new(seed)
+  (at, cells) = (Frame.draw(edit rng), 10 + rng.below(6))
+  blocks = """
+    solid {at.rect(-25.0, -25.0, -10.0, 20.0)}
+    solid {at.rect(10.0, -25.0, 25.0, 20.0)}
+    hold along {drawn.placed([(-25.0, -25.0), (-25.0, 20.0)], at.origin, at.slant)}
+    """
+  pixel_mm = mask_of(blocks, cells).grid.pixel_mm
+  with_part("", () => {
+    for pixels in [0.01 + 2.99 * rng.float().powi(2), 3.0] {
+      necked = "{blocks}\n{drawn_neck(edit rng, at, pixels * pixel_mm)}"
+      bridge = ["", "\nsolid {at.rect(-10.0, -25.0, 10.0, -20.0)}"][rng.below(2)]
+      is_told = is_told_of_thin_plastic(necked + bridge, cells)
+      if mask_of(necked, cells).pieces().seeds.size > 1 { expect is_told }
+      if pixels == 3.0 { expect not is_told }
+    }
+  })
+}
+
+// Returns a separate piece that's `width` thick, by the plastic that's below y = 0.
+fn drawn_piece(edit rng: random.Rng, at: Frame, width: F64) -> Text {
+  (x, y) = (between(edit rng, 0.0, 5.0), between(edit rng, 0.001, 2.0))
+  match rng.below(5) {
+    0 => "solid {at.rect(x, y, 20.0, y + width)}"
+    1 => "solid {at.circle(x, y + width / 2.0, width / 2.0)}"
+    2 => "solid {at.circle(x, width / 2.0, width / 2.0)}"
+    3 => "solid {at.polygon([(x, 0.0), (x + width, 2.0 * width), (x - width, 2.0 * width)])}"
+    else => """
+      hole {at.rect(x - 0.001, -12.001, 15.001, width - 11.999)}
+      solid {at.rect(x, -12.0, 15.0, width - 12.0)}
+      """
+  }
+}
+
+test "a drawn piece is told of if it's lost, and not if it's thick" (seed: u64) with scenarios {
+  var rng = random.new(seed)
+  (at, cells) = (Frame.draw(edit rng), 10 + rng.below(6))
+  body = """
+    solid {at.rect(-25.0, -20.0, 25.0, 0.0)}
+    solid {at.rect(-25.0, -20.0, -10.0, 40.0)}
+    solid {at.rect(-25.0, 30.0, 25.0, 40.0)}
+    hold along {drawn.placed([(-25.0, -20.0), (25.0, -20.0)], at.origin, at.slant)}
+    """
+  pixel_mm = mask_of(body, cells).grid.pixel_mm
+  with_part("", () => {
+    for pixels in [between(edit rng, 0.001, 3.0), 3.0] {
+      text = "{body}\n{drawn_piece(edit rng, at, pixels * pixel_mm)}"
+      is_told = is_told_of_thin_plastic(text, cells)
+      if mask_of(text, cells).pieces().seeds.size != 2 { expect is_told }
+      if pixels == 3.0 { expect not is_told }
     }
   })
 }
