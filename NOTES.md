@@ -1,7 +1,7 @@
 # Notes
 
 ## Open questions
-- Should plastic that's too thin for the grid bring a warning or a refusal? It's left out without a word. A 450 mm frame with a 0.15 mm tie moves by 31 mm on the default grid, which loses the tie, and by 16 at 400 cells. A separate strip that's 0.5 mm wide isn't refused as loose, and a needle that tapers by under 3 degrees may miss its support. A refusal would also turn away harmless feathered edges, so a warning seems better.
+- May a part that's three pixels thick be warned of, if the grid does break it or lose a piece? It is, since rule 13 comes first. That's rare: a speck that's just three pixels wide can be lost to a hairline cut around it, and a disk's one-degree sides can miss a rail that it overlaps by under a tenth of a pixel.
 - Should a load along a line that meets a flat side, and just touches a wheel, press on the wheel? It presses on all that's within a pixel of the line. Beside a 10 mm flat, a 40 mm wheel takes a fifth of the force at 150 cells, and a twelfth at 400. The alternative is to give the wheel none.
 - Should a line that cuts only a hair into a wheel hold it? It does, if the chord's ends go to different corners of pixels, since examples/ring.part is clamped by a chord that's a tenth of a millimeter deep. So a slanted floor whose rounded numbers sink it into a wheel can stop that from spinning, and on a 40 mm wheel 0.0001 mm is enough. The alternative is a least depth, which would have to be under the ring's.
 - Should clamps, and rollers that slant or stop partway along a side, be spread as rollers along a whole side are? The peak at such a support's end would depend less on how the grid falls, but it would move by up to a tenth in the examples, and earlier answers may only shift by 2%. So they aren't.
@@ -20,10 +20,11 @@
 10. An evenly pulled or squeezed bar, level or upright, is within 5% of force over area everywhere.
 11. A real hot spot at a load or a support is listed.
 12. A line that's typed within the allowance of a straight edge acts along its whole length, and never across a gap.
+13. The grid never breaks a neck or loses a piece without the user being told.
 
 ## Other rules
 - A cut parts the plastic however thin it is, and takes at least a pixel of it. Shapes that meet only at a corner aren't joined.
-- Pieces are judged on the grid. A neck that's thinner than a pixel may break, and a separate piece that's nowhere two pixels thick is left out, not refused.
+- Pieces are judged on the grid. A neck that's thinner than a pixel may break, and a separate piece that's nowhere two pixels thick is left out with a warning, not refused. A blunted tip brings no warning however sharp it is, so a needle that tapers by under 3 degrees may just be said to miss its support.
 - For a line's allowance, a straight stretch goes on across a seam between shapes, and ends at any notch, curve or bend, however slight. A line lies exactly along an edge if they share any length. Of stretches that tie, it takes the one that's nearest to its middle. The rules below apply once it has been moved.
 - A point, or the end of a line, goes to the nearest corner of a pixel, so two pins that round to the same one act as one pin.
 - A line of support holds only where it meets the part as described. So under a wheel or a tip it's a pin, on which that foot can rock. A straight side lies along a line if it stays within a pixel and a half of it, and slants from it by under 1 in 10.

@@ -60,7 +60,9 @@ The plastics have these typical values, and a real sheet may differ. Each band i
 
 A spot is listed at a "sharp inside corner" just when the part as described has one within two cells of it. That's a point where the plastic's edge turns at once by 20 degrees or more, with more plastic than air around it: an unrounded corner of a solid or a hole, or a place where shapes meet. A corner that another shape covers or cuts away doesn't count, and a circle or a rounded corner is never sharp, however small.
 
-The stress at a sharp inside corner, at a single point that's loaded or held, at the end of a clamp (`hold along`), and where rollers stop partway along a side keeps rising as the grid gets finer. So compare such spots only between parts of the same size and `--cells`. A leg or a fillet needs to be a few cells across for its numbers to be good, and plastic that's under two pixels thick may be left out with no warning.
+The stress at a sharp inside corner, at a single point that's loaded or held, at the end of a clamp (`hold along`), and where rollers stop partway along a side keeps rising as the grid gets finer. So compare such spots only between parts of the same size and `--cells`. A leg or a fillet needs to be a few cells across for its numbers to be good.
+
+The list and the sheet end with "Some plastic is too thin for the grid" whenever the grid breaks a neck or a tie, or loses a whole piece. They also do if any neck is under two and a half pixels thick, even if it survives. A neck is a place where the plastic gets no thinner in either direction, so an even strip is one, and a corner or a tapering tip isn't. If such a part is refused as loose, or because something doesn't touch it, the refusal says so too. Thicken the plastic, or raise `--cells`.
 
 A bar's ends make no hot spot if it has rollers along one whole side and a straight push or pull along the whole opposite side. The lines may overshoot the plastic. Such a bar's list still has spots, since some pixel is always the highest, but they're all at force over area.
 
@@ -80,6 +82,7 @@ Only tested:
 - A floor holds feet only where they meet it, so a round or a pointed foot can rock. A floor or a pin holds a leg that tapers by as little as 5 degrees.
 - A line that's within the allowance of a straight edge acts on it from end to end, at any slant, and on just the nearer face of a cut.
 - A load or a support on one side of a cut acts on that side alone, however thin the cut is.
+- A broken neck or a lost piece brings the warning. Plastic that's three pixels thick and survives doesn't, and nor does a tip of 5 degrees or more.
 - The grid fits the plastic that the holes leave. A curve of any radius is drawn to a tenth of a pixel, and shapes that share one have no crack between them.
 - The list of a drawn part matches a slow search of all its pixels, and has at most one spot within two cells of each corner.
 - A load along a line is spread evenly over the plastic that the line meets. On drawn polygons with holes, the force on each side of any cut is right to within three pixels' share, and its center is within 0.6 of a pixel of the line. The test allows more where the line misses by under a pixel, or the plastic is under two pixels thick. A load on a line that just touches a disk is centered within half a cell.

@@ -1,4 +1,5 @@
 // The plastic's edge as it's described, whatever the grid makes of it.
+import graph
 import math { pi, tau }
 import vectors { vec2 }
 import ./outline { Point }
@@ -33,6 +34,39 @@ pub fn stretches(shapes: [Shape], is_near: fn(Side) -> Bool) -> List<Side> {
   }
 
   found
+}
+
+// Returns all of the edge, with one stretch where shapes share it.
+pub fn whole_edge(shapes: [Shape]) -> List<Side> {
+  all = stretches(shapes, _ => true)
+  Map
+    .of(all, stretch => {
+      middle = stretch.point_at(stretch.length / 2.0)
+      ((key_of(stretch.from), key_of(middle), key_of(stretch.to)), stretch)
+    })
+    .values()
+}
+
+// Sorts the whole edge into rims, each of which goes around one piece, or around a hole in one.
+pub fn rims(edge: [Side]) -> List<List<Side>> {
+  var same = graph.UnionFind.new()
+  for index, stretch in edge {
+    // Where pieces touch at a point, the first way clockwise stays on the same one.
+    back = Spoke(stretch.reversed(), arrives: true).bearing
+    var ways = List<(F64, Int)>()
+    for next, other in edge {
+      if (other.from - stretch.to).length() > same_place_mm { continue }
+
+      turn = back - Spoke(other, arrives: false).bearing
+      ways.push((if turn < 0.0 { turn + tau } else { turn }, next))
+    }
+
+    if ways.min_by(way => way.0) is some((_, next)) { _ = same.union(index, next) }
+  }
+
+  var found = Map<Int, List<Side>>()
+  for index, stretch in edge { found.get_or_insert(same.find(index), []).push(stretch) }
+  found.values()
 }
 
 // Returns the bottom left and top right of the plastic, or none if there isn't any.
@@ -82,6 +116,20 @@ fn as_stretch(shapes: [Shape], piece: Side) -> Side? {
 
 fn is_plastic(shapes: [Shape], point: Point) -> Bool {
   shapes.last_where(shape => shape.outline.encloses(point)) is some(top) and top.is_solid
+}
+
+// Whether a path between two points of the edge has only plastic in between.
+pub fn is_all_plastic(shapes: [Shape], edge: [Side], path: Side) -> Bool {
+  // A point that's right on a seam may be in neither shape, so this steps off it at an odd angle.
+  middle = path.point_at(path.length / 2.0) + outline.direction(1.0) * same_place_mm
+  path.length > hair_mm and not meets_midway(edge, path) and is_plastic(shapes, middle)
+}
+
+// Whether a path meets the edge anywhere but at its own ends.
+pub fn meets_midway(edge: [Side], path: Side) -> Bool {
+  edge.any(stretch => meetings(path, stretch).any(point => {
+    min((point - path.from).length(), (point - path.to).length()) > same_place_mm
+  }))
 }
 
 // Whether there's air between the plastic at `to`, and the plastic that's at or nearest to `from`.

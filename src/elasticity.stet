@@ -11,6 +11,7 @@ import ./outline { Point }
 import ./part { Material, Part, Refusal, Support }
 import ./rigidity
 import ./solver { Block, System }
+import ./thinness
 
 // `movements` has each node's movement, times the part's modulus and thickness.
 pub type Solution {
@@ -37,9 +38,12 @@ pub fn solve(part: Part, cells: Cells) -> Solution {
   claim if succeeds and part.is_unloaded() { result.is_at_rest() }
 
   mask = Mask(part.shapes, cells)
-  holds = holds_of(part, mask)
-  pushes = part.loads.map(load => contact.push(mask, load))
-  rigidity.check_held(mask, holds)
+  holds = holds_of(part, mask) catch refusal { fail explained(refusal, mask) }
+  pushes = part.loads.map(load => contact.push(mask, load)) catch refusal {
+    fail explained(refusal, mask)
+  }
+
+  rigidity.check_held(mask, holds) catch refusal { fail explained(refusal, mask) }
 
   mesh = Mesh(mask)
   system = equations(mask, mesh, part.material, holds, pushes)
@@ -48,6 +52,12 @@ pub fn solve(part: Part, cells: Cells) -> Solution {
   solution = Solution { mask, mesh, movements, material: part.material, thickness: part.thickness }
   if not solution.is_balanced(holds, pushes) { fail Refusal { reason: too_slender } }
   solution
+}
+
+// A part may be loose, or out of a load's reach, only because of what the grid has left out.
+fn explained(refusal: Refusal, mask: Mask) -> Refusal {
+  if not thinness.is_too_thin(mask) { return refusal }
+  Refusal { ..refusal, reason: "{refusal.reason}; some plastic is too thin for the grid" }
 }
 
 spec fn has_hold(holds: [Hold], support: Support, touch: Contact) -> Bool {

@@ -10,6 +10,7 @@ import ./part { Refusal }
 import ./picture
 import ./report { Report }
 import ./sheet
+import ./thinness
 
 type Degrees = F64 where -360.0 <= it <= 360.0, "must be from -360 to 360"
 type Count = Int where it >= 1, "must be at least 1"
@@ -49,6 +50,7 @@ fn run(options: Options) {
     grid: area,
     movement_mm: solution.largest_movement_mm(),
     spots: hot_spots.find(described, solution, options.spots, apart_mm),
+    is_too_thin: thinness.is_too_thin(solution.mask),
   }
 
   filters: Filters = if options.angle is some(degrees) { :plain(degrees) } else { :circular }

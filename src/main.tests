@@ -576,8 +576,8 @@ test "a drawn piece is told of if it's lost, and not if it's thick" (seed: u64) 
     for pixels in [between(edit rng, 0.001, 3.0), 3.0] {
       text = "{body}\n{drawn_piece(edit rng, at, pixels * pixel_mm)}"
       is_told = is_told_of_thin_plastic(text, cells)
-      if mask_of(text, cells).pieces().seeds.size != 2 { expect is_told }
-      if pixels == 3.0 { expect not is_told }
+      is_lost = mask_of(text, cells).pieces().seeds.size != 2
+      if is_lost or pixels == 3.0 { expect is_told == is_lost }
     }
   })
 }

@@ -16,6 +16,9 @@ pub type Mask {
 
 pub const full_coverage = 240
 
+// How many pixels a drawn curve may be from the true one.
+pub const curve_stray = 0.1
+
 const smallest_part_mm = 0.01
 
 const no_plastic = "no plastic is left, or it's all too thin for the grid"
@@ -64,7 +67,7 @@ fn Mask.scan(edit self, shapes: [Shape], axis: Axis) {
   for line in 0..lines {
     var is_plastic = List.filled(length, true), share = List.filled(length, 1.0)
     level = origin.y + (F64(line) + 0.5) * @grid.pixel_mm
-    for (from_mm, to_mm) in gaps(shapes, axis, level, stray_mm: @grid.pixel_mm / 10.0) {
+    for (from_mm, to_mm) in gaps(shapes, axis, level, stray_mm: curve_stray * @grid.pixel_mm) {
       from = ((from_mm - origin.x) / @grid.pixel_mm).clamp(0.0, F64(length))
       to = ((to_mm - origin.x) / @grid.pixel_mm).clamp(0.0, F64(length))
       middle = ((from + to) / 2.0).to_int_clamped(0, length - 1)

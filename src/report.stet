@@ -5,7 +5,13 @@ import ./grid { Grid }
 import ./hot_spots { HotSpot, Site }
 import ./part { Part }
 
-pub data Report { part: Part, grid: Grid, movement_mm: F64, spots: List<HotSpot> }
+pub data Report {
+  part: Part,
+  grid: Grid,
+  movement_mm: F64,
+  spots: List<HotSpot>,
+  is_too_thin: Bool = false,
+}
 
 pub fn Report.title(self) -> Text {
   printf.replace_control_chars(@part.title else "Untitled part")
@@ -37,6 +43,10 @@ pub fn Report.remarks(self) -> List<Text> {
 
   if @movement_mm > @grid.part_length_mm() / 10.0 {
     remarks.push("The part bends too far for these numbers to be trusted. Try a lighter load.")
+  }
+
+  if @is_too_thin {
+    remarks.push("Some plastic is too thin for the grid, so the stresses may be far off.")
   }
 
   remarks

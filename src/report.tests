@@ -70,6 +70,11 @@ test "one warning about curves comes between the remarks on corners and on bendi
     ]
 }
 
+test "the warning of thin plastic ends the list" {
+  expect Report { ..report_of(9.0, []), is_too_thin: true }.text()
+    .ends_with("load.\n\nSome plastic is too thin for the grid, so the stresses may be far off.\n")
+}
+
 // An arc that runs counterclockwise between two angles, in degrees.
 data Curve { center: Point, radius: F64, from: Int, to: Int }
 

@@ -99,11 +99,16 @@ pub fn Side.angle_seen_from(self, point: Point) -> F64 {
   if angle < 0.0 { angle + tau } else { angle - tau }
 }
 
+// A quick test, which is false only for sides that are farther apart than this.
+pub fn Side.may_be_within(self, mm: F64, other: Side) -> Bool {
+  (@from - other.from).length() <= @length + other.length + mm
+}
+
 // Returns where two sides cross or touch, and the ends of any stretch that they share. A point may
 // be given more than once.
 pub fn meetings(a: Side, b: Side) -> List<Point> {
   // Most pairs are too far apart to need the slower work below.
-  if (a.from - b.from).length() > a.length + b.length + 2.0 * same_place_mm { return [] }
+  if not a.may_be_within(2.0 * same_place_mm, b) { return [] }
 
   var points = match (a.is_straight(), b.is_straight()) {
     (true, true) => line_and_line(a, b)
