@@ -581,3 +581,23 @@ test "a drawn piece is told of if it's lost, and not if it's thick" (seed: u64) 
     }
   })
 }
+
+test "a title keeps its number" with scenarios {
+  text = """
+    title Stool #2   # pointed legs
+    solid polygon 0,0 15,98 79,98 94,0 94,110 0,110
+    load 0,-10 at 40,110
+    hold along -10,0 104,0
+    """
+  expect_list(
+    text,
+    "--spots 1",
+    """
+      Stool #2
+      6 mm polycarbonate, which moves by up to 0.15 mm
+
+      #    MPa  bands  at (mm)    kind         where
+      1  47.55   42.8  0.00,0.27  compression  support on line 4
+      """,
+  )
+}
