@@ -69,3 +69,19 @@ test "damage is refused on the line where it is" (position: u16, new_byte: u8) {
     return
   }
 }
+
+type Pick = Int where 0 <= it <= 6
+
+test "a title has every word before a # that's by itself" (picks: List<Pick>) {
+  words = ["#1"] + picks.map(pick => ["oak", "#", "#2", "C#", "a#b", "##", "title"][pick])
+  kept = words[..(words.find("#") else words.size)]
+  for space in [" ", "\t"] {
+    expect parse("{space}title{space}{words.join(space)}").title == kept.join(" ")
+  }
+}
+
+test "outside a title, any # starts a comment" {
+  expect parse("#title A\nthickness 3#mm\nmaterial epoxy #2")
+    == Part { thickness: 3.0, material: :epoxy }
+  expect mistake(each("title # none", "title#2")) == "line 1: expected a title, but the line ends"
+}
