@@ -38,5 +38,4 @@
 - Where shapes touch at just a point, that's a sharp inside corner if all the plastic around it adds up to more than the air. So a disk that rests on a rail makes one, and two squares that share a corner don't.
 - Edges within a billionth of a millimeter are one edge. A radius that's above 0 and under a ten-millionth of a millimeter counts as that much.
 - Coordinates and radii go up to 100,000 mm, forces to 10,000,000 N, and the thickness from 0.01 to 1,000 mm. A part is at least 0.01 mm across.
-- `#` starts a comment anywhere, even in a title.
 - A refused part leaves the output folder as it was. Otherwise the four files are replaced one at a time, and never if one of them is the description. So a run that's killed or can't save may leave some new and some old.

@@ -26,7 +26,7 @@ It exits with 1 if the part is refused, and with 2 for a bad option or a file th
 
 ## Describing a part
 
-Lengths are in millimeters and forces in newtons. x runs right and y runs up, and a pair is written `x,y` with no space.
+Lengths are in millimeters and forces in newtons. x runs right and y runs up, and a pair is written `x,y` with no space. `#` starts a comment. In a title it has to be a word by itself to do that, so `title Stool #2` keeps its number.
 
     title Shelf bracket
     material polycarbonate   # the default; or epoxy, or acrylic, which shows few bands

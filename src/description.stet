@@ -14,7 +14,7 @@ table Quantity | noun: Str      | low: F64      | high: F64 {
 pub fn parse(text: Str) -> Part {
   var described = Part {}, settings = Set<Text>()
   for index, whole_line in text.trim_prefix("\u{feff}").lines() {
-    var words = Words { line: index + 1, items: whole_line.cut('#').0.words().list() }
+    var words = Words { line: index + 1, items: words_before_comment(whole_line) }
     if words.is_done() { continue }
 
     line = words.line
@@ -40,6 +40,14 @@ pub fn parse(text: Str) -> Part {
   }
 
   described
+}
+
+// In a title, a # starts a comment only if it's a word by itself.
+fn words_before_comment(line: Str) -> List<Str> {
+  var words = line.words().list()
+  if words.first() != "title" { return line.cut('#').0.words().list() }
+  if words.find("#") is some(comment) { words.truncate(comment) }
+  words
 }
 
 // The words of one line, and how many have been read.
