@@ -65,6 +65,19 @@ test "a load or a support in the air is refused" {
   }
 }
 
+test "a point may miss any side by four pixels, and no more" {
+  plastic = Mask(description.parse(arch).shapes, 10)
+  miss = each(0.0, 3.6, 4.0, 4.01, 5.0, 8.0, 14.0)
+  for point in [
+    vec2(-miss, 20.0),
+    vec2(80.0 + miss, 20.3),
+    vec2(40.5, 40.0 + miss),
+    vec2(40.0, 30.0 - miss),
+  ] {
+    expect touching(plastic, :at(point)).is_empty() == (miss > 4.0)
+  }
+}
+
 test "a line touches an edge that runs through the centers of pixels" {
   described = description.parse("solid rect 0,0 80,25.5\nhold along 0,25.5 80,25.5")
   expect holds(Mask(described.shapes, 10), described.supports[0]).size == 81

@@ -601,3 +601,12 @@ test "a title keeps its number" with scenarios {
       """,
   )
 }
+
+test "a load that hangs in the air is refused" with scenarios {
+  with_part("solid rect 0,0 150,40\nhold at 10,0\nhold y at 140,0\nload 0,-40 at 60,40.8", () => {
+    expect run_command("part -o out") == CommandResult {
+      exit_code: 1,
+      stderr: "fringes: part: line 4: this load doesn't touch the plastic\n",
+    }
+  })
+}
