@@ -29,7 +29,7 @@
 - A point, or the end of a line, goes to the nearest corner of a pixel, so two pins that round to the same one act as one pin.
 - A line of support holds only where it meets the part as described. So under a wheel or a tip it's a pin, on which that foot can rock. A straight side lies along a line if it stays within a pixel and a half of it, and slants from it by under 1 in 10.
 - A load along an edge acts on the edge itself, even if its line misses by a little, and so do rollers along a whole level or upright side. A line that's mostly inside the plastic, and any other support, acts at the nearest corners of pixels.
-- A point may miss the plastic by four pixels, and a line by one. Where one meets a tip or a sliver that the grid has lost, it acts on what's left of that plastic, up to four cells away. A line may miss such a tip by half a pixel. A support or a load that touches nothing is refused.
+- A point may miss the plastic by four pixels each way, and a line by one. Where one meets a tip or a sliver that the grid has lost, it acts on what's left of that plastic, up to four cells away. A line may miss such a tip by half a pixel. A support or a load that touches nothing is refused.
 - A load or a support acts on the plastic that's nearest to it as described, and never across a gap, however thin. At the very point where two pieces touch, it acts on just one of them.
 - A support pulls as well as pushes, so a foot never lifts off the floor.
 - The part has no weight of its own, and never yields, buckles or touches itself. The list warns if it moves by over a tenth of its length.

@@ -73,6 +73,7 @@ Proved, for every run that finishes:
 - Nothing is saved or listed unless the description was read and the part was solved.
 - With no load, every pixel of both pictures is exactly black, with either kind of filter. That goes from the loads as they were read, through the solver, to the pixels that are saved. Writing those out as a PPM or into the sheet is only tested.
 - The first hot spot is as bad as the worst pixel, unless that's under 0.01 MPa. Each spot has its own pixel's stress, they're worst first, and no two are less than three cells apart. A pixel with a worse one nearer than that is never a peak. Given the peaks, a count and a distance, a peak is left out only if one as bad is listed nearby, or the list is full of ones as bad. Finding every lesser peak, following `--spots` and `--apart`, and printing the list are only tested.
+- A load or a support touches only plastic that's within five pixels each way of where it's placed. It reaches farther, up to 33, only where the described edge is within four pixels and the grid has left nothing that near, as at a lost tip. Placing a line, tracing that edge, and spreading the force from the pixels that are touched are only tested.
 - The sheet never tries to mark a load or a support that touches nothing.
 
 It isn't proved that a run always finishes, or never panics.
@@ -80,6 +81,7 @@ It isn't proved that a run always finishes, or never panics.
 Only tested:
 - A wheel or a tip rests on a line at one point, at any slant, and a flat side, a chord or two feet are held by it. Shapes that touch at just a point are separate pieces.
 - A floor holds feet only where they meet it, so a round or a pointed foot can rock. A floor or a pin holds a leg that tapers by as little as 5 degrees.
+- A point may miss a level or upright side by four pixels, and no more.
 - A line that's within the allowance of a straight edge acts on it from end to end, at any slant, and on just the nearer face of a cut.
 - A load or a support on one side of a cut acts on that side alone, however thin the cut is.
 - A broken neck or a lost piece brings the warning. Plastic that's three pixels thick and survives doesn't, and nor does a tip of 5 degrees or more.

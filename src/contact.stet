@@ -170,26 +170,50 @@ fn touching_or_refuse(mask: Mask, place: Place, line: Int, noun: Str) -> List<Co
   found
 }
 
-spec fn is_on_plastic(contact: Contact, mask: Mask) -> Bool {
+spec fn is_within(pixels: Int, contact: Contact, mask: Mask) -> Bool {
   mask.is_solid(contact.pixel)
-    and -33 <= contact.pixel.x - contact.corner.x < 33
-    and -33 <= contact.pixel.y - contact.corner.y < 33
+    and -pixels <= contact.pixel.x - contact.corner.x < pixels
+    and -pixels <= contact.pixel.y - contact.corner.y < pixels
+}
+
+// Whether the described edge is within four pixels of a point, but the grid has left nothing there.
+spec fn is_at_lost_tip(point: Point, mask: Mask, line: Line) -> Bool {
+  tip = mask.grid.to_mm(point)
+  edge_around(mask, tip).nearest(tip) is some(nearest)
+    and not (nearest.distance_to(tip) > 4.0 * mask.grid.pixel_mm)
+    and contact_near(mask, line.ground.at(tip), point, 4) is none
+}
+
+// The limits are written out, so that they don't change with the code's.
+spec fn is_on_plastic(contact: Contact, mask: Mask, line: Line) -> Bool {
+  if is_within(5, contact, mask) { return true }
+  is_within(33, contact, mask) and any point: Point {
+    nearest_corner(point) == contact.corner and is_at_lost_tip(point, mask, line)
+  }
 }
 
 pub fn touching(mask: Mask, place: Place) -> List<Contact> {
   // Nothing holds or pushes the air, or plastic that's far from its contact.
-  claim every contact in result { is_on_plastic(contact, mask) }
+  claim every contact in result { is_on_plastic(contact, mask, line_of(mask, place)) }
 
+  line = line_of(mask, place)
   match place {
-    :at(point) => touching_point(mask, Line(mask, point, point), mask.grid.to_pixels(point))
-    :along(from, to) => touching_line(mask, Line(mask, from, to))
+    :at(point) => touching_point(mask, line, mask.grid.to_pixels(point))
+    :along(_, _) => touching_line(mask, line)
+  }
+}
+
+fn line_of(mask: Mask, place: Place) -> Line {
+  match place {
+    :at(point) => Line(mask, point, point)
+    :along(from, to) => Line(mask, from, to)
   }
 }
 
 // The point is on the line.
 fn touching_point(mask: Mask, line: Line, point: Point) -> List<Contact> {
   claim result.size <= 1 and every contact in result {
-    is_on_plastic(contact, mask) and contact.corner == nearest_corner(point)
+    is_on_plastic(contact, mask, line) and contact.corner == nearest_corner(point)
   }
 
   found = contact_near(mask, line.ground.at(mask.grid.to_mm(point)), point, point_reach)
@@ -201,9 +225,7 @@ fn touching_point(mask: Mask, line: Line, point: Point) -> List<Contact> {
 fn contact_behind_tip(mask: Mask, point: Point) -> Contact? {
   area = mask.grid
   tip = area.to_mm(point)
-
-  // This takes in the corners of the square that's searched.
-  edge = Boundary.around(mask.shapes, tip, 1.5 * F64(tip_reach) * area.pixel_mm)
+  edge = edge_around(mask, tip)
   nearest = try edge.nearest(tip)
   if nearest.distance_to(tip) > F64(point_reach) * area.pixel_mm { return none }
 
@@ -213,10 +235,15 @@ fn contact_behind_tip(mask: Mask, point: Point) -> Contact? {
   Contact { corner: nearest_corner(point), pixel }
 }
 
+// This takes in the corners of the square that's searched.
+fn edge_around(mask: Mask, tip: Point) -> Boundary {
+  Boundary.around(mask.shapes, tip, 1.5 * F64(tip_reach) * mask.grid.pixel_mm)
+}
+
 // Walks a pixel at a time along the axis that the line mostly follows. `reaches_steps` is for
 // spreading a load, and has no say in whether one touches.
 fn touching_line(mask: Mask, line: Line, reaches_steps: Bool = false) -> List<Contact> {
-  claim every contact in result { is_on_plastic(contact, mask) }
+  claim every contact in result { is_on_plastic(contact, mask, line) }
 
   if line.is_a_point() {
     middle = outline.with_axis_first(line.from.mix(line.to, 0.5), line.axis)
@@ -226,7 +253,7 @@ fn touching_line(mask: Mask, line: Line, reaches_steps: Bool = false) -> List<Co
   (first, last) = (rounded(min(line.from.x, line.to.x)), rounded(max(line.from.x, line.to.x)))
   var found = List<Contact>()
   for step in max(first, 0)..=min(last, max(mask.grid.width, mask.grid.height)) {
-    invariant every contact in found { is_on_plastic(contact, mask) }
+    invariant every contact in found { is_on_plastic(contact, mask, line) }
 
     if line.contact_at(mask, step) is some(contact) {
       found.push(contact)
@@ -252,8 +279,8 @@ fn rounded(pixels: F64) -> Int {
 
 // Returns the nearest plastic within `reach` that isn't across a gap.
 fn contact_near(mask: Mask, ground: Ground, point: Point, reach: Int) -> Contact? {
-  claim if result is some(contact) and reach <= tip_reach {
-    is_on_plastic(contact, mask) and contact.corner == nearest_corner(point)
+  claim if result is some(contact) {
+    is_within(max(reach, 2) + 1, contact, mask) and contact.corner == nearest_corner(point)
   }
 
   nearby = plastic_near(mask, point, reach)
@@ -271,14 +298,14 @@ fn contact_near(mask: Mask, ground: Ground, point: Point, reach: Int) -> Contact
 // edge through the centers of pixels, which the mask and the corner may round in opposite ways.
 fn plastic_near(mask: Mask, point: Point, reach: Int) -> List<Pixel> {
   claim every pixel in result {
-    reach > tip_reach or is_on_plastic(Contact { corner: nearest_corner(point), pixel }, mask)
+    is_within(reach + 1, Contact { corner: nearest_corner(point), pixel }, mask)
   }
 
   corner = nearest_corner(point)
   var nearby = List<(Pixel, F64)>()
   for y in -reach - 1..=reach {
     invariant every near in nearby {
-      reach > tip_reach or is_on_plastic(Contact { corner, pixel: near.0 }, mask)
+      is_within(reach + 1, Contact { corner, pixel: near.0 }, mask)
     }
 
     for x in -reach - 1..=reach {
@@ -327,7 +354,7 @@ pub fn Line.point_at(self, step: F64) -> Point {
 }
 
 pub fn Line.contact_at(self, mask: Mask, step: Int) -> Contact? {
-  claim if result is some(contact) { is_on_plastic(contact, mask) }
+  claim if result is some(contact) { is_within(5, contact, mask) }
 
   contact_near(mask, @ground, @point_at(F64(step)), 1)
 }
@@ -338,7 +365,7 @@ const true_edge_reach = 0.7
 // A pixel of a slanted edge can be half a pixel short of the plastic that it stands for. It still
 // has to take its share of a load that only just misses the true edge.
 fn Line.contact_behind_step(self, mask: Mask, step: Int) -> Contact? {
-  claim if result is some(contact) { is_on_plastic(contact, mask) }
+  claim if result is some(contact) { is_within(5, contact, mask) }
 
   from = @point_at(F64(step))
   for heading in [@normal(), -@normal()] {
