@@ -183,3 +183,8 @@ test "a disk that only rests on a rail is refused, even at the middle of a pixel
   expect bar("solid circle {each(40.0, 40.5)},35 15\nhold along 0,0 80,0")
     .contains("is in 2 pieces")
 }
+
+test "a disk that only lies in a round hole is refused" {
+  ring = "solid circle 0,0 40\nhole circle 0,0 30\nhold along -9,-39 9,-39"
+  expect verdict("{ring}\nsolid circle 0,-10 20", 30).contains("is in 2 pieces")
+}
