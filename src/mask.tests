@@ -50,6 +50,20 @@ test "a flat curve that touches a rail just beside a scan is still a piece of it
   expect pieces_of("solid circle 40.502,5020 5000\n{trim}\nsolid rect 0,0 80,20") == 2
 }
 
+test "a drawn disk is a piece of its own, whatever kind of edge it touches" (seed: u64) {
+  var rng = random.new(seed)
+  at = drawn.Frame.draw(edit rng)
+  (radius, bend) = (between(edit rng, 3.0, 15.0), between(edit rng, 16.0, 99.0))
+  for base in [
+    "solid {at.rect(-15.0, -5.0, 15.0, 0.0)}",
+    "solid {at.circle(0.0, -bend / 9.0, bend / 9.0)}",
+    "solid {at.rect(-15.0, -5.0, 15.0, 9.0)}\nhole {at.circle(0.0, bend, bend)}",
+  ] {
+    described = description.parse("{base}\nsolid {at.circle(0.0, radius, radius)}")
+    expect Mask(described.shapes, 10 + rng.below(20)).pieces().seeds.size == 2
+  }
+}
+
 test "a hairline cut parts the plastic at any slant" (bottom: u8, top: u8) {
   (a, b) = (10.0 + F64(bottom) / 5.0, 10.0 + F64(top) / 5.0)
   cut = "hole polygon {a},-1 {a + 0.001},-1 {b + 0.001},21 {b},21"
