@@ -5,7 +5,6 @@
 - Should a load along a line that meets a flat side, and just touches a wheel, press on the wheel? It presses on all that's within a pixel of the line. Beside a 10 mm flat, a 40 mm wheel takes a fifth of the force at 150 cells, and a twelfth at 400. The alternative is to give the wheel none.
 - Should a line that cuts only a hair into a wheel hold it? It does, if the chord's ends go to different corners of pixels, since examples/ring.part is clamped by a chord that's a tenth of a millimeter deep. So a slanted floor whose rounded numbers sink it into a wheel can stop that from spinning, and on a 40 mm wheel 0.0001 mm is enough. The alternative is a least depth, which would have to be under the ring's.
 - Should clamps, and rollers that slant or stop partway along a side, be spread as rollers along a whole side are? The peak at such a support's end would depend less on how the grid falls, but it would move by up to a tenth in the examples, and earlier answers may only shift by 2%. So they aren't.
-- May small curves be drawn exactly too? A curve is drawn with a corner at each degree where that's within a tenth of a pixel, and otherwise exactly. Drawing them all exactly is simpler and ripples less, but it moves the spot in the accepted case of the scooped bar from 102.7 to 111.3, where the stress ties to 0.3%.
 
 ## Rules that must always hold
 1. A part that is free to slide or spin is refused, and so is one with any loose piece. A part that's held isn't called loose.
@@ -36,6 +35,7 @@
 - A hot spot has the highest stress within three cells, at least 0.01 MPa, and at least 1% of the worst. So the list may be short or empty. Spots are at least three cells apart whatever `--apart` says, even if they tie. A sharp corner's spot can be a cell away from the corner.
 - A spot's distance from a corner or a curve is measured from its listed position, through air or plastic, and exactly two cells is within two. A sharp corner names a spot even if a load or a support is there too. The warning about a curve comes whatever the spot is named. A load of nothing, or a hole that cuts nothing there, can still name a spot that's near it.
 - Where shapes touch at just a point, that's a sharp inside corner if all the plastic around it adds up to more than the air. So a disk that rests on a rail makes one, and two squares that share a corner don't.
+- A curve is drawn with a corner at each degree where that's within a tenth of a pixel, and otherwise exactly. But if round plastic lies in a round hollow and touches it at just a point, all of that part's curves are drawn exactly, so that the two aren't joined there.
 - Edges within a billionth of a millimeter are one edge. A radius that's above 0 and under a ten-millionth of a millimeter counts as that much.
 - Coordinates and radii go up to 100,000 mm, forces to 10,000,000 N, and the thickness from 0.01 to 1,000 mm. A part is at least 0.01 mm across.
 - A refused part leaves the output folder as it was. Otherwise the four files are replaced one at a time, and never if one of them is the description. So a run that's killed or can't save may leave some new and some old.

@@ -220,6 +220,19 @@ pub fn is_pinched(shapes: [Shape], point: Point) -> Bool {
   Boundary.around(shapes, point, 0.0).wedges_of_air(point).size > 1
 }
 
+// Whether round plastic lies in a round hollow, and touches it at just a point.
+pub fn has_nested_pinch(shapes: [Shape]) -> Bool {
+  arcs = shapes.flat_map(shape => shape.outline.sides).filter(whole => not whole.is_straight())
+  arcs.any(outer => arcs.any(inner => {
+    play = outer.radius() - inner.radius()
+    play > same_place_mm
+      and ((outer.center() - inner.center()).length() - play).abs() <= same_place_mm
+      and meetings(outer, inner).any(point => {
+        is_pinched(shapes, point) and Boundary.around(shapes, point, 0.0).has_sharp_inside_corner()
+      })
+  }))
+}
+
 const least_sharp_turn = 20.0 * pi / 180.0
 
 // Two angles this close together differ only by rounding.

@@ -32,8 +32,10 @@ pub fn Mask.new(shapes: [Shape], cells: Cells) -> Mask {
     coverage: List.filled(area.size(), u8(0)),
   }
 
-  mask.scan(shapes, :x)
-  mask.scan(shapes, :y)
+  // The straight sides that a hollow is drawn with would cut into a disk that lies in it.
+  stray_mm = if boundary.has_nested_pinch(shapes) { 0.0 } else { curve_stray * area.pixel_mm }
+  mask.scan(shapes, :x, stray_mm)
+  mask.scan(shapes, :y, stray_mm)
   mask.clear_pinches()
   mask.clear_crumbs()
   if not mask.solid.has(true) { fail Refusal { reason: no_plastic } }
@@ -56,7 +58,7 @@ fn grid_around(shapes: [Shape], cells: Cells) -> Grid {
 
 // Scans the middle of each row or column. A gap that's too thin to hold a pixel's center still
 // clears a pixel, or a hairline cut would heal and a loose piece would seem to be held.
-fn Mask.scan(edit self, shapes: [Shape], axis: Axis) {
+fn Mask.scan(edit self, shapes: [Shape], axis: Axis, stray_mm: F64) {
   (length, lines) = if axis is :x {
     (@grid.width, @grid.height)
   } else {
@@ -67,7 +69,7 @@ fn Mask.scan(edit self, shapes: [Shape], axis: Axis) {
   for line in 0..lines {
     var is_plastic = List.filled(length, true), share = List.filled(length, 1.0)
     level = origin.y + (F64(line) + 0.5) * @grid.pixel_mm
-    for (from_mm, to_mm) in gaps(shapes, axis, level, stray_mm: curve_stray * @grid.pixel_mm) {
+    for (from_mm, to_mm) in gaps(shapes, axis, level, stray_mm) {
       from = ((from_mm - origin.x) / @grid.pixel_mm).clamp(0.0, F64(length))
       to = ((to_mm - origin.x) / @grid.pixel_mm).clamp(0.0, F64(length))
       middle = ((from + to) / 2.0).to_int_clamped(0, length - 1)
