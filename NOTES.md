@@ -2,9 +2,8 @@
 
 ## Open questions
 - May a part that's three pixels thick be warned of, if the grid does break it or lose a piece? It is, since rule 13 comes first. That's rare: a speck that's just three pixels wide can be lost to a hairline cut around it, and a disk's one-degree sides can miss a rail that it overlaps by under a tenth of a pixel.
-- Should a load along a line that meets a flat side, and just touches a wheel, press on the wheel? It presses on all that's within a pixel of the line. Beside a 10 mm flat, a 40 mm wheel takes a fifth of the force at 150 cells, and a twelfth at 400. The alternative is to give the wheel none.
-- Should a line that cuts only a hair into a wheel hold it? It does, if the chord's ends go to different corners of pixels, since examples/ring.part is clamped by a chord that's a tenth of a millimeter deep. So a slanted floor whose rounded numbers sink it into a wheel can stop that from spinning, and on a 40 mm wheel 0.0001 mm is enough. The alternative is a least depth, which would have to be under the ring's.
-- Should clamps, and rollers that slant or stop partway along a side, be spread as rollers along a whole side are? The peak at such a support's end would depend less on how the grid falls, but it would move by up to a tenth in the examples, and earlier answers may only shift by 2%. So they aren't.
+- Should a line be moved across a gap, if the only stretch that's near both of its ends is over there? The allowance says so, and rule 12 says not. It stays put if it's all outside that stretch and mostly in other plastic. One that's in the gap, or over it, is moved.
+- Should a load on one face of a slanted hairline cut be spread more evenly? It covers its whole line, but in 6,000 trials its center was up to 5 pixels (4% of the line) from the middle. Mending that would change the answers for lines that are exactly on such a face.
 
 ## Rules that must always hold
 1. A part that is free to slide or spin is refused, and so is one with any loose piece. A part that's held isn't called loose.
@@ -27,6 +26,7 @@
 - For a line's allowance, a straight stretch goes on across a seam between shapes, and ends at any notch, curve or bend, however slight. A line lies exactly along an edge if they share any length. Of stretches that tie, it takes the one that's nearest to its middle. The rules below apply once it has been moved.
 - A point, or the end of a line, goes to the nearest corner of a pixel, so two pins that round to the same one act as one pin.
 - A line of support holds only where it meets the part as described. So under a wheel or a tip it's a pin, on which that foot can rock. A straight side lies along a line if it stays within a pixel and a half of it, and slants from it by under 1 in 10.
+- A line that's sunk a hair into a wheel holds it, if the chord's ends go to different corners of pixels. On a 40 mm wheel, 0.0001 mm is enough.
 - A load along an edge acts on the edge itself, even if its line misses by a little, and so do rollers along a whole level or upright side. A line that's mostly inside the plastic, and any other support, acts at the nearest corners of pixels.
 - A point may miss the plastic by four pixels each way, and a line by one. Where one meets a tip or a sliver that the grid has lost, it acts on what's left of that plastic, up to four cells away. A line may miss such a tip by half a pixel. A support or a load that touches nothing is refused.
 - A load or a support acts on the plastic that's nearest to it as described, and never across a gap, however thin. At the very point where two pieces touch, it acts on just one of them.

@@ -44,7 +44,7 @@ Lengths are in millimeters and forces in newtons. x runs right and y runs up, an
 | `hold x PLACE`, `hold y PLACE` | Stops movement in that direction only, like a roller. |
 | `load FX,FY PLACE` | Pushes with this force in all. |
 
-A SHAPE is `rect CORNER OPPOSITE-CORNER`, `circle CENTER RADIUS` or `polygon CORNER CORNER CORNER …`. Put `round RADIUS` after a rect, or after any corner of a polygon. A PLACE is `at POINT`, or `along POINT POINT` for all the plastic that the line between them meets. A line that only touches a wheel or a tip holds it at one point, which it can turn on. To clamp a curve, sink the line a little way in, as examples/ring.part does.
+A SHAPE is `rect CORNER OPPOSITE-CORNER`, `circle CENTER RADIUS` or `polygon CORNER CORNER CORNER …`. Put `round RADIUS` after a rect, or after any corner of a polygon. A PLACE is `at POINT`, or `along POINT POINT` for all the plastic that the line between them meets. A line that only touches a wheel or a tip holds it at one point, which it can turn on. To clamp a curve, sink the line a little way in, as examples/ring.part does. A load across a flat and a wheel presses on both, in shares that depend on the grid. To avoid that, give two loads.
 
 A line may miss a straight edge by an allowance of 0.75 mm, or a fiftieth of the part's longer side if that's less, on any grid. So whole millimeters will do on a part that's 37.5 mm or longer. If both ends are within the allowance of one straight stretch of the plastic's edge, inside or outside, the line acts as if each end were that stretch's nearest point. Of several stretches, it takes the least sum of the two distances. A line stays put if it's under four allowances long, if it already lies exactly along a straight edge, or if it's all outside the stretch and mostly in other plastic, across a gap.
 
@@ -87,12 +87,12 @@ Only tested:
 - A broken neck or a lost piece brings the warning. Plastic that's three pixels thick and survives doesn't, and nor does a tip of 5 degrees or more.
 - The grid fits the plastic that the holes leave. A curve of any radius is drawn to a tenth of a pixel, and shapes that share one have no crack between them.
 - The list of a drawn part matches a slow search of all its pixels, and has at most one spot within two cells of each corner.
-- A load along a line is spread evenly over the plastic that the line meets. On drawn polygons with holes, the force on each side of any cut is right to within three pixels' share, and its center is within 0.6 of a pixel of the line. The test allows more where the line misses by under a pixel, or the plastic is under two pixels thick. A load on a line that just touches a disk is centered within half a cell.
+- A load along a line is spread evenly over the plastic that the line meets. On drawn polygons with holes, the force on each side of any cut is right to within three pixels' share, and its center is within 0.6 of a pixel of the line. The test allows more where the line misses by under a pixel, or the plastic is under two pixels thick. A load on a line that just touches a disk is centered within half a cell. One on a face of a slanted hairline cut is less even, and was centered within 5 pixels in trials.
 - Each plastic shows the bands, the stretch and the narrowing that the table above gives. Nothing checks that table against real plastic.
 - The brushes of `--angle` fall where Hertz's formula puts them, in the middle seven tenths of a squeezed disk.
 - The stresses match the textbook: within 2% for a pulled bar, a cantilever and a squeezed disk, and within 4% at the edge of a hole with a radius of six cells or more. A beam shows the right number of bands.
 - A level or upright bar that's four or more cells across, and is pulled or squeezed against rollers in that way, is within 5% of force over area in every pixel, corners included. That goes for both the list and the bands. Of some 8,000 that were tried, the worst pixels were 0.5% high and 2.2% low.
-- A slanted bar that's four or more cells across, with square ends, and is pulled from both, is up to 5% high and 8% low in its worst pixels, at its ends or along its sides. That's the worst of 28,000, and most are within 3%. Give its points and forces to two decimals or more. A pull that's off center really bends a bar, and a line that misses the end by over half a pixel may load only part of it.
+- A slanted bar that's four or more cells across, with square ends, and is pulled from both, is up to 5% high and 8% low in its worst pixels, at its ends or along its sides. That's the worst of 28,000, and most are within 3%. Give its points and forces to two decimals or more. A pull that's off center really bends a bar, and a line that overshoots the end and misses it by over half a pixel may load only part of it.
 - The real hot spots at a point load, a pin and the end of a clamp are listed.
 - A hole or a fillet needs a radius of at least three cells. Holes that were tried were within 5% at three cells, and up to a third too low at one. The list and the sheet warn of each spot that's within two cells of an inward curve whose radius is under three. More cells help, so raise `--cells`.
 - Which spots are at sharp inside corners, and which get that warning.
