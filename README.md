@@ -73,7 +73,7 @@ Proved, for every run that finishes:
 - Nothing is saved or listed unless the description was read and the part was solved.
 - With no load, every pixel of both pictures is exactly black, with either kind of filter. That goes from the loads as they were read, through the solver, to the pixels that are saved. Writing those out as a PPM or into the sheet is only tested.
 - The first hot spot is as bad as the worst pixel, unless that's under 0.01 MPa. Each spot has its own pixel's stress, they're worst first, and no two are less than three cells apart. A pixel with a worse one nearer than that is never a peak. Given the peaks, a count and a distance, a peak is left out only if one as bad is listed nearby, or the list is full of ones as bad. Finding every lesser peak, following `--spots` and `--apart`, and printing the list are only tested.
-- A load or a support touches only plastic that's within five pixels each way of where it's placed. It reaches farther, up to 33, only where the described edge is within four pixels and the grid has left nothing that near, as at a lost tip. Placing a line, tracing that edge, and spreading the force from the pixels that are touched are only tested.
+- A load or a support touches only plastic that's within five pixels each way of where it's placed. It reaches farther, up to 33, only where the described edge is within four pixels and the grid has left none of its plastic that near, as at a lost tip. Placing a line, tracing that edge, and spreading the force from the pixels that are touched are only tested.
 - The sheet never tries to mark a load or a support that touches nothing.
 
 It isn't proved that a run always finishes, or never panics.
