@@ -1,9 +1,7 @@
 # Notes
 
 ## Open questions
-- May a part that's three pixels thick be warned of, if the grid does break it or lose a piece? It is, since rule 13 comes first. That's rare: a speck that's just three pixels wide can be lost to a hairline cut around it, and a disk's one-degree sides can miss a rail that it overlaps by under a tenth of a pixel.
-- Should a line be moved across a gap, if the only stretch that's near both of its ends is over there? The allowance says so, and rule 12 says not. It stays put if it's all outside that stretch and mostly in other plastic. One that's in the gap, or over it, is moved.
-- Should a load on one face of a slanted hairline cut be spread more evenly? It covers its whole line, but in 6,000 trials its center was up to 5 pixels (4% of the line) from the middle. Mending that would change the answers for lines that are exactly on such a face.
+None.
 
 ## Rules that must always hold
 1. A part that is free to slide or spin is refused, and so is one with any loose piece. A part that's held isn't called loose.
@@ -19,10 +17,15 @@
 11. A real hot spot at a load or a support is listed.
 12. A line that's typed within the allowance of a straight edge acts along its whole length, and never across a gap.
 13. The grid never breaks a neck or loses a piece without the user being told.
+14. Each design's worst stress is among its figures, unless it's under 0.01 MPa. A comparison never makes a design look safer than it is.
+15. A design's report is the same in whatever order the designs are named, and a design that's compared with itself shows no change.
+16. Every rule for one part holds for each design in a comparison.
+17. No description is ever overwritten.
 
 ## Other rules
 - A cut parts the plastic however thin it is, and takes at least a pixel of it. Shapes that meet only at a corner aren't joined.
 - Pieces are judged on the grid. A neck that's thinner than a pixel may break, and a separate piece that's nowhere two pixels thick is left out with a warning, not refused. A blunted tip brings no warning however sharp it is, so a needle that tapers by under 3 degrees may just be said to miss its support.
+- Plastic that's three pixels thick is warned of too, in the rare case that the grid breaks or loses it.
 - For a line's allowance, a straight stretch goes on across a seam between shapes, and ends at any notch, curve or bend, however slight. A line lies exactly along an edge if they share any length. Of stretches that tie, it takes the one that's nearest to its middle. The rules below apply once it has been moved.
 - A point, or the end of a line, goes to the nearest corner of a pixel, so two pins that round to the same one act as one pin.
 - A line of support holds only where it meets the part as described. So under a wheel or a tip it's a pin, on which that foot can rock. A straight side lies along a line if it stays within a pixel and a half of it, and slants from it by under 1 in 10.
@@ -38,4 +41,10 @@
 - A curve is drawn with a corner at each degree where that's within a tenth of a pixel, and otherwise exactly. But if round plastic lies in a round hollow and touches it at just a point, all of that part's curves are drawn exactly, so that the two aren't joined there.
 - Edges within a billionth of a millimeter are one edge. A radius that's above 0 and under a ten-millionth of a millimeter counts as that much.
 - Coordinates and radii go up to 100,000 mm, forces to 10,000,000 N, and the thickness from 0.01 to 1,000 mm. A part is at least 0.01 mm across.
-- A refused part leaves the output folder as it was. Otherwise the four files are replaced one at a time, and never if one of them is the description. So a run that's killed or can't save may leave some new and some old.
+- Designs that are far apart, or of very different sizes, get few cells each on their shared grid. One that the grid loses is refused.
+- A row's distances are measured in whole pixels, as those between spots are. If a design's highest stress in a row is in several pixels, as it is with no load, its figure is at the one that's nearest to the row's position.
+- A change that's just half a percent from two whole ones is rounded away from 0.
+- A sheet's warning about a tight curve names the rows that cover those spots.
+- On a sheet, each stretch of plastic that a line meets has an odd number of arrows or triangles, with one at its middle. A number or a label that has to move away is tied to its place by a dotted line. They overlap each other only on a very crowded sheet.
+- Every file is read before any design is judged, so one that can't be read exits with 2 even if another would be refused. Only one refusal is given.
+- A refused part leaves the output folder as it was. Otherwise the four files are replaced one at a time, and never if one of them is a description, which exits with 1. So a run that's killed or can't save may leave some new and some old.
