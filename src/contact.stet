@@ -324,7 +324,7 @@ fn plastic_near(mask: Mask, point: Point, reach: Int) -> List<Pixel> {
 pub type Line { pub readonly axis: Axis, from: Point, to: Point, pub readonly ground: Ground }
 
 fn Line.new(mask: Mask, start_mm: Point, end_mm: Point) -> Line {
-  meant = snap.to_edge(mask.shapes, mask.grid.part_length_mm(), Side.straight(start_mm, end_mm))
+  meant = snap.to_edge(mask.shapes, mask.bounds.longer_side(), Side.straight(start_mm, end_mm))
   (start, end) = (mask.grid.to_pixels(meant.from), mask.grid.to_pixels(meant.to))
   axis: Axis = if (end - start).dominant_axis() == 0 { :x } else { :y }
   Line {

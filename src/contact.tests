@@ -146,7 +146,7 @@ test "a line that's typed near a drawn edge acts as one that's on it" (seed: u64
   })
 
   plastic = Mask(description.parse(shapes.join("\n")).shapes, 8 + rng.below(30))
-  allowance = min(0.75, plastic.grid.part_length_mm() / 50.0)
+  allowance = min(0.75, plastic.grid.longer_side_mm() / 50.0)
   var typed = [max(between(edit rng, -0.2, 0.4), 0.0), min(between(edit rng, 0.6, 1.2), 1.0)].map(
     share => vec2(share * length, 0.0) + drawn.near_middle(edit rng, allowance)
   )
@@ -176,4 +176,13 @@ test "a line that's typed near a drawn edge acts as one that's on it" (seed: u64
     expect held.any(hold => (hold.anchor.point() - point).length() < 2.5)
     expect shares.any(share => (share.at - point).length() < 2.5)
   }
+}
+
+test "a line's allowance goes by its own design's size, on a grid that a larger one shares" {
+  // This part's allowance is 0.4 mm, and the other's is 0.75.
+  (miss, touches) = each((0.39, true), (0.41, false))
+  described = description.parse("solid rect 0,0 20,5\nhold along 5,{-miss} 15,{-miss}")
+  larger = mask.bounds_of(description.parse("solid rect 0,0 40,5").shapes)
+  found = touching(Mask(described.shapes, 40, [larger]), described.supports[0].place)
+  expect found.is_empty() != touches
 }

@@ -9,6 +9,7 @@ import ./mask { Mask, full_coverage }
 import ./mesh { Element, Mesh }
 import ./outline { Point }
 import ./part { Material, Part, Refusal, Support }
+import ./rect { Rect }
 import ./rigidity
 import ./solver { Block, System }
 import ./thinness
@@ -28,7 +29,8 @@ pub spec fn Solution.is_at_rest(self) -> Bool {
 
 const too_slender = "the part is too slender, or too weakly held, to solve accurately"
 
-pub fn solve(part: Part, cells: Cells) -> Solution {
+// `shared` has the boxes of any designs that this part shares its grid with.
+pub fn solve(part: Part, cells: Cells, shared: [Rect] = []) -> Solution {
   // No part is solved unless its own supports hold all of its plastic.
   claim if succeeds { rigidity.is_held(result.mask, holds_of(part, result.mask)) }
 
@@ -37,7 +39,7 @@ pub fn solve(part: Part, cells: Cells) -> Solution {
 
   claim if succeeds and part.is_unloaded() { result.is_at_rest() }
 
-  mask = Mask(part.shapes, cells)
+  mask = Mask(part.shapes, cells, shared)
   holds = holds_of(part, mask) catch refusal { fail explained(refusal, mask) }
   pushes = part.loads.map(load => contact.push(mask, load)) catch refusal {
     fail explained(refusal, mask)
@@ -157,7 +159,7 @@ fn stopped_ways(hold: Hold) -> Point {
 // They don't if rounding has swamped the answer.
 fn Solution.is_balanced(self, holds: [Hold], pushes: [Push]) -> Bool {
   area = @mask.grid
-  middle = vec2(F64(area.width), F64(area.height)) / 2.0
+  middle = area.to_pixels(@mask.bounds.middle())
   var force = vec2(0.0, 0.0), moment = 0.0
   for push in pushes + holds.filter_map(hold => @reaction(hold)) {
     force += push.force
@@ -165,7 +167,7 @@ fn Solution.is_balanced(self, holds: [Hold], pushes: [Push]) -> Bool {
   }
 
   allowed = 0.01 * pushes.sum(push => push.force.length()) + 1e-12
-  force.length() <= allowed and moment.abs() <= allowed * area.part_length_mm() / 2.0
+  force.length() <= allowed and moment.abs() <= allowed * @mask.bounds.longer_side() / 2.0
 }
 
 fn Solution.reaction(self, hold: Hold) -> Push? {

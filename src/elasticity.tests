@@ -115,6 +115,16 @@ test "a level or upright bar on rollers has force over area in every pixel" (see
     solid circle {bar.at(bar.length + spare[2], bar.depth + spare[3])} 1e-6
     """
   expect solved("{specks}\n{text}", cells + 2).percent_uneven(5.0) < 3.0
+
+  // So does another design that shares the grid.
+  described = description.parse(text)
+  own = mask.bounds_of(described.shapes)
+  other = Rect {
+    low: own.low - vec2(spare[0], spare[1]),
+    high: own.high + vec2(spare[2], spare[3]),
+  }
+
+  expect solve(described, cells + 2, [other]).percent_uneven(5.0) < 3.0
 }
 
 test "a clamp, and rollers that stop short or slant, have a peak at their end" {
@@ -283,7 +293,10 @@ test "an answer that leaves the loads unbalanced is noticed" {
 
 test "an answer that balances the forces, but not their moments, is noticed" {
   described = description.parse("solid rect 0,0 80,20\nhold along 0,0 0,20\nload 30,-40 at 60,10")
-  beam = solve(described, 10)
+
+  // A grid that a longer design shares makes the check no looser.
+  longer = Rect { low: vec2(0.0, 0.0), high: vec2(320.0, 20.0) }
+  beam = if each(false, true) { solve(described, 40, [longer]) } else { solve(described, 10) }
   for (x, y, is_balanced) in [
     (60.0, 10.0, true),
     (63.0, 6.0, true),

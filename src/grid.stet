@@ -5,7 +5,7 @@ import ./outline { Point }
 pub const pixels_per_cell = 8
 const margin_cells = 2
 
-// How many cells there are along the part's longer side. At 400, a square takes over 1 GB.
+// How many cells there are along the plastic's longer side. At 400, a square takes over 1 GB.
 pub type Cells = Int where 4 <= it <= 400
 
 // A pixel, counted from the bottom left of the picture. It also names its own bottom left corner.
@@ -76,8 +76,8 @@ pub fn Grid.size(self) -> Int { @width * @height }
 
 pub fn Grid.cell_mm(self) -> F64 { F64(pixels_per_cell) * @pixel_mm }
 
-// The length of the part's longer side.
-pub fn Grid.part_length_mm(self) -> F64 {
+// The longer side of the box that the grid was made to cover.
+pub fn Grid.longer_side_mm(self) -> F64 {
   F64(max(@width, @height) - 2 * margin_cells * pixels_per_cell) * @pixel_mm
 }
 

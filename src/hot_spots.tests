@@ -108,7 +108,7 @@ fn expect_sharp_just_near(corners: [Point], text: Str, cells: FewCells) {
   described = description.parse(text)
   plastic = Mask(described.shapes, cells)
   area = plastic.grid
-  two_cells = 2.0 * area.part_length_mm() / F64(cells) + 1e-9
+  two_cells = 2.0 * area.longer_side_mm() / F64(cells) + 1e-9
   for sample in 0..300 {
     at = area.pixel(sample * 7919 % area.size())
     if not plastic.is_solid(at) { continue }

@@ -44,10 +44,11 @@ fn run(options: Options) {
   described = description.parse(io.read_text(options.part.path()))
   solution = elasticity.solve(described, options.cells)
   area = solution.mask.grid
-  apart_mm = options.apart else (area.part_length_mm() / 16.0)
+  apart_mm = options.apart else (area.longer_side_mm() / 16.0)
   findings = Report {
     part: described,
     grid: area,
+    length_mm: solution.mask.bounds.longer_side(),
     movement_mm: solution.largest_movement_mm(),
     spots: hot_spots.find(described, solution, options.spots, apart_mm),
     is_too_thin: thinness.is_too_thin(solution.mask),

@@ -3,11 +3,14 @@ import ./boundary
 import ./grid { Cells, Grid, Pixel }
 import ./outline { Axis }
 import ./part { Refusal, Shape }
+import ./rect { Rect }
 import ./side { same_place_mm }
 
+// `bounds` is the box around this part's own plastic, which may be only a corner of the grid.
 // `coverage` says how much of each pixel the true `shapes` cover, out of `full_coverage`.
 pub type Mask {
   pub readonly shapes: List<Shape>,
+  pub readonly bounds: Rect,
   pub readonly grid: Grid,
   solid: List<Bool>,
   coverage: List<u8>,
@@ -23,10 +26,16 @@ const smallest_part_mm = 0.01
 
 const no_plastic = "no plastic is left, or it's all too thin for the grid"
 
-pub fn Mask.new(shapes: [Shape], cells: Cells) -> Mask {
-  area = grid_around(shapes, cells)
+// The grid covers each box in `shared` too. So designs that are given each other's have one grid.
+pub fn Mask.new(shapes: [Shape], cells: Cells, shared: [Rect] = []) -> Mask {
+  bounds = bounds_of(shapes)
+  var whole = bounds
+  for other in shared { whole = whole.union(other) }
+
+  area = Grid.around(whole.low, whole.high, cells)
   var mask = Mask {
     shapes: copy shapes,
+    bounds,
     grid: area,
     solid: List.filled(area.size(), true),
     coverage: List.filled(area.size(), u8(0)),
@@ -44,7 +53,7 @@ pub fn Mask.new(shapes: [Shape], cells: Cells) -> Mask {
 
 pub fn Mask.is_solid(self, pixel: Pixel) -> Bool { @grid.has(pixel) and @solid[@grid.index(pixel)] }
 
-fn grid_around(shapes: [Shape], cells: Cells) -> Grid {
+pub fn bounds_of(shapes: [Shape]) -> Rect {
   solids = shapes.filter(shape => shape.is_solid)
   if solids.is_empty() { fail Refusal { reason: "the part has no solid shape" } }
 
@@ -53,7 +62,7 @@ fn grid_around(shapes: [Shape], cells: Cells) -> Grid {
 
   (low, high) = boundary.bounds(shapes) else fail Refusal { reason: no_plastic }
   if (high - low).max_abs_component() < smallest_part_mm { fail too_small }
-  Grid.around(low, high, cells)
+  Rect { low, high }
 }
 
 // Scans the middle of each row or column. A gap that's too thin to hold a pixel's center still

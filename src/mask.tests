@@ -1,5 +1,6 @@
 import math { pi }
 import random
+import vectors { vec2 }
 import ./description
 import ./drawn { between, pair, placed }
 import ./outline { direction }
@@ -130,7 +131,7 @@ test "the grid fits the plastic that's left, whatever was cut away" (seed: u64) 
   var low = rim[0], high = rim[0]
   for point in rim { (low, high) = (low.min(point), high.max(point)) }
   area = mask_of(text).grid
-  expect (area.part_length_mm() - (high - low).max_abs_component()).abs() < 0.001
+  expect (area.longer_side_mm() - (high - low).max_abs_component()).abs() < 0.001
   expect (area.corner_mm(Pixel { x: 16, y: 16 }) - low).length() < 0.001
 
   spare = area.corner_mm(Pixel { x: area.width - 16, y: area.height - 16 }) - high
@@ -162,4 +163,19 @@ test "shapes that share a drawn curve have no crack between them" (seed: u64) {
 test "a shape that's given a hundred times is drawn without delay" {
   set_time_limit(20s)
   expect pieces_of("solid rect 0,0 80,20.5\n".repeat(100)) == 1
+}
+
+test "designs keep their coordinates on one grid, which fits the box around them all" {
+  designs = ["solid rect 0,0 30,10", "solid circle 60,-10 20\nhole rect 0,-40 90,-10"].map(
+    text => description.parse(text).shapes
+  )
+  boxes = designs.map(shapes => bounds_of(shapes))
+  (bar, dome) = (Mask(designs[0], 10, boxes), Mask(designs[1], 10, boxes.reversed()))
+  expect bar.grid == Grid { width: 112, height: 56, origin: vec2(-16.0, -26.0), pixel_mm: 1.0 }
+  expect dome.grid == bar.grid
+  expect bar.bounds.longer_side() == 30.0 and dome.bounds.longer_side() == 40.0
+
+  (in_bar, in_dome) = (Pixel { x: 16, y: 26 }, Pixel { x: 76, y: 16 })
+  expect bar.is_solid(in_bar) and not bar.is_solid(in_dome)
+  expect dome.is_solid(in_dome) and not dome.is_solid(in_bar)
 }

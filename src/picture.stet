@@ -4,6 +4,7 @@ import ./elasticity { Solution }
 import ./grid { Cells, Pixel }
 import ./optics { Filters, Rgb }
 import ./part { Part }
+import ./rect { Rect }
 
 // The pixels go row by row from the top, as picture files have them.
 pub data Picture { width: Int, height: Int, pixels: List<Rgb> }
@@ -21,11 +22,11 @@ pub fn fringes(solution: Solution, filters: Filters) -> Picture {
 // This always has circular filters, since a plain filter's dark brushes would be counted as bands.
 pub fn bands(solution: Solution) -> Picture { render(solution, :sodium) }
 
-// With no load, every pixel of both pictures is exactly black, between any filters.
-pub proof fn no_load_is_black(part: Part, cells: Cells, filters: Filters) {
+// With no load, every pixel of both pictures is exactly black, between any filters and on any grid.
+pub proof fn no_load_is_black(part: Part, cells: Cells, shared: [Rect], filters: Filters) {
   require part.is_unloaded()
 
-  claim if elasticity.solve(part, cells) returns solution {
+  claim if elasticity.solve(part, cells, shared) returns solution {
     (if fringes(solution, filters) returns shown { shown.is_black() })
       and (if bands(solution) returns shown { shown.is_black() })
   }

@@ -5,9 +5,11 @@ import ./grid { Grid }
 import ./hot_spots { HotSpot, Site }
 import ./part { Part }
 
+// `length_mm` is this part's own longer side, whatever else is on its grid.
 pub data Report {
   part: Part,
   grid: Grid,
+  length_mm: F64,
   movement_mm: F64,
   spots: List<HotSpot>,
   is_too_thin: Bool = false,
@@ -41,7 +43,7 @@ pub fn Report.remarks(self) -> List<Text> {
     )
   }
 
-  if @movement_mm > @grid.part_length_mm() / 10.0 {
+  if @movement_mm > @length_mm / 10.0 {
     remarks.push("The part bends too far for these numbers to be trusted. Try a lighter load.")
   }
 

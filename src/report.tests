@@ -9,6 +9,7 @@ fn report_of(movement_mm: F64, spots: List<HotSpot>) -> Report {
   Report {
     part: Part { title: "Shelf" },
     grid: Grid.around(vec2(0.0, 0.0), vec2(80.0, 40.0), 10),
+    length_mm: 80.0,
     movement_mm,
     spots,
   }
@@ -51,6 +52,10 @@ test "an empty list says why" {
 test "a part that bends by over a tenth of its length gets a warning" {
   expect report_of(8.1, []).text().contains("bends too far")
   expect not report_of(7.9, []).text().contains("bends too far")
+}
+
+test "the warning about bending goes by the part's own length, and not by its grid's" {
+  expect Report { ..report_of(2.1, []), length_mm: 20.0 }.text().contains("bends too far")
 }
 
 test "one warning about curves comes between the remarks on corners and on bending" {
@@ -124,7 +129,7 @@ test "the warning names just the spots near a tight inward curve" (
     }
   }
 
-  findings = Report { part: described, grid: area, movement_mm: 0.0, spots }
+  findings = Report { part: described, grid: area, length_mm: 60.0, movement_mm: 0.0, spots }
   warnings = findings.remarks().filter(remark => remark.contains("too coarse"))
   expect warnings.size == min(numbers.size, 1)
   expect warnings.all(warning => warning.contains("the curve at {numbers.join(", ")}, so"))

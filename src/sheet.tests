@@ -7,7 +7,11 @@ fn page_of(rest: Str, spots: List<HotSpot>) -> Text {
   described = description.parse("solid rect 0,0 40,24\n{rest}")
   plastic = Mask(described.shapes, 5)
   blank = Picture { width: 72, height: 56, pixels: List.filled(72 * 56, [u8(0); 3]) }
-  svg(Report { part: described, grid: plastic.grid, movement_mm: 0.0, spots }, plastic, blank)
+  svg(
+    Report { part: described, grid: plastic.grid, length_mm: 40.0, movement_mm: 0.0, spots },
+    plastic,
+    blank,
+  )
 }
 
 test "a hot spot is ringed where it is, and listed" {
