@@ -200,6 +200,8 @@ pub fn Solution.largest_movement_mm(self) -> F64 {
   largest / (@material.youngs_modulus * @thickness)
 }
 
+pub fn Solution.has_plastic(self, pixel: Pixel) -> Bool { @mesh.element_at(pixel) is not none }
+
 // Returns the stress at a pixel's center, in MPa. Air has none.
 pub fn Solution.stress(self, pixel: Pixel) -> Stress {
   claim if @is_at_rest() { is_blank_stress(result) }

@@ -39,19 +39,22 @@ pub fn find(part: Part, solution: Solution, count: Int, apart_mm: F64) -> List<H
 
   area = solution.mask.grid
   stresses = all_stresses(solution)
-
-  // No two pixels are as far apart as the upper bound, so a greater distance would act the same.
-  asked = (apart_mm / area.pixel_mm).ceil().to_int_clamped(1, area.width + area.height)
-
-  // Pixels that tie are all peaks, as they can be on both sides of a notch's tip.
-  apart = max(asked, peaks.radius)
   found = peaks.find(area, stresses)
-  chosen = ranking.choose(found, count, apart)
+  chosen = ranking.choose(found, count, least_gap(area, apart_mm))
   prove every peak in found {
     area.has(peak.at) and peak.stress == solution.stress(peak.at).von_mises()
   }
 
   chosen.map(peak => describe(part, solution, peak))
+}
+
+// Returns how near spots may be to each other, in pixels.
+pub fn least_gap(area: Grid, apart_mm: F64) -> Int {
+  // No two pixels are as far apart as the upper bound, so a greater distance would act the same.
+  asked = (apart_mm / area.pixel_mm).ceil().to_int_clamped(1, area.width + area.height)
+
+  // Pixels that tie are all peaks, as they can be on both sides of a notch's tip.
+  max(asked, peaks.radius)
 }
 
 fn all_stresses(solution: Solution) -> List<F64> {
@@ -67,7 +70,7 @@ fn all_stresses(solution: Solution) -> List<F64> {
   parallel.filled_by(area.size(), index => solution.stress(area.pixel(index)).von_mises())
 }
 
-fn describe(part: Part, solution: Solution, peak: Peak) -> HotSpot {
+pub fn describe(part: Part, solution: Solution, peak: Peak) -> HotSpot {
   claim identical(result.peak, peak)
 
   stress = solution.stress(peak.at)

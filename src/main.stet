@@ -2,15 +2,13 @@ import cli
 import io
 import system
 import ./description
+import ./design { Design }
 import ./elasticity
 import ./grid
-import ./hot_spots
 import ./optics { Filters }
 import ./part { Refusal }
 import ./picture
-import ./report { Report }
 import ./sheet
-import ./thinness
 
 type Degrees = F64 where -360.0 <= it <= 360.0, "must be from -360 to 360"
 type Count = Int where it >= 1, "must be at least 1"
@@ -43,24 +41,17 @@ claim before picture.Picture.ppm(shown) {
 fn run(options: Options) {
   described = description.parse(io.read_text(options.part.path()))
   solution = elasticity.solve(described, options.cells)
-  area = solution.mask.grid
-  apart_mm = options.apart else (area.longer_side_mm() / 16.0)
-  findings = Report {
-    part: described,
-    grid: area,
-    length_mm: solution.mask.bounds.longer_side(),
-    movement_mm: solution.largest_movement_mm(),
-    spots: hot_spots.find(described, solution, options.spots, apart_mm),
-    is_too_thin: thinness.is_too_thin(solution.mask),
-  }
+  apart_mm = options.apart else (solution.mask.grid.longer_side_mm() / 16.0)
+  design = Design(described, solution, options.spots, apart_mm)
+  findings = design.findings
 
   filters: Filters = if options.angle is some(degrees) { :plain(degrees) } else { :circular }
-  fringes = picture.fringes(solution, filters)
+  fringes = picture.fringes(design.solution, filters)
   save_all(options, [
     ("fringes.ppm", fringes.ppm()),
-    ("bands.ppm", picture.bands(solution).ppm()),
+    ("bands.ppm", picture.bands(design.solution).ppm()),
     ("hot-spots.txt", findings.text().into_bytes()),
-    ("sheet.svg", sheet.svg(findings, solution.mask, fringes).into_bytes()),
+    ("sheet.svg", sheet.svg(findings, design.solution.mask, fringes).into_bytes()),
   ])
   io.write_stdout(findings.text())
 }
