@@ -48,6 +48,23 @@ fn render(solution: Solution, light: Light) -> Picture {
   Picture { width, height, pixels }
 }
 
+// Joins pictures of one size, from left to right.
+pub fn side_by_side(pictures: [Picture]) -> Picture {
+  require pictures.size > 0
+  require pictures.all(
+    shown => shown.width == pictures[0].width and shown.height == pictures[0].height
+  )
+
+  (each_width, height) = (pictures[0].width, pictures[0].height)
+  width = each_width * pictures.size
+  pixels = parallel.filled_by(width * height, index => {
+    (x, y) = (index % width, index / width)
+    pictures[x / each_width].pixels[y * each_width + x % each_width]
+  })
+
+  Picture { width, height, pixels }
+}
+
 pub fn Picture.ppm(self) -> List<u8> {
   var bytes = "P6\n{@width} {@height}\n255\n".into_bytes()
   for pixel in @pixels { bytes.extend(pixel) }

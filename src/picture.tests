@@ -39,6 +39,19 @@ test "a PPM is a header and then the pixels" {
   expect shown.ppm() == "P6\n2 1\n255\nabcdef".bytes
 }
 
+test "pictures are joined from left to right" {
+  pictures = ["abcd", "efgh", "ijkl"].map(levels => Picture {
+    width: 2,
+    height: 2,
+    pixels: levels.bytes.map(level => [level; 3]),
+  })
+
+  joined = side_by_side(pictures)
+  expect (joined.width, joined.height) == (6, 2)
+  expect joined.pixels.map(pixel => pixel[0]) == "abefijcdghkl".bytes
+  expect side_by_side(pictures[..1]) == pictures[0]
+}
+
 test "with no load, any part is black or else refused" (corners: [(u8, u8); 4], degrees: u8) {
   points = corners.map(((x, y)) => "{x},{y}").join(" ")
   unloaded = solved(
