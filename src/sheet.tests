@@ -1,4 +1,5 @@
 import ./description
+import ./grid { Pixel }
 import ./hot_spots { HotSpot }
 import ./ranking { Peak }
 
