@@ -75,18 +75,42 @@ fn Drawing.ring(self, at: Pixel, number: Int) -> Html {
     """
 }
 
-// Returns a few evenly spaced contacts to draw a symbol at.
-fn Drawing.marks(self, all: [Contact]) -> List<Contact> {
+// Where to draw an arrow or a triangle.
+data Mark { at: Point, outward: Point }
+
+const mark_spacing = 20.0
+
+// Spaces an odd number of marks evenly over each stretch of plastic that a line meets, so that one
+// is at its middle.
+fn Drawing.marks(self, all: [Contact]) -> List<Mark> {
   proved require all.size > 0
 
-  count = (F64(all.size) * @scale / 18.0).to_int_clamped(1, all.size)
-  List.filled_by(count, i => all[(2 * i + 1) * all.size / (2 * count)])
+  var marks = List<Mark>(), first = 0
+  for last, touch in all {
+    if all.get(last + 1) is some(next) and not @has_gap(touch, next) { continue }
+
+    (from, to) = (@position(all[first].corner), @position(touch.corner))
+    count = 2 * ((to - from).length() / (2.0 * mark_spacing)).to_int_clamped() + 1
+    for i in 0..count {
+      nearest = all[first + (2 * i + 1) * (last + 1 - first) / (2 * count)]
+      at = from.mix(to, (F64(i) + 0.5) / F64(count))
+      marks.push(Mark { at, outward: @outward(nearest.pixel) })
+    }
+
+    first = last + 1
+  }
+
+  marks
+}
+
+// A gap that's narrower than a mark doesn't count, and nor does a step of a slanted edge.
+fn Drawing.has_gap(self, a: Contact, b: Contact) -> Bool {
+  (@position(a.corner) - @position(b.corner)).length() > max(mark_spacing / 2.0, 2.0 * @scale)
 }
 
 fn Drawing.support(self, support: Support) -> List<Html> {
   color = if support.stops_x and support.stops_y { "#aab" } else { "black" }
-  @marks(contact.of_support(@mask, support))
-    .map(mark => triangle(@position(mark.corner), -@outward(mark.pixel), color))
+  @marks(contact.of_support(@mask, support)).map(mark => triangle(mark.at, -mark.outward, color))
 }
 
 fn Drawing.load(self, load: Load) -> List<Html> {
@@ -95,9 +119,9 @@ fn Drawing.load(self, load: Load) -> List<Html> {
   var items = List<Html>()
   for index, mark in marks {
     // A push ends at the plastic and a pull starts there, so that neither hides the fringes.
-    is_pull = heading.dot(@outward(mark.pixel)) > 0.5
+    is_pull = heading.dot(mark.outward) > 0.5
     away = if is_pull { heading } else { -heading }
-    near = @position(mark.corner)
+    near = mark.at
     far = near + away * 42.0
     items.push(
       "<line x1='{near.x}' y1='{near.y}' x2='{far.x}' y2='{far.y}' stroke='white' stroke-width='2'/>"

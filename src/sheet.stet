@@ -17,6 +17,8 @@ const panel_left = 1080
 const row_height = 56
 const remark_columns = 150.0
 
+const legend = "Arrows are loads, and triangles are supports. A hollow triangle is a roller, which holds in one direction only."
+
 pub fn svg(findings: Report, mask: Mask, fringes: Picture) -> Text {
   drawn = Drawing {
     mask,
@@ -54,7 +56,7 @@ pub fn svg(findings: Report, mask: Mask, fringes: Picture) -> Text {
     <svg xmlns="http://www.w3.org/2000/svg" viewBox="0 0 {page_width} {height}" style="background: black" font-family="sans-serif" font-size="16" fill="#aab">
     <rect width="100%" height="100%" fill="black"/>
     <text x="40" y="56" font-size="30" fill="white">{findings.title()}</text>
-    <text x="40" y="84">{findings.summary()}. Arrows are loads, and triangles are supports.</text>
+    <text x="40" y="84">{findings.summary()}. {legend}</text>
     {items}
     </svg>
 

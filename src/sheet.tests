@@ -48,6 +48,12 @@ test "a load shows its size, and a load of nothing has no arrow" {
   expect page.contains(">50 N<") and page.count("<line") == 1 and page.count("<polygon") == 2
 }
 
+test "the hollow triangles are explained" {
+  page = page_of("hold y at 0,0", [])
+  expect page.contains("fill='black' stroke='#aab'/>")
+    and page.contains("hollow triangle is a roller")
+}
+
 test "a title can't break the page" {
   expect page_of("title <Tom & Ann>", []).contains(">&lt;Tom &amp; Ann&gt;<")
 }
