@@ -11,3 +11,9 @@ pub fn Rect.union(self, other: Rect) -> Rect {
 pub fn Rect.middle(self) -> Point { (@low + @high) / 2.0 }
 
 pub fn Rect.longer_side(self) -> F64 { (@high - @low).max_abs_component() }
+
+pub fn Rect.centered(middle: Point, size: Point) -> Rect {
+  Rect { low: middle - size / 2.0, high: middle + size / 2.0 }
+}
+
+pub fn Rect.encloses(self, other: Rect) -> Bool { @union(other) == self }
