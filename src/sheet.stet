@@ -10,24 +10,17 @@ import ./part { Part }
 import ./picture { Picture }
 import ./report { Report }
 
-const page_width = 1500
-const drawing_size = 900.0
-const drawing_top_center = vec2(530.0, 170.0)
-const panel_left = 1080
+const page_width = 1560
+const panel_left = 1140
 const row_height = 56
 const remark_columns = 150.0
 
 const legend = "Arrows are loads, and triangles are supports. A hollow triangle is a roller, which holds in one direction only."
 
 pub fn svg(findings: Report, mask: Mask, fringes: Picture) -> Text {
-  drawn = Drawing {
-    mask,
-    top_center: drawing_top_center,
-    scale: drawing_size / F64(max(fringes.width, fringes.height)),
-  }
-
+  drawn = Drawing(mask, vec2(0.0, 90.0), width: 1100.0, picture_height: 900.0)
   list_top = 310
-  bottom = max(drawn.bottom() + 80.0, F64(list_top + row_height * findings.spots.size + 10))
+  bottom = max(drawn.frame.high.y + 20.0, F64(list_top + row_height * findings.spots.size + 10))
   remarks = findings.remarks()
     .flat_map(remark => wrapping.at_spaces(remark, remark_columns, word => F64(word.size)))
   height = (bottom + 26.0 * F64(remarks.size) + 10.0).ceil()

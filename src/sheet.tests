@@ -25,7 +25,7 @@ test "a hot spot is ringed where it is, and listed" {
   }
 
   page = page_of("", [spot])
-  expect page.contains(`<circle cx="330" cy="670" r="18"`)
+  expect page.contains(`<circle cx="350" cy="670" r="18"`)
   expect page.contains(">7.00 MPa, tension<") and page.contains(">6.0 bands, edge<")
 }
 
