@@ -63,6 +63,20 @@ fn change(from: HotSpot?, to: HotSpot?) -> Text? {
   "{if percent > 0.0 { "+" } else { "" }}{percent.to_fixed(0)}%"
 }
 
+// Each design's own remarks, with its letter, and with the rows' numbers in place of its spots'.
+pub fn Comparison.design_remarks(self) -> List<Text> {
+  starts = @rows.map(row => row.at)
+  var remarks = List<Text>()
+  for index, findings in @reports {
+    numbers = findings.spots.map(
+      spot => 1 + (places.row_of(spot.peak.at, starts, @apart) else panic("a row covers each spot"))
+    )
+    for remark in findings.remarks_numbered(numbers) { remarks.push("{letters[index]}: {remark}") }
+  }
+
+  remarks
+}
+
 // The remarks that are about the designs together.
 pub fn Comparison.remarks(self) -> List<Text> {
   var remarks = List<Text>()

@@ -77,3 +77,23 @@ test "loads are the same if their nonzero forces match one for one" {
       .ends_with("speak of.\n\nThese designs don't carry the same loads.\n")
     != is_same
 }
+
+test "a design's warning about curves can name the rows that cover its spots" {
+  spots = [(100, true), (50, false), (10, true), (80, true)].map(
+    ((x, is_on_tight_curve)) => HotSpot {
+      ..spot_of(1.0),
+      peak: Peak { at: Pixel { x, y: 0 }, stress: 1.0 },
+      is_on_tight_curve,
+    }
+  )
+  compared = Comparison {
+    reports: [report_of(""), Report { ..report_of(""), spots }],
+    rows: [50, 0, 90].map(x => Row { at: Pixel { x, y: 0 }, figures: [] }),
+    apart: 24,
+  }
+
+  expect compared.design_remarks() == [
+    "A: No hot spots: there's no stress to speak of.",
+    "B: The grid is too coarse for the curve at #2, #3, so the stress there may be far off.",
+  ]
+}

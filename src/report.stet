@@ -25,21 +25,28 @@ pub fn Report.summary(self) -> Text {
 
 // What a reader should know before trusting the numbers.
 pub fn Report.remarks(self) -> List<Text> {
+  @remarks_numbered(List.filled_by(@spots.size, index => index + 1))
+}
+
+// The same, where the reader knows the spots by these numbers. Some may share one.
+pub fn Report.remarks_numbered(self, numbers: [Int]) -> List<Text> {
+  require numbers.size == @spots.size
+
   var remarks = List<Text>()
   if @spots.is_empty() { remarks.push("No hot spots: there's no stress to speak of.") }
   if @spots.any(spot => spot.site is :sharp_corner) {
     remarks.push("A sharp corner's stress keeps rising as the grid gets finer. Try rounding it.")
   }
 
-  var on_tight_curves = List<Text>()
+  var on_tight_curves = List<Int>()
   for index, spot in @spots {
-    if spot.is_on_tight_curve { on_tight_curves.push("#{index + 1}") }
+    if spot.is_on_tight_curve { on_tight_curves.push_unique(numbers[index]) }
   }
 
   if not on_tight_curves.is_empty() {
-    numbers = on_tight_curves.join(", ")
+    named = on_tight_curves.sorted().map(number => "#{number}").join(", ")
     remarks.push(
-      "The grid is too coarse for the curve at {numbers}, so the stress there may be far off."
+      "The grid is too coarse for the curve at {named}, so the stress there may be far off."
     )
   }
 

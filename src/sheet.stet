@@ -1,11 +1,15 @@
 // A page to show a class: the fringe picture with its hot spots ringed, and a key to the colors.
 import codec
 import markup
+import unicode
 import vectors { vec2 }
 import unicode/wrapping
+import ./comparison { Comparison }
+import ./design { Design }
 import ./drawing { Drawing, Ring, badge }
 import ./mask { Mask }
 import ./optics
+import ./outline { Point }
 import ./part { Part }
 import ./picture { Picture }
 import ./report { Report }
@@ -31,7 +35,7 @@ pub fn svg(findings: Report, mask: Mask, fringes: Picture) -> Text {
   })
 
   var items = drawn.items(findings.part, fringes, rings)
-  items.push(color_key(findings.part))
+  items.push(color_key(findings.part, vec2(F64(panel_left), 130.0), scale: 1.0))
   for index, spot in findings.spots {
     top = list_top + row_height * index
     items.push("""
@@ -45,19 +49,99 @@ pub fn svg(findings: Report, mask: Mask, fringes: Picture) -> Text {
     items.push("<text x='40' y='{bottom + 26.0 * F64(index)}'>{remark}</text>")
   }
 
-  page: Html = """
-    <svg xmlns="http://www.w3.org/2000/svg" viewBox="0 0 {page_width} {height}" style="background: black" font-family="sans-serif" font-size="16" fill="#aab">
-    <rect width="100%" height="100%" fill="black"/>
+  items.push("""
     <text x="40" y="56" font-size="30" fill="white">{findings.title()}</text>
     <text x="40" y="84">{findings.summary()}. {legend}</text>
+    """)
+  page(items, height, fits_window: true)
+}
+
+const design_width = 780.0
+
+// Shows the designs two across, and then the rows and the remarks.
+pub fn of_comparison(compared: Comparison, designs: [Design], fringes: [Picture]) -> Text {
+  var items = List<Html>(), top = add_text(edit items, vec2(40.0, 20.0), legend, :note) + 20.0
+  for first in 0..designs.size by 2 {
+    pair = designs[first..].first_items(2)
+
+    // Both pictures start below the longer title, so that they're level.
+    var picture_top = top
+    for column, design in pair {
+      left = design_width * F64(column) + 40.0
+      title = "{comparison.letters[first + column]}: {design.findings.title()}"
+      below = add_text(edit items, vec2(left, top), title, :title)
+      picture_top =
+        max(picture_top, add_text(edit items, vec2(left, below), design.findings.summary(), :note))
+    }
+
+    for column, design in pair {
+      corner = vec2(design_width * F64(column), picture_top)
+      drawn = Drawing(design.solution.mask, corner, design_width, picture_height: 700.0)
+      part = design.findings.part
+      items.append(drawn.items(part, fringes[first + column], rings_of(compared, first + column)))
+      items.push(color_key(part, vec2(corner.x + 156.0, drawn.frame.high.y + 14.0), scale: 1.3))
+      top = drawn.frame.high.y + 200.0
+    }
+  }
+
+  if not compared.rows.is_empty() {
+    for line in [Text(comparison.heading)] + compared.row_lines() {
+      top = add_text(edit items, vec2(40.0, top), line, :row)
+    }
+  }
+
+  for remark in compared.design_remarks() + compared.remarks() {
+    top = add_text(edit items, vec2(40.0, top + 10.0), remark, :note)
+  }
+
+  page(items, (top + 40.0).ceil(), fits_window: false)
+}
+
+fn rings_of(compared: Comparison, design: Int) -> List<Ring> {
+  var rings = List<Ring>()
+  for index, row in compared.rows {
+    if row.figures[design] is some(figure) {
+      rings.push(Ring { at: figure.peak.at, number: index + 1 })
+    }
+  }
+
+  rings
+}
+
+// A title has half of the page, and the others have all of it.
+table Style | size: F64 | columns: F64 | color: Str {
+  title     | 30.0      | 36.0         | "white"
+  row       | 28.0      | 86.0         | "white"
+  note      | 22.0      | 115.0        | "#aab"
+}
+
+// Wraps some text, and returns how far down the page it ends.
+fn add_text(edit items: List<Html>, top_left: Point, text: Str, style: Style) -> F64 {
+  var y = top_left.y
+  for line in wrapping.at_spaces(text, style.columns, word => F64(unicode.display_width(word))) {
+    items.push(
+      "<text x='{top_left.x}' y='{y + style.size}' font-size='{style.size}' fill='{style.color}'>{line}</text>"
+    )
+    y += 1.5 * style.size
+  }
+
+  y
+}
+
+// A page that doesn't shrink to fit the window can be scrolled and zoomed.
+fn page(items: [Html], height: F64, fits_window: Bool) -> Text {
+  size: [Text; 2] = if fits_window { ["100%", "100%"] } else { ["{page_width}", "{height}"] }
+  whole: Html = """
+    <svg xmlns="http://www.w3.org/2000/svg" viewBox="0 0 {page_width} {height}" width="{size[0]}" height="{size[1]}" style="background: black" font-family="sans-serif" font-size="16" fill="#aab">
+    <rect width="100%" height="100%" fill="black"/>
     {items}
     </svg>
 
     """
-  page.xml()
+  whole.xml()
 }
 
-fn color_key(part: Part) -> Html {
+fn color_key(part: Part, at: Point, scale: F64) -> Html {
   (bands, band_width) = (6, 60)
   var items = List<Html>()
   for x in 0..bands * band_width by 2 {
@@ -74,7 +158,7 @@ fn color_key(part: Part) -> Html {
   }
 
   """
-    <g transform="translate({panel_left} 130)">
+    <g transform="translate({at.x} {at.y}) scale({scale})">
     <text y="8" fill="white">Bands</text>{items}<text y="114" fill="white">Principal stress difference, MPa</text>
     </g>
     """
