@@ -610,3 +610,66 @@ test "a load that hangs in the air is refused" with scenarios {
     }
   })
 }
+
+// The designs are in the files a, b, c and d.
+fn with_designs(texts: [Str], scene: fn()) {
+  files = List.filled_by(texts.size, index => (["a", "b", "c", "d"][index], texts[index].bytes))
+  scenarios.run(main, autostart: false, files: files, scene)
+}
+
+test "if any design is refused, its file is named and nothing is listed or saved" with scenarios {
+  (text, reason) = each(
+    ("solid rect 0,0 80,20\nhold at 5,5", "the part is free to spin about 5.0,5.0"),
+    ("solid rect 0,0 80,twenty", "line 1: expected a coordinate, but found 'twenty'"),
+    ("hold at 0,0", "the part has no solid shape"),
+    (
+      "solid rect 0,0 0.1,0.1\nhold along 0,0 0.1,0",
+      "no plastic is left, or it's all too thin for the grid",
+    ),
+  )
+  with_designs([loaded_shelf, text], () => {
+    for designs in ["a --against b", "b --against a", "a --against a --against b --against a"] {
+      expect run_command("{designs} -o out --cells 10")
+        == CommandResult { exit_code: 1, stderr: "fringes: b: {reason}\n" }
+      expect read_file_bytes("out/fringes.ppm") is none
+    }
+  })
+}
+
+test "a fifth design, or one that can't be read, exits with 2" with scenarios {
+  with_designs([shelf, "nonsense"], () => {
+    for designs in ["a{" --against a".repeat(4)}", "a --against missing", "b --against missing"] {
+      ran = run_command("{designs} -o out --cells 10")
+      expect ran.exit_code == 2 and ran.stdout == "" and read_file_bytes("out/fringes.ppm") is none
+    }
+  })
+}
+
+test "no design's description is overwritten" with scenarios {
+  name = each("fringes.ppm", "bands.ppm", "hot-spots.txt", "sheet.svg")
+  with_designs([shelf], () => {
+    write_file(name, shelf)
+    expect run_command("a --against a --against {name} -o . --cells 10") == CommandResult {
+      exit_code: 1,
+      stderr: "fringes: {name}: saving {name} would overwrite this description\n",
+    }
+
+    expect read_file(name) == shelf
+  })
+}
+
+test "each picture joins those of the designs, and one with no load is black" with scenarios {
+  name = each("fringes.ppm", "bands.ppm")
+  with_designs([loaded_shelf, "solid rect 8,8 24,24\nhold along 8,8 24,8"], () => {
+    expect run_command("a -o out --cells 10 --angle 30").exit_code == 0
+    alone = saved(name)
+    expect run_command("a --against b --against a -o out --cells 10 --angle 30").exit_code == 0
+
+    var joined = copy "P6\n336 72\n255\n".bytes
+    for row in alone.last_items(112 * 72 * 3).chunks(112 * 3) {
+      joined.append(concat([row, List.filled(112 * 3, u8(0)), row]))
+    }
+
+    expect saved(name) == joined
+  })
+}
