@@ -47,3 +47,15 @@ pub fn Frame.rect(self, left: F64, bottom: F64, right: F64, top: F64) -> Text {
 pub fn Frame.circle(self, x: F64, y: F64, radius: F64) -> Text {
   "circle {placed([(x, y)], @origin, @slant)} {radius}"
 }
+
+// Returns a star that may overlap the others, and may have too light a load to be listed.
+pub fn design(edit rng: random.Rng) -> Text {
+  middle = near_middle(edit rng, 20.0)
+  corners = star(edit rng).map(corner => pair(middle + corner))
+  force = near_middle(edit rng, 10.0.pow(between(edit rng, -1.0, 3.0))) * F64(min(rng.below(6), 1))
+  """
+    solid polygon {corners.join(" ")}
+    hold along {corners[0]} {corners[1]}
+    load {pair(force)} along {corners[3]} {corners[4]}
+    """
+}

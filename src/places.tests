@@ -59,21 +59,9 @@ fn highest_of(solution: Solution, pixels: [Pixel]) -> F64? {
   try stresses.max_by(stress => stress)
 }
 
-// Returns a star that may overlap the others, and may have too light a load to be listed.
-fn drawn_design(edit rng: random.Rng) -> Text {
-  middle = near_middle(edit rng, 20.0)
-  corners = drawn.star(edit rng).map(corner => pair(middle + corner))
-  force = near_middle(edit rng, 10.0.pow(between(edit rng, -1.0, 3.0))) * F64(min(rng.below(6), 1))
-  """
-    solid polygon {corners.join(" ")}
-    hold along {corners[0]} {corners[1]}
-    load {pair(force)} along {corners[3]} {corners[4]}
-    """
-}
-
 test "drawn designs have the rows of a slow search, and their worst stresses" (seed: u64) {
   var rng = random.new(seed)
-  texts = List.filled_by(2 + rng.below(3), _ => drawn_design(edit rng))
+  texts = List.filled_by(2 + rng.below(3), _ => drawn.design(edit rng))
   apart_mm = [0.001, between(edit rng, 1.0, 90.0)][rng.below(2)]
   designs = designs_of(texts, 10 + rng.below(8), 1 + rng.below(6), apart_mm)
   area = designs[0].solution.mask.grid
