@@ -1,14 +1,30 @@
 // A solved part, and what was found in it.
 import ./elasticity { Solution }
-import ./hot_spots
+import ./grid { Pixel }
+import ./hot_spots { HotSpot }
 import ./part { Part }
 import ./report { Report }
 import ./thinness
 
 pub type Design { pub readonly solution: Solution, pub readonly findings: Report }
+  claim starts_at_worst(@findings.spots, @solution)
+
+// Whether the first spot is a pixel of the plastic, and no pixel is worse.
+spec fn starts_at_worst(spots: [HotSpot], solution: Solution) -> Bool {
+  every pixel: Pixel {
+    if solution.mask.grid.has(pixel) and solution.stress(pixel).von_mises() >= 0.01 {
+      spots.size > 0
+        and solution.mask.grid.has(spots[0].peak.at)
+        and solution.has_plastic(spots[0].peak.at)
+        and solution.stress(spots[0].peak.at).von_mises() >= solution.stress(pixel).von_mises()
+    }
+  }
+}
 
 pub fn Design.new(take part: Part, take solution: Solution, count: Int, apart_mm: F64) -> Design {
   require count >= 1, apart_mm > 0.0
+
+  claim identical(result.solution, old solution)
 
   spots = hot_spots.find(part, solution, count, apart_mm)
   findings = Report {

@@ -205,6 +205,7 @@ pub fn Solution.has_plastic(self, pixel: Pixel) -> Bool { @mesh.element_at(pixel
 // Returns the stress at a pixel's center, in MPa. Air has none.
 pub fn Solution.stress(self, pixel: Pixel) -> Stress {
   claim if @is_at_rest() { is_blank_stress(result) }
+  claim if not @has_plastic(pixel) { result.von_mises() == 0.0 }
 
   cell = @mesh.element_at(pixel) else return element.no_stress
   center = cell.locate(pixel) + vec2(0.5, 0.5)

@@ -30,6 +30,8 @@ pub fn find(part: Part, solution: Solution, count: Int, apart_mm: F64) -> List<H
   // Each spot has its own pixel's stress.
   claim every peak in listed { peak.stress == solution.stress(peak.at).von_mises() }
 
+  claim every peak in listed { solution.mask.grid.has(peak.at) }
+
   // The list never makes a part look safer than its worst pixel.
   claim every pixel: Pixel {
     if solution.mask.grid.has(pixel) and solution.stress(pixel).von_mises() >= 0.01 {

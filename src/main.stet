@@ -48,8 +48,10 @@ claim before io.write_stdout(_) { save_all returned _ }
 claim never uses files except [files.read, save_all]
 
 // The pictures that are saved are black, unless some design has a load.
-claim before picture.Picture.ppm(shown) {
-  shown.is_black() or any description.parse returned described { not described.is_unloaded() }
+claim before picture.Picture.ppm(shown) { shown.is_black() or has_read_a_load() }
+
+spec fn has_read_a_load() -> Bool {
+  any description.parse returned described { not described.is_unloaded() }
 }
 
 // A refusal, and the description that it's about.
@@ -76,10 +78,16 @@ fn run(options: Options) {
 }
 
 fn solve_all(options: Options) -> List<Design> {
+  claim if succeeds {
+    has_read_a_load() or every design in result { design.solution.is_at_rest() }
+  }
+
   files = options.descriptions()
   texts = files.map(file => io.read_text(file.path()))
   var parts = List<Part>(), boxes = List<Rect>()
   for index, file in files {
+    invariant has_read_a_load() or every described in parts { described.is_unloaded() }
+
     described = description.parse(texts[index]) catch refusal { fail Refused { file, refusal } }
     boxes.push(mask.bounds_of(described.shapes) catch refusal { fail Refused { file, refusal } })
     parts.push(described)
@@ -87,6 +95,8 @@ fn solve_all(options: Options) -> List<Design> {
 
   var designs = List<Design>()
   for index, described in parts {
+    invariant has_read_a_load() or every design in designs { design.solution.is_at_rest() }
+
     solution = elasticity.solve(described, options.cells, boxes) catch refusal {
       fail Refused { file: files[index], refusal }
     }

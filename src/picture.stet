@@ -55,6 +55,8 @@ pub fn side_by_side(pictures: [Picture]) -> Picture {
     shown => shown.width == pictures[0].width and shown.height == pictures[0].height
   )
 
+  claim if every shown in pictures { shown.is_black() } { result.is_black() }
+
   (each_width, height) = (pictures[0].width, pictures[0].height)
   width = each_width * pictures.size
   pixels = parallel.filled_by(width * height, index => {
