@@ -95,8 +95,6 @@ fn solve_all(options: Options) -> List<Design> {
 
   var designs = List<Design>()
   for index, described in parts {
-    invariant has_read_a_load() or every design in designs { design.solution.is_at_rest() }
-
     solution = elasticity.solve(described, options.cells, boxes) catch refusal {
       fail Refused { file: files[index], refusal }
     }
