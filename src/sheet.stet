@@ -128,11 +128,11 @@ fn add_text(edit items: List<Html>, top_left: Point, text: Str, style: Style) ->
   y
 }
 
-// A page that doesn't shrink to fit the window can be scrolled and zoomed.
+// A page that only fills the window's width can be scrolled, and stays large however long it is.
 fn page(items: [Html], height: F64, fits_window: Bool) -> Text {
-  size: [Text; 2] = if fits_window { ["100%", "100%"] } else { ["{page_width}", "{height}"] }
+  least_height = if fits_window { 0.0 } else { (100.0 * height / F64(page_width)).ceil() }
   whole: Html = """
-    <svg xmlns="http://www.w3.org/2000/svg" viewBox="0 0 {page_width} {height}" width="{size[0]}" height="{size[1]}" style="background: black" font-family="sans-serif" font-size="16" fill="#aab">
+    <svg xmlns="http://www.w3.org/2000/svg" viewBox="0 0 {page_width} {height}" style="background: black; height: max(100%, {least_height}vw)" font-family="sans-serif" font-size="16" fill="#aab">
     <rect width="100%" height="100%" fill="black"/>
     {items}
     </svg>
