@@ -23,3 +23,23 @@ done
 worst() { awk '$1 == "1" { print $2 }' "$1/hot-spots.txt"; }
 grep -q '^1 .*tension *sharp inside corner' chair/hot-spots.txt
 awk "BEGIN { exit !($(worst rounded-chair) < $(worst chair) / 2) }"
+
+# Side by side, the chairs have the rows that README.md shows.
+"$PROGRAM" "$examples/chair.part" --against "$examples/rounded-chair.part" --out chairs > printed
+cmp printed chairs/hot-spots.txt
+grep '^[0-9]*\. at ' printed > rows
+sed -n 's/^    \([0-9]*\. at \)/\1/p' "$examples/../README.md" | cmp - rows
+
+# A description isn't overwritten by way of a link. One that leaves the folder isn't even followed.
+expect_kept() {
+  cp "$examples/ring.part" "linked/$1"
+  ln -sf "$1" linked/sheet.svg
+  status=0
+  "$PROGRAM" "$examples/rail.part" --against "linked/$1" --out linked --cells 40 || status=$?
+  test "$status" -eq "$2"
+  cmp "linked/$1" "$examples/ring.part"
+}
+
+mkdir linked
+expect_kept ring.part 1
+expect_kept ../ring.part 2
