@@ -44,6 +44,7 @@ None.
 - Designs that are far apart, or of very different sizes, get few cells each on their shared grid. One that the grid loses is refused.
 - A row's distances are measured in whole pixels, as those between spots are. If a design's highest stress in a row is in several pixels, as it is with no load, its figure is at the one that's nearest to the row's position.
 - A change that's just half a percent from two whole ones is rounded away from 0.
+- In a browser, a comparison's sheet fills the window's width, and scrolls.
 - A sheet's warning about a tight curve names the rows that cover those spots.
 - On a sheet, each stretch of plastic that a line meets has an odd number of arrows or triangles, with one at its middle. A number or a label that has to move away is tied to its place by a dotted line. They overlap each other only on a very crowded sheet.
 - Every file is read before any design is judged, so one that can't be read exits with 2 even if another would be refused. Only one refusal is given.

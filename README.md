@@ -17,12 +17,39 @@ The first chair is worst at the sharp corner where its back meets its seat, at 1
 
 | Option | Meaning |
 |-|-|
+| `--against PART` | Compare it with another design, as shown below. Give this up to three times. |
 | `--cells N` | Grid cells along the part's longer side, from 4 to 400 (default 150). A cell is 8 pixels. At 400, a full square takes about 10 seconds and 1.2 GB. |
 | `--angle DEGREES` | Use plain crossed filters for the fringes, turned counterclockwise by this much, in place of circular ones. Dark brushes then show where the stress lines up with them. |
 | `--spots N` | List at most this many hot spots (default 6). |
 | `--apart MM` | Keep them at least this far apart (default a 16th of the longer side). |
 
-It exits with 1 if the part is refused, and with 2 for a bad option or a file that can't be read or saved.
+It exits with 1 if a part is refused, and then names its file and saves nothing. It exits with 2 for a bad option or a file that can't be read or saved.
+
+On the sheet, arrows are loads and triangles are supports. A hollow triangle is a roller.
+
+## Comparing designs
+
+    tmp/main examples/chair.part --against examples/rounded-chair.part --out tmp/chairs
+
+The first description is design A, and the others are B, C and D. The list has each one's usual report, and then this:
+
+    Place by place, in MPa
+    1. at 78.1,90.4: A 11.62*, B 5.09 (-56%)
+    2. at 78.1,71.4: A 6.99*, B 2.66 (-62%)
+    3. at 98.9,0.0: A 4.47, B 4.05 (-9%)
+    4. at 94.2,92.5: A 4.28, B 4.00 (-7%)
+    5. at 28.2,72.0: A 3.11, B 3.28 (+5%)
+    6. at 37.3,89.8: A 2.89, B 2.84 (-2%)
+
+    A figure with * depends on the grid.
+
+- The designs keep their coordinates and share one grid, so draw them in the same place. Every option applies to them all. `--cells` and the default `--apart` go by the box around all their plastic, so a design's numbers may differ from those that it has alone. A line's allowance, and the warning that a part bends too far, go by each design's own size.
+- Each listed spot starts a row, unless an earlier row covers it. They go worst first, and the earlier design first in a tie. A row covers the pixels that are nearer to it than spots may be to each other, and that no earlier row covers.
+- A figure is that design's highest stress in those pixels, or `-` if it has no plastic there. It has a `*` if its pixel is at a sharp inside corner, or on a curve that's too tight for the grid.
+- The change is from A. It's left out if either has no plastic there, or A is under 0.01 MPa.
+- A last remark says if the designs don't carry the same loads. Loads are the same if their nonzero forces match one for one, in any order, wherever they act.
+
+The same four files are saved. Each PPM has the designs from left to right. The sheet has them two across at one scale, each with its own key, and rings each figure with its row's number. Its remarks use those numbers too. Four full squares at 400 cells take about 40 seconds and 1.4 GB, and save 420 MB.
 
 ## Describing a part
 
@@ -60,7 +87,7 @@ The plastics have these typical values, and a real sheet may differ. Each band i
 
 A spot is listed at a "sharp inside corner" just when the part as described has one within two cells of it. That's a point where the plastic's edge turns at once by 20 degrees or more, with more plastic than air around it: an unrounded corner of a solid or a hole, or a place where shapes meet. A corner that another shape covers or cuts away doesn't count, and a circle or a rounded corner is never sharp, however small.
 
-The stress at a sharp inside corner, at a single point that's loaded or held, at the end of a clamp (`hold along`), and where rollers stop partway along a side keeps rising as the grid gets finer. So compare such spots only between parts of the same size and `--cells`. A leg or a fillet needs to be a few cells across for its numbers to be good.
+The stress at a sharp inside corner, at a single point that's loaded or held, at the end of a clamp (`hold along`), and where rollers stop partway along a side keeps rising as the grid gets finer. So compare such spots only on one grid, as `--against` does. A leg or a fillet needs to be a few cells across for its numbers to be good.
 
 The list and the sheet end with "Some plastic is too thin for the grid" whenever the grid breaks a neck or a tie, or loses a whole piece. They also do if any neck is under two and a half pixels thick, even if it survives. A neck is a place where the plastic gets no thinner in either direction, so an even strip is one, and a corner or a tapering tip isn't. If such a part is refused as loose, or because something doesn't touch it, the refusal says so too. Thicken the plastic, or raise `--cells`.
 
@@ -68,11 +95,14 @@ A bar's ends make no hot spot if it has rollers along one whole side and a strai
 
 ## How far to trust it
 
+What's said here of a part goes for each design in a comparison.
+
 Proved, for every run that finishes:
 - A part is solved only if none of its plastic can slide or spin, and it's called loose only if one of its pieces can. That covers finding the pieces, and which holds are on each. Only the described supports count. Each counts only on plastic and in its own directions, and a pin at just one point. The proof starts from which pixels are plastic, and from the points where a line is found to rest. Finding those from the description is only tested, and so are the wording of a refusal, and that the solver holds the part in the same places and directions.
-- Nothing is saved or listed unless the description was read and the part was solved.
-- With no load, every pixel of both pictures is exactly black, with either kind of filter. That goes from the loads as they were read, through the solver, to the pixels that are saved. Writing those out as a PPM or into the sheet is only tested.
+- Nothing is saved or listed unless a description was read and its part was solved, or if any design failed at either step.
+- With no load, every pixel of both pictures is exactly black, with either kind of filter. That goes from the loads as they were read, through the solver, to the pixels that are saved. Writing those out as a PPM or into the sheet is only tested, and so is joining a black picture to a loaded design's.
 - The first hot spot is as bad as the worst pixel, unless that's under 0.01 MPa. Each spot has its own pixel's stress, they're worst first, and no two are less than three cells apart. A pixel with a worse one nearer than that is never a peak. Given the peaks, a count and a distance, a peak is left out only if one as bad is listed nearby, or the list is full of ones as bad. Finding every lesser peak, following `--spots` and `--apart`, and printing the list are only tested.
+- A design's worst stress is among its figures, unless it's under 0.01 MPa. Each figure is the stress of a pixel in its own design. Where the rows start, which pixels each covers, and printing them are only tested.
 - A load or a support touches only plastic that's within five pixels each way of where it's placed. It reaches farther, up to 33, only where the described edge is within four pixels and the grid has left none of its plastic that near, as at a lost tip. Placing a line, tracing that edge, and spreading the force from the pixels that are touched are only tested.
 - The sheet never tries to mark a load or a support that touches nothing.
 
@@ -96,6 +126,9 @@ Only tested:
 - The real hot spots at a point load, a pin and the end of a clamp are listed.
 - A hole or a fillet needs a radius of at least three cells. Holes that were tried were within 5% at three cells, and up to a third too low at one. The list and the sheet warn of each spot that's within two cells of an inward curve whose radius is under three. More cells help, so raise `--cells`.
 - Which spots are at sharp inside corners, and which get that warning.
-- The colors, the messages about mistakes, and the sheet.
+- The rows of drawn designs match a slow search of all their pixels. A design's report is the same in any order, and one that's compared with itself shows no change.
+- The stars, the changes and the remarks of a comparison, and that no description is overwritten.
+- Numbers and load labels keep off the arrows and the key, and arrows and triangles are centered on their lines.
+- The colors, the messages about mistakes, and the rest of the sheet.
 
 Checked on every run: the supports balance the loads, or the part is refused. The force that's left over is at most 1% of the loads' sizes added up, and the moment about the part's middle is at most that force times half its length. This checks the solver, and takes each load to be where it was spread.
