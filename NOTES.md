@@ -1,12 +1,12 @@
 # Notes
 
 ## Open questions
-None.
+- Should `--skip-contacts` pass over a part's worst spot too, when that's at a load or a support, as on the example ring and rail? The ticket that asked for the option makes no exception, but it doesn't lift rules 3 and 14, and none of its cases has such a part. So that one spot stays, as number 1. Without it a part would look safer than it is, a comparison could lose a design's worst stress, and a loaded bar could be said to have "no stress to speak of".
 
 ## Rules that must always hold
 1. A part that is free to slide or spin is refused, and so is one with any loose piece. A part that's held isn't called loose.
 2. With no load, every pixel between crossed filters is exactly black.
-3. Hot spots are ranked by stress, and the worst one is never left out.
+3. Hot spots are ranked by stress, and the worst one is never left out, even by `--skip-contacts`.
 4. Hot spots are kept apart, so one sharp corner never fills the list.
 5. The stresses are the ones in the textbook, and counting the bands gives them back.
 6. A mistake in a description is pointed out, and no picture is made from it.
@@ -14,13 +14,14 @@ None.
 8. A spot at a sharp inside corner is named as one.
 9. A spot on a curve that's too tight for the grid always comes with the warning.
 10. An evenly pulled or squeezed bar, level or upright, is within 5% of force over area everywhere.
-11. A real hot spot at a load or a support is listed.
+11. A real hot spot at a load or a support is listed, unless `--skip-contacts` passes over it, and then the report says that some are left out.
 12. A line that's typed within the allowance of a straight edge acts along its whole length, and never across a gap.
 13. The grid never breaks a neck or loses a piece without the user being told.
 14. Each design's worst stress is among its figures, unless it's under 0.01 MPa. A comparison never makes a design look safer than it is.
 15. A design's report is the same in whatever order the designs are named, and a design that's compared with itself shows no change.
 16. Every rule for one part holds for each design in a comparison.
 17. No description is ever overwritten.
+18. `--skip-contacts` never changes the two PPM pictures, or a spot's stress, bands, position, kind or name.
 
 ## Other rules
 - A cut parts the plastic however thin it is, and takes at least a pixel of it. Shapes that meet only at a corner aren't joined.
@@ -37,6 +38,7 @@ None.
 - The part has no weight of its own, and never yields, buckles or touches itself. The list warns if it moves by over a tenth of its length.
 - A hot spot has the highest stress within three cells, at least 0.01 MPa, and at least 1% of the worst. So the list may be short or empty. Spots are at least three cells apart whatever `--apart` says, even if they tie. A sharp corner's spot can be a cell away from the corner.
 - A spot's distance from a corner or a curve is measured from its listed position, through air or plastic, and exactly two cells is within two. A sharp corner names a spot even if a load or a support is there too. The warning about a curve comes whatever the spot is named. A load of nothing, or a hole that cuts nothing there, can still name a spot that's near it.
+- If spots tie exactly for the worst, `--skip-contacts` keeps one at a load or a support only if they're all at one, and then just the first. The one that's kept counts toward `--spots`, and doesn't bring the remark that some are left out.
 - Where shapes touch at just a point, that's a sharp inside corner if all the plastic around it adds up to more than the air. So a disk that rests on a rail makes one, and two squares that share a corner don't.
 - A curve is drawn with a corner at each degree where that's within a tenth of a pixel, and otherwise exactly. But if round plastic lies in a round hollow and touches it at just a point, all of that part's curves are drawn exactly, so that the two aren't joined there.
 - Edges within a billionth of a millimeter are one edge. A radius that's above 0 and under a ten-millionth of a millimeter counts as that much.
