@@ -42,7 +42,7 @@ pub fn find(part: Part, solution: Solution, count: Int, apart_mm: F64) -> List<H
   area = solution.mask.grid
   stresses = all_stresses(solution)
   found = peaks.find(area, stresses)
-  chosen = ranking.choose(found, count, least_gap(area, apart_mm))
+  chosen = ranking.choose(found, count, least_gap(area, apart_mm), _ => true)
   prove every peak in found {
     area.has(peak.at) and peak.stress == solution.stress(peak.at).von_mises()
   }

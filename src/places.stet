@@ -32,7 +32,7 @@ pub fn rows(designs: [Design], apart: Int) -> List<Row> {
   }
 
   listed = designs.flat_map(design => design.findings.spots.map(spot => spot.peak))
-  starts = ranking.choose(listed, Int.max_value(), apart).map(peak => peak.at)
+  starts = ranking.choose(listed, Int.max_value(), apart, _ => true).map(peak => peak.at)
   prove every peak in listed { first_near(peak.at, starts, apart) is not none }
   prove every design in designs {
     if design.findings.spots.size > 0 { listed.has(design.findings.spots[0].peak) }

@@ -27,31 +27,35 @@ spec fn is_covered(peak: Peak, spots: [Peak], apart: Int) -> Bool {
   }
 }
 
-// Returns up to `count` peaks, worst first, that are at least `apart` pixels from each other.
-pub fn choose(peaks: [Peak], count: Int, apart: Int) -> List<Peak> {
+// Returns peaks that are at least `apart` pixels from each other, worst first, until `count` of
+// them are counted. One that isn't counted still keeps others away.
+pub fn choose(peaks: [Peak], count: Int, apart: Int, is_counted: fn(Peak) -> Bool) -> List<Peak> {
   require count >= 1, apart >= 1
 
   claim is_ranked(result)
   claim is_spread_out(result, apart)
-  claim result.size <= count
+  claim result.count(is_counted) <= count
   claim every spot in result { peaks.has(spot) }
 
   // A peak is left out only if one as bad is listed nearby, or the list is full of ones as bad.
   claim every peak in peaks {
     is_covered(peak, result, apart)
-      or (result.size == count and every spot in result { spot.stress >= peak.stress })
+      or (result.count(is_counted) == count and every spot in result { spot.stress >= peak.stress })
   }
 
   // The list never makes a part look safer than it is.
   claim every peak in peaks { result.size > 0 and result[0].stress >= peak.stress }
 
-  var spots = List<Peak>()
-  while spots.size < count {
+  var spots = List<Peak>(), counted = 0
+  while counted < count {
+    invariant counted == spots.count(is_counted)
     invariant every peak in peaks {
       is_covered(peak, spots, apart) or every spot in spots { spot.stress >= peak.stress }
     }
 
-    spots.push(worst_remaining(peaks, spots, apart) else break)
+    spot = worst_remaining(peaks, spots, apart) else break
+    spots.push(spot)
+    if is_counted(spot) { counted += 1 }
   }
 
   spots
