@@ -26,7 +26,7 @@ pub fn Design.new(take part: Part, take solution: Solution, count: Int, apart_mm
 
   claim identical(result.solution, old solution)
 
-  spots = hot_spots.find(part, solution, count, apart_mm)
+  spots = hot_spots.find(part, solution, count, apart_mm).spots
   findings = Report {
     part,
     grid: solution.mask.grid,

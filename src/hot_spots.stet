@@ -14,14 +14,25 @@ import ./ranking { Peak }
 // A number is a line of the description.
 pub type Site = sharp_corner | load(Int) | support(Int) | hole(Int) | edge | interior
 
+fn Site.is_contact(self) -> Bool { self is :load(_) | :support(_) }
+
 pub type Kind = tension | compression | shear
 
 pub data HotSpot { peak: Peak, bands: F64, kind: Kind, site: Site, is_on_tight_curve: Bool }
 
-pub fn find(part: Part, solution: Solution, count: Int, apart_mm: F64) -> List<HotSpot> {
+// `has_skipped` says that a spot which would have been listed was passed over.
+pub data Listing { spots: List<HotSpot>, has_skipped: Bool = false }
+
+pub fn find(
+  part: Part,
+  solution: Solution,
+  count: Int,
+  apart_mm: F64,
+  skips_contacts: Bool = false,
+) -> Listing {
   require count >= 1, apart_mm > 0.0
 
-  spec listed = result.map(spot => spot.peak)
+  spec listed = result.spots.map(spot => spot.peak)
   claim listed.size <= count and ranking.is_ranked(listed)
 
   // However near they're allowed to be, no two spots are within three cells.
@@ -42,12 +53,38 @@ pub fn find(part: Part, solution: Solution, count: Int, apart_mm: F64) -> List<H
   area = solution.mask.grid
   stresses = all_stresses(solution)
   found = peaks.find(area, stresses)
-  chosen = ranking.choose(found, count, least_gap(area, apart_mm), _ => true)
+  chosen = ranking.choose(
+    found,
+    count,
+    least_gap(area, apart_mm),
+    peak => not (skips_contacts and site_of(part, solution.mask, peak.at).is_contact()),
+  )
   prove every peak in found {
     area.has(peak.at) and peak.stress == solution.stress(peak.at).von_mises()
   }
 
-  chosen.map(peak => describe(part, solution, peak))
+  spots = chosen.map(peak => describe(part, solution, peak))
+  if skips_contacts { without_contacts(spots, count) } else { Listing { spots } }
+}
+
+// Passes over the spots at loads and supports, but never so that the worst stress goes unlisted.
+fn without_contacts(spots: [HotSpot], count: Int) -> Listing {
+  var kept = List<HotSpot>(), has_skipped = false
+  for index, spot in spots {
+    if kept.size == count { break }
+
+    if not spot.site.is_contact() or (index == 0 and is_worst_only_at_contacts(spots)) {
+      kept.push(spot)
+    } else if index < count {
+      has_skipped = true
+    }
+  }
+
+  Listing { spots: kept, has_skipped }
+}
+
+fn is_worst_only_at_contacts(spots: [HotSpot]) -> Bool {
+  spots.all(spot => spot.site.is_contact() or spot.peak.stress < spots[0].peak.stress)
 }
 
 // Returns how near spots may be to each other, in pixels.

@@ -7,7 +7,7 @@ import ./outline { Point, direction }
 // At 40 cells, a pixel is a quarter of a millimeter.
 fn spots_of(text: Str, apart_mm: F64) -> List<HotSpot> {
   described = description.parse(text)
-  find(described, elasticity.solve(described, 40), 8, apart_mm)
+  find(described, elasticity.solve(described, 40), 8, apart_mm).spots
 }
 
 fn pixel_at(x_mm: Int, y_mm: Int) -> Pixel { Pixel { x: 16 + 4 * x_mm, y: 16 + 4 * y_mm } }
@@ -47,7 +47,7 @@ fn notched_bar(tip: F64, mouth: F64, force: F64) -> Text {
 test "a notch whose two sides tie exactly takes one place" {
   (tip, force, cells) = each((34.0, 100.0, 15), (29.0, 10.0, 12))
   described = description.parse(notched_bar(tip, 10.0, force))
-  spots = find(described, elasticity.solve(described, cells), 2, 0.1)
+  spots = find(described, elasticity.solve(described, cells), 2, 0.1).spots
   expect spots.count(spot => spot.site is :sharp_corner) == 1
 }
 
@@ -251,7 +251,7 @@ test "a drawn part's list starts at its worst pixel, and has each corner at most
   solution = elasticity.solve(described, 6 + rng.below(10))
   area = solution.mask.grid
   (count, apart_mm) = (1 + rng.below(12), [0.001, between(edit rng, 1.0, 60.0)][rng.below(2)])
-  listed = find(described, solution, count, apart_mm).map(spot => spot.peak)
+  listed = find(described, solution, count, apart_mm).spots.map(spot => spot.peak)
   expect listed == plain_list(solution, count, apart_mm)
 
   places = listed.map(peak => area.corner_mm(peak.at))
@@ -261,5 +261,68 @@ test "a drawn part's list starts at its worst pixel, and has each corner at most
 
   for corner in corners {
     expect places.count(place => (place - corner).length() <= 2.0 * area.cell_mm()) <= 1
+  }
+}
+
+// Returns the old numbers of the spots that are kept, and whether any is said to be left out.
+fn kept_of(sites: [(ranking.Megapascals, Site)], count: Int) -> (List<Int>, Bool) {
+  spots = List.filled_by(sites.size, index => HotSpot {
+    peak: Peak { at: Pixel { x: index + 1, y: 0 }, stress: sites[index].0 },
+    bands: 1.0,
+    kind: :tension,
+    site: sites[index].1,
+    is_on_tight_curve: false,
+  })
+
+  listing = without_contacts(spots, count)
+  (listing.spots.map(spot => spot.peak.at.x), listing.has_skipped)
+}
+
+test "spots move up past the contacts, which are missed only if they'd have been listed" {
+  sites: List<(ranking.Megapascals, Site)> = [
+    (9.0, :sharp_corner),
+    (8.0, :hole(2)),
+    (7.0, :load(3)),
+    (6.0, :support(4)),
+    (5.0, :edge),
+    (4.0, :interior),
+  ]
+  expect kept_of(sites, 2) == ([1, 2], false)
+  expect kept_of(sites, 3) == ([1, 2, 5], true)
+  expect kept_of(sites, 9) == ([1, 2, 5, 6], true)
+  expect kept_of([], 9) == ([], false)
+}
+
+test "the worst spot stays at a contact, unless one that ties with it is elsewhere" {
+  sites: List<(ranking.Megapascals, Site)> = [(9.0, :support(3)), (9.0, :load(4)), (8.0, :edge)]
+  expect kept_of(sites, 1) == ([1], false)
+  expect kept_of(sites, 2) == ([1, 3], true)
+  expect kept_of([(9.0, :load(3)), (9.0, :support(4)), (9.0, :edge)], each(1, 9)) == ([3], true)
+}
+
+// The list with no limit, less its spots at loads and supports, as README.md words it.
+fn plain_skipping(unlimited: [HotSpot], count: Int) -> Listing {
+  var others = unlimited.filter(spot => spot.site is :sharp_corner | :hole(_) | :edge | :interior)
+  if unlimited.first() is some(worst) and others.first()?.peak.stress != worst.peak.stress {
+    others.insert(0, worst)
+  }
+
+  others.truncate(count)
+  Listing {
+    spots: others,
+    has_skipped: unlimited.first_items(count).any(spot => not others.has(spot)),
+  }
+}
+
+test "skipping a drawn part's contacts leaves the rest of its whole list as it was" (seed: u64) {
+  var rng = random.new(seed)
+  described = description.parse(cornered_part(edit rng).0)
+  solution = elasticity.solve(described, 8 + rng.below(20))
+  apart_mm = [0.001, between(edit rng, 1.0, 40.0)][rng.below(2)]
+  unlimited = find(described, solution, Int.max_value(), apart_mm)
+  expect not unlimited.has_skipped
+  for count in [1, 2 + rng.below(3), Int.max_value()] {
+    expect find(described, solution, count, apart_mm, skips_contacts: true)
+      == plain_skipping(unlimited.spots, count)
   }
 }

@@ -119,7 +119,7 @@ test "the warning names just the spots near a tight inward curve" (
 
   solution = elasticity.solve(described, cells)
   area = solution.mask.grid
-  spots = hot_spots.find(described, solution, 20, 1.0)
+  spots = hot_spots.find(described, solution, 20, 1.0).spots
   cell_mm = 60.0 / F64(cells)
   tight = curves.filter(curve => curve.radius * F64(cells) < 3.0 * 60.0)
   var numbers = List<Text>()
