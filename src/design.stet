@@ -21,19 +21,26 @@ spec fn starts_at_worst(spots: [HotSpot], solution: Solution) -> Bool {
   }
 }
 
-pub fn Design.new(take part: Part, take solution: Solution, count: Int, apart_mm: F64) -> Design {
+pub fn Design.new(
+  take part: Part,
+  take solution: Solution,
+  count: Int,
+  apart_mm: F64,
+  skips_contacts: Bool = false,
+) -> Design {
   require count >= 1, apart_mm > 0.0
 
   claim identical(result.solution, old solution)
 
-  spots = hot_spots.find(part, solution, count, apart_mm).spots
+  listing = hot_spots.find(part, solution, count, apart_mm, skips_contacts)
   findings = Report {
     part,
     grid: solution.mask.grid,
     length_mm: solution.mask.bounds.longer_side(),
     movement_mm: solution.largest_movement_mm(),
-    spots,
+    spots: listing.spots,
     is_too_thin: thinness.is_too_thin(solution.mask),
+    has_skipped_contacts: listing.has_skipped,
   }
 
   Design { solution, findings }

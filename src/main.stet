@@ -27,6 +27,7 @@ data Options {
   angle: Degrees?,          // use plain filters at this angle, in place of circular ones
   spots: Count = 6,         // list at most this many hot spots
   apart: Distance?,         // keep them this far apart (default: a 16th of the longer side)
+  skip_contacts: Bool,      // leave out the spots at loads and supports, but never the worst spot
 }
 
 Options is cli.Cli {
@@ -100,7 +101,7 @@ fn solve_all(options: Options) -> List<Design> {
     }
 
     apart_mm = options.apart_mm(solution.mask.grid)
-    designs.push(Design(described, solution, options.spots, apart_mm))
+    designs.push(Design(described, solution, options.spots, apart_mm, options.skip_contacts))
   }
 
   designs

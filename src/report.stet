@@ -13,6 +13,7 @@ pub data Report {
   movement_mm: F64,
   spots: List<HotSpot>,
   is_too_thin: Bool = false,
+  has_skipped_contacts: Bool = false,
 }
 
 pub fn Report.title(self) -> Text {
@@ -56,6 +57,10 @@ pub fn Report.remarks_numbered(self, numbers: [Int]) -> List<Text> {
 
   if @is_too_thin {
     remarks.push("Some plastic is too thin for the grid, so the stresses may be far off.")
+  }
+
+  if @has_skipped_contacts {
+    remarks.push("Some spots at loads and supports are left out.")
   }
 
   remarks

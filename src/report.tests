@@ -80,6 +80,11 @@ test "the warning of thin plastic ends the list" {
     .ends_with("load.\n\nSome plastic is too thin for the grid, so the stresses may be far off.\n")
 }
 
+test "the remark that spots are left out comes after all the others" {
+  expect Report { ..report_of(9.0, []), is_too_thin: true, has_skipped_contacts: true }.text()
+    .ends_with("stresses may be far off.\n\nSome spots at loads and supports are left out.\n")
+}
+
 // An arc that runs counterclockwise between two angles, in degrees.
 data Curve { center: Point, radius: F64, from: Int, to: Int }
 
