@@ -7,6 +7,7 @@ import server/scenarios { CommandResult, read_file, read_file_bytes, run_command
 import ./drawn { Frame, between }
 import ./mask { Mask }
 import ./outline { Point, direction }
+import ./shown { tags }
 
 const shelf = "solid rect 0,0 80,16\nsolid rect 0,0 16,40\nhold along 0,40 16,40\n"
 const loaded_shelf = shelf + "load 0,-30 along 80,0 80,16\n"
@@ -1113,5 +1114,55 @@ test "a loose part is still refused when contacts are skipped" with scenarios {
       exit_code: 1,
       stderr: "fringes: part: the part is free to slide left and right\n",
     }
+  })
+}
+
+test "a part that's worst at a load keeps that spot, alone or compared" with scenarios {
+  bar = "solid rect 0,0 80,20\nhold along 0,0 0,20\nload 600,0 at 80,10"
+  with_designs([bar], () => {
+    for designs in ["a", "a --against a"] {
+      plain = run_command("{designs} -o out --cells 20 --spots 1")
+      expect plain.stdout.contains("load on line 3")
+      expect run_command("{designs} -o out --cells 20 --spots 1 --skip-contacts") == plain
+    }
+  })
+}
+
+test "skipping contacts changes neither picture, nor the arrows and triangles" with scenarios {
+  arguments = "{each("a", "a --against b")} -o out --cells 30 --spots 99"
+  with_designs([chair("Sharp", sharp_corners), chair("Rounded", rounded_corners)], () => {
+    expect run_command(arguments).exit_code == 0
+    (fringes, bands) = (saved("fringes.ppm"), saved("bands.ppm"))
+    page = saved("sheet.svg").utf8_lossy()
+    expect run_command("{arguments} --skip-contacts").stdout.contains("are left out")
+    expect saved("fringes.ppm") == fringes and saved("bands.ppm") == bands
+    for name in ["line", "polygon"] {
+      marks = tags(saved("sheet.svg").utf8_lossy(), name)
+      expect not marks.is_empty() and marks == tags(page, name)
+    }
+  })
+}
+
+test "a sheet numbers just the spots that are listed, and says whose are left out" with scenarios {
+  with_designs([chair("Sharp", sharp_corners), shelf], () => {
+    options = "-o out --cells 30 --spots 99 --skip-contacts"
+    rows = run_command("a {options}").stdout.split_text("\n\n").list()[1].lines().size - 1
+    page = saved("sheet.svg").utf8_lossy()
+    badges = tags(page, "text").filter(tag => tag.value("fill") == "black").map(tag => tag.text)
+
+    // Each number is on the picture, and in the list beside it.
+    numbers = List.filled_by(rows, index => "{index + 1}")
+    expect badges == numbers + numbers and not page.contains(" on line ")
+
+    expect run_command("b --against a {options}").exit_code == 0
+    words = tags(saved("sheet.svg").utf8_lossy(), "text").map(tag => tag.text)
+    expect words.filter(text => text.contains("left out"))
+      == ["B: Some spots at loads and supports are left out."]
+  })
+}
+
+test "the help describes --skip-contacts" with scenarios {
+  with_part("", () => {
+    expect run_command("--help").stdout.contains("--skip-contacts   leave out the spots at loads")
   })
 }

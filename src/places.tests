@@ -3,10 +3,18 @@ import ./description
 import ./drawn { between, near_middle, pair }
 import ./mask
 
-fn designs_of(texts: [Text], cells: grid.Cells, count: Int, apart_mm: F64) -> List<Design> {
+fn designs_of(
+  texts: [Text],
+  cells: grid.Cells,
+  count: Int,
+  apart_mm: F64,
+  skips_contacts: Bool = false,
+) -> List<Design> {
   parts = texts.map(text => description.parse(text))
   boxes = parts.map(part => mask.bounds_of(part.shapes))
-  parts.map(part => Design(part, elasticity.solve(part, cells, boxes), count, apart_mm))
+  parts.map(
+    part => Design(part, elasticity.solve(part, cells, boxes), count, apart_mm, skips_contacts)
+  )
 }
 
 const bar = "solid rect 0,0 80,20\nhold along 0,0 0,20"
@@ -59,11 +67,11 @@ fn highest_of(solution: Solution, pixels: [Pixel]) -> F64? {
   try stresses.max_by(stress => stress)
 }
 
-test "drawn designs have the rows of a slow search, and their worst stresses" (seed: u64) {
+fn expect_drawn_rows(seed: u64, skips_contacts: Bool) {
   var rng = random.new(seed)
   texts = List.filled_by(2 + rng.below(3), _ => drawn.design(edit rng))
   apart_mm = [0.001, between(edit rng, 1.0, 90.0)][rng.below(2)]
-  designs = designs_of(texts, 10 + rng.below(8), 1 + rng.below(6), apart_mm)
+  designs = designs_of(texts, 10 + rng.below(8), 1 + rng.below(6), apart_mm, skips_contacts)
   area = designs[0].solution.mask.grid
   apart = max((apart_mm / area.pixel_mm).ceil().to_int() else panic("it's finite"), 24)
   found = rows(designs, hot_spots.least_gap(area, apart_mm))
@@ -76,4 +84,12 @@ test "drawn designs have the rows of a slow search, and their worst stresses" (s
     worst = highest_of(design.solution, everywhere) else panic("it has plastic")
     expect worst < 0.01 or found.any(row => row.figures[index]?.peak.stress == worst)
   }
+}
+
+test "drawn designs have the rows of a slow search, and their worst stresses" (seed: u64) {
+  expect_drawn_rows(seed, skips_contacts: false)
+}
+
+test "drawn designs still have those when their contacts are skipped" (seed: u64) {
+  expect_drawn_rows(seed, skips_contacts: true)
 }
