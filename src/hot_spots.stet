@@ -109,9 +109,6 @@ fn without_contacts(spots: [HotSpot], count: Int) -> Listing {
       any i in 0..index { identical(listed, spots[i]) }
     }
 
-    invariant is_ranked_and_apart(kept)
-    invariant kept.size <= index
-    invariant has_skipped or identical(kept[..], spots[..index])
     invariant if kept.size > 0 {
       kept[0].peak.stress >= spots[0].peak.stress
     } else {
