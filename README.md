@@ -22,10 +22,24 @@ The first chair is worst at the sharp corner where its back meets its seat, at 1
 | `--angle DEGREES` | Use plain crossed filters for the fringes, turned counterclockwise by this much, in place of circular ones. Dark brushes then show where the stress lines up with them. |
 | `--spots N` | List at most this many hot spots (default 6). |
 | `--apart MM` | Keep them at least this far apart (default a 16th of the longer side). |
+| `--skip-contacts` | Leave out the spots at loads and supports, but never the worst spot. See below. |
 
 It exits with 1 if a part is refused, and then names its file and saves nothing. It exits with 2 for a bad option or a file that can't be read or saved.
 
 On the sheet, arrows are loads and triangles are supports. A hollow triangle is a roller.
+
+## Skipping the spots at loads and supports
+
+    tmp/main examples/chair.part --skip-contacts --out tmp/chair
+
+The chair's spots 3 and 6 are a foot and the sitter's weight. This gives their places to spots that come from its shape.
+
+- It takes the list as it would be with no limit, and passes over the spots that are named "load on line N" or "support on line N". The others move up, and `--spots` counts those that are listed. A sharp inside corner stays, even if a load or a support is there too.
+- **The worst spot always stays,** so that a part never looks safer than it is. The example ring is worst at its support, so that's still its spot 1.
+- A spot that's passed over still keeps others away, as `--apart` says.
+- The sheet and the remarks go by the spots that are listed, and use their new numbers. If one is missing that would have been listed without the option, the last remark is "Some spots at loads and supports are left out."
+- The two PPM pictures don't change, and the sheet still draws every load and support.
+- With `--against`, each design skips its own spots and has its own remark. Rows start from the spots that are listed. A figure is still the highest stress in its row, even if that's at a load or a support.
 
 ## Comparing designs
 
@@ -89,7 +103,7 @@ A spot is listed at a "sharp inside corner" just when the part as described has 
 
 The stress at a sharp inside corner, at a single point that's loaded or held, at the end of a clamp (`hold along`), and where rollers stop partway along a side keeps rising as the grid gets finer. So compare such spots only on one grid, as `--against` does. A leg or a fillet needs to be a few cells across for its numbers to be good.
 
-The list and the sheet end with "Some plastic is too thin for the grid" whenever the grid breaks a neck or a tie, or loses a whole piece. They also do if any neck is under two and a half pixels thick, even if it survives. A neck is a place where the plastic gets no thinner in either direction, so an even strip is one, and a corner or a tapering tip isn't. If such a part is refused as loose, or because something doesn't touch it, the refusal says so too. Thicken the plastic, or raise `--cells`.
+The list and the sheet say "Some plastic is too thin for the grid" whenever the grid breaks a neck or a tie, or loses a whole piece. They also do if any neck is under two and a half pixels thick, even if it survives. A neck is a place where the plastic gets no thinner in either direction, so an even strip is one, and a corner or a tapering tip isn't. If such a part is refused as loose, or because something doesn't touch it, the refusal says so too. Thicken the plastic, or raise `--cells`.
 
 A bar's ends make no hot spot if it has rollers along one whole side and a straight push or pull along the whole opposite side. The lines may overshoot the plastic. Such a bar's list still has spots, since some pixel is always the highest, but they're all at force over area.
 
@@ -101,7 +115,8 @@ Proved, for every run that finishes:
 - A part is solved only if none of its plastic can slide or spin, and it's called loose only if one of its pieces can. That covers finding the pieces, and which holds are on each. Only the described supports count. Each counts only on plastic and in its own directions, and a pin at just one point. The proof starts from which pixels are plastic, and from the points where a line is found to rest. Finding those from the description is only tested, and so are the wording of a refusal, and that the solver holds the part in the same places and directions.
 - Nothing is saved or listed unless a description was read and its part was solved, or if any design failed at either step.
 - With no load, every pixel of both pictures is exactly black, with either kind of filter. That goes from the loads as they were read, through the solver, to the pixels that are saved. Writing those out as a PPM or into the sheet is only tested, and so is joining a black picture to a loaded design's.
-- The first hot spot is as bad as the worst pixel, unless that's under 0.01 MPa. Each spot has its own pixel's stress, they're worst first, and no two are less than three cells apart. A pixel with a worse one nearer than that is never a peak. Given the peaks, a count and a distance, a peak is left out only if one as bad is listed nearby, or the list is full of ones as bad. Finding every lesser peak, following `--spots` and `--apart`, and printing the list are only tested.
+- The first hot spot is as bad as the worst pixel, unless that's under 0.01 MPa. Each spot has its own pixel's stress, they're worst first, and no two are less than three cells apart. A pixel with a worse one nearer than that is never a peak. Given the peaks, a count and a distance, a peak is left out only if one as bad is listed nearby, or the list is full of ones as bad. That's before `--skip-contacts` passes over any. Finding every lesser peak, following `--spots` and `--apart`, and printing the list are only tested.
+- With `--skip-contacts` too, the first spot is as bad as the worst pixel, and the spots are worst first and three cells apart. None but the first is at a load or a support. Given the spots in order, skipping alters none of those that it keeps, and never changes the list without noting that some are left out. That it keeps all the others, that the remark comes only then, printing it, and that the pictures don't change are only tested.
 - A design's worst stress is among its figures, unless it's under 0.01 MPa. Each figure is the stress of a pixel in its own design. Where the rows start, which pixels each covers, and printing them are only tested.
 - A load or a support touches only plastic that's within five pixels each way of where it's placed. It reaches farther, up to 33, only where the described edge is within four pixels and the grid has left none of its plastic that near, as at a lost tip. Placing a line, tracing that edge, and spreading the force from the pixels that are touched are only tested.
 - The sheet never tries to mark a load or a support that touches nothing.
@@ -123,7 +138,7 @@ Only tested:
 - The stresses match the textbook: within 2% for a pulled bar, a cantilever and a squeezed disk, and within 4% at the edge of a hole with a radius of six cells or more. A beam shows the right number of bands.
 - A level or upright bar that's four or more cells across, and is pulled or squeezed against rollers in that way, is within 5% of force over area in every pixel, corners included. That goes for both the list and the bands. Of some 8,000 that were tried, the worst pixels were 0.5% high and 2.2% low.
 - A slanted bar that's four or more cells across, with square ends, and is pulled from both, is up to 5% high and 8% low in its worst pixels, at its ends or along its sides. That's the worst of 28,000, and most are within 3%. Give its points and forces to two decimals or more. A pull that's off center really bends a bar, and a line that overshoots the end and misses it by over half a pixel may load only part of it.
-- The real hot spots at a point load, a pin and the end of a clamp are listed.
+- The real hot spots at a point load, a pin and the end of a clamp are listed, unless they're skipped.
 - A hole or a fillet needs a radius of at least three cells. Holes that were tried were within 5% at three cells, and up to a third too low at one. The list and the sheet warn of each spot that's within two cells of an inward curve whose radius is under three. More cells help, so raise `--cells`.
 - Which spots are at sharp inside corners, and which get that warning.
 - The rows of drawn designs match a slow search of all their pixels. A design's report is the same in any order, and one that's compared with itself shows no change.

@@ -24,6 +24,14 @@ worst() { awk '$1 == "1" { print $2 }' "$1/hot-spots.txt"; }
 grep -q '^1 .*tension *sharp inside corner' chair/hot-spots.txt
 awk "BEGIN { exit !($(worst rounded-chair) < $(worst chair) / 2) }"
 
+# As README.md says, the chair loses its spots at loads and supports, and the ring keeps its worst.
+contacts() { awk '/(load|support) on line/ { printf "%s ", $1 }' "$1"; }
+test "$(contacts chair/hot-spots.txt)" = '3 6 '
+"$PROGRAM" --skip-contacts "$examples/chair.part" --out skipped > printed
+test "$(contacts printed)" = ''
+"$PROGRAM" --skip-contacts "$examples/ring.part" --out skipped > printed
+test "$(contacts printed)" = '1 '
+
 # Side by side, the chairs have the rows that README.md shows.
 "$PROGRAM" "$examples/chair.part" --against "$examples/rounded-chair.part" --out chairs > printed
 cmp printed chairs/hot-spots.txt
