@@ -116,7 +116,7 @@ Proved, for every run that finishes:
 - Nothing is saved or listed unless a description was read and its part was solved, or if any design failed at either step.
 - With no load, every pixel of both pictures is exactly black, with either kind of filter. That goes from the loads as they were read, through the solver, to the pixels that are saved. Writing those out as a PPM or into the sheet is only tested, and so is joining a black picture to a loaded design's.
 - The first hot spot is as bad as the worst pixel, unless that's under 0.01 MPa. Each spot has its own pixel's stress, they're worst first, and no two are less than three cells apart. A pixel with a worse one nearer than that is never a peak. Given the peaks, a count and a distance, a peak is left out only if one as bad is listed nearby, or the list is full of ones as bad. That's before `--skip-contacts` passes over any. Finding every lesser peak, following `--spots` and `--apart`, and printing the list are only tested.
-- With `--skip-contacts` too, the first spot is as bad as the worst pixel, and the spots are worst first and three cells apart. None but the first is at a load or a support. Given the spots in order, skipping alters none of those that it keeps, and never changes the list without noting that some are left out. That it keeps all the others, that the remark comes only then, printing it, and that the pictures don't change are only tested.
+- With `--skip-contacts` too, the first spot is as bad as the worst pixel, and the spots are worst first and three cells apart. None but the first is named as a load or a support. Given the spots in order, skipping alters none of those that it keeps, and never changes the list without noting that some are left out. Naming the spots, that it keeps all the others, that the remark comes only then, printing it, and that the pictures don't change are only tested.
 - A design's worst stress is among its figures, unless it's under 0.01 MPa. Each figure is the stress of a pixel in its own design. Where the rows start, which pixels each covers, and printing them are only tested.
 - A load or a support touches only plastic that's within five pixels each way of where it's placed. It reaches farther, up to 33, only where the described edge is within four pixels and the grid has left none of its plastic that near, as at a lost tip. Placing a line, tracing that edge, and spreading the force from the pixels that are touched are only tested.
 - The sheet never tries to mark a load or a support that touches nothing.
