@@ -112,16 +112,20 @@ A bar's ends make no hot spot if it has rollers along one whole side and a strai
 What's said here of a part goes for each design in a comparison.
 
 Proved, for every run that finishes:
-- A part is solved only if none of its plastic can slide or spin, and it's called loose only if one of its pieces can. That covers finding the pieces, and which holds are on each. Only the described supports count. Each counts only on plastic and in its own directions, and a pin at just one point. The proof starts from which pixels are plastic, and from the points where a line is found to rest. Finding those from the description is only tested, and so are the wording of a refusal, and that the solver holds the part in the same places and directions.
-- Nothing is saved or listed unless a description was read and its part was solved, or if any design failed at either step.
-- With no load, every pixel of both pictures is exactly black, with either kind of filter. That goes from the loads as they were read, through the solver, to the pixels that are saved. Writing those out as a PPM or into the sheet is only tested, and so is joining a black picture to a loaded design's.
-- The first hot spot is as bad as the worst pixel, unless that's under 0.01 MPa. Each spot has its own pixel's stress, they're worst first, and no two are less than three cells apart. A pixel with a worse one nearer than that is never a peak. Given the peaks, a count and a distance, a peak is left out only if one as bad is listed nearby, or the list is full of ones as bad. That's before `--skip-contacts` passes over any. Finding every lesser peak, following `--spots` and `--apart`, and printing the list are only tested.
-- With `--skip-contacts` too, the first spot is as bad as the worst pixel, and the spots are worst first and three cells apart. None but the first is named as a load or a support. Given the spots in order, skipping alters none of those that it keeps, and never changes the list without noting that some are left out. Naming the spots, that it keeps all the others, that the remark comes only then, printing it, and that the pictures don't change are only tested.
-- A design's worst stress is among its figures, unless it's under 0.01 MPa. Each figure is the stress of a pixel in its own design. Where the rows start, which pixels each covers, and printing them are only tested.
-- A load or a support touches only plastic that's within five pixels each way of where it's placed. It reaches farther, up to 33, only where the described edge is within four pixels and the grid has left none of its plastic that near, as at a lost tip. Placing a line, tracing that edge, and spreading the force from the pixels that are touched are only tested.
-- The sheet never tries to mark a load or a support that touches nothing.
+- **A part that can slide or spin is never solved,** and a part is called loose only if one of its pieces can. Only the described supports count, each in its own directions, and a pin at just one point. That the solver then holds the part in the same way is only tested.
+- **Nothing is saved or listed if a description is refused,** or its part can't be solved.
+- **With no load, every pixel of both pictures is exactly black,** with either kind of filter. Beside a design that has a load, this is only tested.
+- **The first hot spot has the part's worst stress,** unless that's under 0.01 MPa. The spots go worst first, each has its own pixel's stress, and they're at least three cells apart. All of this holds with `--skip-contacts` too. Which spots follow the first, and that they obey `--spots` and `--apart`, is only tested.
+- **With `--skip-contacts`, no spot but the first is named as a load or a support.** That it keeps all the others unchanged, says when some are left out, and leaves the pictures alone is only tested. The names aren't proved, and can mislead: a point load's spot may be named "edge" and stay, and a fillet's may be named for a load and go (see REVIEWS.md).
+- **In a comparison, each design's worst stress is among its figures,** unless it's under 0.01 MPa. Each figure is the stress of a pixel in its own design. Where the rows start, and which pixels each covers, is only tested.
+- **A load or a support touches only plastic that's near it:** within five pixels each way of where it's placed, or 33 where the grid has lost a tip. Spreading the force from there is only tested.
 
-It isn't proved that a run always finishes, or never panics.
+The proofs cover the middle of the job. For all of them, these steps are only tested:
+- Reading the description and the options, and working out which pixels are plastic and where a line acts.
+- Getting a loaded part's stresses right. Above, "stress" means the program's own figure.
+- Turning the answers into the list, the messages, the PPM files and the sheet.
+
+It isn't proved that a run always finishes, that it never panics, or that a part that's held is always solved. One may be refused as too slender.
 
 Only tested:
 - A wheel or a tip rests on a line at one point, at any slant, and a flat side, a chord or two feet are held by it. Shapes that touch at just a point are separate pieces.
@@ -146,4 +150,6 @@ Only tested:
 - Numbers and load labels keep off the arrows and the key, and arrows and triangles are centered on their lines.
 - The colors, the messages about mistakes, and the rest of the sheet.
 
-Checked on every run: the supports balance the loads, or the part is refused. The force that's left over is at most 1% of the loads' sizes added up, and the moment about the part's middle is at most that force times half its length. This checks the solver, and takes each load to be where it was spread.
+Checked on every run, and the part is refused if not:
+- Every load and support touches the plastic.
+- The supports balance the loads. The force that's left over is at most 1% of the loads' sizes added up, and the moment about the part's middle is at most that force times half its length. This checks the solver, and takes each load to be where it was spread.
