@@ -43,3 +43,39 @@ README.md or NOTES.md allows each of these, but each could mislead a class.
 - Descriptions that were empty, cut short, piped in, CR LF or not UTF-8, markup in a title, and options at their limits.
 - A description in the output folder, by name or through links, was never overwritten. Three runs at once into one folder left just the four files.
 - At 400 cells, a board with 1,600 holes took 12 s, and 40 s with `--skip-contacts --spots 100`. A 3,000-corner outline took 8 s on the default grid.
+
+## 2027-01-08, a second look, at 796fcb4
+
+Three more bugs. This review looked at the band picture, the stresses, notches, and other ways of describing one part. The code is the same as above, so those three bugs still stand.
+
+### Bugs, worst first
+
+1. **bands.ppm shows broad, clean, false bands where the real ones are about a pixel apart, with no warning.**
+   - Input: `solid rect 0,0 600,20; hold at 0,0; hold y at 600,0; load 0,-120 along 0,20 600,20`, a shelf with 12 kg on it.
+   - Right: about 38 dark bands from top to bottom at midspan, as `--cells 400` shows, or else a sign that they're too close to count. Beam theory gives 22.5 MPa at each face, which is 19 bands each way, and rule 5 says that counting the bands gives the stress back.
+   - Got: 2 dark bands at midspan (column 616). They make a smooth oval that's brightest on the neutral axis, which should be dark. A class would count about 1 MPa. The list has 21.94 MPa and 18.8 bands, and no remark.
+2. **The spot at the tip of a slanted notch or cut is sometimes not named a sharp corner.**
+   - Input: `solid rect 0,0 120,40; hole polygon 57,41 49,29 67,41; hold x along 0,0 0,40; hold y at 0,20; load 1200,0 along 120,0 120,40`.
+   - Right: spot 1 is a "sharp inside corner", with the advice to round it, as it is at 75, 149, 151 and 300 cells. That's rule 8, and NOTES.md says that such a spot "can be a cell away".
+   - Got: `1  44.01  39.4  50.4,29.9  tension  hole on line 2`, and no remark, though it rises to 61.32 at 300 cells. Against the same part with `round 1` after 49,29, the row is "A 44.01, B 38.78* (-12%)", so only the rounded one is said to depend on the grid.
+   - It happened to 7 of 850 notches and cuts. This spot is just over two cells from the tip, so its name meets README.md's definition. What's wrong is that the corner's own spot falls outside that.
+3. **An evenly pulled bar gets a false hot spot if its rollers are given in two lines.**
+   - Input: `solid rect 0,0 225,74; hold x along 0,0 0,18; hold x along 0,18 0,74; hold y at 0,0; load 2220,0 along 225,0 225,74`.
+   - Right: within 5% of 5.00 MPa everywhere, by rule 10, since the rollers cover the whole side. With `hold x along 0,0 0,74`, the worst is 5.00.
+   - Got: 5.47 MPa at 0.0,73.9, far from where the lines meet. Of 80 such bars, 33 were over 5% high, and the worst 10%.
+
+### For the owner to decide
+
+- **A screw hole can be the worst place in a part, and get neither a spot nor a warning.** Try `solid rect 0,0 900,60; hole circle 450,12 1.5; hold y along 0,0 0,60; hold y along 900,0 900,60; hold x at 0,30; load 0,-200 along 0,60 900,60`. Its worst spot is 6.26 MPa at an "edge", with no remark. The hole really has about 12, which is three times the bending stress there, and a short piece under the same moment lists 12.24 at 400 cells. README.md says that a hole needs three cells, but the warning only goes with a listed spot, so the holes that the grid follows worst can escape it. Of 40 places near that one, 30 gave no word of this hole, and 17 none of a 6 mm dowel hole.
+- **Some likely slips in a description aren't pointed out,** and rule 6 doesn't say which count as mistakes. A `hole` that's written before its `solid`, or that misses the part, cuts nothing. A mortise with its corners out of order, `hole polygon 108,12 128,12 108,32 128,32`, is solved as two triangles.
+- **The sheet doesn't show which way a roller holds.** Its triangle always points into the plastic. On `solid rect 0,0 100,20; hold along 0,0 0,20`, adding `hold x at 50,0` or `hold y at 50,0` gives the very same sheet, which looks like the second.
+
+### Tried, and found sound
+
+- 80 chairs, each described in 14 ways, kept their names and remarks, and their stresses within 3%. The ways included the other winding, extra corners in line, each shape twice, a plugged hole, a load in two halves, 99,000 mm from the origin, and scales from 0.01 to 500.
+- 80 bars stayed within 3% of force over area with a split load, a pin among the rollers, a pull at both ends, a twin across a gap, or a grid shared with another design.
+- Squeezed rings down to half a cell thick were within 7% of the textbook. So was the movement of thin cantilevers at seven slants.
+- Of 150 parts with holes, slots, keyholes and rounded notches, 147 had a worst stress within about 5% of that at 400 cells. The lowest was 13% under, on a neck one cell thick.
+- 10,000 random descriptions with shapes that touch, cross and coincide, and some 2,200 comparisons of them, at 4 to 40 cells, gave no panic. All 1,495 comparisons that were solved had a well-formed sheet.
+- Titles with control characters, emoji or right-to-left text gave well-formed sheets. `nan` and a typographer's minus are refused with their lines.
+- A hinge with 480 cuts took 3.5 s at 400 cells. A comb with 100 loads, and four even squares with `--spots 100000` or `--apart 1e9`, took 3 s at most.
