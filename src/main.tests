@@ -1166,3 +1166,36 @@ test "the help describes --skip-contacts" with scenarios {
     expect run_command("--help").stdout.contains("--skip-contacts   leave out the spots at loads")
   })
 }
+
+const long_shelf =
+  "solid rect 0,0 600,20\nhold at 0,0\nhold y at 600,0\nload 0,-120 along 0,20 600,20"
+
+test "a long shelf's bands are said to be too close to count" with scenarios {
+  expect_list(
+    long_shelf,
+    "--spots 1",
+    """
+      Untitled part
+      6 mm polycarbonate, which moves by up to 35.32 mm
+
+      #    MPa  bands  at (mm)    kind     where
+      1  21.94   18.8  300.0,0.0  tension  edge
+
+      Some bands are too close to count. Try a lighter load or more cells.
+      """,
+  )
+}
+
+test "with more cells, that shelf's bands can be counted" with scenarios {
+  expect_list(
+    long_shelf,
+    "--spots 1 --cells 400",
+    """
+      Untitled part
+      6 mm polycarbonate, which moves by up to 35.33 mm
+
+      #    MPa  bands  at (mm)    kind         where
+      1  36.43   33.0  599.8,0.0  compression  support on line 3
+      """,
+  )
+}

@@ -2,6 +2,7 @@ import ./description
 
 const black: Rgb = [0, 0, 0]
 const yellow: Rgb = [255, 196, 39]
+const half_yellow: Rgb = [188, 143, 25]
 
 fn solved(text: Str, cells: Int) -> Solution { elasticity.solve(description.parse(text), cells) }
 
@@ -90,4 +91,11 @@ test "a pulled bar of each plastic goes dark at each whole band, and is brightes
     shown = bands(solved(pulled_bar(name, thickness, band * newtons * 20.0), 4))
     expect shown.pixels[20 * shown.width + 32] == color
   }
+}
+
+test "a shelf with a band in each pixel is an even tone at midspan" {
+  shelf = "solid rect 0,0 600,20\nhold at 0,0\nhold y at 600,0\nload 0,-120 along 0,20 600,20"
+  shown = bands(solved(shelf, 150))
+  expect List.filled_by(40, y => shown.pixels[(16 + y) * shown.width + 616])
+    == List.filled(40, half_yellow)
 }
