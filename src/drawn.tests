@@ -2,6 +2,8 @@
 import math { tau }
 import random
 import vectors { vec2 }
+import ./elasticity { Solution }
+import ./grid { Pixel }
 import ./outline { Point, direction }
 
 pub fn pair(point: Point) -> Text { "{point.x},{point.y}" }
@@ -58,4 +60,32 @@ pub fn design(edit rng: random.Rng) -> Text {
     hold along {corners[0]} {corners[1]}
     load {pair(force)} along {corners[3]} {corners[4]}
     """
+}
+
+// Returns a drilled star, whose bands may be crowded nowhere, in places, or nearly everywhere.
+pub fn banded(edit rng: random.Rng) -> Text {
+  corners = star(edit rng).map(pair)
+  force = near_middle(edit rng, 10.0.pow(between(edit rng, 2.0, 4.0)))
+  """
+    solid polygon {corners.join(" ")}
+    hole circle 0,0 {between(edit rng, 0.0, 5.0)}
+    hold along {corners[0]} {corners[1]}
+    load {pair(force)} along {corners[3]} {corners[4]}
+    """
+}
+
+// This goes by README.md's words, and marks both pixels of each pair that differs too much.
+pub fn crowded_pixels(solution: Solution) -> Set<Pixel> {
+  var crowded = Set<Pixel>()
+  for index in 0..solution.mask.grid.size() {
+    at = solution.mask.grid.pixel(index)
+    for both in [[at, at.moved(1, 0)], [at, at.moved(0, 1)]] {
+      if not both.all(pixel => solution.mask.is_solid(pixel)) { continue }
+
+      bands = both.map(pixel => solution.band_count(solution.stress(pixel)))
+      if (bands[0] - bands[1]).abs() > 0.4 { crowded.extend(both) }
+    }
+  }
+
+  crowded
 }

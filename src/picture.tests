@@ -1,4 +1,6 @@
+import random
 import ./description
+import ./drawn
 
 const black: Rgb = [0, 0, 0]
 const yellow: Rgb = [255, 196, 39]
@@ -98,4 +100,59 @@ test "a shelf with a band in each pixel is an even tone at midspan" {
   shown = bands(solved(shelf, 150))
   expect List.filled_by(40, y => shown.pixels[(16 + y) * shown.width + 616])
     == List.filled(40, half_yellow)
+}
+
+type Depth = Int where 2 <= it <= 5
+type WholeBands = Int where 0 <= it <= 60
+
+test "a bent beam shows just the bands that it has, or else an even tone" (
+  depth: Depth,
+  whole: WholeBands,
+  is_upright: Bool,
+) {
+  // A cell is a millimeter. By beam theory, the outermost pixels have half a band over `whole`.
+  pixels = 8 * depth
+  bands_per_pixel = F64(2 * whole + 1) / F64(pixels - 1)
+  force = 7.0 * (8.0 * bands_per_pixel) * F64(depth * depth) / 12.0
+  text: Text = if is_upright {
+    """
+      solid rect 0,0 {depth},24
+      hold along 0,0 {depth},0
+      load 0,{force} at 0,24
+      load 0,{-force} at {depth},24
+      """
+  } else {
+    """
+      solid rect 0,0 24,{depth}
+      hold along 0,0 0,{depth}
+      load {force},0 at 24,0
+      load {-force},0 at 24,{depth}
+      """
+  }
+
+  shown = bands(solved(text, 24))
+  across = List.filled_by(pixels, i => {
+    (x, y) = if is_upright { (16 + i, shown.height / 2) } else { (shown.width / 2, 16 + i) }
+    shown.pixels[y * shown.width + x][0]
+  })
+
+  dark_lines = List
+    .filled_by(pixels - 2, i => i + 1)
+    .count(i => across[i] < across[i - 1] and across[i] <= across[i + 1])
+  if bands_per_pixel > 0.4 {
+    expect across == List.filled(pixels, half_yellow[0])
+  } else {
+    expect dark_lines == 2 * whole + 1
+  }
+}
+
+test "a drawn part has the even tone in just its crowded pixels" (seed: u64) {
+  var rng = random.new(seed)
+  solution = solved(drawn.banded(edit rng), 6 + rng.below(6))
+  (shown, crowded) = (bands(solution), drawn.crowded_pixels(solution))
+  for index, color in shown.pixels {
+    at = Pixel { x: index % shown.width, y: shown.height - 1 - index / shown.width }
+    own = optics.sodium(solution.band_count(solution.stress(at)))
+    expect color == if crowded.has(at) { half_yellow } else { own }
+  }
 }
