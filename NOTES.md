@@ -8,7 +8,7 @@
 2. With no load, every pixel between crossed filters is exactly black.
 3. Hot spots are ranked by stress, and the worst one is never left out, even by `--skip-contacts`.
 4. Hot spots are kept apart, so one sharp corner never fills the list.
-5. The stresses are the ones in the textbook, and counting the bands gives them back.
+5. The stresses are the ones in the textbook, and counting the bands gives them back, wherever they aren't crowded.
 6. A mistake in a description is pointed out, and no picture is made from it.
 7. A part with no sharp inside corner is never said to have one, on any grid.
 8. A spot at a sharp inside corner is named as one.
@@ -22,6 +22,7 @@
 16. Every rule for one part holds for each design in a comparison.
 17. No description is ever overwritten.
 18. `--skip-contacts` never changes the two PPM pictures, or a spot's stress, bands, position, kind or name.
+19. The band picture never shows bands that aren't there.
 
 ## Other rules
 - A cut parts the plastic however thin it is, and takes at least a pixel of it. Shapes that meet only at a corner aren't joined.

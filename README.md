@@ -28,6 +28,10 @@ It exits with 1 if a part is refused, and then names its file and saves nothing.
 
 On the sheet, arrows are loads and triangles are supports. A hollow triangle is a roller.
 
+## Bands that are too close to count
+
+Pixels can't show bands that are nearly as fine as they are, and would make broad false ones. So a pixel of plastic is *crowded* if its bands differ by over 0.4 from those of plastic directly left, right, above or below. In bands.ppm, every crowded pixel has one even tone, with half a bright band's light. Don't count across it. If over 2% of a part's plastic is crowded, the list and the sheet say "Some bands are too close to count. Try a lighter load or more cells."
+
 ## Skipping the spots at loads and supports
 
     tmp/main examples/chair.part --skip-contacts --out tmp/chair

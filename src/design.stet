@@ -1,4 +1,5 @@
 // A solved part, and what was found in it.
+import ./banding { Banding }
 import ./elasticity { Solution }
 import ./grid { Pixel }
 import ./hot_spots { HotSpot }
@@ -40,6 +41,7 @@ pub fn Design.new(
     movement_mm: solution.largest_movement_mm(),
     spots: listing.spots,
     is_too_thin: thinness.is_too_thin(solution.mask),
+    has_crowded_bands: Banding(solution).is_hard_to_count(),
     has_skipped_contacts: listing.has_skipped,
   }
 

@@ -441,11 +441,13 @@ test "a neck that the grid breaks brings a warning" with scenarios {
       1  64.63   54.7  225.0,19.5  tension  hole on line 2
 
       Some plastic is too thin for the grid, so the stresses may be far off.
+
+      Some bands are too close to count. Try a lighter load or more cells.
       """,
   )
 }
 
-test "a strip that the grid loses brings a warning, which comes last" with scenarios {
+test "a strip that the grid loses brings a warning, after the one on corners" with scenarios {
   text = """
     solid rect 0,0 450,60
     hole rect 100,30 350,70

@@ -14,6 +14,7 @@ pub type Filters = circular | plain(F64)
 pub type Rgb = [u8; 3]
 
 const sodium_nm = 589.3
+const sodium_light = vec3(1.0, 0.55, 0.02)
 
 // `light` is this wavelength's share of white, in linear sRGB.
 data Wavelength { nm: F64, light: Vec3<F64> }
@@ -39,8 +40,11 @@ pub fn rainbow(bands: F64, brightness: F64 = 1.0) -> Rgb {
 pub fn sodium(bands: F64) -> Rgb {
   claim if is_blank(bands) { result == [0, 0, 0] }
 
-  encode(vec3(1.0, 0.55, 0.02) * transmitted(bands))
+  encode(sodium_light * transmitted(bands))
 }
+
+// Bands that are too close to tell apart blend into half of a bright one's light.
+pub const blended_sodium: Rgb = encode(sodium_light * 0.5)
 
 fn transmitted(waves_of_delay: F64) -> F64 {
   claim if is_blank(waves_of_delay) { is_blank(result) }

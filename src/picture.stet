@@ -1,7 +1,8 @@
 // Pictures of a solved part between crossed filters.
 import parallel
+import ./banding { Banding }
 import ./elasticity { Solution }
-import ./grid { Cells, Pixel }
+import ./grid { Cells, Grid, Pixel }
 import ./optics { Filters, Rgb }
 import ./part { Part }
 import ./rect { Rect }
@@ -13,14 +14,27 @@ pub spec fn Picture.is_black(self) -> Bool {
   every pixel in @pixels { pixel == [0, 0, 0] }
 }
 
-type Light = white(Filters) | sodium
-
 pub fn fringes(solution: Solution, filters: Filters) -> Picture {
-  render(solution, :white(filters))
+  claim if solution.is_at_rest() { result.is_black() }
+
+  render(solution.mask.grid, pixel => {
+    stress = solution.stress(pixel)
+    optics.rainbow(solution.band_count(stress), filters.brightness(stress))
+  })
 }
 
 // This always has circular filters, since a plain filter's dark brushes would be counted as bands.
-pub fn bands(solution: Solution) -> Picture { render(solution, :sodium) }
+pub fn bands(solution: Solution) -> Picture {
+  claim if solution.is_at_rest() { result.is_black() }
+
+  counted = Banding(solution)
+  render(solution.mask.grid, pixel => {
+    if counted.is_crowded(pixel) { return optics.blended_sodium }
+
+    // Air delays no light.
+    optics.sodium(counted.at(pixel) else 0.0)
+  })
+}
 
 // With no load, every pixel of both pictures is exactly black, between any filters and on any grid.
 pub proof fn no_load_is_black(part: Part, cells: Cells, shared: [Rect], filters: Filters) {
@@ -32,17 +46,12 @@ pub proof fn no_load_is_black(part: Part, cells: Cells, shared: [Rect], filters:
   }
 }
 
-fn render(solution: Solution, light: Light) -> Picture {
+fn render(area: Grid, color_at: pure fn(Pixel) -> Rgb) -> Picture {
   claim result.pixels.size == result.width * result.height
-  claim if solution.is_at_rest() { result.is_black() }
 
-  (width, height) = (solution.mask.grid.width, solution.mask.grid.height)
+  (width, height) = (area.width, area.height)
   pixels = parallel.filled_by(width * height, index => {
-    stress = solution.stress(Pixel { x: index % width, y: height - 1 - index / width })
-    match light {
-      :white(filters) => optics.rainbow(solution.band_count(stress), filters.brightness(stress))
-      :sodium => optics.sodium(solution.band_count(stress))
-    }
+    color_at(Pixel { x: index % width, y: height - 1 - index / width })
   })
 
   Picture { width, height, pixels }

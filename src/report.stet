@@ -13,6 +13,7 @@ pub data Report {
   movement_mm: F64,
   spots: List<HotSpot>,
   is_too_thin: Bool = false,
+  has_crowded_bands: Bool = false,
   has_skipped_contacts: Bool = false,
 }
 
@@ -57,6 +58,10 @@ pub fn Report.remarks_numbered(self, numbers: [Int]) -> List<Text> {
 
   if @is_too_thin {
     remarks.push("Some plastic is too thin for the grid, so the stresses may be far off.")
+  }
+
+  if @has_crowded_bands {
+    remarks.push("Some bands are too close to count. Try a lighter load or more cells.")
   }
 
   if @has_skipped_contacts {

@@ -75,7 +75,7 @@ test "one warning about curves comes between the remarks on corners and on bendi
     ]
 }
 
-test "the warning of thin plastic ends the list" {
+test "the warning of thin plastic follows the one on bending" {
   expect Report { ..report_of(9.0, []), is_too_thin: true }.text()
     .ends_with("load.\n\nSome plastic is too thin for the grid, so the stresses may be far off.\n")
 }
@@ -83,6 +83,21 @@ test "the warning of thin plastic ends the list" {
 test "the remark that spots are left out comes after all the others" {
   expect Report { ..report_of(9.0, []), is_too_thin: true, has_skipped_contacts: true }.text()
     .ends_with("stresses may be far off.\n\nSome spots at loads and supports are left out.\n")
+}
+
+test "the remark on crowded bands comes between those on thin plastic and on skipped spots" {
+  findings = Report {
+    ..report_of(9.0, []),
+    is_too_thin: true,
+    has_crowded_bands: true,
+    has_skipped_contacts: true,
+  }
+
+  expect findings.remarks().last_items(3) == [
+    "Some plastic is too thin for the grid, so the stresses may be far off.",
+    "Some bands are too close to count. Try a lighter load or more cells.",
+    "Some spots at loads and supports are left out.",
+  ]
 }
 
 // An arc that runs counterclockwise between two angles, in degrees.

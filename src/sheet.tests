@@ -149,8 +149,10 @@ test "a comparison's sheet ends with the rows and every remark" {
   expect words[heading + 1..]
     == compared.row_lines() + [
       "A: A sharp corner's stress keeps rising as the grid gets finer. Try rounding it.",
+      "A: Some bands are too close to count. Try a lighter load or more cells.",
       "B: A sharp corner's stress keeps rising as the grid gets finer. Try rounding it.",
       "B: The grid is too coarse for the curve at #2, so the stress there may be far off.",
+      "B: Some bands are too close to count. Try a lighter load or more cells.",
       "A figure with * depends on the grid.",
       "These designs don't carry the same loads.",
     ]
