@@ -1201,3 +1201,61 @@ test "with more cells, that shelf's bands can be counted" with scenarios {
       """,
   )
 }
+
+test "a screw hole with no spot brings a warning" with scenarios {
+  text = """
+    solid rect 0,0 900,60
+    hole circle 450,12 1.5
+    hold y along 0,0 0,60
+    hold y along 900,0 900,60
+    hold x at 0,30
+    load 0,-200 along 0,60 900,60
+    """
+  expect_list(
+    text,
+    "--spots 2",
+    """
+      Untitled part
+      6 mm polycarbonate, which moves by up to 7.40 mm
+
+      #   MPa  bands  at (mm)     kind         where
+      1  6.26    5.4  438.0,0.0   tension      edge
+      2  6.17    5.3  450.0,59.3  compression  load on line 6
+
+      The grid is too coarse for a curve on line 2, so a hot spot may be missing.
+      """,
+  )
+}
+
+test "a lost hole and a slot bring that warning, but not a hole that's covered or in the air"
+    with scenarios {
+  text = """
+    solid rect 0,0 600,30
+    hole circle 300,7 4
+    hole circle 100,15 0.2
+    hole circle 200,15 2
+    solid rect 190,5 210,25
+    hole rect 440,12 470,18 round 3
+    hole circle 300,50 2
+    hold at 0,0
+    hold y at 600,0
+    load 0,-250 along 0,30 600,30
+    """
+  expect_list(
+    text,
+    "--spots 1",
+    """
+      Untitled part
+      6 mm polycarbonate, which moves by up to 22.45 mm
+
+      #    MPa  bands  at (mm)    kind     where
+      1  43.90   36.3  300.0,2.5  tension  hole on line 2
+
+      The grid is too coarse for the curve at #1, so the stress there may be far off.
+
+      The grid is too coarse for a curve on lines 3, 6, so a hot spot may be missing.
+
+      Some bands are too close to count. Try a lighter load or more cells.
+      """,
+  )
+}
