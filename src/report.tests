@@ -1,5 +1,6 @@
 import vectors { vec2 }
 import ./description
+import ./design { Design }
 import ./elasticity
 import ./grid { Pixel }
 import ./outline { Point, direction }
@@ -153,4 +154,56 @@ test "the warning names just the spots near a tight inward curve" (
   warnings = findings.remarks().filter(remark => remark.contains("too coarse"))
   expect warnings.size == min(numbers.size, 1)
   expect warnings.all(warning => warning.contains("the curve at {numbers.join(", ")}, so"))
+}
+
+test "each tight inward curve has a listed spot's warning, or else its line is given" (
+  radii: [Halves; 5],
+  cells: FewCells,
+  count: u8,
+  skips_contacts: Bool,
+) {
+  [fillet, hole, window, notch, boss] =
+    radii.map(halves => F64(halves) / 2.0) else panic("there are five")
+
+  // The grid may lose the hole. The notch's top half is filled in again.
+  described = description.parse("""
+    solid polygon 0,0 60,0 60,25 20,25 round {fillet} 20,50 0,50
+    hole circle 10,10 {hole * hole / 20.0}
+    hole rect 30,7 50,18 round {window / 2.0}
+    hole circle 0,30 {notch}
+    solid rect 0,30 10,40
+    solid circle 20,0 {boss / 2.0}
+    hold along 0,50 20,50
+    load 0,-40 along 60,0 60,25
+    load 0,-20 at 45,7
+    """)
+  var curves: List<(Int, Curve)> = [
+    (1, Curve { center: vec2(20.0 + fillet, 25.0 + fillet), radius: fillet, from: 180, to: 270 }),
+    (2, Curve { center: vec2(10.0, 10.0), radius: hole * hole / 20.0, from: 0, to: 360 }),
+    (4, Curve { center: vec2(0.0, 30.0), radius: notch, from: -90, to: 0 }),
+  ]
+  for quarter, (x, y) in [(1.0, 1.0), (-1.0, 1.0), (-1.0, -1.0), (1.0, -1.0)] {
+    radius = window / 2.0
+    center = vec2(40.0 + x * (10.0 - radius), 12.5 + y * (5.5 - radius))
+    curves.push((3, Curve { center, radius, from: 90 * quarter, to: 90 * quarter + 90 }))
+  }
+
+  solution = elasticity.solve(described, cells)
+  findings = Design(described, solution, 1 + Int(count) % 12, 1.0, skips_contacts).findings
+  var lines = List<Int>()
+  for (line, curve) in curves {
+    if curve.radius * F64(cells) >= 3.0 * 60.0 { continue }
+
+    near = findings.spots.filter(
+      spot => curve.is_within(2.0 * 60.0 / F64(cells), findings.grid.corner_mm(spot.peak.at))
+    )
+    expect near.all(spot => spot.is_on_tight_curve)
+    if near.is_empty() { lines.push_unique(line) }
+  }
+
+  warnings = findings.remarks().filter(remark => remark.contains("may be missing"))
+  expect warnings.size == min(lines.size, 1)
+  for warning in warnings {
+    expect warning.words().filter_map(word => word.trim_suffix(",").to_int()) == lines.sorted()
+  }
 }
