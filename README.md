@@ -147,8 +147,8 @@ Only tested:
 - A level or upright bar that's four or more cells across, and is pulled or squeezed against rollers in that way, is within 5% of force over area in every pixel, corners included. That goes for both the list and the bands. Of some 8,000 that were tried, the worst pixels were 0.5% high and 2.2% low.
 - A slanted bar that's four or more cells across, with square ends, and is pulled from both, is up to 5% high and 8% low in its worst pixels, at its ends or along its sides. That's the worst of 28,000, and most are within 3%. Give its points and forces to two decimals or more. A pull that's off center really bends a bar, and a line that overshoots the end and misses it by over half a pixel may load only part of it.
 - The real hot spots at a point load, a pin and the end of a clamp are listed, unless they're skipped.
-- A hole or a fillet needs a radius of at least three cells. Holes that were tried were within 5% at three cells, and up to a third too low at one. The list and the sheet warn of each spot that's within two cells of an inward curve whose radius is under three. More cells help, so raise `--cells`.
-- Which spots are at sharp inside corners, and which get that warning.
+- A hole or a fillet needs a radius of at least three cells. Holes that were tried were within 5% at three cells, and up to a third too low at one. The list and the sheet warn of each spot that's within two cells of an inward curve whose radius is under three. If such a circle or rounded corner has no listed spot that near, they give its shape's line and say that a hot spot may be missing, even if the grid has lost the hole. They give at most five lines, and none for a part with no hot spots. What's covered, cut away or in the air doesn't count. More cells help, so raise `--cells`.
+- Which spots are at sharp inside corners, and which spots and curves get those warnings.
 - The rows of drawn designs match a slow search of all their pixels. A design's report is the same in any order, and one that's compared with itself shows no change.
 - The stars, the changes and the remarks of a comparison, and that no description is overwritten.
 - Numbers and load labels keep off the arrows and the key, and arrows and triangles are centered on their lines.

@@ -105,13 +105,19 @@ fn cut_by_the_rest(sides: [Side], index: Int) -> List<Side> {
 
 // Returns none if another shape covers the piece, or cuts it away.
 fn as_stretch(shapes: [Shape], piece: Side) -> Side? {
-  middle = piece.point_at(piece.length / 2.0)
-  left = piece.heading_at(piece.length / 2.0).perpendicular() * same_place_mm
-  match (is_plastic(shapes, middle + left), is_plastic(shapes, middle - left)) {
+  (left, right) = beside(piece)
+  match (is_plastic(shapes, left), is_plastic(shapes, right)) {
     (true, false) => piece
     (false, true) => piece.reversed()
     else => none
   }
+}
+
+// Returns the points just to the left and right of a side's middle.
+fn beside(piece: Side) -> (Point, Point) {
+  middle = piece.point_at(piece.length / 2.0)
+  left = piece.heading_at(piece.length / 2.0).perpendicular() * same_place_mm
+  (middle + left, middle - left)
 }
 
 fn is_plastic(shapes: [Shape], point: Point) -> Bool {
@@ -175,12 +181,59 @@ pub fn Boundary.joined_to(self, first: Side) -> List<Side> {
 }
 
 // With the plastic on its left, the edge of a round hole or a fillet turns right.
+fn is_inward_under(radius: F64, stretch: Side) -> Bool {
+  stretch.curvature < 0.0 and stretch.radius() < radius - same_place_mm
+}
+
 pub fn Boundary.has_inward_curve_under(self, radius: F64) -> Bool {
-  @stretches.any(stretch => {
-    stretch.curvature < 0.0
-      and stretch.radius() < radius - same_place_mm
-      and stretch.distance_to(@center) <= @reach
-  })
+  @stretches.any(
+    stretch => is_inward_under(radius, stretch) and stretch.distance_to(@center) <= @reach
+  )
+}
+
+// What one circle or one rounded corner makes of the edge, and the line that describes its shape.
+pub type InwardCurve { pub readonly line: Int, stretches: List<Side> }
+
+pub fn InwardCurve.is_within(self, mm: F64, point: Point) -> Bool {
+  @stretches.any(stretch => stretch.distance_to(point) <= mm + same_place_mm)
+}
+
+// Returns the curves in the order of their shapes.
+pub fn inward_curves_under(radius: F64, shapes: [Shape]) -> List<InwardCurve> {
+  sides = shapes.flat_map(shape => shape.outline.sides)
+  var curves = List<InwardCurve>(), first_side = 0
+  for layer, shape in shapes {
+    var own = Map<Int, List<Side>>()
+    for index, whole in shape.outline.sides {
+      if whole.radius() >= radius { continue }
+
+      for piece in cut_by_the_rest(sides, first_side + index) {
+        stretch = as_stretch(shapes, piece) else continue
+        if is_inward_under(radius, stretch) and not is_undone(shapes, layer, stretch) {
+          // A circle's two halves are one curve.
+          own.get_or_insert(if shape.outline.is_circle { 0 } else { index }, []).push(stretch)
+        }
+      }
+    }
+
+    for _, found in own {
+      curves.push(InwardCurve { line: shape.line, stretches: found })
+    }
+
+    first_side += shape.outline.sides.size
+  }
+
+  curves
+}
+
+// Whether a shape has been cut away or filled in at a stretch, which a later one happens to share.
+fn is_undone(shapes: [Shape], layer: Int, stretch: Side) -> Bool {
+  own = shapes[layer]
+  (plastic, air) = beside(stretch)
+  inside = if own.outline.encloses(plastic) { plastic } else { air }
+  shapes[layer + 1..].any(
+    later => later.is_solid != own.is_solid and later.outline.encloses(inside)
+  )
 }
 
 pub fn Boundary.has_sharp_inside_corner(self) -> Bool {

@@ -108,6 +108,27 @@ test "a small hole's curve doesn't tip an even split of plastic and air" {
   expect not is_sharp("solid circle 50,25 5\nhole circle 50.01,20 0.01")
 }
 
+// Returns the line of each tight curve. The rail is on line 1.
+fn tight_lines(shapes: Str) -> List<Int> {
+  inward_curves_under(3.0, description.parse("solid rect 0,0 100,20\n{shapes}").shapes)
+    .map(curve => curve.line)
+}
+
+test "a circle is one curve however it's cut up, and so is each rounded corner" {
+  expect tight_lines("hole circle 50,10 {each("2.999", "1e-300")}") == [2]
+  expect tight_lines("hole circle 50,10 2\nsolid rect 49.5,0 50.5,20") == [2]
+  expect tight_lines("hole rect 40,8 60,12 round 2\nhole rect 70,15 80,30 round 1")
+    == [2, 2, 2, 2, 3, 3]
+  expect tight_lines("hole circle 50,10 3\nhole circle 50,21 1\nsolid circle 9,20 1").is_empty()
+}
+
+test "a shape that's cut away or filled in has no curve, even along a later one's edge" {
+  hole = "hole circle 50,10 2"
+  expect tight_lines("solid circle 50,10 2\n{hole}") == [3]
+  expect tight_lines("{hole}\nsolid rect 40,0 60,20\n{hole}") == [4]
+  expect tight_lines("{hole}\n{hole}") == [2, 3]
+}
+
 type Mark = Int where 0 <= it <= 3
 
 test "each junction is found once, however many shapes meet there" (corners: [(Mark, Mark); 8]) {

@@ -40,6 +40,7 @@ pub fn Design.new(
     length_mm: solution.mask.bounds.longer_side(),
     movement_mm: solution.largest_movement_mm(),
     spots: listing.spots,
+    missed_curve_lines: hot_spots.lines_of_missed_curves(part, solution.mask.grid, listing.spots),
     is_too_thin: thinness.is_too_thin(solution.mask),
     has_crowded_bands: Banding(solution).is_hard_to_count(),
     has_skipped_contacts: listing.has_skipped,

@@ -191,6 +191,19 @@ fn is_on_tight_curve(part: Part, area: Grid, at: Pixel) -> Bool {
   boundary_near(part, area, at).has_inward_curve_under(least_radius_cells * area.cell_mm())
 }
 
+// Returns the lines of the shapes that have a tight curve with no spot on it, rising, each once.
+pub fn lines_of_missed_curves(part: Part, area: Grid, spots: [HotSpot]) -> List<Int> {
+  reach_mm = reach_cells * area.cell_mm()
+  var lines = List<Int>()
+  for curve in boundary.inward_curves_under(least_radius_cells * area.cell_mm(), part.shapes) {
+    if not spots.any(spot => curve.is_within(reach_mm, area.corner_mm(spot.peak.at))) {
+      lines.push_unique(curve.line)
+    }
+  }
+
+  lines
+}
+
 fn site_of(part: Part, mask: Mask, at: Pixel) -> Site {
   if boundary_near(part, mask.grid, at).has_sharp_inside_corner() { return :sharp_corner }
   if part.loads.first_where(load => is_near_place(mask, load.place, at)) is some(load) {

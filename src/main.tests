@@ -1259,3 +1259,20 @@ test "a lost hole and a slot bring that warning, but not a hole that's covered o
       """,
   )
 }
+
+test "in a comparison, a curve is judged on the shared grid, and only for its own design"
+    with scenarios {
+  drilled = "{loaded_shelf}hole circle 72,8 3"
+  with_designs([drilled, "solid rect 0,0 160,16\nhole circle 66,8 1\nhold along 0,0 0,16"], () => {
+    options = "-o out --cells 80 --spots 1"
+    expect not run_command("a {options}").stdout.contains("too coarse")
+
+    remark = "The grid is too coarse for a curve on line 5, so a hot spot may be missing."
+    expect run_command("b --against a {options}").stdout
+        .lines()
+        .filter(line => line.contains("missing"))
+      == [remark]
+    words = tags(saved("sheet.svg").utf8_lossy(), "text").map(tag => tag.text)
+    expect words.filter(text => text.contains("missing")) == ["B: {remark}"]
+  })
+}

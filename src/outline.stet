@@ -9,10 +9,10 @@ pub type Point = Vec2<F64>
 pub data Corner { point: Point, radius: F64 = 0.0 }
 
 // `runs` has the sides again, cut wherever they turn back along either axis.
-pub type Outline { pub readonly sides: List<Side>, runs: List<Side> }
+pub type Outline { pub readonly sides: List<Side>, runs: List<Side>, pub readonly is_circle: Bool }
 
-fn Outline.new(take sides: List<Side>) -> Outline {
-  Outline { runs: sides.flat_map(whole => whole.quarters()), sides }
+fn Outline.new(take sides: List<Side>, is_circle: Bool = false) -> Outline {
+  Outline { runs: sides.flat_map(whole => whole.quarters()), sides, is_circle }
 }
 
 // Each case holds the position of the corner where the faulty side starts.
@@ -28,7 +28,7 @@ fn traceable(radius: F64) -> F64 {
 pub fn direction(angle: F64) -> Point { vec2(angle.cos(), angle.sin()) }
 
 pub fn circle(center: Point, radius: F64) -> Outline {
-  Outline(half_circles(center, traceable(radius)))
+  Outline(half_circles(center, traceable(radius)), is_circle: true)
 }
 
 fn half_circles(center: Point, radius: F64) -> List<Side> {

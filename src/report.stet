@@ -12,6 +12,7 @@ pub data Report {
   length_mm: F64,
   movement_mm: F64,
   spots: List<HotSpot>,
+  missed_curve_lines: List<Int> = [],
   is_too_thin: Bool = false,
   has_crowded_bands: Bool = false,
   has_skipped_contacts: Bool = false,
@@ -52,6 +53,11 @@ pub fn Report.remarks_numbered(self, numbers: [Int]) -> List<Text> {
     )
   }
 
+  if not @spots.is_empty() and not @missed_curve_lines.is_empty() {
+    named = lines_text(@missed_curve_lines)
+    remarks.push("The grid is too coarse for a curve on {named}, so a hot spot may be missing.")
+  }
+
   if @movement_mm > @length_mm / 10.0 {
     remarks.push("The part bends too far for these numbers to be trusted. Try a lighter load.")
   }
@@ -69,6 +75,15 @@ pub fn Report.remarks_numbered(self, numbers: [Int]) -> List<Text> {
   }
 
   remarks
+}
+
+const most_lines_named = 5
+
+fn lines_text(lines: [Int]) -> Text {
+  if lines is [only] { return "line {only}" }
+
+  named = lines.first_items(most_lines_named).map(line => "{line}").join(", ")
+  "lines {named}{if lines.size > most_lines_named { " and more" } else { "" }}"
 }
 
 pub fn site_text(site: Site) -> Text {

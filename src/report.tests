@@ -76,6 +76,31 @@ test "one warning about curves comes between the remarks on corners and on bendi
     ]
 }
 
+test "the remark on missed curves follows that warning, and needs a hot spot" {
+  tight = HotSpot {
+    peak: Peak { at: Pixel { x: 40, y: 36 }, stress: 3.0 },
+    bands: 2.0,
+    kind: :tension,
+    site: :edge,
+    is_on_tight_curve: true,
+  }
+
+  findings = Report { ..report_of(9.0, [tight]), missed_curve_lines: [2] }
+  expect findings.remarks() == [
+    "The grid is too coarse for the curve at #1, so the stress there may be far off.",
+    "The grid is too coarse for a curve on line 2, so a hot spot may be missing.",
+    "The part bends too far for these numbers to be trusted. Try a lighter load.",
+  ]
+  expect not Report { ..findings, spots: [] }.text().contains("too coarse")
+}
+
+test lines_text {
+  [2]                => "line 2"
+  [3, 6]             => "lines 3, 6"
+  [2, 3, 4, 5, 6]    => "lines 2, 3, 4, 5, 6"
+  [2, 3, 4, 5, 6, 7] => "lines 2, 3, 4, 5, 6 and more"
+}
+
 test "the warning of thin plastic follows the one on bending" {
   expect Report { ..report_of(9.0, []), is_too_thin: true }.text()
     .ends_with("load.\n\nSome plastic is too thin for the grid, so the stresses may be far off.\n")
