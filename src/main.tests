@@ -1276,3 +1276,27 @@ test "in a comparison, a curve is judged on the shared grid, and only for its ow
     expect words.filter(text => text.contains("missing")) == ["B: {remark}"]
   })
 }
+
+test "a fillet isn't skipped for a load that reaches it" with scenarios {
+  text = """
+    solid polygon 0,0 120,0 120,15 20,15 round 5 20,100 0,100
+    hold at 10,90
+    hold at 10,75
+    load 0,-60 along 20,15 120,15
+    """
+  expect_list(
+    text,
+    "--spots 3 --skip-contacts",
+    """
+      Untitled part
+      6 mm polycarbonate, which moves by up to 5.78 mm
+
+      #    MPa  bands  at (mm)    kind         where
+      1  22.29   19.9  10.3,89.6  tension      support on line 2
+      2  19.89   17.1  23.1,15.3  tension      edge
+      3  11.52    9.9  24.8,0.0   compression  edge
+
+      Some spots at loads and supports are left out.
+      """,
+  )
+}
