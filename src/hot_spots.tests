@@ -326,3 +326,47 @@ test "skipping a drawn part's contacts leaves the rest of its whole list as it w
       == plain_skipping(unlimited.spots, count)
   }
 }
+
+test "a line of load names nothing within two cells of an inward curve, and the rest as ever" (
+  seed: u64,
+) {
+  var rng = random.new(seed)
+  (fillet, hole) = (between(edit rng, 0.1, 24.0), between(edit rng, 0.1, 9.0))
+
+  // The first corner curves outward. The last two lines run through the hole.
+  described = description.parse("""
+    solid polygon 0,0 round 5 60,0 60,25 20,25 round {fillet} 20,50 0,50
+    hole circle 40,12 {hole}
+    load 0,-9 along 20,25 60,25
+    load 0,0 along 0,0 60,0
+    load 9,0 along 40,0 40,25
+    hold along 0,12 60,12
+    """)
+  plastic = Mask(described.shapes, 10 + rng.below(20))
+  area = plastic.grid
+  for _ in 0..12 {
+    load = described.loads[rng.below(3)]
+    touches = contact.touching(plastic, load.place)
+    at = touches[rng.below(touches.size)].pixel
+    point = area.corner_mm(at)
+
+    // Past either end of the fillet's quarter circle, that end is the nearest.
+    center = vec2(20.0 + fillet, 25.0 + fillet)
+    way = (point - center).min(vec2(0.0, 0.0)).normalize_or_zero()
+    to_fillet = (center + way * fillet - point).length()
+    to_hole = ((point - vec2(40.0, 12.0)).length() - hole).abs()
+    site = site_of(described, plastic, at)
+    if min(to_fillet, to_hole) <= 2.0 * area.cell_mm() {
+      expect site == site_of(Part { ..described, loads: [] }, plastic, at)
+    } else {
+      expect site is :load(line) and line <= load.line
+    }
+  }
+}
+
+test "a load at a point still names a spot on a curve" {
+  described = description.parse(
+    "solid rect 0,0 80,40\nhole circle 40,20 8\nload 0,-9 along 40,0 40,40\nload 0,-9 at 40,12"
+  )
+  expect site_of(described, Mask(described.shapes, 40), pixel_at(40, 11)) == :load(4)
+}
