@@ -205,9 +205,14 @@ pub fn lines_of_missed_curves(part: Part, area: Grid, spots: [HotSpot]) -> List<
 }
 
 fn site_of(part: Part, mask: Mask, at: Pixel) -> Site {
-  if boundary_near(part, mask.grid, at).has_sharp_inside_corner() { return :sharp_corner }
-  if part.loads.first_where(load => is_near_place(mask, load.place, at)) is some(load) {
-    return :load(load.line)
+  edge = boundary_near(part, mask.grid, at)
+  if edge.has_sharp_inside_corner() { return :sharp_corner }
+
+  // A line of load that reaches a fillet or a hole mustn't hide the spot that the shape makes.
+  is_on_curve = edge.has_inward_curve_under(F64.infinity())
+  for load in part.loads {
+    if is_on_curve and load.place is :along(_, _) { continue }
+    if is_near_place(mask, load.place, at) { return :load(load.line) }
   }
 
   if part.supports.first_where(support => is_near_place(mask, support.place, at)) is some(support) {
