@@ -1300,3 +1300,47 @@ test "a fillet isn't skipped for a load that reaches it" with scenarios {
       """,
   )
 }
+
+test "the spot beside a point load is named for it" with scenarios {
+  text = """
+    solid rect 0,0 100,20
+    hold along 0,0 0,20
+    load 0,-10 at 100,10
+    """
+  expect_list(
+    text,
+    "--spots 1 --cells 300",
+    """
+      Untitled part
+      6 mm polycarbonate, which moves by up to 0.36 mm
+
+      #   MPa  bands  at (mm)      kind     where
+      1  5.88    4.7  99.96,10.29  tension  load on line 3
+      """,
+  )
+}
+
+test "the spots at an inner pin and an inner load are named for them, and can be skipped"
+    with scenarios {
+  text = """
+    solid rect 0,0 160,44
+    hold at 10,22
+    hold at 60,30
+    load 0,-100 at 140,30
+    """
+  expect_list(
+    text,
+    "--spots 3 --skip-contacts",
+    """
+      Untitled part
+      6 mm polycarbonate, which moves by up to 0.54 mm
+
+      #    MPa  bands  at (mm)    kind         where
+      1  16.04   13.4  60.0,30.9  compression  support on line 3
+      2   4.63    4.0  59.7,43.9  tension      edge
+      3   4.12    3.5  61.9,0.0   compression  edge
+
+      Some spots at loads and supports are left out.
+      """,
+  )
+}
