@@ -370,3 +370,58 @@ test "a load at a point still names a spot on a curve" {
   )
   expect site_of(described, Mask(described.shapes, 40), pixel_at(40, 11)) == :load(4)
 }
+
+test "the peak that a drawn point makes is named for it" (seed: u64) {
+  var rng = random.new(seed)
+  point =
+    vec2(between(edit rng, 30.0, 50.0), [0.0, 40.0, between(edit rng, 0.0, 40.0)][rng.below(3)])
+  force = pair(direction(between(edit rng, 0.0, 7.0)) * 100.0)
+  (lines, site): (Text, Site) = if rng.below(2) == 0 {
+    ("load {force} at {pair(point)}\nhold along 0,0 0,40", :load(2))
+  } else {
+    ("hold at {pair(point)}\nhold y at 0,20\nload {force} along 80,0 80,40", :support(2))
+  }
+
+  described = description.parse("solid rect 0,0 80,40\n{lines}")
+  solution = elasticity.solve(described, 16 + rng.below(10))
+  area = solution.mask.grid
+  for spot in find(described, solution, 99, 0.001).spots {
+    expect (spot.site == site)
+      == ((area.corner_mm(spot.peak.at) - point).length() <= 2.0 * area.cell_mm())
+  }
+}
+
+// A load or a pin, at whole millimeters beside a hole and an edge.
+type Offset = Int where 0 <= it <= 6
+data Prod { is_load: Bool, x: Offset, y: Offset }
+
+test "points name what nothing else does within two cells: loads first, then by line" (
+  prods: [Prod; 3],
+) {
+  var text = "solid rect 0,0 80,16\nhole circle 36,5 3\nhold along 44,0 50,0"
+  for prod in prods {
+    text.add("\n{if prod.is_load { "load 0,-9" } else { "hold" }} at {40 + prod.x},{prod.y}")
+  }
+
+  described = description.parse(text)
+  plastic = Mask(described.shapes, 40)
+  var contacts = described.loads.map(load => (Site.load(load.line), load.place))
+  for support in described.supports { contacts.push((:support(support.line), support.place)) }
+
+  touches = contacts.map(((_, place)) => contact.touching(plastic, place))
+  for x in 35..=51 {
+    for y in 0..=11 {
+      at = pixel_at(x, y)
+      named = touches.find_where(own => own.any(touch => touch.pixel.is_within(8, at)))
+        else contacts.find_where(
+          ((_, place)) => place is :at(point) and (point - vec2(F64(x), F64(y))).length() <= 4.0
+        )
+      expect site_of(described, plastic, at)
+        == if named is some(index) {
+          contacts[index].0
+        } else {
+          site_of(Part { shapes: described.shapes }, plastic, at)
+        }
+    }
+  }
+}
