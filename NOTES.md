@@ -38,7 +38,7 @@
 - A support pulls as well as pushes, so a foot never lifts off the floor.
 - The part has no weight of its own, and never yields, buckles or touches itself. The list warns if it moves by over a tenth of its length.
 - A hot spot has the highest stress within three cells, at least 0.01 MPa, and at least 1% of the worst. So the list may be short or empty. Spots are at least three cells apart whatever `--apart` says, even if they tie. A sharp corner's spot can be a cell away from the corner.
-- A spot's distance from a corner or a curve is measured from its listed position, through air or plastic, and exactly two cells is within two. A sharp corner names a spot even if a load or a support is there too. The warning about a curve comes whatever the spot is named. A load of nothing, or a hole that cuts nothing there, can still name a spot that's near it.
+- A spot's distance from a corner, a curve, or the point of a load or a support is measured from its listed position, through air or plastic, and exactly two cells is within two. A sharp corner names a spot even if a load or a support is there too. The warning about a curve comes whatever the spot is named. A load of nothing, or a hole that cuts nothing there, can still name a spot that's near it.
 - Each rounded corner needs a spot of its own, or its line is warned of. One spot does for a whole circle, if it's near what's left of it. A hole that's given twice is warned of on both lines.
 - If spots tie exactly for the worst, `--skip-contacts` keeps one at a load or a support only if they're all at one, and then just the first. The one that's kept counts toward `--spots`, and doesn't bring the remark that some are left out.
 - Where shapes touch at just a point, that's a sharp inside corner if all the plastic around it adds up to more than the air. So a disk that rests on a rail makes one, and two squares that share a corner don't.

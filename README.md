@@ -105,7 +105,7 @@ The plastics have these typical values, and a real sheet may differ. Each band i
 
 A spot is listed at a "sharp inside corner" just when the part as described has one within two cells of it. That's a point where the plastic's edge turns at once by 20 degrees or more, with more plastic than air around it: an unrounded corner of a solid or a hole, or a place where shapes meet. A corner that another shape covers or cuts away doesn't count, and a circle or a rounded corner is never sharp, however small.
 
-Otherwise a spot is named for a load, or else a support, that touches the plastic within a cell of it. But a load `along` a line never names a spot that's within two cells of an inward curve of any radius. That spot is named as if the load weren't there.
+Otherwise a spot is named for a load, or else a support, that touches the plastic within a cell of it. But a load `along` a line never names a spot that's within two cells of an inward curve of any radius. That spot is named as if the load weren't there. A spot that would then be named "edge", "interior" or a hole is named for a load or a support `at` a point, if one is within two cells. Of several, loads come first, and then the earliest line.
 
 The stress at a sharp inside corner, at a single point that's loaded or held, at the end of a clamp (`hold along`), and where rollers stop partway along a side keeps rising as the grid gets finer. So compare such spots only on one grid, as `--against` does. A leg or a fillet needs to be a few cells across for its numbers to be good.
 
@@ -122,7 +122,7 @@ Proved, for every run that finishes:
 - **Nothing is saved or listed if a description is refused,** or its part can't be solved.
 - **With no load, every pixel of both pictures is exactly black,** with either kind of filter. Beside a design that has a load, this is only tested.
 - **The first hot spot has the part's worst stress,** unless that's under 0.01 MPa. The spots go worst first, each has its own pixel's stress, and they're at least three cells apart. All of this holds with `--skip-contacts` too. Which spots follow the first, and that they obey `--spots` and `--apart`, is only tested.
-- **With `--skip-contacts`, no spot but the first is named as a load or a support.** That it keeps all the others unchanged, says when some are left out, and leaves the pictures alone is only tested. The names aren't proved, and can mislead: a point load's spot may be named "edge" and stay (see REVIEWS.md).
+- **With `--skip-contacts`, no spot but the first is named as a load or a support.** That it keeps all the others unchanged, says when some are left out, and leaves the pictures alone is only tested. That each spot has the right name is only tested too.
 - **In a comparison, each design's worst stress is among its figures,** unless it's under 0.01 MPa. Each figure is the stress of a pixel in its own design. Where the rows start, and which pixels each covers, is only tested.
 - **A load or a support touches only plastic that's near it:** within five pixels each way of where it's placed, or 33 where the grid has lost a tip. Spreading the force from there is only tested.
 

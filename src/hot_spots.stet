@@ -10,6 +10,7 @@ import ./outline { Axis }
 import ./part { Part, Place, Shape }
 import ./peaks
 import ./ranking { Peak }
+import ./side { same_place_mm }
 
 // A number is a line of the description.
 pub type Site = sharp_corner | load(Int) | support(Int) | hole(Int) | edge | interior
@@ -177,7 +178,7 @@ fn kind_of(stress: Stress) -> Kind {
 const near = pixels_per_cell
 const nearby: List<Pixel> = grid.disk(near)
 
-// A corner or a curve bears on a spot that's within this many cells of it.
+// A corner, a curve or a point bears on a spot that's within this many cells of it.
 const reach_cells = 2.0
 
 fn boundary_near(part: Part, area: Grid, at: Pixel) -> Boundary {
@@ -219,6 +220,7 @@ fn site_of(part: Part, mask: Mask, at: Pixel) -> Site {
     return :support(support.line)
   }
 
+  if point_near(part, mask.grid, at) is some(site) { return site }
   if nearby.all(offset => mask.is_solid(at.moved(offset.x, offset.y))) { return :interior }
 
   hole =
@@ -228,6 +230,21 @@ fn site_of(part: Part, mask: Mask, at: Pixel) -> Site {
 
 fn is_near_place(mask: Mask, place: Place, at: Pixel) -> Bool {
   contact.touching(mask, place).any(touch => touch.pixel.is_within(near, at))
+}
+
+// The splines can put a point's peak over a cell from the plastic that it touches.
+fn point_near(part: Part, area: Grid, at: Pixel) -> Site? {
+  if part.loads.first_where(load => is_point_near(area, load.place, at)) is some(load) {
+    return :load(load.line)
+  }
+
+  support = try part.supports.first_where(support => is_point_near(area, support.place, at))
+  :support(support.line)
+}
+
+fn is_point_near(area: Grid, place: Place, at: Pixel) -> Bool {
+  place is :at(point)
+    and (point - area.corner_mm(at)).length() <= reach_cells * area.cell_mm() + same_place_mm
 }
 
 fn is_near_outline(area: Grid, shape: Shape, at: Pixel) -> Bool {
