@@ -1344,3 +1344,23 @@ test "the spots at an inner pin and an inner load are named for them, and can be
       """,
   )
 }
+
+test "an even bar has no hot spot when its rollers are in two lines" with scenarios {
+  text = """
+    solid rect 0,0 225,74
+    hold x along 0,0 0,18
+    hold x along 0,18 0,74
+    hold y at 0,0
+    load 4.218,0 along 225,0 225,74
+    """
+  expect_list(
+    text,
+    "",
+    """
+      Untitled part
+      6 mm polycarbonate, which moves by up to 0.00 mm
+
+      No hot spots: there's no stress to speak of.
+      """,
+  )
+}
