@@ -84,19 +84,23 @@ fn Bar.line_across(self, along: F64, overshoot: F64) -> Text {
 // The force that gives this stress, in the default thickness.
 fn Bar.force(self, stress: F64) -> Text { pair(@heading * (stress * @depth * 6.0)) }
 
-test "a level or upright bar on rollers has force over area in every pixel" (seed: u64) {
-  var rng = random.new(seed)
-  cells = 4 + rng.below(9)
-  cell_mm = between(edit rng, 0.1, 30.0)
+// Returns a bar that's `cells` along its longer side, and at least four along the other.
+fn Bar.draw_unslanted(edit rng: random.Rng, cells: Int, cell_mm: F64) -> Bar {
   var sides = [F64(cells) * cell_mm, between(edit rng, 4.0, F64(cells)) * cell_mm]
   rng.shuffle(edit sides)
-  bar = Bar {
+  Bar {
     corner: vec2(between(edit rng, -999.0, 999.0), between(edit rng, -999.0, 999.0)),
     heading: [vec2(1.0, 0.0), vec2(0.0, 1.0), vec2(-1.0, 0.0), vec2(0.0, -1.0)][rng.below(4)],
     length: sides[0],
     depth: sides[1],
   }
+}
 
+test "a level or upright bar on rollers has force over area in every pixel" (seed: u64) {
+  var rng = random.new(seed)
+  cells = 4 + rng.below(9)
+  cell_mm = between(edit rng, 0.1, 30.0)
+  bar = Bar.draw_unslanted(edit rng, cells, cell_mm)
   (lengthwise, sideways) = if bar.heading.y == 0.0 { ("x", "y") } else { ("y", "x") }
   overshoot = F64(rng.below(2)) * between(edit rng, 0.0, 3.0 * cell_mm)
   text = """
@@ -125,6 +129,60 @@ test "a level or upright bar on rollers has force over area in every pixel" (see
   }
 
   expect solve(described, cells + 2, [other]).percent_uneven(5.0) < 3.0
+}
+
+// Returns stretches that cover 0 to `whole` and overshoot it, in any order and direction. Some are
+// under a pixel long, and some overlap or repeat others.
+fn divided(edit rng: random.Rng, whole: F64, overshoot: F64) -> List<(F64, F64)> {
+  var cuts: List<F64> = [-overshoot, whole + overshoot]
+  for _ in 0..=rng.below(5) {
+    share = rng.float().powi([1, 6][rng.below(2)])
+    cuts.push(whole * [share, 1.0 - share, 0.5 + share / 2.0][rng.below(3)])
+  }
+
+  cuts.sort_by(cut => cut)
+  var stretches = List.filled_by(cuts.size - 1, i => (cuts[i], cuts[i + 1]))
+  for _ in 0..rng.below(3) {
+    stretches.push([(0.0, whole), (whole * rng.float(), whole * rng.float())][rng.below(2)])
+  }
+
+  rng.shuffle(edit stretches)
+  stretches.map(((from, to)) => [(from, to), (to, from)][rng.below(2)])
+}
+
+test "a bar is even however its rollers are divided, just as it is on one line" (seed: u64) {
+  var rng = random.new(seed)
+  (cells, cell_mm) = (4 + rng.below(9), 10.0.pow(between(edit rng, -1.0, 1.5)))
+  bar = Bar.draw_unslanted(edit rng, cells, cell_mm)
+
+  // The lines may overshoot the side, or else miss it by up to the allowance.
+  allowance = min(0.75, F64(cells) * cell_mm / 50.0)
+  (overshoot, miss) = [
+    (0.0, 0.0),
+    (between(edit rng, 0.0, 3.0 * cell_mm), 0.0),
+    (0.0, between(edit rng, -allowance, allowance)),
+  ][rng.below(3)]
+  (lengthwise, sideways) = if bar.heading.y == 0.0 { ("x", "y") } else { ("y", "x") }
+  rest = """
+    solid rect {bar.at(0.0, 0.0)} {bar.at(bar.length, bar.depth)}
+    hold {sideways} at {bar.at(0.0, 0.0)}
+    load {bar.force(5.0)} {bar.line_across(bar.length, 0.0)}
+    """
+  lines = divided(edit rng, bar.depth, overshoot)
+    .map(((from, to)) => "hold {lengthwise} along {bar.at(miss, from)} {bar.at(miss, to)}")
+
+  // Another design may move the grid, so that the side isn't on a pixel's border.
+  own = mask.bounds_of(description.parse(rest).shapes)
+  spare = vec2(rng.float(), rng.float()) * cell_mm * F64(rng.below(2))
+  shared = [Rect { ..own, low: own.low - spare }]
+  [split, whole] = [lines.join("\n"), "hold {lengthwise} {bar.line_across(miss, overshoot)}"].map(
+    holds => solve(description.parse("{rest}\n{holds}"), cells + 1, shared)
+  ) else panic("there are two")
+  expect split.percent_uneven(5.0) < 3.0
+  for index in 0..whole.mask.grid.size() {
+    pixel = whole.mask.grid.pixel(index)
+    expect (split.stress(pixel) - whole.stress(pixel)).von_mises() < 1e-4
+  }
 }
 
 test "a clamp, and rollers that stop short or slant, have a peak at their end" {
