@@ -111,14 +111,14 @@ The stress at a sharp inside corner, at a single point that's loaded or held, at
 
 The list and the sheet say "Some plastic is too thin for the grid" whenever the grid breaks a neck or a tie, or loses a whole piece. They also do if any neck is under two and a half pixels thick, even if it survives. A neck is a place where the plastic gets no thinner in either direction, so an even strip is one, and a corner or a tapering tip isn't. If such a part is refused as loose, or because something doesn't touch it, the refusal says so too. Thicken the plastic, or raise `--cells`.
 
-A bar's ends make no hot spot if it has rollers along one whole side and a straight push or pull along the whole opposite side. The lines may overshoot the plastic. Such a bar's list still has spots, since some pixel is always the highest, but they're all at force over area.
+A bar's ends make no hot spot if it has rollers along one whole side and a straight push or pull along the whole opposite side. The lines may overshoot the plastic. Lines of rollers that meet or overlap, and together cover a whole level or upright side, are solved and drawn as one line, in any number, order or direction. Such a bar's list still has spots, since some pixel is always the highest, but they're all at force over area.
 
 ## How far to trust it
 
 What's said here of a part goes for each design in a comparison.
 
 Proved, for every run that finishes:
-- **A part that can slide or spin is never solved,** and a part is called loose only if one of its pieces can. Only the described supports count, each in its own directions, and a pin at just one point. That the solver then holds the part in the same way is only tested.
+- **A part that can slide or spin is never solved,** and a part is called loose only if one of its pieces can. Only the described supports count, each in its own directions, and a pin at just one point, but lines of rollers may be joined into one. Which are joined, where that line runs, and that the solver then holds the part in the same way are only tested.
 - **Nothing is saved or listed if a description is refused,** or its part can't be solved.
 - **With no load, every pixel of both pictures is exactly black,** with either kind of filter. Beside a design that has a load, this is only tested.
 - **The first hot spot has the part's worst stress,** unless that's under 0.01 MPa. The spots go worst first, each has its own pixel's stress, and they're at least three cells apart. All of this holds with `--skip-contacts` too. Which spots follow the first, and that they obey `--spots` and `--apart`, is only tested.
@@ -146,7 +146,7 @@ Only tested:
 - Each plastic shows the bands, the stretch and the narrowing that the table above gives. Nothing checks that table against real plastic.
 - The brushes of `--angle` fall where Hertz's formula puts them, in the middle seven tenths of a squeezed disk.
 - The stresses match the textbook: within 2% for a pulled bar, a cantilever and a squeezed disk, and within 4% at the edge of a hole with a radius of six cells or more. A beam shows the right number of bands.
-- A level or upright bar that's four or more cells across, and is pulled or squeezed against rollers in that way, is within 5% of force over area in every pixel, corners included. That goes for both the list and the bands. Of some 8,000 that were tried, the worst pixels were 0.5% high and 2.2% low.
+- A level or upright bar that's four or more cells across, and is pulled or squeezed against rollers in that way, is within 5% of force over area in every pixel, corners included, however its rollers are divided. That goes for both the list and the bands. Of some 8,000 that were tried, the worst pixels were 0.5% high and 2.2% low.
 - A slanted bar that's four or more cells across, with square ends, and is pulled from both, is up to 5% high and 8% low in its worst pixels, at its ends or along its sides. That's the worst of 28,000, and most are within 3%. Give its points and forces to two decimals or more. A pull that's off center really bends a bar, and a line that overshoots the end and misses it by over half a pixel may load only part of it.
 - The real hot spots at a point load, a pin and the end of a clamp are listed, unless they're skipped.
 - A hole or a fillet needs a radius of at least three cells. Holes that were tried were within 5% at three cells, and up to a third too low at one. The list and the sheet warn of each spot that's within two cells of an inward curve whose radius is under three. If such a circle or rounded corner has no listed spot that near, they give its shape's line and say that a hot spot may be missing, even if the grid has lost the hole. They give at most five lines, and none for a part with no hot spots. What's covered, cut away or in the air doesn't count. More cells help, so raise `--cells`.

@@ -10,6 +10,7 @@ import ./part { Load, Part, Support }
 import ./picture { Picture }
 import ./png
 import ./rect { Rect }
+import ./rollers
 import ./room { Room }
 
 // A pixel that's pointed out.
@@ -40,7 +41,7 @@ type Layers {
 pub fn Drawing.items(self, part: Part, fringes: Picture, rings: [Ring]) -> List<Html> {
   var layers = Layers { room: Room(@frame, point => @mask.is_solid(@pixel_under(point))) }
   for ring in rings { layers.add_ring(@position(ring.at)) }
-  for support in part.supports { @add_support(edit layers, support) }
+  for support in rollers.joined(@mask, part.supports) { @add_support(edit layers, support) }
   middle_arrows = part.loads.map(load => @add_load(edit layers, load))
 
   // The labels go in whatever room the symbols have left.

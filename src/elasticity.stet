@@ -11,6 +11,7 @@ import ./outline { Point }
 import ./part { Material, Part, Refusal, Support }
 import ./rect { Rect }
 import ./rigidity
+import ./rollers
 import ./solver { Block, System }
 import ./thinness
 
@@ -74,7 +75,7 @@ spec fn comes_from(hold: Hold, support: Support, mask: Mask) -> Bool {
 
 fn holds_of(part: Part, mask: Mask) -> List<Hold> {
   claim if succeeds {
-    every support in part.supports {
+    every support in rollers.joined(mask, part.supports) {
       every touch in contact.touching(mask, support.place) { has_hold(result, support, touch) }
     }
   }
@@ -82,12 +83,12 @@ fn holds_of(part: Part, mask: Mask) -> List<Hold> {
   // Nothing holds a part but its own supports.
   claim if succeeds {
     every hold in result {
-      any support in part.supports { comes_from(hold, support, mask) }
+      any support in rollers.joined(mask, part.supports) { comes_from(hold, support, mask) }
     }
   }
 
   var holds = List<Hold>()
-  for support in part.supports { holds.append(contact.holds(mask, support)) }
+  for support in rollers.joined(mask, part.supports) { holds.append(contact.holds(mask, support)) }
   holds
 }
 

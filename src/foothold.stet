@@ -5,6 +5,7 @@ import ./boundary
 import ./outline { Point }
 import ./part { Shape }
 import ./side { Side, meetings, same_place_mm }
+import ./snap
 
 // `edge` has the plastic's edge near the line. `slopes` has that too, but for what lies flat on the
 // line, and cut into pieces that each only get nearer to it, or only farther.
@@ -39,6 +40,12 @@ fn lies_flat(edge: Side, line: Side, pixel_mm: F64) -> Bool {
   edge.is_straight()
     and edge.heading.cross(line.heading).abs() < flat_slant
     and max(line.distance_to(edge.from), line.distance_to(edge.to)) < flat_gap * pixel_mm
+}
+
+// Whether a straight side of the plastic lies along the line from one of its corners to the other.
+pub fn Ground.covers_a_side(self, pixel_mm: F64) -> Bool {
+  snap.joined(@edge.filter(stretch => stretch.is_straight()))
+    .any(whole => lies_flat(whole, @line, pixel_mm))
 }
 
 // Returns where the line crosses or touches the plastic's edge, or misses a tip by under `miss_mm`.

@@ -1364,3 +1364,20 @@ test "an even bar has no hot spot when its rollers are in two lines" with scenar
       """,
   )
 }
+
+test "divided rollers give the pictures and the triangles of one line, alone or compared"
+    with scenarios {
+  rest = "solid rect 0.6,0 80,21\nhole circle 9,9 4\nhold y at 0.6,0\nload 600,0 along 80,0 80,21"
+  with_designs(
+    ["{rest}\nhold x along 0,0 0,21", "{rest}\nhold x along 0,21 0,2\nhold x along 0,0 0,2"],
+    () => {
+      options = "-o out --cells 30 {each("", "--against b")}"
+      expect run_command("a {options}").exit_code == 0
+      (fringes, bands) = (saved("fringes.ppm"), saved("bands.ppm"))
+      triangles = tags(saved("sheet.svg").utf8_lossy(), "polygon")
+      expect run_command("b {options}").exit_code == 0
+      expect saved("fringes.ppm") == fringes and saved("bands.ppm") == bands
+      expect tags(saved("sheet.svg").utf8_lossy(), "polygon") == triangles
+    },
+  )
+}

@@ -53,7 +53,7 @@ fn is_across_gap(edge: [Side], line: Side, stretch: Side) -> Bool {
 }
 
 // The edge comes cut wherever another side meets it, even if it goes straight on.
-fn joined(pieces: [Side]) -> List<Side> {
+pub fn joined(pieces: [Side]) -> List<Side> {
   var stretches = List<Side>()
   for piece in pieces {
     var whole = piece
