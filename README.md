@@ -121,6 +121,7 @@ Proved, for every run that finishes:
 - **A part that can slide or spin is never solved,** and a part is called loose only if one of its pieces can. Only the described supports count, each in its own directions, and a pin at just one point, but lines of rollers may be joined into one. Which are joined, where that line runs, and that the solver then holds the part in the same way are only tested.
 - **Nothing is saved or listed if a description is refused,** or its part can't be solved.
 - **With no load, every pixel of both pictures is exactly black,** with either kind of filter. Beside a design that has a load, this is only tested.
+- **The band picture has the even tone in every crowded pixel,** and each other pixel of plastic has the light for its own bands. That this leaves a beam with no false bands, the lights' colors, and when the remark is given are only tested.
 - **The first hot spot has the part's worst stress,** unless that's under 0.01 MPa. The spots go worst first, each has its own pixel's stress, and they're at least three cells apart. All of this holds with `--skip-contacts` too. Which spots follow the first, and that they obey `--spots` and `--apart`, is only tested.
 - **With `--skip-contacts`, no spot but the first is named as a load or a support.** That it keeps all the others unchanged, says when some are left out, and leaves the pictures alone is only tested. That each spot has the right name is only tested too.
 - **In a comparison, each design's worst stress is among its figures,** unless it's under 0.01 MPa. Each figure is the stress of a pixel in its own design. Where the rows start, and which pixels each covers, is only tested.

@@ -14,6 +14,10 @@ pub spec fn Picture.is_black(self) -> Bool {
   every pixel in @pixels { pixel == [0, 0, 0] }
 }
 
+spec fn Picture.at(self, pixel: Pixel) -> Rgb? {
+  @pixels.get((@height - 1 - pixel.y) * @width + pixel.x)
+}
+
 pub fn fringes(solution: Solution, filters: Filters) -> Picture {
   claim if solution.is_at_rest() { result.is_black() }
 
@@ -26,6 +30,14 @@ pub fn fringes(solution: Solution, filters: Filters) -> Picture {
 // This always has circular filters, since a plain filter's dark brushes would be counted as bands.
 pub fn bands(solution: Solution) -> Picture {
   claim if solution.is_at_rest() { result.is_black() }
+
+  // No band is shown where the pixels can't follow them, and none is hidden anywhere else.
+  claim every pixel: Pixel {
+    if banding.bands_at(solution, pixel) is some(count) {
+      is_crowded = banding.is_crowded_in(solution, pixel)
+      result.at(pixel) == if is_crowded { optics.blended_sodium } else { optics.sodium(count) }
+    }
+  }
 
   counted = Banding(solution)
   render(solution.mask.grid, pixel => {
@@ -48,6 +60,9 @@ pub proof fn no_load_is_black(part: Part, cells: Cells, shared: [Rect], filters:
 
 fn render(area: Grid, color_at: pure fn(Pixel) -> Rgb) -> Picture {
   claim result.pixels.size == result.width * result.height
+  claim every pixel: Pixel {
+    if area.has(pixel) { result.at(pixel) == color_at(pixel) }
+  }
 
   (width, height) = (area.width, area.height)
   pixels = parallel.filled_by(width * height, index => {
