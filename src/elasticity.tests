@@ -168,8 +168,12 @@ test "a bar is even however its rollers are divided, just as it is on one line" 
     hold {sideways} at {bar.at(0.0, 0.0)}
     load {bar.force(5.0)} {bar.line_across(bar.length, 0.0)}
     """
-  lines = divided(edit rng, bar.depth, overshoot)
+  var lines = divided(edit rng, bar.depth, overshoot)
     .map(((from, to)) => "hold {lengthwise} along {bar.at(miss, from)} {bar.at(miss, to)}")
+  for _ in 0..rng.below(3) {
+    across = bar.depth * [0.0, 1.0, rng.float()][rng.below(3)]
+    lines.insert(rng.below(lines.size), "hold {lengthwise} at {bar.at(miss, across)}")
+  }
 
   // Another design may move the grid, so that the side isn't on a pixel's border.
   own = mask.bounds_of(description.parse(rest).shapes)
@@ -183,6 +187,17 @@ test "a bar is even however its rollers are divided, just as it is on one line" 
     pixel = whole.mask.grid.pixel(index)
     expect (split.stress(pixel) - whole.stress(pixel)).von_mises() < 1e-4
   }
+}
+
+test "a roller at a point among the others leaves a bar even" {
+  bar = """
+    solid rect 0,0 175,306.9
+    hold x along 175,0 175,306.9
+    hold x at 175,306.9
+    hold y at 175,0
+    load -9207,0 along 0,0 0,306.9
+    """
+  expect solved(bar, 40).percent_uneven(5.0) < 1.5
 }
 
 test "a clamp, and rollers that stop short or slant, have a peak at their end" {
