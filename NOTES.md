@@ -33,7 +33,7 @@
 - A line of support holds only where it meets the part as described. So under a wheel or a tip it's a pin, on which that foot can rock. A straight side lies along a line if it stays within a pixel and a half of it, and slants from it by under 1 in 10.
 - A line that's sunk a hair into a wheel holds it, if the chord's ends go to different corners of pixels. On a 40 mm wheel, 0.0001 mm is enough.
 - A load along an edge acts on the edge itself, even if its line misses by a little, and so do rollers along a whole level or upright side. A line that's mostly inside the plastic, and any other support, acts at the nearest corners of pixels.
-- Lines of rollers meet if they do as typed, or if they touch the same pixel. One that's too short for the allowance moves with those that it's joined to, but one that's all beyond the plastic is still refused. None are joined if one line would miss plastic that they hold, as on a stepped side. A roller `at` a point is never joined. A spot is named by the lines as they're described.
+- Rollers meet if they do as typed, or if they touch the same pixel. One that's too short for the allowance moves with those that it's joined to, but one that's all beyond the plastic is still refused. None are joined if one line would miss plastic that they hold, as on a stepped side. A roller `at` a point is joined too, but a pin isn't. A spot is named by the lines as they're described.
 - A point may miss the plastic by four pixels each way, and a line by one. Where one meets a tip or a sliver that the grid has lost, it acts on what's left of that plastic, up to four cells away. A line may miss such a tip by half a pixel. A support or a load that touches nothing is refused.
 - A load or a support acts on the plastic that's nearest to it as described, and never across a gap, however thin. At the very point where two pieces touch, it acts on just one of them.
 - A support pulls as well as pushes, so a foot never lifts off the floor.

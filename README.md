@@ -111,14 +111,14 @@ The stress at a sharp inside corner, at a single point that's loaded or held, at
 
 The list and the sheet say "Some plastic is too thin for the grid" whenever the grid breaks a neck or a tie, or loses a whole piece. They also do if any neck is under two and a half pixels thick, even if it survives. A neck is a place where the plastic gets no thinner in either direction, so an even strip is one, and a corner or a tapering tip isn't. If such a part is refused as loose, or because something doesn't touch it, the refusal says so too. Thicken the plastic, or raise `--cells`.
 
-A bar's ends make no hot spot if it has rollers along one whole side and a straight push or pull along the whole opposite side. The lines may overshoot the plastic. Lines of rollers that meet or overlap, and together cover a whole level or upright side, are solved and drawn as one line, in any number, order or direction. Such a bar's list still has spots, since some pixel is always the highest, but they're all at force over area.
+A bar's ends make no hot spot if it has rollers along one whole side and a straight push or pull along the whole opposite side. The lines may overshoot the plastic. Rollers that meet or overlap, and together cover a whole level or upright side, are solved and drawn as one line, in any number, order or direction. Such a bar's list still has spots, since some pixel is always the highest, but they're all at force over area.
 
 ## How far to trust it
 
 What's said here of a part goes for each design in a comparison.
 
 Proved, for every run that finishes:
-- **A part that can slide or spin is never solved,** and a part is called loose only if one of its pieces can. Only the described supports count, each in its own directions, and a pin at just one point, but lines of rollers may be joined into one. Which are joined, where that line runs, and that the solver then holds the part in the same way are only tested.
+- **A part that can slide or spin is never solved,** and a part is called loose only if one of its pieces can. Only the described supports count, each in its own directions, and a pin at just one point, but rollers may be joined into one line. Which are joined, where that line runs, and that the solver then holds the part in the same way are only tested.
 - **Nothing is saved or listed if a description is refused,** or its part can't be solved.
 - **With no load, every pixel of both pictures is exactly black,** with either kind of filter. Beside a design that has a load, this is only tested.
 - **The band picture has the even tone in every crowded pixel,** and each other pixel of plastic has the light for its own bands. That this leaves a beam with no false bands, the lights' colors, and when the remark is given are only tested.

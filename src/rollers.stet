@@ -1,4 +1,4 @@
-// Joins lines of rollers that cover a whole side together, so that they serve as one line does.
+// Joins rollers that cover a whole side together, so that they serve as one line does.
 //
 // Judged alone, each would seem to stop partway along the side, and so would make false stress.
 import graph
@@ -12,22 +12,20 @@ import ./part { Place, Support }
 import ./side { Side, meetings }
 import ./snap
 
-// Whether both are lines of rollers that hold in the same direction.
-spec fn are_like_rollers(a: Support, b: Support) -> Bool {
-  a.place is :along(_, _)
-    and b.place is :along(_, _)
-    and a.stops_x != a.stops_y
-    and a.stops_x == b.stops_x
-    and a.stops_y == b.stops_y
+spec fn is_line_for_roller(acting: Support, described: Support) -> Bool {
+  acting.place is :along(_, _)
+    and described.stops_x != described.stops_y
+    and acting.stops_x == described.stops_x
+    and acting.stops_y == described.stops_y
 }
 
-pub spec fn stands_for(acting: Support, described: Support) -> Bool {
-  identical(acting, described) or are_like_rollers(acting, described)
+spec fn stands_for(acting: Support, described: Support) -> Bool {
+  identical(acting, described) or is_line_for_roller(acting, described)
 }
 
 // Returns the supports as they act. A joined line takes the place of the first that went into it.
 pub fn joined(mask: Mask, supports: [Support]) -> List<Support> {
-  // No support is made up or lost, and none but a line of rollers is changed.
+  // No support is made up or lost, and none but a roller is changed.
   claim every acting in result {
     any described in supports { stands_for(acting, described) }
   }
@@ -52,14 +50,14 @@ pub fn joined(mask: Mask, supports: [Support]) -> List<Support> {
   found
 }
 
-// Returns the way that a line of rollers lets the part move, or none for any other support.
+// Returns the way that a roller lets the part move, or none for any other support.
 fn rolling_axis(support: Support) -> Axis? {
-  if support.place is :at(_) or support.stops_x == support.stops_y { return none }
+  if support.stops_x == support.stops_y { return none }
   if support.stops_x { :y } else { :x }
 }
 
-// A line of rollers that runs the way that it rolls. `index` is its position among the supports,
-// and `meant` is where the allowance puts it.
+// A roller at a point, or a line of them that runs the way that they roll. `index` is its position
+// among the supports, and `meant` is where the allowance puts it.
 data Track { index: Int, axis: Axis, typed: Side, meant: Side, touched: Set<Pixel> }
 
 // Returns the one line that each support is joined into, by its position, for those that are.
@@ -77,8 +75,12 @@ fn joined_places(mask: Mask, supports: [Support]) -> Map<Int, Side> {
 fn tracks_of(mask: Mask, supports: [Support]) -> List<Track> {
   var tracks = List<Track>()
   for index, support in supports {
-    (some(axis), :along(from, to)) = (rolling_axis(support), support.place) else continue
-    typed = Side.straight(from, to)
+    axis = rolling_axis(support) else continue
+    typed = match support.place {
+      :at(point) => Side.straight(point, point)
+      :along(from, to) => Side.straight(from, to)
+    }
+
     meant = snapped(mask, typed)
     if with_axis_first(meant.to - meant.from, axis).y.abs() <= mask.grid.pixel_mm {
       tracks.push(Track { index, axis, typed, meant, touched: touched_by(mask, support.place) })

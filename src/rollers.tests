@@ -51,7 +51,8 @@ test "supports stay as they are unless they're rollers that meet and cover a sid
     "hold along 0,0 0,9\nhold along 0,9 0,30",
     "hold y along 0,0 0,9\nhold y along 0,9 0,30",
     "hold x along 0,0 0,30\nhold x along 0,0 80,0",
-    "hold x along 0,0 0,30\nhold x at 0,9",
+    "hold x along 0,0 0,30\nhold x at 1,9\nhold y at 0,9",
+    "hold x at 0,0\nhold x at 0,0\nhold x at 0,30",
     "hole polygon 0,0 2,30 0,30\nhold x along 0,0 1,15\nhold x along 1,15 2,30",
     "hole rect 40,0 40.01,30\nhold x along 40,0 40,30\nhold x along 40.01,0 40.01,30",
     "hole rect 0,20 0.5,30\nhold x along 0,0 0,20\nhold x along 0,20 0,30",
