@@ -1,7 +1,7 @@
 # Notes
 
 ## Open questions
-- Should `--skip-contacts` pass over a part's worst spot too, when that's at a load or a support, as on the example ring and rail? The ticket that asked for the option makes no exception, but it doesn't lift rules 3 and 14, and none of its cases has such a part. So that one spot stays, as number 1. Without it a part would look safer than it is, a comparison could lose a design's worst stress, and a loaded bar could be said to have "no stress to speak of".
+- Should a pin among a side's rollers be joined with them too? It's far stiffer than they are, so it can break rule 10: `solid rect 0,0 152,156.1`, with `hold x along 152,0 152,156.1`, `hold at 152,0` and `load -4683,0 along 0,0 0,156.1`, lists 5.97 MPa for 5.00. The ticket about rollers lets no other stresses change, so a pin stays as it is. With `hold y at` in its place, the bar is even.
 
 ## Rules that must always hold
 1. A part that is free to slide or spin is refused, and so is one with any loose piece. A part that's held isn't called loose.

@@ -111,7 +111,17 @@ The stress at a sharp inside corner, at a single point that's loaded or held, at
 
 The list and the sheet say "Some plastic is too thin for the grid" whenever the grid breaks a neck or a tie, or loses a whole piece. They also do if any neck is under two and a half pixels thick, even if it survives. A neck is a place where the plastic gets no thinner in either direction, so an even strip is one, and a corner or a tapering tip isn't. If such a part is refused as loose, or because something doesn't touch it, the refusal says so too. Thicken the plastic, or raise `--cells`.
 
-A bar's ends make no hot spot if it has rollers along one whole side and a straight push or pull along the whole opposite side. The lines may overshoot the plastic. Rollers that meet or overlap, and together cover a whole level or upright side, are solved and drawn as one line, in any number, order or direction. Such a bar's list still has spots, since some pixel is always the highest, but they're all at force over area.
+A bar's ends make no hot spot if it has rollers along one whole side and a straight push or pull along the whole opposite side. The lines may overshoot the plastic. Such a bar's list still has spots, since some pixel is always the highest, but they're all at force over area.
+
+Rollers that meet or overlap, and together cover a whole level or upright side, are solved and drawn as one line, in any number, order or direction.
+
+## Limits
+
+- A pin inside the plastic can be hard to see on the sheet.
+- A long title is cut off on a single part's sheet. The list has all of it.
+- The spot at the tip of a slanted notch can fall just over two cells from it, and so miss its name of "sharp inside corner".
+- A hole that cuts nothing isn't pointed out, as when it comes before its solid or misses the part.
+- A pin (`hold at`) among a side's rollers can make a false hot spot, which was up to a fifth too high in trials. To keep the part from sliding along them, use a roller that holds the other way.
 
 ## How far to trust it
 
@@ -158,5 +168,5 @@ Only tested:
 - The colors, the messages about mistakes, and the rest of the sheet.
 
 Checked on every run, and the part is refused if not:
-- Every load and support touches the plastic.
+- Every load and support touches the plastic, once rollers are joined.
 - The supports balance the loads. The force that's left over is at most 1% of the loads' sizes added up, and the moment about the part's middle is at most that force times half its length. This checks the solver, and takes each load to be where it was spread.

@@ -1,5 +1,7 @@
 # Reviews
 
+Each review describes the program as it was at its commit. README.md says what holds today.
+
 ## 2027-01-08, at cfe867a
 
 Three bugs, none of them in the stresses. In the descriptions below, `;` stands for a new line.
