@@ -95,6 +95,8 @@ A line may miss a straight edge by an allowance of 0.75 mm, or a fiftieth of the
 
 That's all that the allowance covers. It doesn't move a point, a line beside a curve, or one that runs past a corner or a notch by more than the allowance. Such a line acts only where it's within a pixel of the plastic, so give its ends exactly.
 
+A point may miss the plastic by four pixels each way. A support pulls as well as pushes, so a foot never lifts off the floor. The part has no weight of its own, and never yields, buckles or touches itself. The list warns if it moves by over a tenth of its length.
+
 The plastics have these typical values, and a real sheet may differ. Each band is a step in stress of the fringe value over the thickness.
 
 | Material | Fringe value (N/mm) | Young's modulus (MPa) | Poisson's ratio |
