@@ -76,10 +76,18 @@ test "nothing is saved for a part that's refused" with scenarios {
 }
 
 test "the description is never overwritten" with scenarios {
-  with_part(shelf, () => {
-    write_file("bands.ppm", shelf)
-    expect run_command("bands.ppm -o . --cells 10").exit_code == 1
-    expect read_file("bands.ppm") == shelf
+  (name, text, cells) = each(
+    ("bands.ppm", shelf, 10),
+    ("hot-spots.txt", "solid rect 0,0 80,20\nhold along 0,0 0,20\n", 20),
+  )
+  with_part(text, () => {
+    write_file(name, text)
+    expect run_command("{name} -o . --cells {cells}") == CommandResult {
+      exit_code: 1,
+      stderr: "fringes: {name}: saving {name} would overwrite this description\n",
+    }
+
+    expect read_file(name) == text
   })
 }
 
@@ -1380,4 +1388,121 @@ test "divided rollers give the pictures and the triangles of one line, alone or 
       expect tags(saved("sheet.svg").utf8_lossy(), "polygon") == triangles
     },
   )
+}
+
+test "an acrylic strap shows few bands, with plain filters too" with scenarios {
+  text = """
+    title Acrylic strap
+    material acrylic
+    thickness 5
+    solid rect 0,0 120,60
+    hole circle 0,0 15
+    hold x along 0,0 0,60
+    hold y along 0,0 120,0
+    load 1200,0 along 120,0 120,60
+    """
+  expect_list(
+    text,
+    "--spots 1 --angle 30",
+    """
+      Acrylic strap
+      5 mm acrylic, which moves by up to 0.17 mm
+
+      #    MPa  bands  at (mm)   kind     where
+      1  13.01    0.5  1.2,14.9  tension  hole on line 5
+      """,
+  )
+}
+
+test "a part that bends too far brings a warning" with scenarios {
+  text = """
+    solid rect 0,0 200,8
+    hold along 0,0 0,8
+    load 10,-5 along 200,0 200,8
+    """
+  expect_list(
+    text,
+    "--spots 1",
+    """
+      Untitled part
+      6 mm polycarbonate, which moves by up to 21.74 mm
+
+      #    MPa  bands  at (mm)  kind     where
+      1  17.29   12.6  0.0,7.8  tension  support on line 2
+
+      The part bends too far for these numbers to be trusted. Try a lighter load.
+
+      Some bands are too close to count. Try a lighter load or more cells.
+      """,
+  )
+}
+
+test "that warning gives five lines of six missed curves" with scenarios {
+  text = """
+    solid rect 0,0 450,60
+    hole circle 40,30 0.1
+    hole circle 80,30 0.1
+    hole circle 120,30 0.1
+    hole circle 300,30 0.1
+    hole circle 340,30 0.1
+    hole circle 380,30 0.1
+    hole circle 210,36 12
+    hold x along 0,0 0,60
+    hold y at 0,30
+    load 900,0 along 450,0 450,60
+    """
+  expect_list(
+    text,
+    "--spots 1",
+    """
+      Untitled part
+      6 mm polycarbonate, which moves by up to 0.54 mm
+
+      #    MPa  bands  at (mm)     kind     where
+      1  10.51    8.7  210.0,48.0  tension  hole on line 8
+
+      The grid is too coarse for a curve on lines 2, 3, 4, 5, 6 and more, so a hot spot may be missing.
+      """,
+  )
+}
+
+test "an even bar has no hot spot when a roller at a point is among the others" with scenarios {
+  text = """
+    solid rect 0,0 175,306.9
+    hold x along 175,0 175,306.9
+    hold x at 175,306.9
+    hold y at 175,0
+    load -17.4933,0 along 0,0 0,306.9
+    """
+  expect_list(
+    text,
+    "--spots 6 --cells 40",
+    """
+      Untitled part
+      6 mm polycarbonate, which moves by up to 0.00 mm
+
+      No hot spots: there's no stress to speak of.
+      """,
+  )
+}
+
+test "a cut part, a wheel on an axle and a slot that's rounded too far are refused" with scenarios {
+  (text, reason) = each(
+    (
+      "solid rect 0,0 150,30\nhole rect 90,-1 90.01,31\nhold along 0,0 0,30\nload 0,-10 at 60,30",
+      "the part is in 2 pieces on this grid, and the one at 90.1,0.0 is free to slide left and right",
+    ),
+    (
+      "solid circle 50,20 20\nhold y along 0,0 100,0\nhold at 50,20\nload 0,-10 at 70,20",
+      "the part is free to spin about 50.00,20.00",
+    ),
+    (
+      "title Slot\nsolid rect 0,0 120,40\nhole rect 40,15 80,25 round 6\nhold along 0,0 0,40",
+      "line 3: the side after corner 2 is too short for that rounding",
+    ),
+  )
+  with_part(text, () => {
+    expect run_command("part -o out")
+      == CommandResult { exit_code: 1, stderr: "fringes: part: {reason}\n" }
+  })
 }
