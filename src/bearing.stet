@@ -1,8 +1,9 @@
 // Spreads a line of force over the plastic that it touches.
 import vectors { vec2 }
-import ./contact { Contact, Line, Spring }
+import ./contact { Contact, Spring }
 import ./footprint { Footprint, Ray, Share }
 import ./grid { Pixel }
+import ./line { Line }
 import ./mask { Mask }
 import ./outline { Point }
 
@@ -31,7 +32,7 @@ fn Bearing.inward(self, index: Int) -> Point? {
   if @is_mostly_inside { return none }
 
   votes = @contacts[max(index - voting_reach, 0)..].first_items(2 * voting_reach + 1)
-    .filter(voter => (@line.step_of(voter) - @line.step_of(@contacts[index])).abs() <= voting_reach)
+    .filter(voter => (voter.step_on(@line) - @contacts[index].step_on(@line)).abs() <= voting_reach)
     .sum(voter => facing(@mask, @line, voter))
   if votes == 0 { none } else { @line.normal() * F64(votes.sign()) }
 }
@@ -45,13 +46,13 @@ fn Bearing.stretch(self, index: Int, follows_sides: Bool) -> Footprint {
   touch = @contacts[index]
   if not @goes_on(index, -1) and not @goes_on(index, 1) { return [touch.share(0.5)] }
 
-  middle = @line.step_of(touch)
+  middle = touch.step_on(@line)
   inward = @inward(index)
   var shares = List<Share>()
   for way in [-1, 1] {
     // Where the plastic ends, the steps of its side can reach two pixels past the last contact.
     goes_on = @goes_on(index, way)
-    if not goes_on and @line.contact_at(@mask, middle + 2 * way) is not none { continue }
+    if not goes_on and contact.at_step(@mask, @line, middle + 2 * way) is not none { continue }
 
     rays = if goes_on { rays_per_pixel / 2 } else { 2 * rays_per_pixel }
     for i in 0..rays {
@@ -71,7 +72,7 @@ fn Bearing.stretch(self, index: Int, follows_sides: Bool) -> Footprint {
 
 fn Bearing.goes_on(self, index: Int, way: Int) -> Bool {
   @contacts.get(index + way) is some(next)
-    and @line.step_of(next) == @line.step_of(@contacts[index]) + way
+    and next.step_on(@line) == @contacts[index].step_on(@line) + way
 }
 
 fn Bearing.side_shares_at(self, step: F64, inward: Point?) -> Footprint? {
@@ -132,6 +133,6 @@ pub fn Bearing.rollers(self) -> List<Spring>? {
 
 // Whether the edge goes on past a contact, or only curves away, in place of turning a corner.
 fn Bearing.spreads_past(self, index: Int, way: Int) -> Bool {
-  beyond = @line.point_at(F64(@line.step_of(@contacts[index])) + 1.5 * F64(way))
+  beyond = @line.point_at(F64(@contacts[index].step_on(@line)) + 1.5 * F64(way))
   @inward(index) is some(inward) and @mask.is_solid(Pixel.under(beyond + inward * 2.5))
 }

@@ -2,19 +2,20 @@
 import vectors { vec2 }
 import ./bearing { Bearing }
 import ./boundary { Boundary }
-import ./foothold { Ground }
 import ./footprint { Footprint, Ray, Share }
-import ./grid { Grid, Pixel, pixels_per_cell }
+import ./grid { Grid, Pixel, nearest_corner, pixels_per_cell }
+import ./ground { Ground }
+import ./line { Line }
 import ./mask { Mask }
 import ./outline { Axis, Point }
 import ./part { Load, Place, Refusal, Support }
-import ./side { Side }
-import ./snap
 
 // A contact is at a corner of the pixel grid, and acts through the plastic of `pixel`. The corner
 // is the described place rounded, and is never moved toward the plastic. So supports that were
 // described as level stay level, and a part that can spin on them is seen to.
 pub data Contact { corner: Pixel, pixel: Pixel }
+
+pub fn Contact.step_on(self, line: Line) -> Int { @corner.along(line.axis) }
 
 // Where the grid has lost a long tip, the force acts on the end of what's left. A cell's splines
 // would give far too easily so far outside it.
@@ -78,8 +79,9 @@ pub fn holds(mask: Mask, support: Support) -> List<Hold> {
 fn anchors_of(mask: Mask, place: Place, found: [Contact]) -> List<Pixel> {
   area = mask.grid
   corners = found.map(contact => contact.corner)
-  :along(from, to) = place else return corners
-  line = Line(mask, from, to)
+  if place is :at(_) { return corners }
+
+  line = Line(mask, place)
   if line.is_a_point() { return corners }
 
   found.map(contact => {
@@ -129,7 +131,7 @@ fn rollers(mask: Mask, support: Support, found: [Contact]) -> List<Spring>? {
 
 // A line with just one contact acts as a point.
 fn line_through(mask: Mask, place: Place, found: [Contact]) -> Line? {
-  if found.size > 1 and place is :along(from, to) { Line(mask, from, to) } else { none }
+  if found.size > 1 and place is :along(_, _) { Line(mask, place) } else { none }
 }
 
 // Spreads the load evenly over the plastic that it touches.
@@ -194,19 +196,12 @@ spec fn is_on_plastic(contact: Contact, mask: Mask, line: Line) -> Bool {
 
 pub fn touching(mask: Mask, place: Place) -> List<Contact> {
   // Nothing holds or pushes the air, or plastic that's far from its contact.
-  claim every contact in result { is_on_plastic(contact, mask, line_of(mask, place)) }
+  claim every contact in result { is_on_plastic(contact, mask, Line(mask, place)) }
 
-  line = line_of(mask, place)
+  line = Line(mask, place)
   match place {
     :at(point) => touching_point(mask, line, mask.grid.to_pixels(point))
     :along(_, _) => touching_line(mask, line)
-  }
-}
-
-fn line_of(mask: Mask, place: Place) -> Line {
-  match place {
-    :at(point) => Line(mask, point, point)
-    :along(from, to) => Line(mask, from, to)
   }
 }
 
@@ -245,19 +240,15 @@ fn edge_around(mask: Mask, tip: Point) -> Boundary {
 fn touching_line(mask: Mask, line: Line, reaches_steps: Bool = false) -> List<Contact> {
   claim every contact in result { is_on_plastic(contact, mask, line) }
 
-  if line.is_a_point() {
-    middle = outline.with_axis_first(line.from.mix(line.to, 0.5), line.axis)
-    return touching_point(mask, line, middle)
-  }
+  if line.is_a_point() { return touching_point(mask, line, line.middle()) }
 
-  (first, last) = (rounded(min(line.from.x, line.to.x)), rounded(max(line.from.x, line.to.x)))
   var found = List<Contact>()
-  for step in max(first, 0)..=min(last, max(mask.grid.width, mask.grid.height)) {
+  for step in line.steps(mask.grid) {
     invariant every contact in found { is_on_plastic(contact, mask, line) }
 
-    if line.contact_at(mask, step) is some(contact) {
+    if at_step(mask, line, step) is some(contact) {
       found.push(contact)
-    } else if reaches_steps and line.contact_behind_step(mask, step) is some(contact) {
+    } else if reaches_steps and contact_behind_step(mask, line, step) is some(contact) {
       found.push(contact)
     }
   }
@@ -268,13 +259,7 @@ fn touching_line(mask: Mask, line: Line, reaches_steps: Bool = false) -> List<Co
     if not found.any(other => other.pixel.is_within(point_reach, tip.pixel)) { found.push(tip) }
   }
 
-  found.sorted_by(contact => line.step_of(contact))
-}
-
-fn nearest_corner(point: Point) -> Pixel { Pixel { x: rounded(point.x), y: rounded(point.y) } }
-
-fn rounded(pixels: F64) -> Int {
-  pixels.round().to_int() else panic("coordinates have a range")
+  found.sorted_by(contact => contact.step_on(line))
 }
 
 // Returns the nearest plastic within `reach` that isn't across a gap.
@@ -320,43 +305,10 @@ fn plastic_near(mask: Mask, point: Point, reach: Int) -> List<Pixel> {
   nearby.sorted_by(((_, distance)) => distance).map(near => near.0)
 }
 
-// A line in pixels, which mostly follows `axis`. Its ends have that axis first.
-pub type Line { pub readonly axis: Axis, from: Point, to: Point, pub readonly ground: Ground }
-
-fn Line.new(mask: Mask, start_mm: Point, end_mm: Point) -> Line {
-  meant = snap.to_edge(mask.shapes, mask.bounds.longer_side(), Side.straight(start_mm, end_mm))
-  (start, end) = (mask.grid.to_pixels(meant.from), mask.grid.to_pixels(meant.to))
-  axis: Axis = if (end - start).dominant_axis() == 0 { :x } else { :y }
-  Line {
-    axis,
-    from: outline.with_axis_first(start, axis),
-    to: outline.with_axis_first(end, axis),
-    ground: Ground(mask.shapes, meant, mask.grid.pixel_mm),
-  }
-}
-
-fn Line.is_a_point(self) -> Bool { rounded(@from.x) == rounded(@to.x) }
-
-pub fn Line.step_of(self, contact: Contact) -> Int {
-  if @axis is :x { contact.corner.x } else { contact.corner.y }
-}
-
-pub fn Line.slope(self) -> F64 { (@to.y - @from.y) / (@to.x - @from.x) }
-
-// This points up from a line that's mostly level, and otherwise to the right.
-pub fn Line.normal(self) -> Point {
-  outline.with_axis_first(vec2(-@slope(), 1.0), @axis) / @slope().hypot(1.0)
-}
-
-pub fn Line.point_at(self, step: F64) -> Point {
-  across = @from.y + (@to.y - @from.y) * (step - @from.x) / (@to.x - @from.x)
-  outline.with_axis_first(vec2(step, across), @axis)
-}
-
-pub fn Line.contact_at(self, mask: Mask, step: Int) -> Contact? {
+pub fn at_step(mask: Mask, line: Line, step: Int) -> Contact? {
   claim if result is some(contact) { is_within(5, contact, mask) }
 
-  contact_near(mask, @ground, @point_at(F64(step)), 1)
+  contact_near(mask, line.ground, line.point_at(F64(step)), 1)
 }
 
 // From about this many pixels off a slanted edge, a line touches half of its steps anyway.
@@ -364,12 +316,12 @@ const true_edge_reach = 0.7
 
 // A pixel of a slanted edge can be half a pixel short of the plastic that it stands for. It still
 // has to take its share of a load that only just misses the true edge.
-fn Line.contact_behind_step(self, mask: Mask, step: Int) -> Contact? {
+fn contact_behind_step(mask: Mask, line: Line, step: Int) -> Contact? {
   claim if result is some(contact) { is_within(5, contact, mask) }
 
-  from = @point_at(F64(step))
-  for heading in [@normal(), -@normal()] {
-    contact = contact_near(mask, @ground, from + heading * true_edge_reach, 1) else continue
+  from = line.point_at(F64(step))
+  for heading in [line.normal(), -line.normal()] {
+    contact = contact_near(mask, line.ground, from + heading * true_edge_reach, 1) else continue
     ray = Ray { from, heading }
     if ray.through_edge(mask) is some(shares) and ray.mean_depth(shares) < true_edge_reach {
       return contact

@@ -1,6 +1,7 @@
 import random
 import ./description
 import ./drawn { between, placed }
+import ./side { Side }
 
 // A pixel is 1 mm, and the margin is 16 pixels.
 const arch = "solid rect 0,0 80,40\nhole rect 10,0 70,30"

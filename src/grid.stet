@@ -1,6 +1,6 @@
 // The square pixels that a part is drawn on, and the larger cells that it's solved on.
 import vectors { vec2 }
-import ./outline { Point }
+import ./outline { Axis, Point }
 
 pub const pixels_per_cell = 8
 const margin_cells = 2
@@ -19,6 +19,16 @@ pub fn Pixel.under(point: Point) -> Pixel { Pixel { x: floored(point.x), y: floo
 
 fn floored(pixels: F64) -> Int {
   pixels.floor().to_int() else panic("coordinates have a range")
+}
+
+pub fn nearest_corner(point: Point) -> Pixel { Pixel { x: rounded(point.x), y: rounded(point.y) } }
+
+pub fn rounded(pixels: F64) -> Int {
+  pixels.round().to_int() else panic("coordinates have a range")
+}
+
+pub fn Pixel.along(self, axis: Axis) -> Int {
+  if axis is :x { @x } else { @y }
 }
 
 pub fn Pixel.neighbors(self) -> [Pixel; 4] {

@@ -1,6 +1,7 @@
 // A flat part as the teacher describes it. Lengths are in millimeters, forces in newtons, and so
 // stresses in megapascals.
 import ./outline { Outline, Point }
+import ./side { Side }
 
 // These are typical values. The fringe value is the stress times the thickness, in N/mm, that adds
 // one band in sodium light.
@@ -15,6 +16,13 @@ pub data Shape { line: Int, is_solid: Bool, outline: Outline }
 
 // Where a support or a load meets the part.
 pub type Place = at(Point) | along(Point, Point)
+
+pub fn Place.as_typed(self) -> Side {
+  match self {
+    :at(point) => Side.straight(point, point)
+    :along(from, to) => Side.straight(from, to)
+  }
+}
 
 pub data Support { line: Int, place: Place, stops_x: Bool, stops_y: Bool }
 

@@ -4,13 +4,13 @@
 import graph
 import vectors { vec2 }
 import ./contact
-import ./foothold { Ground }
 import ./grid { Pixel }
+import ./ground { Ground }
+import ./line { snapped }
 import ./mask { Mask }
 import ./outline { Axis, Point, with_axis_first }
 import ./part { Place, Support }
 import ./side { Side, meetings }
-import ./snap
 
 spec fn is_line_for_roller(acting: Support, described: Support) -> Bool {
   acting.place is :along(_, _)
@@ -38,7 +38,7 @@ pub fn joined(mask: Mask, supports: [Support]) -> List<Support> {
   var found = List<Support>()
   for index, support in supports {
     if rolling_axis(support) is not none and places.get(index) is some(line) {
-      whole = Support { ..support, place: :along(line.from, line.to) }
+      whole = Support { ..support, place: line }
       if not found.any(earlier => earlier == Support { ..whole, line: earlier.line }) {
         found.push(whole)
       }
@@ -61,8 +61,8 @@ fn rolling_axis(support: Support) -> Axis? {
 data Track { index: Int, axis: Axis, typed: Side, meant: Side, touched: Set<Pixel> }
 
 // Returns the one line that each support is joined into, by its position, for those that are.
-fn joined_places(mask: Mask, supports: [Support]) -> Map<Int, Side> {
-  var places = Map<Int, Side>()
+fn joined_places(mask: Mask, supports: [Support]) -> Map<Int, Place> {
+  var places = Map<Int, Place>()
   for group in meeting_groups(tracks_of(mask, supports)) {
     if group.size > 1 and one_line(mask, group) is some(line) {
       for track in group { places[track.index] = line }
@@ -76,22 +76,13 @@ fn tracks_of(mask: Mask, supports: [Support]) -> List<Track> {
   var tracks = List<Track>()
   for index, support in supports {
     axis = rolling_axis(support) else continue
-    typed = match support.place {
-      :at(point) => Side.straight(point, point)
-      :along(from, to) => Side.straight(from, to)
-    }
-
-    meant = snapped(mask, typed)
+    (typed, meant) = (support.place.as_typed(), snapped(mask, support.place))
     if with_axis_first(meant.to - meant.from, axis).y.abs() <= mask.grid.pixel_mm {
       tracks.push(Track { index, axis, typed, meant, touched: touched_by(mask, support.place) })
     }
   }
 
   tracks
-}
-
-fn snapped(mask: Mask, line: Side) -> Side {
-  snap.to_edge(mask.shapes, mask.bounds.longer_side(), line)
 }
 
 fn touched_by(mask: Mask, place: Place) -> Set<Pixel> {
@@ -118,7 +109,7 @@ fn Track.meets(self, other: Track) -> Bool {
 }
 
 // Returns the line that spans them all, if it covers a whole side and does the work of each.
-fn one_line(mask: Mask, group: [Track]) -> Side? {
+fn one_line(mask: Mask, group: [Track]) -> Place? {
   longest = try group.max_by(track => track.touched.size)
   var ends = List<Point>()
   for track in group {
@@ -130,17 +121,13 @@ fn one_line(mask: Mask, group: [Track]) -> Side? {
   }
 
   ends.sort_by(end => with_axis_first(end, longest.axis).x)
-  line = Side.straight(ends[0], ends[ends.size - 1])
+  line = Place.along(ends[0], ends[ends.size - 1])
 
   // The allowance may have put one of them on another edge, which this line would miss.
-  held = Set.of(touched_by(mask, :along(line.from, line.to)).map(pixel => longest.step_of(pixel)))
-  holds_all = group.all(track => track.touched.all(pixel => held.has(track.step_of(pixel))))
+  held = Set.of(touched_by(mask, line).map(pixel => pixel.along(longest.axis)))
+  holds_all = group.all(track => track.touched.all(pixel => held.has(pixel.along(track.axis))))
   ground = Ground(mask.shapes, snapped(mask, line), mask.grid.pixel_mm)
   if holds_all and ground.covers_a_side(mask.grid.pixel_mm) { line } else { none }
-}
-
-fn Track.step_of(self, pixel: Pixel) -> Int {
-  if @axis is :x { pixel.x } else { pixel.y }
 }
 
 // Moves a point squarely across, until it's in line with this track.

@@ -1,4 +1,4 @@
-// Finds where a line of support really touches the part, whatever the grid makes of it.
+// Finds where a load or a support really touches the part, whatever the grid makes of it.
 //
 // A wheel is within a pixel of the floor for dozens of pixels, but it rests on just one point.
 import ./boundary
