@@ -1,6 +1,6 @@
 // Spreads a line of force over the plastic that it touches.
 import vectors { vec2 }
-import ./contact { Contact, Spring }
+import ./contact { Contact }
 import ./footprint { Footprint, Ray, Share }
 import ./grid { Pixel }
 import ./line { Line }
@@ -28,7 +28,7 @@ fn facing(mask: Mask, line: Line, touch: Contact) -> Int {
 const voting_reach = 4
 
 // Returns the way into the plastic, if the line acts on an edge at this contact.
-fn Bearing.inward(self, index: Int) -> Point? {
+pub fn Bearing.inward(self, index: Int) -> Point? {
   if @is_mostly_inside { return none }
 
   votes = @contacts[max(index - voting_reach, 0)..].first_items(2 * voting_reach + 1)
@@ -42,7 +42,7 @@ const rays_per_pixel = 8
 // Returns the shares of the stretch of line that a contact stands for, which goes halfway to each
 // of its neighbors. Their weights add up to the width of plastic there, in pixels. Only a slanted
 // load needs to follow the sides that it ends at.
-fn Bearing.stretch(self, index: Int, follows_sides: Bool) -> Footprint {
+pub fn Bearing.stretch(self, index: Int, follows_sides: Bool) -> Footprint {
   touch = @contacts[index]
   if not @goes_on(index, -1) and not @goes_on(index, 1) { return [touch.share(0.5)] }
 
@@ -100,35 +100,15 @@ fn Bearing.shares_at(self, step: F64, touch: Contact, inward: Point?) -> Footpri
 pub fn Bearing.load(self) -> Footprint {
   var shares = List<Share>()
   for index in 0..@contacts.size {
-    shares.append(@stretch(index, follows_sides: @line.slope() != 0.0))
+    shares.append(@stretch(index, follows_sides: @line.is_slanted()))
   }
 
   shares
 }
 
-// How many pixels the rollers' rail is behind the plastic that juts out farthest. Much more would
-// give enough to ease a real peak, such as at a hole on a line of symmetry.
-const rail_gap = 0.05
-
-// Returns a spring for each contact, or none unless they cover a whole side. Each gives as plastic
-// would that reached from its footprint to a straight rail, so an even stress stays even.
-pub fn Bearing.rollers(self) -> List<Spring>? {
-  if @spreads_past(0, -1) or @spreads_past(@contacts.size - 1, 1) { return none }
-
-  var springs = List<Spring>(), depths = List<F64>()
-  for index in 0..@contacts.size {
-    inward = try @inward(index)
-    shares = @stretch(index, follows_sides: false)
-    width = footprint.width(shares)
-    if width <= 0.0 { return none }
-
-    springs.push(Spring { footprint: footprint.normalized(shares), stiffness: width })
-    depths.push(Ray { from: @line.point_at(0.0), heading: inward }.mean_depth(shares))
-  }
-
-  rail = (try depths.min_by(depth => depth)) - rail_gap
-  for index, depth in depths { springs[index].stiffness /= depth - rail }
-  springs
+// Whether the edge turns a corner at both ends of the line's contacts.
+pub fn Bearing.ends_at_corners(self) -> Bool {
+  not @spreads_past(0, -1) and not @spreads_past(@contacts.size - 1, 1)
 }
 
 // Whether the edge goes on past a contact, or only curves away, in place of turning a corner.

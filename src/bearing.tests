@@ -3,6 +3,7 @@ import random
 import ./description
 import ./drawn { between, near_middle, pair, placed }
 import ./grid { Cells }
+import ./loading
 
 // A polygon with a round hole, and a load along a line.
 data Loaded { corners: List<Point>, hole: Point, radius: F64, from: Point, to: Point, cells: Cells }
@@ -69,7 +70,7 @@ fn spread_of(text: Str, cells: Cells) -> (Footprint, F64) {
   described = description.parse(text)
   plastic = Mask(described.shapes, cells)
   area = plastic.grid
-  shares = contact.push(plastic, described.loads[0]).footprint
+  shares = loading.push(plastic, described.loads[0]).footprint
   expect shares.all(share => plastic.is_solid(share.pixel))
   expect (footprint.width(shares) - 1.0).abs() < 1e-9
   (

@@ -1,10 +1,12 @@
 // Solves how a part stretches under its loads, and gives the stress at each pixel.
 import vectors { vec2 }
 import ./blank { are_blank, is_blank, is_blank_pair, is_blank_stress }
-import ./contact { Contact, Hold, Push }
+import ./contact { Contact }
 import ./element { PixelStiffness, Stress }
 import ./footprint { Share }
 import ./grid { Cells, Pixel }
+import ./holding { Hold }
+import ./loading { Push }
 import ./mask { Mask, full_coverage }
 import ./mesh { Element, Mesh }
 import ./outline { Point }
@@ -42,7 +44,7 @@ pub fn solve(part: Part, cells: Cells, shared: [Rect] = []) -> Solution {
 
   mask = Mask(part.shapes, cells, shared)
   holds = holds_of(part, mask) catch refusal { fail explained(refusal, mask) }
-  pushes = part.loads.map(load => contact.push(mask, load)) catch refusal {
+  pushes = part.loads.map(load => loading.push(mask, load)) catch refusal {
     fail explained(refusal, mask)
   }
 
@@ -70,7 +72,7 @@ spec fn has_hold(holds: [Hold], support: Support, touch: Contact) -> Bool {
 }
 
 spec fn comes_from(hold: Hold, support: Support, mask: Mask) -> Bool {
-  contact.holds(mask, support) returns own and any other in own { identical(other, hold) }
+  holding.holds(mask, support) returns own and any other in own { identical(other, hold) }
 }
 
 fn holds_of(part: Part, mask: Mask) -> List<Hold> {
@@ -88,7 +90,7 @@ fn holds_of(part: Part, mask: Mask) -> List<Hold> {
   }
 
   var holds = List<Hold>()
-  for support in rollers.joined(mask, part.supports) { holds.append(contact.holds(mask, support)) }
+  for support in rollers.joined(mask, part.supports) { holds.append(holding.holds(mask, support)) }
   holds
 }
 

@@ -357,8 +357,8 @@ test "a hairline slit can be pried open, and each prong bends as beam theory say
 test "an answer that leaves the loads unbalanced is noticed" {
   described = description.parse(pulled_bar)
   bar = solve(described, 10)
-  holds = described.supports.flat_map(support => contact.holds(bar.mask, support))
-  pushes = [contact.push(bar.mask, described.loads[0])]
+  holds = described.supports.flat_map(support => holding.holds(bar.mask, support))
+  pushes = [loading.push(bar.mask, described.loads[0])]
   expect not Solution { ..bar, movements: bar.movements.map(moved => moved * 1.02) }.is_balanced(
     holds, pushes,
   )
@@ -376,7 +376,7 @@ test "an answer that balances the forces, but not their moments, is noticed" {
     (61.0, 10.0, false),
     (60.0, 9.0, false),
   ] {
-    moved = contact.push(beam.mask, part.Load { ..described.loads[0], place: :at(vec2(x, y)) })
+    moved = loading.push(beam.mask, part.Load { ..described.loads[0], place: :at(vec2(x, y)) })
     expect beam.is_balanced(holds_of(described, beam.mask), [moved]) == is_balanced
   }
 }

@@ -14,6 +14,9 @@ pub data Share { pixel: Pixel, at: Point, weight: F64 }
 
 pub type Footprint = List<Share>
 
+// A spring that ties the mean movement of its footprint to the ground.
+pub data Spring { footprint: Footprint, stiffness: F64 }
+
 pub fn width(shares: [Share]) -> F64 { shares.sum(share => share.weight) }
 
 // Returns the one point that the force could act at, and turn the part just as much.

@@ -41,6 +41,8 @@ pub fn Line.steps(self, area: Grid) -> List<Int> {
 
 pub fn Line.slope(self) -> F64 { (@to.y - @from.y) / (@to.x - @from.x) }
 
+pub fn Line.is_slanted(self) -> Bool { @slope() != 0.0 }
+
 // This points up from a line that's mostly level, and otherwise to the right.
 pub fn Line.normal(self) -> Point {
   outline.with_axis_first(vec2(-@slope(), 1.0), @axis) / @slope().hypot(1.0)

@@ -1,6 +1,6 @@
 // A flat part as the teacher describes it. Lengths are in millimeters, forces in newtons, and so
 // stresses in megapascals.
-import ./outline { Outline, Point }
+import ./outline { Axis, Outline, Point }
 import ./side { Side }
 
 // These are typical values. The fringe value is the stress times the thickness, in N/mm, that adds
@@ -25,6 +25,12 @@ pub fn Place.as_typed(self) -> Side {
 }
 
 pub data Support { line: Int, place: Place, stops_x: Bool, stops_y: Bool }
+
+// Returns the way that a roller lets the part move, or none for any other support.
+pub fn Support.rolling_axis(self) -> Axis? {
+  if @stops_x == @stops_y { return none }
+  if @stops_x { :y } else { :x }
+}
 
 // `force` is the total, however widely it's spread.
 pub data Load { line: Int, place: Place, force: Point }

@@ -1,6 +1,6 @@
 // Decides whether the supports keep each piece of a part from sliding and spinning.
-import ./contact { Hold }
 import ./grid { Pixel }
+import ./holding { Hold }
 import ./mask { Mask, Patches }
 import ./part { Refusal }
 

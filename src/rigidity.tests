@@ -8,7 +8,7 @@ import ./outline { direction }
 fn verdict(text: Str, cells: Cells = 10) -> Text {
   described = description.parse(text)
   plastic = Mask(described.shapes, cells)
-  holds = described.supports.flat_map(support => contact.holds(plastic, support))
+  holds = described.supports.flat_map(support => holding.holds(plastic, support))
   check_held(plastic, holds) catch refusal { return refusal.message() }
   "held"
 }

@@ -1,6 +1,11 @@
 // Joins rollers that cover a whole side together, so that they serve as one line does.
 //
 // Judged alone, each would seem to stop partway along the side, and so would make false stress.
+//
+// Joining doesn't decide whether the line gets a rail (rail.stet), and the two tests have to
+// differ. This one follows README.md's promise about the part as it's described, so one covered
+// side is enough, even if it ends in a rounded corner or the line stops partway along the next.
+// Such a line has a real peak at its end and gets no rail, just as if it had been typed as one.
 import graph
 import vectors { vec2 }
 import ./contact
@@ -37,7 +42,7 @@ pub fn joined(mask: Mask, supports: [Support]) -> List<Support> {
   places = joined_places(mask, supports)
   var found = List<Support>()
   for index, support in supports {
-    if rolling_axis(support) is not none and places.get(index) is some(line) {
+    if support.rolling_axis() is not none and places.get(index) is some(line) {
       whole = Support { ..support, place: line }
       if not found.any(earlier => earlier == Support { ..whole, line: earlier.line }) {
         found.push(whole)
@@ -48,12 +53,6 @@ pub fn joined(mask: Mask, supports: [Support]) -> List<Support> {
   }
 
   found
-}
-
-// Returns the way that a roller lets the part move, or none for any other support.
-fn rolling_axis(support: Support) -> Axis? {
-  if support.stops_x == support.stops_y { return none }
-  if support.stops_x { :y } else { :x }
 }
 
 // A roller at a point, or a line of them that runs the way that they roll. `index` is its position
@@ -75,7 +74,7 @@ fn joined_places(mask: Mask, supports: [Support]) -> Map<Int, Place> {
 fn tracks_of(mask: Mask, supports: [Support]) -> List<Track> {
   var tracks = List<Track>()
   for index, support in supports {
-    axis = rolling_axis(support) else continue
+    axis = support.rolling_axis() else continue
     (typed, meant) = (support.place.as_typed(), snapped(mask, support.place))
     if with_axis_first(meant.to - meant.from, axis).y.abs() <= mask.grid.pixel_mm {
       tracks.push(Track { index, axis, typed, meant, touched: touched_by(mask, support.place) })

@@ -1,5 +1,6 @@
 import ./description
 import ./elasticity
+import ./rail
 
 // At 80 cells, a pixel is an eighth of a millimeter.
 const bar = "solid rect 0,0 80,30"
@@ -39,6 +40,19 @@ test "a line that's too short for the allowance moves with those that it meets" 
 test "one whole side is enough, though the rollers stop partway along the next" {
   expect acting_places("hole circle 0,15 5\nhold x along 0,0 0,4\nhold x along 0,4 0,25")
     == typed_places("hold x along 0,0 0,25")
+}
+
+test "joined rollers get a rail only if all of their line runs from corner to corner" {
+  (shapes, top, has_rail) = each(
+    (bar, 30, true),
+    ("solid rect 0,0 80,30 round 2", 30, false),
+    ("solid rect 0,0 80,30\nhole circle 0,15 5", 25, false),
+  )
+  described = description.parse("{shapes}\nhold x along 0,0 0,4\nhold x along 0,4 0,{top}")
+  plastic = Mask(described.shapes, 80)
+  [whole] = joined(plastic, described.supports) else panic("they're joined")
+  found = contact.of_support(plastic, whole)
+  expect (rail.springs(plastic, whole, found) is not none) == has_rail
 }
 
 test "supports stay as they are unless they're rollers that meet and cover a side" {
