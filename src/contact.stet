@@ -8,6 +8,7 @@ import ./line { Line }
 import ./mask { Mask }
 import ./outline { Point }
 import ./part { Load, Place, Refusal, Support }
+import ./vicinity { Vicinity }
 
 // A contact is at a corner of the pixel grid, and acts through the plastic of `pixel`. The corner
 // is the described place rounded, and is never moved toward the plastic. So supports that were
@@ -111,7 +112,7 @@ fn contact_behind_tip(mask: Mask, point: Point) -> Contact? {
 
 // This takes in the corners of the square that's searched.
 fn edge_around(mask: Mask, tip: Point) -> Boundary {
-  Boundary.around(mask.shapes, tip, 1.5 * F64(tip_reach) * mask.grid.pixel_mm)
+  Boundary(mask.shapes, Vicinity(tip, 1.5 * F64(tip_reach) * mask.grid.pixel_mm))
 }
 
 // Walks a pixel at a time along the axis that the line mostly follows.

@@ -2,6 +2,7 @@
 //
 // A wheel is within a pixel of the floor for dozens of pixels, but it rests on just one point.
 import ./boundary
+import ./gaps
 import ./outline { Point }
 import ./part { Shape }
 import ./side { Side, meetings, same_place_mm }
@@ -29,7 +30,7 @@ pub fn Ground.at(self, point: Point) -> Ground {
 
 // Whether the plastic at a point is across a gap from what the line meets beside it.
 pub fn Ground.is_across_gap(self, point: Point) -> Bool {
-  boundary.is_across_gap(@edge, @line.nearest_point(point), point)
+  gaps.is_across_gap(@edge, @line.nearest_point(point), point)
 }
 
 // A slanted side is described by rounded numbers, so its line may stray by this many pixels.

@@ -2,6 +2,7 @@
 import parallel
 import ./boundary { Boundary }
 import ./contact
+import ./corners { has_sharp_inside_corner }
 import ./elasticity { Solution }
 import ./element { Stress }
 import ./grid { Grid, Pixel, pixels_per_cell }
@@ -11,6 +12,7 @@ import ./part { Part, Place, Shape }
 import ./peaks
 import ./ranking { Peak }
 import ./side { same_place_mm }
+import ./vicinity { Vicinity }
 
 // A number is a line of the description.
 pub type Site = sharp_corner | load(Int) | support(Int) | hole(Int) | edge | interior
@@ -182,7 +184,7 @@ const nearby: List<Pixel> = grid.disk(near)
 const reach_cells = 2.0
 
 fn boundary_near(part: Part, area: Grid, at: Pixel) -> Boundary {
-  Boundary.around(part.shapes, area.corner_mm(at), reach_cells * area.cell_mm())
+  Boundary(part.shapes, Vicinity(area.corner_mm(at), reach_cells * area.cell_mm()))
 }
 
 // The grid can't follow a curve with a smaller radius, and may get its stress a third too low.
@@ -207,7 +209,7 @@ pub fn lines_of_missed_curves(part: Part, area: Grid, spots: [HotSpot]) -> List<
 
 fn site_of(part: Part, mask: Mask, at: Pixel) -> Site {
   edge = boundary_near(part, mask.grid, at)
-  if edge.has_sharp_inside_corner() { return :sharp_corner }
+  if has_sharp_inside_corner(edge) { return :sharp_corner }
 
   // A line of load that reaches a fillet or a hole mustn't hide the spot that the shape makes.
   is_on_curve = edge.has_inward_curve_under(F64.infinity())

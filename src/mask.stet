@@ -3,6 +3,7 @@ import ./boundary
 import ./grid { Cells, Grid, Pixel }
 import ./outline { Axis }
 import ./part { Refusal, Shape }
+import ./pinches
 import ./rect { Rect }
 import ./side { same_place_mm }
 
@@ -42,7 +43,7 @@ pub fn Mask.new(shapes: [Shape], cells: Cells, shared: [Rect] = []) -> Mask {
   }
 
   // The straight sides that a hollow is drawn with would cut into a disk that lies in it.
-  stray_mm = if boundary.has_nested_pinch(shapes) { 0.0 } else { curve_stray * area.pixel_mm }
+  stray_mm = if pinches.has_nested_pinch(shapes) { 0.0 } else { curve_stray * area.pixel_mm }
   mask.scan(shapes, :x, stray_mm)
   mask.scan(shapes, :y, stray_mm)
   mask.clear_pinches()
@@ -60,9 +61,9 @@ pub fn bounds_of(shapes: [Shape]) -> Rect {
   too_small = Refusal { reason: "the part is under {smallest_part_mm} mm across" }
   if solids.all(shape => shape.outline.sides.is_empty()) { fail too_small }
 
-  (low, high) = boundary.bounds(shapes) else fail Refusal { reason: no_plastic }
-  if (high - low).max_abs_component() < smallest_part_mm { fail too_small }
-  Rect { low, high }
+  bounds = boundary.bounds(shapes) else fail Refusal { reason: no_plastic }
+  if bounds.longer_side() < smallest_part_mm { fail too_small }
+  bounds
 }
 
 // Scans the middle of each row or column. A gap that's too thin to hold a pixel's center still
@@ -151,11 +152,11 @@ fn gaps(shapes: [Shape], axis: Axis, level: F64, stray_mm: F64) -> List<(F64, F6
 // A scan that goes right through the point where two shapes touch finds no gap, and would join
 // them. So would one just beside it, since curves part so slowly.
 fn Mask.clear_pinches(edit self) {
-  for point in boundary.junctions(@shapes) {
+  for point in pinches.junctions(@shapes) {
     pixel = Pixel.under(@grid.to_pixels(point))
     offset = (point - @grid.center_mm(pixel)).abs()
     is_scanned = min(offset.x, offset.y) < @grid.pixel_mm / 10.0
-    if is_scanned and boundary.is_pinched(@shapes, point) { @solid[@grid.index(pixel)] = false }
+    if is_scanned and pinches.is_pinched(@shapes, point) { @solid[@grid.index(pixel)] = false }
   }
 }
 

@@ -14,6 +14,8 @@ pub table Material | youngs_modulus: F64 | poissons_ratio: F64 | fringe_value: F
 // Each shape adds plastic or cuts it away, on top of the shapes before it.
 pub data Shape { line: Int, is_solid: Bool, outline: Outline }
 
+pub fn sides_of(shapes: [Shape]) -> List<Side> { shapes.flat_map(shape => shape.outline.sides) }
+
 // Where a support or a load meets the part.
 pub type Place = at(Point) | along(Point, Point)
 

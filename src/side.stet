@@ -6,6 +6,12 @@ import ./outline { Point, direction }
 // Two points or edges this close together are the same one, and differ only by rounding.
 pub const same_place_mm = 1e-9
 
+// This is too short to see, but too long to come from rounding.
+pub const hair_mm = 10.0 * same_place_mm
+
+// Two angles this close together differ only by rounding.
+pub const same_angle = 1e-6
+
 // A side leaves `from` along the unit vector `heading`, and turns left by `curvature` radians in
 // each millimeter. It turns by at most a half circle in all.
 pub data Side { from: Point, to: Point, heading: Point, length: F64, curvature: F64 = 0.0 }

@@ -1,5 +1,6 @@
 // Puts a line that's typed in round numbers onto the straight edge that it was meant for.
 import ./boundary
+import ./gaps
 import ./outline { Point }
 import ./part { Shape }
 import ./side { Side, same_place_mm }
@@ -46,9 +47,8 @@ fn is_across_gap(edge: [Side], line: Side, stretch: Side) -> Bool {
   }
 
   points = List.filled_by(25, i => line.from.mix(line.to, F64(i) / 24.0))
-  across = points.count(
-    point => boundary.spans_gap(edge, Side.straight(point, stretch.nearest_point(point)))
-  )
+  across =
+    points.count(point => gaps.spans_gap(edge, Side.straight(point, stretch.nearest_point(point))))
   2 * across > points.size
 }
 

@@ -1,16 +1,18 @@
 // Finds plastic that's too thin for the grid, by setting its described edge beside its pixels.
 import vectors { vec2 }
 import ./boundary
+import ./gaps
 import ./grid { Pixel }
 import ./mask { Mask, curve_stray }
 import ./outline { Axis, Point }
+import ./rims { rims_of }
 import ./side { Side, same_place_mm }
 
 // Whether the grid may have broken a neck, or has lost a piece. A tip that's blunted is neither.
 pub fn is_too_thin(mask: Mask) -> Bool {
   edge = boundary.whole_edge(mask.shapes)
   edge.any(stretch => has_thin_neck(mask, edge, stretch))
-    or boundary.rims(edge).any(rim => not rim.any(stretch => has_pixel_behind(mask, edge, stretch)))
+    or rims_of(edge).any(rim => not rim.any(stretch => has_pixel_behind(mask, edge, stretch)))
 }
 
 // A neck breaks if the air on its two sides clears pixels that touch. Air clears a pixel by lying
@@ -32,7 +34,7 @@ fn has_thin_neck(mask: Mask, edge: [Side], stretch: Side) -> Bool {
       across = Side.straight(start, other.nearest_point(start))
       is_thin = across.length < least_neck_pixels * mask.grid.pixel_mm
         or (across.length < reach and is_chord(across, stretch) and is_cut_through(mask, across))
-      is_thin and is_narrowest(near, across) and boundary.is_all_plastic(mask.shapes, near, across)
+      is_thin and is_narrowest(near, across) and gaps.is_all_plastic(mask.shapes, near, across)
     })
   })
 }
@@ -83,9 +85,7 @@ fn has_pixel_behind(mask: Mask, edge: [Side], stretch: Side) -> Bool {
       pixel = Pixel.under(area.to_pixels(start)).moved(offset.x, offset.y)
       path = Side.straight(start, area.center_mm(pixel))
       is_inward = stretch.heading_at(position).cross(path.to - start) > same_place_mm
-      if mask.is_solid(pixel) and is_inward and not boundary.meets_midway(edge, path) {
-        return true
-      }
+      if mask.is_solid(pixel) and is_inward and not gaps.meets_midway(edge, path) { return true }
     }
 
     position += area.pixel_mm

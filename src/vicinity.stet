@@ -1,0 +1,17 @@
+// All that's within some distance of a point, through air or plastic. The very limit counts.
+import ./outline { Point }
+import ./side { Side, hair_mm, same_place_mm }
+
+pub type Vicinity { center: Point, reach: F64 }
+
+pub fn Vicinity.new(center: Point, mm: F64) -> Vicinity {
+  Vicinity { center, reach: mm + same_place_mm }
+}
+
+pub fn Vicinity.has(self, point: Point) -> Bool { (point - @center).length() <= @reach }
+
+pub fn Vicinity.meets(self, edge: Side) -> Bool { edge.distance_to(@center) <= @reach }
+
+pub fn Vicinity.nearly_meets(self, edge: Side) -> Bool {
+  edge.distance_to(@center) <= @reach + hair_mm
+}
