@@ -6,7 +6,7 @@ import ./gaps
 import ./outline { Point }
 import ./part { Shape }
 import ./side { Side, meetings, same_place_mm }
-import ./snap
+import ./straights { straights_of }
 
 // `edge` has the plastic's edge near the line. `slopes` has that too, but for what lies flat on the
 // line, and cut into pieces that each only get nearer to it, or only farther.
@@ -45,8 +45,7 @@ fn lies_flat(edge: Side, line: Side, pixel_mm: F64) -> Bool {
 
 // Whether a straight side of the plastic lies along the line from one of its corners to the other.
 pub fn Ground.covers_a_side(self, pixel_mm: F64) -> Bool {
-  snap.joined(@edge.filter(stretch => stretch.is_straight()))
-    .any(whole => lies_flat(whole, @line, pixel_mm))
+  straights_of(@edge).any(whole => lies_flat(whole, @line, pixel_mm))
 }
 
 // Returns where the line crosses or touches the plastic's edge, or misses a tip by under `miss_mm`.

@@ -128,8 +128,9 @@ pub fn Outline.crossings(self, axis: Axis, level: F64, stray_mm: F64 = 0.0) -> L
 
 const degree = pi / 180.0
 
-// Where it's near enough, a circle is drawn with a corner at each whole degree, as the accepted
-// answers assume (see NOTES.md). An arc follows its whole circle, so shapes that share one agree.
+// Where it's near enough, a circle is drawn with a corner at each whole degree. Drawing it exactly
+// would move listed spots whose stresses nearly tie, as in the test "a scooped bar is worst at the
+// scoop". An arc follows its whole circle, so shapes that share one agree.
 fn drawn_half_chord(arc: Side, apart: F64, stray_mm: F64) -> F64 {
   exact = arc.half_chord(apart)
   if exact == 0.0 or arc.radius() * (1.0 - (degree / 2.0).cos()) > stray_mm { return exact }

@@ -4,6 +4,7 @@ import ./gaps
 import ./outline { Point }
 import ./part { Shape }
 import ./side { Side, same_place_mm }
+import ./straights { overlap, straights_of }
 
 // Whole millimeters can miss a point by 0.71. A small part has to be described more finely.
 fn allowance_mm(part_length_mm: F64) -> F64 { min(0.75, part_length_mm / 50.0) }
@@ -15,13 +16,13 @@ pub fn to_edge(shapes: [Shape], part_length_mm: F64, line: Side) -> Side {
 
   reach = allowance + same_place_mm
   edge = boundary.stretches(shapes, stretch => stretch.gap_to(line) <= reach)
-  straight = joined(edge.filter(stretch => stretch.is_straight()))
+  straight = straights_of(edge)
   if straight.any(stretch => overlap(stretch, line) is some(mm) and mm > same_place_mm) {
     return line
   }
 
   near = straight.filter(stretch => misses(line, stretch).all(mm => mm <= reach))
-  if near.all(stretch => is_across_gap(edge, line, stretch)) { return line }
+  if near.all(stretch => is_mostly_in_other_plastic(edge, line, stretch)) { return line }
 
   // The faces of a cut tie if the line crosses it. Then it goes to the side that has more of it.
   middle = line.point_at(line.length / 2.0)
@@ -40,8 +41,8 @@ fn moved(end: Point, stretch: Side) -> Point {
   stretch.nearest_point(end).map(mm => mm.round_to(12))
 }
 
-// Whether the line is all outside the stretch, and most of it is in other plastic.
-fn is_across_gap(edge: [Side], line: Side, stretch: Side) -> Bool {
+// Whether the line is all outside the stretch, and most of it is in other plastic, beyond a gap.
+fn is_mostly_in_other_plastic(edge: [Side], line: Side, stretch: Side) -> Bool {
   for end in [line.from, line.to] {
     if stretch.heading.cross(end - stretch.from) >= -same_place_mm { return false }
   }
@@ -50,40 +51,4 @@ fn is_across_gap(edge: [Side], line: Side, stretch: Side) -> Bool {
   across =
     points.count(point => gaps.spans_gap(edge, Side.straight(point, stretch.nearest_point(point))))
   2 * across > points.size
-}
-
-// The edge comes cut wherever another side meets it, even if it goes straight on.
-pub fn joined(pieces: [Side]) -> List<Side> {
-  var stretches = List<Side>()
-  for piece in pieces {
-    var whole = piece
-    while stretches.find_where(other => runs_into(whole, other)) is some(index) {
-      whole = spanning(whole, stretches.remove(index))
-    }
-
-    stretches.push(whole)
-  }
-
-  stretches
-}
-
-fn runs_into(a: Side, b: Side) -> Bool {
-  a.heading.dot(b.heading) > 0.0 and overlap(a, b) is some(mm) and mm >= -same_place_mm
-}
-
-fn spanning(a: Side, b: Side) -> Side {
-  from = if (b.from - a.from).dot(a.heading) < 0.0 { b.from } else { a.from }
-  to = if (b.to - a.to).dot(a.heading) > 0.0 { b.to } else { a.to }
-  Side.straight(from, to)
-}
-
-// Returns the length that two straight sides share, which is negative if there's a gap between
-// them, or none if they aren't in line.
-fn overlap(a: Side, b: Side) -> F64? {
-  (short, long) = if a.length < b.length { (a, b) } else { (b, a) }
-  for end in [short.from, short.to] {
-    if long.heading.cross(end - long.from).abs() > same_place_mm { return none }
-  }
-
-  [long.heading, -long.heading].sum(way => min(a.extent(way), b.extent(way)))
 }
