@@ -9,18 +9,34 @@ import ./rect { Rect }
 import ./side { Side, meetings, same_place_mm }
 import ./vicinity { Vicinity }
 
-// Returns the stretches of the plastic's edge that are near enough to matter.
-pub fn stretches(shapes: [Shape], is_near: fn(Side) -> Bool) -> List<Side> {
-  sides = sides_of(shapes)
-  var found = List<Side>()
-  for index, whole in sides {
-    if not is_near(whole) { continue }
+// `layer` is the position of a stretch's shape, and `side` is that of its side in the shape.
+pub data Traced { stretch: Side, layer: Int, side: Int }
 
-    pieces = cut_by_the_rest(sides, index).filter(piece => is_near(piece))
-    found.append(pieces.filter_map(piece => as_stretch(shapes, piece)))
+// Returns the wanted stretches, in the order of their shapes. `is_wanted` is asked of each whole
+// side, and then of its pieces, which may run either way.
+pub fn trace_edge(shapes: [Shape], is_wanted: fn(Side) -> Bool) -> List<Traced> {
+  sides = sides_of(shapes)
+  var found = List<Traced>(), first_side = 0
+  for layer, shape in shapes {
+    for index, whole in shape.outline.sides {
+      if not is_wanted(whole) { continue }
+
+      for piece in cut_by_the_rest(sides, first_side + index) {
+        if is_wanted(piece) and as_stretch(shapes, piece) is some(stretch) {
+          found.push(Traced { stretch, layer, side: index })
+        }
+      }
+    }
+
+    first_side += shape.outline.sides.size
   }
 
   found
+}
+
+// Returns the stretches that are near enough to matter.
+pub fn stretches(shapes: [Shape], is_near: fn(Side) -> Bool) -> List<Side> {
+  trace_edge(shapes, is_near).map(traced => traced.stretch)
 }
 
 // Returns all of the edge, with one stretch where shapes share it.
@@ -85,7 +101,7 @@ fn as_stretch(shapes: [Shape], piece: Side) -> Side? {
 }
 
 // Returns the points just to the left and right of a side's middle.
-fn beside(piece: Side) -> (Point, Point) {
+pub fn beside(piece: Side) -> (Point, Point) {
   middle = piece.point_at(piece.length / 2.0)
   left = piece.heading_at(piece.length / 2.0).perpendicular() * same_place_mm
   (middle + left, middle - left)
@@ -123,58 +139,4 @@ pub fn Boundary.joined_to(self, first: Side) -> List<Side> {
   }
 
   joined
-}
-
-// With the plastic on its left, the edge of a round hole or a fillet turns right.
-fn is_inward_under(radius: F64, stretch: Side) -> Bool {
-  stretch.curvature < 0.0 and stretch.radius() < radius - same_place_mm
-}
-
-pub fn Boundary.has_inward_curve_under(self, radius: F64) -> Bool {
-  @stretches.any(stretch => is_inward_under(radius, stretch) and @vicinity.meets(stretch))
-}
-
-// What one circle or one rounded corner makes of the edge, and the line that describes its shape.
-pub type InwardCurve { pub readonly line: Int, stretches: List<Side> }
-
-pub fn InwardCurve.is_within(self, mm: F64, point: Point) -> Bool {
-  @stretches.any(stretch => stretch.distance_to(point) <= mm + same_place_mm)
-}
-
-// Returns the curves in the order of their shapes.
-pub fn inward_curves_under(radius: F64, shapes: [Shape]) -> List<InwardCurve> {
-  sides = sides_of(shapes)
-  var curves = List<InwardCurve>(), first_side = 0
-  for layer, shape in shapes {
-    var own = Map<Int, List<Side>>()
-    for index, whole in shape.outline.sides {
-      if whole.radius() >= radius { continue }
-
-      for piece in cut_by_the_rest(sides, first_side + index) {
-        stretch = as_stretch(shapes, piece) else continue
-        if is_inward_under(radius, stretch) and not is_undone(shapes, layer, stretch) {
-          // A circle's two halves are one curve.
-          own.get_or_insert(if shape.outline.is_circle { 0 } else { index }, []).push(stretch)
-        }
-      }
-    }
-
-    for _, found in own {
-      curves.push(InwardCurve { line: shape.line, stretches: found })
-    }
-
-    first_side += shape.outline.sides.size
-  }
-
-  curves
-}
-
-// Whether a shape has been cut away or filled in at a stretch, which a later one happens to share.
-fn is_undone(shapes: [Shape], layer: Int, stretch: Side) -> Bool {
-  own = shapes[layer]
-  (plastic, air) = beside(stretch)
-  inside = if own.outline.encloses(plastic) { plastic } else { air }
-  shapes[layer + 1..].any(
-    later => later.is_solid != own.is_solid and later.outline.encloses(inside)
-  )
 }

@@ -1,11 +1,13 @@
 // A solved part, and what was found in it.
 import ./banding { Banding }
+import ./curves
 import ./elasticity { Solution }
 import ./grid { Pixel }
 import ./hot_spots { HotSpot }
 import ./part { Part }
 import ./report { Report }
 import ./thinness
+import ./vicinity { Vicinity }
 
 pub type Design { pub readonly solution: Solution, pub readonly findings: Report }
   claim starts_at_worst(@findings.spots, @solution)
@@ -34,13 +36,15 @@ pub fn Design.new(
   claim identical(result.solution, old solution)
 
   listing = hot_spots.find(part, solution, count, apart_mm, skips_contacts)
+  area = solution.mask.grid
+  vicinities = listing.spots.map(spot => Vicinity.of_spot(area, spot.peak.at))
   findings = Report {
     part,
-    grid: solution.mask.grid,
+    grid: area,
     length_mm: solution.mask.bounds.longer_side(),
     movement_mm: solution.largest_movement_mm(),
     spots: listing.spots,
-    missed_curve_lines: hot_spots.lines_of_missed_curves(part, solution.mask.grid, listing.spots),
+    missed_curve_lines: curves.missed_lines(part.shapes, vicinities, curves.tight_radius_mm(area)),
     is_too_thin: thinness.is_too_thin(solution.mask),
     has_crowded_bands: Banding(solution).is_hard_to_count(),
     has_skipped_contacts: listing.has_skipped,

@@ -3,6 +3,7 @@ import parallel
 import ./boundary { Boundary }
 import ./contact
 import ./corners { has_sharp_inside_corner }
+import ./curves { has_inward_curve }
 import ./elasticity { Solution }
 import ./element { Stress }
 import ./grid { Grid, Pixel, pixels_per_cell }
@@ -11,7 +12,6 @@ import ./outline { Axis }
 import ./part { Part, Place, Shape }
 import ./peaks
 import ./ranking { Peak }
-import ./side { same_place_mm }
 import ./vicinity { Vicinity }
 
 // A number is a line of the description.
@@ -180,39 +180,16 @@ fn kind_of(stress: Stress) -> Kind {
 const near = pixels_per_cell
 const nearby: List<Pixel> = grid.disk(near)
 
-// A corner, a curve or a point bears on a spot that's within this many cells of it.
-const reach_cells = 2.0
-
-fn boundary_near(part: Part, area: Grid, at: Pixel) -> Boundary {
-  Boundary(part.shapes, Vicinity(area.corner_mm(at), reach_cells * area.cell_mm()))
-}
-
-// The grid can't follow a curve with a smaller radius, and may get its stress a third too low.
-const least_radius_cells = 3.0
-
 fn is_on_tight_curve(part: Part, area: Grid, at: Pixel) -> Bool {
-  boundary_near(part, area, at).has_inward_curve_under(least_radius_cells * area.cell_mm())
-}
-
-// Returns the lines of the shapes that have a tight curve with no spot on it, rising, each once.
-pub fn lines_of_missed_curves(part: Part, area: Grid, spots: [HotSpot]) -> List<Int> {
-  reach_mm = reach_cells * area.cell_mm()
-  var lines = List<Int>()
-  for curve in boundary.inward_curves_under(least_radius_cells * area.cell_mm(), part.shapes) {
-    if not spots.any(spot => curve.is_within(reach_mm, area.corner_mm(spot.peak.at))) {
-      lines.push_unique(curve.line)
-    }
-  }
-
-  lines
+  has_inward_curve(part.shapes, Vicinity.of_spot(area, at), under_mm: curves.tight_radius_mm(area))
 }
 
 fn site_of(part: Part, mask: Mask, at: Pixel) -> Site {
-  edge = boundary_near(part, mask.grid, at)
-  if has_sharp_inside_corner(edge) { return :sharp_corner }
+  vicinity = Vicinity.of_spot(mask.grid, at)
+  if has_sharp_inside_corner(Boundary(part.shapes, vicinity)) { return :sharp_corner }
 
   // A line of load that reaches a fillet or a hole mustn't hide the spot that the shape makes.
-  is_on_curve = edge.has_inward_curve_under(F64.infinity())
+  is_on_curve = has_inward_curve(part.shapes, vicinity, under_mm: F64.infinity())
   for load in part.loads {
     if is_on_curve and load.place is :along(_, _) { continue }
     if is_near_place(mask, load.place, at) { return :load(load.line) }
@@ -245,8 +222,7 @@ fn point_near(part: Part, area: Grid, at: Pixel) -> Site? {
 }
 
 fn is_point_near(area: Grid, place: Place, at: Pixel) -> Bool {
-  place is :at(point)
-    and (point - area.corner_mm(at)).length() <= reach_cells * area.cell_mm() + same_place_mm
+  place is :at(point) and Vicinity.of_spot(area, at).has(point)
 }
 
 fn is_near_outline(area: Grid, shape: Shape, at: Pixel) -> Bool {

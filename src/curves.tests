@@ -1,15 +1,14 @@
 import vectors { vec2 }
 import ./description
 
-// Each test puts shapes on a rail whose top is at y = 20, and looks within 2 mm of 50,20.
-fn on_rail(shapes: Str) -> Boundary {
-  Boundary(
-    description.parse("solid rect 0,0 100,20\n{shapes}").shapes,
-    Vicinity(vec2(50.0, 20.0), 2.0),
-  )
+// Each test puts shapes on a rail, which is on line 1 and has its top at y = 20.
+fn on_rail(shapes: Str) -> List<Shape> {
+  description.parse("solid rect 0,0 100,20\n{shapes}").shapes
 }
 
-fn is_tight(shapes: Str) -> Bool { on_rail(shapes).has_inward_curve_under(3.0) }
+fn is_tight(shapes: Str) -> Bool {
+  has_inward_curve(on_rail(shapes), Vicinity(vec2(50.0, 20.0), 2.0), under_mm: 3.0)
+}
 
 test "a curve is tight if its radius is under the limit, however small it is" {
   radius = each("2.999", "0.001", "1e-9", "1e-300")
@@ -34,10 +33,10 @@ test "a curve doesn't count where it's outward, covered, cut away or straight" {
   )
 }
 
-// Returns the line of each tight curve. The rail is on line 1.
+// Returns the line of each tight curve.
 fn tight_lines(shapes: Str) -> List<Int> {
-  inward_curves_under(3.0, description.parse("solid rect 0,0 100,20\n{shapes}").shapes)
-    .map(curve => curve.line)
+  layers = on_rail(shapes)
+  surviving_curves(layers, 3.0).map(curve => layers[curve.layer].line)
 }
 
 test "a circle is one curve however it's cut up, and so is each rounded corner" {
