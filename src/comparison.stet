@@ -1,11 +1,13 @@
 // Designs side by side, in words.
 import ./design { Design }
 import ./grid { Grid }
-import ./hot_spots { HotSpot }
+import ./hot_spots
 import ./outline { Point }
 import ./part { Part }
+import ./peaks { least_stress }
 import ./places { Row }
 import ./report { Report }
+import ./spot { HotSpot }
 
 pub const letters = ["A", "B", "C", "D"]
 
@@ -56,7 +58,7 @@ fn depends_on_grid(spot: HotSpot) -> Bool { spot.site is :sharp_corner or spot.i
 
 fn change(from: HotSpot?, to: HotSpot?) -> Text? {
   (before, after) = ((try from).peak.stress, (try to).peak.stress)
-  if before < 0.01 { return none }
+  if before < least_stress { return none }
 
   // Adding 0 turns -0 into 0.
   percent = (100.0 * (after - before) / before).round() + 0.0

@@ -3,9 +3,10 @@ import ./banding { Banding }
 import ./curves
 import ./elasticity { Solution }
 import ./grid { Pixel }
-import ./hot_spots { HotSpot }
+import ./hot_spots
 import ./part { Part }
 import ./report { Report }
+import ./spot { HotSpot }
 import ./thinness
 import ./vicinity { Vicinity }
 

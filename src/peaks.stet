@@ -8,7 +8,9 @@ import ./ranking { Peak }
 // The answer ripples for a few cells around a sharp corner, so a peak has to beat all of those.
 pub const radius = 3 * pixels_per_cell
 
-const least_stress = 0.01
+// Under this many MPa, there's no stress to speak of.
+pub const least_stress = 0.01
+
 const least_share_of_worst = 0.01
 
 // Whether a pixel within three cells has a higher stress.

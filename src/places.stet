@@ -2,8 +2,8 @@
 import ./design { Design }
 import ./elasticity { Solution }
 import ./grid { Pixel }
-import ./hot_spots { HotSpot }
 import ./ranking { Peak }
+import ./spot { HotSpot, describe }
 
 // A row has a figure for each design, which is none if that design has no plastic there.
 pub data Row { at: Pixel, figures: List<HotSpot?> }
@@ -92,7 +92,7 @@ fn figure(design: Design, starts: [Pixel], row: Int, apart: Int) -> HotSpot? {
   }
 
   peak = try highest(design.solution, starts, row, apart)
-  hot_spots.describe(design.findings.part, design.solution, peak)
+  describe(design.findings.part, design.solution, peak)
 }
 
 fn highest(solution: Solution, starts: [Pixel], row: Int, apart: Int) -> Peak? {

@@ -1,6 +1,7 @@
 import random
 import ./description
 import ./drawn { between, near_middle, pair }
+import ./hot_spots
 import ./mask
 
 fn designs_of(

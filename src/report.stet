@@ -2,8 +2,9 @@
 import printf
 import unicode
 import ./grid { Grid }
-import ./hot_spots { HotSpot, Site }
+import ./naming { Site }
 import ./part { Part }
+import ./spot { HotSpot }
 
 // `length_mm` is this part's own longer side, whatever else is on its grid.
 pub data Report {

@@ -3,6 +3,7 @@ import ./description
 import ./design { Design }
 import ./elasticity
 import ./grid { Pixel }
+import ./hot_spots
 import ./outline { Point, direction }
 import ./ranking { Peak }
 

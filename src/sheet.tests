@@ -1,9 +1,9 @@
 import ./description
 import ./elasticity
 import ./grid { Pixel }
-import ./hot_spots { HotSpot }
 import ./ranking { Peak }
 import ./shown { tags }
+import ./spot { HotSpot }
 
 // The picture is 72 pixels by 56, so each is 12.5 wide on the page.
 fn page_of(rest: Str, spots: List<HotSpot>) -> Text {
