@@ -130,7 +130,7 @@ Rollers that meet or overlap, and together cover a whole level or upright side, 
 What's said here of a part goes for each design in a comparison.
 
 Proved, for every run that finishes:
-- **A part that can slide or spin is never solved,** and a part is called loose only if one of its pieces can. Only the described supports count, each in its own directions, and a pin at just one point, but rollers may be joined into one line. Which are joined, where that line runs, and that the solver then holds the part in the same way are only tested.
+- **A part that can slide or spin is never solved,** and a part is called loose only if one of its pieces can. Only the described supports count, each in its own directions, and a pin at just one point, but rollers may be joined into one line. That line stays with the described rollers. Whether they are joined, and that the solver then holds the part in the same way are only tested.
 - **Nothing is saved or listed if a description is refused,** or its part can't be solved.
 - **With no load, every pixel of both pictures is exactly black,** with either kind of filter. Beside a design that has a load, this is only tested.
 - **The band picture has the even tone in every crowded pixel,** and each other pixel of plastic has the light for its own bands. That this leaves a beam with no false bands, the lights' colors, and when the remark is given are only tested.

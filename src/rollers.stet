@@ -6,6 +6,8 @@
 // differ. This one follows README.md's promise about the part as it's described, so one covered
 // side is enough, even if it ends in a rounded corner or the line stops partway along the next.
 // Such a line has a real peak at its end and gets no rail, just as if it had been typed as one.
+part proofs/rollers
+
 import graph
 import vectors { vec2 }
 import ./contact
@@ -15,35 +17,36 @@ import ./line { snapped }
 import ./mask { Mask }
 import ./outline { Axis, Point, with_axis_first }
 import ./part { Place, Support }
+import ./roller_terms { is_joined_line, stands_for }
 import ./side { Side, meetings }
-
-spec fn is_line_for_roller(acting: Support, described: Support) -> Bool {
-  acting.place is :along(_, _)
-    and described.stops_x != described.stops_y
-    and acting.stops_x == described.stops_x
-    and acting.stops_y == described.stops_y
-}
-
-spec fn stands_for(acting: Support, described: Support) -> Bool {
-  identical(acting, described) or is_line_for_roller(acting, described)
-}
 
 // Returns the supports as they act. A joined line takes the place of the first that went into it.
 pub fn joined(mask: Mask, supports: [Support]) -> List<Support> {
-  // No support is made up or lost, and none but a roller is changed.
+  // No support is made up or lost, and none is changed but by joining it with rollers that it
+  // meets.
   claim every acting in result {
-    any described in supports { stands_for(acting, described) }
+    any index in 0..supports.size { stands_for(acting, mask, supports, index) }
   }
 
-  claim every described in supports {
-    any acting in result { stands_for(acting, described) }
+  claim every index in 0..supports.size {
+    any acting in result { stands_for(acting, mask, supports, index) }
   }
 
   places = joined_places(mask, supports)
   var found = List<Support>()
   for index, support in supports {
+    invariant every done in 0..index {
+      any acting in found { stands_for(acting, mask, supports, done) }
+    }
+
     if support.rolling_axis() is not none and places.get(index) is some(line) {
       whole = Support { ..support, place: line }
+      prove every earlier in found {
+        if earlier.place == line { is_joined_line(earlier.place, mask, supports, index) }
+      } by {
+        roller_terms.equal_lines_serve_alike(earlier.place, line, mask, supports, index)
+      }
+
       if not found.any(earlier => earlier == Support { ..whole, line: earlier.line }) {
         found.push(whole)
       }
@@ -61,9 +64,12 @@ data Track { index: Int, axis: Axis, typed: Side, meant: Side, touched: Set<Pixe
 
 // Returns the one line that each support is joined into, by its position, for those that are.
 fn joined_places(mask: Mask, supports: [Support]) -> Map<Int, Place> {
+  claim every index, line in result { is_joined_line(line, mask, supports, index) }
+
   var places = Map<Int, Place>()
-  for group in meeting_groups(tracks_of(mask, supports)) {
+  for group in meeting_groups(mask, supports) {
     if group.size > 1 and one_line(mask, group) is some(line) {
+      proof span_is_joined_line(line, group, mask, supports)
       for track in group { places[track.index] = line }
     }
   }
@@ -72,6 +78,8 @@ fn joined_places(mask: Mask, supports: [Support]) -> Map<Int, Place> {
 }
 
 fn tracks_of(mask: Mask, supports: [Support]) -> List<Track> {
+  claim every track in result { track.is_from(mask, supports) }
+
   var tracks = List<Track>()
   for index, support in supports {
     axis = support.rolling_axis() else continue
@@ -88,16 +96,31 @@ fn touched_by(mask: Mask, place: Place) -> Set<Pixel> {
   Set.of(contact.touching(mask, place).map(touch => touch.pixel))
 }
 
-fn meeting_groups(tracks: [Track]) -> List<List<Track>> {
+fn meeting_groups(mask: Mask, supports: [Support]) -> List<List<Track>> {
+  claim every group in result { is_group(group, mask, supports) }
+
+  tracks = tracks_of(mask, supports)
   var same = graph.UnionFind.new()
   for i, track in tracks {
     for j, earlier in tracks[..i] {
+      invariant are_sets_linked(same, tracks, mask, supports)
+
       if track.meets(earlier) { _ = same.union(i, j) }
     }
   }
 
   var groups = Map<Int, List<Track>>()
-  for i, track in tracks { groups.get_or_insert(same.find(i), []).push(track) }
+  for i, track in tracks {
+    invariant are_sets_linked(same, tracks, mask, supports)
+    invariant every root, group in groups {
+      0 <= root < tracks.size and every member in group {
+        member.is_from(mask, supports) and member.goes_with(tracks[root], mask, supports)
+      }
+    }
+
+    groups.get_or_insert(same.find(i), []).push(track)
+  }
+
   groups.values()
 }
 
@@ -109,18 +132,17 @@ fn Track.meets(self, other: Track) -> Bool {
 
 // Returns the line that spans them all, if it covers a whole side and does the work of each.
 fn one_line(mask: Mask, group: [Track]) -> Place? {
-  longest = try group.max_by(track => track.touched.size)
-  var ends = List<Point>()
-  for track in group {
-    (from, to) = (longest.abreast_of(track.meant.from), longest.abreast_of(track.meant.to))
-    ends.extend([from, to])
+  claim if result is some(line) { is_span_of(group, line) }
 
+  longest = try group.max_by(track => track.touched.size)
+  for track in group {
     // A line that's all beyond the plastic is a mistake, which joining would hide.
-    if track.touched.is_empty() and touched_by(mask, :along(from, to)).is_empty() { return none }
+    moved = Place.along(longest.abreast_of(track.meant.from), longest.abreast_of(track.meant.to))
+    if track.touched.is_empty() and touched_by(mask, moved).is_empty() { return none }
   }
 
-  ends.sort_by(end => with_axis_first(end, longest.axis).x)
-  line = Place.along(ends[0], ends[ends.size - 1])
+  (from, to) = longest.span(group)
+  line = Place.along(from, to)
 
   // The allowance may have put one of them on another edge, which this line would miss.
   held = Set.of(touched_by(mask, line).map(pixel => pixel.along(longest.axis)))
@@ -129,8 +151,20 @@ fn one_line(mask: Mask, group: [Track]) -> Place? {
   if holds_all and ground.covers_a_side(mask.grid.pixel_mm) { line } else { none }
 }
 
+// Returns the ends that this track would have, if it were stretched to span the group.
+fn Track.span(self, group: [Track]) -> (Point, Point) {
+  claim @is_span(result.0, result.1, group)
+
+  ends = group.map(track => track.meant.from) + group.map(track => track.meant.to)
+  first = ends.min_by(end => @position_of(end)) else panic("a group has a track")
+  last = ends.max_by(end => @position_of(end)) else panic("a group has a track")
+  (@abreast_of(first), @abreast_of(last))
+}
+
+fn Track.position_of(self, point: Point) -> F64 { with_axis_first(point, @axis).x }
+
 // Moves a point squarely across, until it's in line with this track.
 fn Track.abreast_of(self, point: Point) -> Point {
   level = with_axis_first(@meant.from + @meant.to, @axis).y / 2.0
-  with_axis_first(vec2(with_axis_first(point, @axis).x, level), @axis)
+  with_axis_first(vec2(@position_of(point), level), @axis)
 }
