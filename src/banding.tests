@@ -1,7 +1,7 @@
 import random
 import vectors { vec2 }
 import ./description
-import ./drawn
+import ./random_parts
 
 fn in_a_row(counts: List<F64?>) -> Banding {
   Banding {
@@ -23,11 +23,27 @@ test "two crowded pixels are too many among 99 of plastic, but not among 100" {
   expect in_a_row(counts).is_hard_to_count() == (plastic == 99)
 }
 
+// This goes by README.md's words, and marks both pixels of each pair that differs too much.
+pub fn crowded_pixels(solution: Solution) -> Set<Pixel> {
+  var crowded = Set<Pixel>()
+  for index in 0..solution.mask.grid.size() {
+    at = solution.mask.grid.pixel(index)
+    for both in [[at, at.moved(1, 0)], [at, at.moved(0, 1)]] {
+      if not both.all(pixel => solution.mask.is_solid(pixel)) { continue }
+
+      bands = both.map(pixel => solution.band_count(solution.stress(pixel)))
+      if (bands[0] - bands[1]).abs() > 0.4 { crowded.extend(both) }
+    }
+  }
+
+  crowded
+}
+
 test "a drawn part is hard to count just if over 2% of it is crowded" (seed: u64) {
   var rng = random.new(seed)
-  solution = elasticity.solve(description.parse(drawn.banded(edit rng)), 6 + rng.below(6))
+  solution = elasticity.solve(description.parse(random_parts.banded(edit rng)), 6 + rng.below(6))
   area = solution.mask.grid
   plastic = List.filled_by(area.size(), i => area.pixel(i)).count(at => solution.mask.is_solid(at))
-  share = F64(drawn.crowded_pixels(solution).size) / F64(plastic)
+  share = F64(crowded_pixels(solution).size) / F64(plastic)
   expect Banding(solution).is_hard_to_count() == (share > 0.02)
 }

@@ -1,9 +1,9 @@
 // Sets the spread of a load beside the stretches of its line that are really on the plastic.
 import random
 import ./description
-import ./drawn { between, near_middle, pair, placed }
 import ./grid { Cells }
 import ./loading
+import ./random_parts { between, near_middle, pair, placed }
 
 // A polygon with a round hole, and a load along a line.
 data Loaded { corners: List<Point>, hole: Point, radius: F64, from: Point, to: Point, cells: Cells }
@@ -34,7 +34,7 @@ fn Loaded.is_plastic(self, point: Point) -> Bool {
 
 fn Loaded.draw(seed: u64) -> Loaded {
   var rng = random.new(seed)
-  var corners = drawn.star(edit rng)
+  var corners = random_parts.star(edit rng)
   if rng.below(3) == 0 {
     (x, y) = (between(edit rng, 15.0, 40.0), between(edit rng, 15.0, 40.0))
     corners = [vec2(x, y), vec2(-x, y), vec2(-x, -y), vec2(x, -y)]

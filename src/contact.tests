@@ -1,8 +1,8 @@
 import random
 import ./description
-import ./drawn { between, placed }
 import ./holding { holds }
 import ./loading { Push, push }
+import ./random_parts { between, placed }
 import ./side { Side }
 
 // A pixel is 1 mm, and the margin is 16 pixels.
@@ -47,7 +47,7 @@ test "a line touches an edge that runs through the centers of pixels" {
 
 test "a load or a support on one side of a drawn gap acts on that side alone" (seed: u64) {
   var rng = random.new(seed)
-  origin = drawn.near_middle(edit rng, 999.0)
+  origin = random_parts.near_middle(edit rng, 999.0)
   slants = [vec2(1.0, 0.0), vec2(0.0, 1.0), outline.direction(between(edit rng, 0.0, 4.0))]
   slant = slants[min(rng.below(4), 2)] * [1.0, -1.0][rng.below(2)]
   (gap, depth) = (10.0.pow(between(edit rng, -3.0, 0.3)), between(edit rng, 20.0, 40.0))
@@ -94,7 +94,7 @@ fn means_lower_face(ends: [Point], length: F64, gap: F64, allowance: F64) -> Boo
 // Two planks face each other across a gap. The lower one is described in two overlapping parts.
 test "a line that's typed near a drawn edge acts as one that's on it" (seed: u64) {
   var rng = random.new(seed)
-  origin = drawn.near_middle(edit rng, 999.0)
+  origin = random_parts.near_middle(edit rng, 999.0)
   slant = outline.direction(between(edit rng, -4.0, 4.0) * F64(min(rng.below(4), 1)))
   (length, gap) = (between(edit rng, 10.0, 60.0), 10.0.pow(between(edit rng, -2.0, 0.5)))
   (seam, depth) = (length * between(edit rng, 0.2, 0.7), length * between(edit rng, 0.1, 0.2))
@@ -110,7 +110,7 @@ test "a line that's typed near a drawn edge acts as one that's on it" (seed: u64
   plastic = Mask(description.parse(shapes.join("\n")).shapes, 8 + rng.below(30))
   allowance = min(0.75, plastic.grid.longer_side_mm() / 50.0)
   var typed = [max(between(edit rng, -0.2, 0.4), 0.0), min(between(edit rng, 0.6, 1.2), 1.0)].map(
-    share => vec2(share * length, 0.0) + drawn.near_middle(edit rng, allowance)
+    share => vec2(share * length, 0.0) + random_parts.near_middle(edit rng, allowance)
   )
   rng.shuffle(edit typed)
   is_lower = means_lower_face(typed, length, gap, allowance)

@@ -1,6 +1,6 @@
 import random
 import ./description
-import ./drawn { between, near_middle, pair }
+import ./random_parts { between, near_middle, pair }
 import ./shown { Tag, tags }
 
 // The grid's top center is at 500,100, and its longer side is 900 long.

@@ -2,7 +2,7 @@
 import math { pi }
 import random
 import ./description
-import ./drawn { between, pair, placed }
+import ./random_parts { between, pair, placed }
 
 fn solved(text: Str, cells: Cells) -> Solution { solve(description.parse(text), cells) }
 
@@ -411,7 +411,7 @@ fn drawn_foot(edit rng: random.Rng, under: Point, slant: Point) -> (Text, F64) {
 
 test "a floor holds drawn feet as supports would that cover only where they meet it" (seed: u64) {
   var rng = random.new(seed)
-  origin = drawn.near_middle(edit rng, 999.0)
+  origin = random_parts.near_middle(edit rng, 999.0)
   (hold, slant): (Str, Point) = match rng.below(3) {
     0 => ("hold y", vec2(1.0, 0.0))
     1 => ("hold x", vec2(0.0, 1.0))

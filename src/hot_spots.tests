@@ -1,9 +1,9 @@
 import random
 import vectors { vec2 }
 import ./description
-import ./drawn { between, near_middle, pair }
 import ./naming { Site }
 import ./outline { Point, direction }
+import ./random_parts { between, near_middle, pair }
 import ./ranking { Peak }
 import ./spot { HotSpot }
 
@@ -139,13 +139,8 @@ fn cornered_part(edit rng: random.Rng) -> (Text, List<Point>) {
     return (notched_bar(tip, mouth, force), [vec2(0.0, tip)])
   }
 
-  corners = drawn.star(edit rng)
-  star = """
-    solid polygon {corners.map(pair).join(" ")}
-    hold along {pair(corners[0])} {pair(corners[1])}
-    load {pair(near_middle(edit rng, force))} along {pair(corners[3])} {pair(corners[4])}
-    """
-  (star, corners)
+  corners = random_parts.star(edit rng)
+  (random_parts.loaded_star(corners, near_middle(edit rng, force)), corners)
 }
 
 test "a drawn part's list starts at its worst pixel, and has each corner at most once" (seed: u64) {

@@ -4,9 +4,9 @@ import math { pi }
 import random
 import vectors { vec2 }
 import server/scenarios { CommandResult, read_file, read_file_bytes, run_command, write_file }
-import ./drawn { Frame, between }
 import ./mask { Mask }
 import ./outline { Point, direction }
+import ./random_parts { Frame, between }
 import ./shown { tags }
 
 const shelf = "solid rect 0,0 80,16\nsolid rect 0,0 16,40\nhold along 0,40 16,40\n"
@@ -544,7 +544,7 @@ test "a drawn neck or tie is told of if it's broken, and not if it's thick" (see
   blocks = """
     solid {at.rect(-25.0, -25.0, -10.0, 20.0)}
     solid {at.rect(10.0, -25.0, 25.0, 20.0)}
-    hold along {drawn.placed([(-25.0, -25.0), (-25.0, 20.0)], at.origin, at.slant)}
+    hold along {random_parts.placed([(-25.0, -25.0), (-25.0, 20.0)], at.origin, at.slant)}
     """
   pixel_mm = mask_of(blocks, cells).grid.pixel_mm
   with_part("", () => {
@@ -580,7 +580,7 @@ test "a drawn piece is told of if it's lost, and not if it's thick" (seed: u64) 
     solid {at.rect(-25.0, -20.0, 25.0, 0.0)}
     solid {at.rect(-25.0, -20.0, -10.0, 40.0)}
     solid {at.rect(-25.0, 30.0, 25.0, 40.0)}
-    hold along {drawn.placed([(-25.0, -20.0), (25.0, -20.0)], at.origin, at.slant)}
+    hold along {random_parts.placed([(-25.0, -20.0), (25.0, -20.0)], at.origin, at.slant)}
     """
   pixel_mm = mask_of(body, cells).grid.pixel_mm
   with_part("", () => {
@@ -947,7 +947,7 @@ const ends = ascii_set("\nBCD")
 test "drawn designs read the same in any order, and none differs from itself" (seed: u64)
     with scenarios {
   var rng = random.new(seed)
-  texts = List.filled_by(3, _ => drawn.design(edit rng))
+  texts = List.filled_by(3, _ => random_parts.design(edit rng))
   options = "--cells {8 + rng.below(4)} --spots {1 + rng.below(4)}"
   with_designs(texts, () => {
     [a, b, c] = reports("a --against b --against c {options}") else panic("there are three")

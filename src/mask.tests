@@ -2,8 +2,8 @@ import math { pi }
 import random
 import vectors { vec2 }
 import ./description
-import ./drawn { between, pair, placed }
 import ./outline { direction }
+import ./random_parts { between, pair, placed }
 
 // For a part that's 80 mm long, a pixel is 1 mm.
 fn mask_of(text: Str) -> Mask { Mask(description.parse(text).shapes, 10) }
@@ -53,7 +53,7 @@ test "a flat curve that touches a rail just beside a scan is still a piece of it
 
 test "a drawn disk is a piece of its own, whatever kind of edge it touches" (seed: u64) {
   var rng = random.new(seed)
-  at = drawn.Frame.draw(edit rng)
+  at = random_parts.Frame.draw(edit rng)
   (radius, bend) = (between(edit rng, 3.0, 15.0), between(edit rng, 16.0, 99.0))
   for base in [
     "solid {at.rect(-15.0, -5.0, 15.0, 0.0)}",
@@ -111,7 +111,8 @@ test "the pixels' bulk adds up to the true area" {
 
 test "the grid fits the plastic that's left, whatever was cut away" (seed: u64) {
   var rng = random.new(seed)
-  (center, slant) = (drawn.near_middle(edit rng, 99.0), direction(between(edit rng, -pi, pi)))
+  (center, slant) =
+    (random_parts.near_middle(edit rng, 99.0), direction(between(edit rng, -pi, pi)))
   (radius, spread) = (between(edit rng, 20.0, 200.0), between(edit rng, 0.8, 3.0))
 
   // A cap is cut from a disk, and a star may be added. `rim` has points all around what's left.
@@ -123,7 +124,7 @@ test "the grid fits the plastic that's left, whatever was cut away" (seed: u64) 
   })
 
   if rng.below(2) == 0 {
-    corners = drawn.star(edit rng)
+    corners = random_parts.star(edit rng)
     text.add("\nsolid polygon {corners.map(pair).join(" ")}")
     rim.extend(corners)
   }
@@ -151,7 +152,7 @@ test "a disk that fills the round end of a slanted slot leaves no crack" {
 
 test "shapes that share a drawn curve have no crack between them" (seed: u64) {
   var rng = random.new(seed)
-  (center, slant) = (drawn.near_middle(edit rng, 9.0), direction(between(edit rng, -pi, pi)))
+  (center, slant) = (random_parts.near_middle(edit rng, 9.0), direction(between(edit rng, -pi, pi)))
   size = between(edit rng, 1.0, 30.0)
   corners = [(-size, -size), (size, -size), (size, size), (-size, size)].map(
     corner => "{placed([corner], center, slant)} round {size}"

@@ -1,9 +1,9 @@
 import random
 import vectors { vec2 }
 import ./description
-import ./drawn { between }
 import ./hot_spots { pixel_at }
 import ./outline { Point, direction }
+import ./random_parts { between }
 
 type FewCells = Int where 4 <= it <= 30
 

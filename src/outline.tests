@@ -1,5 +1,5 @@
 import random
-import ./drawn { between }
+import ./random_parts { between }
 
 // This adds up thin slices, for an outline that's between -20 and 20.
 fn Outline.area(self) -> F64 {
@@ -95,8 +95,12 @@ test "a drawn outline of any size is crossed just where its exact sides are" (
 ) {
   var rng = random.new(seed)
   scale = 10.0.pow(between(edit rng, -2.0, 3.3))
-  star = drawn.star(edit rng).map(point => Corner { point: point * scale, radius: scale * 0.3 })
-  for shape in [polygon(star), circle(drawn.near_middle(edit rng, 9.0 * scale), 30.0 * scale)] {
+  star =
+    random_parts.star(edit rng).map(point => Corner { point: point * scale, radius: scale * 0.3 })
+  for shape in [
+    polygon(star),
+    circle(random_parts.near_middle(edit rng, 9.0 * scale), 30.0 * scale),
+  ] {
     for whole in shape.sides {
       point = with_axis_first(whole.point_at(whole.length * between(edit rng, 0.1, 0.9)), axis)
       found = shape.crossings(axis, point.y)

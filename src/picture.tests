@@ -1,6 +1,6 @@
 import random
 import ./description
-import ./drawn
+import ./random_parts
 
 const black: Rgb = [0, 0, 0]
 const yellow: Rgb = [255, 196, 39]
@@ -148,8 +148,8 @@ test "a bent beam shows just the bands that it has, or else an even tone" (
 
 test "a drawn part has the even tone in just its crowded pixels" (seed: u64) {
   var rng = random.new(seed)
-  solution = solved(drawn.banded(edit rng), 6 + rng.below(6))
-  (shown, crowded) = (bands(solution), drawn.crowded_pixels(solution))
+  solution = solved(random_parts.banded(edit rng), 6 + rng.below(6))
+  (shown, crowded) = (bands(solution), banding.crowded_pixels(solution))
   for index, color in shown.pixels {
     at = Pixel { x: index % shown.width, y: shown.height - 1 - index / shown.width }
     own = optics.sodium(solution.band_count(solution.stress(at)))

@@ -1,8 +1,8 @@
 import random
 import ./description
-import ./drawn { between, near_middle, pair }
 import ./hot_spots
 import ./mask
+import ./random_parts { between }
 
 fn designs_of(
   texts: [Text],
@@ -35,7 +35,7 @@ test "a design with no stress has its figure at the row's position" {
   expect row.figures[0]?.peak == Peak { at: row.at, stress: 0.0 }
 }
 
-// The rows as the ticket words them. Each has its position, and each design's highest stress.
+// The rows as README.md words them. Each has its position, and each design's highest stress.
 fn plain_rows(designs: [Design], apart: Int) -> List<(Pixel, List<F64?>)> {
   var spots = List<(Int, Peak)>()
   for index, design in designs {
@@ -70,7 +70,7 @@ fn highest_of(solution: Solution, pixels: [Pixel]) -> F64? {
 
 fn expect_drawn_rows(seed: u64, skips_contacts: Bool) {
   var rng = random.new(seed)
-  texts = List.filled_by(2 + rng.below(3), _ => drawn.design(edit rng))
+  texts = List.filled_by(2 + rng.below(3), _ => random_parts.design(edit rng))
   apart_mm = [0.001, between(edit rng, 1.0, 90.0)][rng.below(2)]
   designs = designs_of(texts, 10 + rng.below(8), 1 + rng.below(6), apart_mm, skips_contacts)
   area = designs[0].solution.mask.grid

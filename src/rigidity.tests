@@ -1,9 +1,9 @@
 import random
 import vectors { vec2 }
 import ./description
-import ./drawn { between, pair }
 import ./grid { Cells }
 import ./outline { direction }
+import ./random_parts { between, pair }
 
 fn verdict(text: Str, cells: Cells = 10) -> Text {
   described = description.parse(text)
@@ -107,18 +107,19 @@ test "a floor or two pins hold legs that taper slowly to their points" {
 
 test "supports hold drawn legs at their tips, down to a taper of 5 degrees" (seed: u64) {
   var rng = random.new(seed)
-  origin = drawn.near_middle(edit rng, 999.0)
+  origin = random_parts.near_middle(edit rng, 999.0)
   slant = direction(between(edit rng, -4.0, 4.0) * F64(min(rng.below(4), 1)))
-  seat = drawn.placed([(-40.0, 50.0), (40.0, 50.0), (40.0, 70.0), (-40.0, 70.0)], origin, slant)
+  seat =
+    random_parts.placed([(-40.0, 50.0), (40.0, 50.0), (40.0, 70.0), (-40.0, 70.0)], origin, slant)
   var stool = "solid polygon {seat}", pins = ""
   for x in [-20.0, 20.0] {
     (foot, half) = (x + between(edit rng, -12.0, 12.0), 2.75 * 4.0.pow(rng.float()))
-    top = drawn.placed([(x + half, 60.0), (x - half, 60.0)], origin, slant)
-    point = drawn.placed([(foot, 0.0)], origin, slant)
+    top = random_parts.placed([(x + half, 60.0), (x - half, 60.0)], origin, slant)
+    point = random_parts.placed([(foot, 0.0)], origin, slant)
     tip: Text = match rng.below(3) {
       0 => point
       1 => "{point} round 0.002"
-      else => drawn.placed([(foot - 0.02, 0.0), (foot + 0.02, 0.0)], origin, slant)
+      else => random_parts.placed([(foot - 0.02, 0.0), (foot + 0.02, 0.0)], origin, slant)
     }
 
     stool.add("\nsolid polygon {top} {tip}")
@@ -127,7 +128,7 @@ test "supports hold drawn legs at their tips, down to a taper of 5 degrees" (see
 
   // Rounded numbers may put a floor a little above or below the tips.
   level = F64(rng.below(2)) * between(edit rng, -0.1, 0.1)
-  floor = "\nhold along {drawn.placed([(-50.0, level), (50.0, level)], origin, slant)}"
+  floor = "\nhold along {random_parts.placed([(-50.0, level), (50.0, level)], origin, slant)}"
   cells = 10 + rng.below(15)
   for supports in [pins, floor] { expect verdict(stool + supports, cells) == "held" }
 }
@@ -160,8 +161,9 @@ test "at any slant, a clamp holds a flat or sunken foot, or two feet, but not on
   origin = vec2(between(edit rng, -999.0, 999.0), between(edit rng, -999.0, 999.0))
   slant = direction(between(edit rng, -4.0, 4.0) * F64(min(rng.below(4), 1)))
   (cells, size) = (8 + rng.below(12), between(edit rng, 8.0, 15.0))
-  var text = "solid polygon {drawn.placed([(-40.0, 7.0), (40.0, 7.0), (0.0, 40.0)], origin, slant)}"
-  text.add("\nhold along {drawn.placed([(-50.0, 0.0), (50.0, 0.0)], origin, slant)}")
+  var text =
+    "solid polygon {random_parts.placed([(-40.0, 7.0), (40.0, 7.0), (0.0, 40.0)], origin, slant)}"
+  text.add("\nhold along {random_parts.placed([(-50.0, 0.0), (50.0, 0.0)], origin, slant)}")
 
   var points = 0
   for x in [-20.0, 20.0] {
@@ -172,7 +174,7 @@ test "at any slant, a clamp holds a flat or sunken foot, or two feet, but not on
       else => ("polygon", [(x - size, 0.0), (x + size, 0.0), (x, 25.0)], "", 2)
     }
 
-    text.add("\nsolid {shape} {drawn.placed(corners, origin, slant)} {radius}")
+    text.add("\nsolid {shape} {random_parts.placed(corners, origin, slant)} {radius}")
     points += touches
     expect verdict(text, cells)
       .starts_with(if points > 1 { "held" } else { "the part is free to spin" })

@@ -1,5 +1,5 @@
 import ./description
-import ./drawn { pair }
+import ./random_parts { pair }
 
 fn snapped(shapes: Str, ends: Str, part_length_mm: F64 = 80.0) -> Text {
   described = description.parse("{shapes}\nhold along {ends}")

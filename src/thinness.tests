@@ -1,7 +1,7 @@
 import random
 import ./description
-import ./drawn { Frame, between }
 import ./grid { Cells }
+import ./random_parts { Frame, between }
 
 // For a part that's 80 mm long, a pixel is 1 mm.
 fn mask_of(text: Str, cells: Cells = 10) -> Mask { Mask(description.parse(text).shapes, cells) }
@@ -65,11 +65,12 @@ test "a drawn tip of 5 degrees or more isn't too thin" (seed: u64) {
   at = Frame.draw(edit rng)
   slope = (2.5 * 12.0.pow(rng.float().powi(3))).to_radians().tan()
   blunt = 10.0.pow(between(edit rng, -7.0, -0.5))
-  point = drawn.placed([(0.0, 0.0)], at.origin, at.slant)
+  point = random_parts.placed([(0.0, 0.0)], at.origin, at.slant)
   tip: Text = match rng.below(3) {
     0 => point
     1 => "{point} round {blunt}"
-    else => drawn.placed([(-blunt, blunt / slope), (blunt, blunt / slope)], at.origin, at.slant)
+    else =>
+      random_parts.placed([(-blunt, blunt / slope), (blunt, blunt / slope)], at.origin, at.slant)
   }
 
   var text = "solid {at.polygon([(80.0 * slope, 80.0), (-80.0 * slope, 80.0)])} {tip}"

@@ -1,9 +1,7 @@
-// Helpers for the tests that draw their parts at random.
+// Helpers for the tests that make up their parts. In a test's title, "drawn" means drawn at random.
 import math { tau }
 import random
 import vectors { vec2 }
-import ./elasticity { Solution }
-import ./grid { Pixel }
 import ./outline { Point, direction }
 
 pub fn pair(point: Point) -> Text { "{point.x},{point.y}" }
@@ -50,42 +48,26 @@ pub fn Frame.circle(self, x: F64, y: F64, radius: F64) -> Text {
   "circle {placed([(x, y)], @origin, @slant)} {radius}"
 }
 
+// Describes a star that's clamped on one side, and loaded on another.
+pub fn loaded_star(corners: [Point], force: Point) -> Text {
+  """
+    solid polygon {corners.map(pair).join(" ")}
+    hold along {pair(corners[0])} {pair(corners[1])}
+    load {pair(force)} along {pair(corners[3])} {pair(corners[4])}
+    """
+}
+
 // Returns a star that may overlap the others, and may have too light a load to be listed.
 pub fn design(edit rng: random.Rng) -> Text {
   middle = near_middle(edit rng, 20.0)
-  corners = star(edit rng).map(corner => pair(middle + corner))
+  corners = star(edit rng).map(corner => middle + corner)
   force = near_middle(edit rng, 10.0.pow(between(edit rng, -1.0, 3.0))) * F64(min(rng.below(6), 1))
-  """
-    solid polygon {corners.join(" ")}
-    hold along {corners[0]} {corners[1]}
-    load {pair(force)} along {corners[3]} {corners[4]}
-    """
+  loaded_star(corners, force)
 }
 
 // Returns a drilled star, whose bands may be crowded nowhere, in places, or nearly everywhere.
 pub fn banded(edit rng: random.Rng) -> Text {
-  corners = star(edit rng).map(pair)
+  corners = star(edit rng)
   force = near_middle(edit rng, 10.0.pow(between(edit rng, 2.0, 4.0)))
-  """
-    solid polygon {corners.join(" ")}
-    hole circle 0,0 {between(edit rng, 0.0, 5.0)}
-    hold along {corners[0]} {corners[1]}
-    load {pair(force)} along {corners[3]} {corners[4]}
-    """
-}
-
-// This goes by README.md's words, and marks both pixels of each pair that differs too much.
-pub fn crowded_pixels(solution: Solution) -> Set<Pixel> {
-  var crowded = Set<Pixel>()
-  for index in 0..solution.mask.grid.size() {
-    at = solution.mask.grid.pixel(index)
-    for both in [[at, at.moved(1, 0)], [at, at.moved(0, 1)]] {
-      if not both.all(pixel => solution.mask.is_solid(pixel)) { continue }
-
-      bands = both.map(pixel => solution.band_count(solution.stress(pixel)))
-      if (bands[0] - bands[1]).abs() > 0.4 { crowded.extend(both) }
-    }
-  }
-
-  crowded
+  "{loaded_star(corners, force)}\nhole circle 0,0 {between(edit rng, 0.0, 5.0)}"
 }
