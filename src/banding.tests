@@ -1,6 +1,6 @@
 import random
 import vectors { vec2 }
-import ./description
+import ./fixtures { solved }
 import ./random_parts
 
 fn in_a_row(counts: List<F64?>) -> Banding {
@@ -41,7 +41,7 @@ pub fn crowded_pixels(solution: Solution) -> Set<Pixel> {
 
 test "a drawn part is hard to count just if over 2% of it is crowded" (seed: u64) {
   var rng = random.new(seed)
-  solution = elasticity.solve(description.parse(random_parts.banded(edit rng)), 6 + rng.below(6))
+  solution = solved(random_parts.banded(edit rng), 6 + rng.below(6))
   area = solution.mask.grid
   plastic = List.filled_by(area.size(), i => area.pixel(i)).count(at => solution.mask.is_solid(at))
   share = F64(crowded_pixels(solution).size) / F64(plastic)

@@ -1,19 +1,12 @@
 import vectors { vec2 }
 import ./description
+import ./fixtures { spot_at }
 import ./grid { Pixel }
-import ./ranking { Peak }
+import ./ranking { Megapascals }
 
 const place = Pixel { x: 40, y: 36 }
 
-fn spot_of(stress: ranking.Megapascals) -> HotSpot {
-  HotSpot {
-    peak: Peak { at: place, stress },
-    bands: 1.0,
-    kind: :tension,
-    site: :edge,
-    is_on_tight_curve: false,
-  }
-}
+fn figure_of(stress: Megapascals) -> HotSpot { spot_at(place.x, place.y, stress) }
 
 fn report_of(text: Str) -> Report {
   Report {
@@ -43,16 +36,16 @@ test "a change is worked from the unrounded figures, to the nearest percent" {
     (8.0, 0.0, "A 8.00, B 0.00 (-100%)"),
     (0.0099, 3.0, "A 0.01, B 3.00"),
   )
-  expect with_row(spot_of(a), spot_of(b)).row_lines() == ["1. at 24.0,20.0: {figures}"]
+  expect with_row(figure_of(a), figure_of(b)).row_lines() == ["1. at 24.0,20.0: {figures}"]
 }
 
 test "a design with no plastic in a row has no figure and no change" {
-  expect with_row(none, spot_of(3.0)).row_lines() == ["1. at 24.0,20.0: A -, B 3.00"]
-  expect with_row(spot_of(3.0), none).row_lines() == ["1. at 24.0,20.0: A 3.00, B -"]
+  expect with_row(none, figure_of(3.0)).row_lines() == ["1. at 24.0,20.0: A -, B 3.00"]
+  expect with_row(figure_of(3.0), none).row_lines() == ["1. at 24.0,20.0: A 3.00, B -"]
 }
 
 test "a figure at a sharp corner or on a tight curve has a star, which is explained" {
-  plain = spot_of(3.0)
+  plain = figure_of(3.0)
   starred =
     each(HotSpot { ..plain, site: :sharp_corner }, HotSpot { ..plain, is_on_tight_curve: true })
   expect with_row(plain, starred)
@@ -80,11 +73,7 @@ test "loads are the same if their nonzero forces match one for one" {
 
 test "a design's warning about curves can name the rows that cover its spots" {
   spots = [(100, true), (50, false), (10, true), (80, true)].map(
-    ((x, is_on_tight_curve)) => HotSpot {
-      ..spot_of(1.0),
-      peak: Peak { at: Pixel { x, y: 0 }, stress: 1.0 },
-      is_on_tight_curve,
-    }
+    ((x, is_tight)) => spot_at(x, 0, 1.0, is_on_tight_curve: is_tight)
   )
   compared = Comparison {
     reports: [report_of(""), Report { ..report_of(""), spots }],

@@ -1,5 +1,6 @@
 import random
 import ./description
+import ./fixtures { mask_of }
 import ./holding { holds }
 import ./loading { Push, push }
 import ./random_parts { between, placed }
@@ -28,7 +29,7 @@ test "a load or a support in the air is refused" {
 }
 
 test "a point may miss any side by four pixels, and no more" {
-  plastic = Mask(description.parse(arch).shapes, 10)
+  plastic = mask_of(arch)
   miss = each(0.0, 3.6, 4.0, 4.01, 5.0, 8.0, 14.0)
   for point in [
     vec2(-miss, 20.0),
@@ -55,7 +56,7 @@ test "a load or a support on one side of a drawn gap acts on that side alone" (s
     solid polygon {placed([(0.0, 0.0), (40.0, 0.0), (40.0, depth), (0.0, depth)], origin, slant)}
     solid polygon {placed([(0.0, -gap), (60.0, -gap), (60.0, -20.0), (0.0, -20.0)], origin, slant)}
     """
-  plastic = Mask(description.parse(shapes).shapes, 8 + rng.below(8))
+  plastic = mask_of(shapes, 8 + rng.below(8))
   x = between(edit rng, 5.0, 35.0)
   places: List<List<(F64, F64)>> = [
     [(0.0, 0.0)],
@@ -107,7 +108,7 @@ test "a line that's typed near a drawn edge acts as one that's on it" (seed: u64
     "solid polygon {placed(corners, origin, slant)}"
   })
 
-  plastic = Mask(description.parse(shapes.join("\n")).shapes, 8 + rng.below(30))
+  plastic = mask_of(shapes.join("\n"), 8 + rng.below(30))
   allowance = min(0.75, plastic.grid.longer_side_mm() / 50.0)
   var typed = [max(between(edit rng, -0.2, 0.4), 0.0), min(between(edit rng, 0.6, 1.2), 1.0)].map(
     share => vec2(share * length, 0.0) + random_parts.near_middle(edit rng, allowance)

@@ -1,5 +1,6 @@
 import random
 import ./description
+import ./fixtures { mask_of }
 import ./random_parts { between, near_middle, pair }
 import ./shown { Tag, tags }
 
@@ -63,7 +64,7 @@ test "drawn numbers and labels are in the frame, and off the arrows and each oth
   size = vec2(between(edit rng, 20.0, 80.0), between(edit rng, 20.0, 80.0))
   corners = [vec2(0.0, 0.0), vec2(size.x, 0.0), size, vec2(0.0, size.y), size / 2.0]
   var text = "solid rect 0,0 {pair(size)}", rings = List<Ring>()
-  plastic = Mask(description.parse(text).shapes, 10)
+  plastic = mask_of(text)
   loads = 1 + rng.below(8)
   for _ in 0..loads {
     (from, to) = (corners[rng.below(5)], corners[rng.below(5)])

@@ -2,9 +2,8 @@
 import math { pi }
 import random
 import ./description
+import ./fixtures { solved }
 import ./random_parts { between, pair, placed }
-
-fn solved(text: Str, cells: Cells) -> Solution { solve(description.parse(text), cells) }
 
 fn Solution.stress_near(self, x: F64, y: F64) -> Stress {
   at = @mask.grid.to_pixels(vec2(x, y))

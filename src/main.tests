@@ -4,7 +4,7 @@ import math { pi }
 import random
 import vectors { vec2 }
 import server/scenarios { CommandResult, read_file, read_file_bytes, run_command, write_file }
-import ./mask { Mask }
+import ./fixtures { mask_of }
 import ./outline { Point, direction }
 import ./random_parts { Frame, between }
 import ./shown { tags }
@@ -503,8 +503,6 @@ test "a refusal says so if some plastic is too thin for the grid" with scenarios
     }
   })
 }
-
-fn mask_of(shapes: Str, cells: grid.Cells) -> Mask { Mask(description.parse(shapes).shapes, cells) }
 
 // It's told in the list or in the refusal, whichever the part gets.
 fn is_told_of_thin_plastic(text: Str, cells: grid.Cells) -> Bool {

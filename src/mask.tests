@@ -2,11 +2,9 @@ import math { pi }
 import random
 import vectors { vec2 }
 import ./description
+import ./fixtures { mask_of }
 import ./outline { direction }
 import ./random_parts { between, pair, placed }
-
-// For a part that's 80 mm long, a pixel is 1 mm.
-fn mask_of(text: Str) -> Mask { Mask(description.parse(text).shapes, 10) }
 
 fn area_of(text: Str) -> Int { mask_of(text).solid.count(is_solid => is_solid) }
 

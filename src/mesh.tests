@@ -1,9 +1,9 @@
-import ./description
+import ./fixtures { mask_of }
 
-fn mesh_of(text: Str) -> Mesh { Mesh(Mask(description.parse(text).shapes, 10)) }
+fn mesh_of(text: Str) -> Mesh { Mesh(mask_of(text)) }
 
 test "a plain sheet has a node for each cell, and a ring of them around it" {
-  plastic = Mask(description.parse("solid rect 0,0 80,20").shapes, 10)
+  plastic = mask_of("solid rect 0,0 80,20")
   sheet = Mesh(plastic)
   expect sheet.elements.size == 10 * 3
   expect sheet.total_nodes == 12 * 5

@@ -1,12 +1,10 @@
 import random
-import ./description
+import ./fixtures { solved }
 import ./random_parts
 
 const black: Rgb = [0, 0, 0]
 const yellow: Rgb = [255, 196, 39]
 const half_yellow: Rgb = [188, 143, 25]
-
-fn solved(text: Str, cells: Int) -> Solution { elasticity.solve(description.parse(text), cells) }
 
 test "with no load, every pixel is exactly black" {
   load = each("", "load 0,0 at 80,20")

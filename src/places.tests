@@ -1,22 +1,7 @@
 import random
-import ./description
+import ./fixtures { designs_of }
 import ./hot_spots
-import ./mask
 import ./random_parts { between }
-
-fn designs_of(
-  texts: [Text],
-  cells: grid.Cells,
-  count: Int,
-  apart_mm: F64,
-  skips_contacts: Bool = false,
-) -> List<Design> {
-  parts = texts.map(text => description.parse(text))
-  boxes = parts.map(part => mask.bounds_of(part.shapes))
-  parts.map(
-    part => Design(part, elasticity.solve(part, cells, boxes), count, apart_mm, skips_contacts)
-  )
-}
 
 const bar = "solid rect 0,0 80,20\nhold along 0,0 0,20"
 

@@ -2,10 +2,10 @@ import vectors { vec2 }
 import ./description
 import ./design { Design }
 import ./elasticity
-import ./grid { Pixel }
+import ./fixtures { spot_at }
+import ./grid
 import ./hot_spots
 import ./outline { Point, direction }
-import ./ranking { Peak }
 
 fn report_of(movement_mm: F64, spots: List<HotSpot>) -> Report {
   Report {
@@ -18,22 +18,8 @@ fn report_of(movement_mm: F64, spots: List<HotSpot>) -> Report {
 }
 
 test "the list has a row for each spot" {
-  corner = HotSpot {
-    peak: Peak { at: Pixel { x: 40, y: 36 }, stress: 12.345 },
-    bands: 10.58,
-    kind: :tension,
-    site: :sharp_corner,
-    is_on_tight_curve: false,
-  }
-
-  foot = HotSpot {
-    peak: Peak { at: Pixel { x: 16, y: 16 }, stress: 3.0 },
-    bands: 2.0,
-    kind: :compression,
-    site: :support(4),
-    is_on_tight_curve: false,
-  }
-
+  corner = spot_at(40, 36, 12.345, bands: 10.58, site: :sharp_corner)
+  foot = spot_at(16, 16, 3.0, bands: 2.0, kind: :compression, site: :support(4))
   expect report_of(0.5, [corner, foot]).text() == """
     Shelf
     6 mm polycarbonate, which moves by up to 0.50 mm
@@ -61,14 +47,7 @@ test "the warning about bending goes by the part's own length, and not by its gr
 }
 
 test "one warning about curves comes between the remarks on corners and on bending" {
-  tight = HotSpot {
-    peak: Peak { at: Pixel { x: 40, y: 36 }, stress: 3.0 },
-    bands: 2.0,
-    kind: :tension,
-    site: :sharp_corner,
-    is_on_tight_curve: true,
-  }
-
+  tight = spot_at(40, 36, 3.0, bands: 2.0, site: :sharp_corner, is_on_tight_curve: true)
   expect report_of(9.0, [tight, HotSpot { ..tight, is_on_tight_curve: false }, tight]).remarks()
     == [
       "A sharp corner's stress keeps rising as the grid gets finer. Try rounding it.",
@@ -78,14 +57,7 @@ test "one warning about curves comes between the remarks on corners and on bendi
 }
 
 test "the remark on missed curves follows that warning, and needs a hot spot" {
-  tight = HotSpot {
-    peak: Peak { at: Pixel { x: 40, y: 36 }, stress: 3.0 },
-    bands: 2.0,
-    kind: :tension,
-    site: :edge,
-    is_on_tight_curve: true,
-  }
-
+  tight = spot_at(40, 36, 3.0, bands: 2.0, is_on_tight_curve: true)
   findings = Report { ..report_of(9.0, [tight]), missed_curve_lines: [2] }
   expect findings.remarks() == [
     "The grid is too coarse for the curve at #1, so the stress there may be far off.",

@@ -3,7 +3,7 @@ import vectors { vec2 }
 import ./description
 import ./grid { Cells }
 import ./outline { direction }
-import ./random_parts { between, pair }
+import ./random_parts { between }
 
 fn verdict(text: Str, cells: Cells = 10) -> Text {
   described = description.parse(text)

@@ -1,7 +1,5 @@
 import ./description
-import ./elasticity
-import ./grid { Pixel }
-import ./ranking { Peak }
+import ./fixtures { designs_of, spot_at }
 import ./shown { tags }
 import ./spot { HotSpot }
 
@@ -18,28 +16,14 @@ fn page_of(rest: Str, spots: List<HotSpot>) -> Text {
 }
 
 test "a hot spot is ringed where it is, and listed" {
-  spot = HotSpot {
-    peak: Peak { at: Pixel { x: 20, y: 16 }, stress: 7.0 },
-    bands: 6.0,
-    kind: :tension,
-    site: :edge,
-    is_on_tight_curve: false,
-  }
-
+  spot = spot_at(20, 16, 7.0, bands: 6.0)
   page = page_of("", [spot])
   expect page.contains(`<circle cx="350" cy="670" r="18"`)
   expect page.contains(">7.00 MPa, tension<") and page.contains(">6.0 bands, edge<")
 }
 
 test "a warning about many spots is wrapped, so that it stays on the page" {
-  spot = HotSpot {
-    peak: Peak { at: Pixel { x: 20, y: 16 }, stress: 7.0 },
-    bands: 6.0,
-    kind: :tension,
-    site: :hole(2),
-    is_on_tight_curve: true,
-  }
-
+  spot = spot_at(20, 16, 7.0, bands: 6.0, site: :hole(2), is_on_tight_curve: true)
   page = page_of("", List.filled(30, spot))
   expect page.contains("#23, #24,</text>") and page.contains(">#25, #26,")
   expect page.contains("#30, so the stress there may be far off.</text>")
@@ -69,10 +53,8 @@ test "a load or a support that touches nothing is refused here too" {
 const shelf =
   "solid rect 0,0 80,16\nsolid rect 0,0 16,40\nhold along 0,40 16,40\nload 0,-30 at 80,8"
 
-fn compare(texts: [Str]) -> (Comparison, Text) {
-  parts = texts.map(text => description.parse(text))
-  boxes = parts.map(part => mask.bounds_of(part.shapes))
-  designs = parts.map(part => Design(part, elasticity.solve(part, 20, boxes), 2, 1.0))
+fn compare(texts: [Text]) -> (Comparison, Text) {
+  designs = designs_of(texts, 20, 2, 1.0)
   compared = Comparison(designs, 1.0)
   fringes = designs.map(design => picture.fringes(design.solution, :circular))
   (compared, of_comparison(compared, designs, fringes))

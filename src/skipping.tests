@@ -1,17 +1,11 @@
-import ./grid { Pixel }
+import ./fixtures { spot_at }
 import ./naming { Site }
-import ./ranking { Peak }
+import ./ranking
 
 // Returns the old numbers of the spots that are kept, and whether any is said to be left out.
 fn kept_of(sites: [(ranking.Megapascals, Site)], count: Int) -> (List<Int>, Bool) {
-  spots = List.filled_by(sites.size, index => HotSpot {
-    peak: Peak { at: Pixel { x: index + 1, y: 0 }, stress: sites[index].0 },
-    bands: 1.0,
-    kind: :tension,
-    site: sites[index].1,
-    is_on_tight_curve: false,
-  })
-
+  spots =
+    List.filled_by(sites.size, index => spot_at(index + 1, 0, sites[index].0, site: sites[index].1))
   listing = without_contacts(spots, count)
   (listing.spots.map(spot => spot.peak.at.x), listing.has_skipped)
 }

@@ -1,10 +1,6 @@
 import random
-import ./description
-import ./grid { Cells }
+import ./fixtures { mask_of }
 import ./random_parts { Frame, between }
-
-// For a part that's 80 mm long, a pixel is 1 mm.
-fn mask_of(text: Str, cells: Cells = 10) -> Mask { Mask(description.parse(text).shapes, cells) }
 
 fn is_thin_rail(shapes: Str) -> Bool { is_too_thin(mask_of("solid rect 0,0 80,20\n{shapes}")) }
 
