@@ -3,7 +3,7 @@ import random
 import ./description
 import ./grid { Cells }
 import ./loading
-import ./random_parts { between, near_middle, pair, placed }
+import ./random_parts { Frame, between, near_middle, pair }
 
 // A polygon with a round hole, and a load along a line.
 data Loaded { corners: List<Point>, hole: Point, radius: F64, from: Point, to: Point, cells: Cells }
@@ -119,28 +119,22 @@ test "a load stays near its line where a hole leaves a sliver at its corner" {
   expect_even_spread(Loaded.draw(30540))
 }
 
-fn block(left: F64, bottom: F64, right: F64, top: F64, origin: Point, slant: Point) -> Text {
-  corners = [(left, bottom), (right, bottom), (right, top), (left, top)]
-  "solid polygon {placed(corners, origin, slant)}\n"
-}
-
 test "a load is centered where it should be on a curve, a post, a zigzag and two feet" (seed: u64) {
   var rng = random.new(seed)
-  origin = near_middle(edit rng, 999.0)
-  slant = outline.direction(between(edit rng, -4.0, 4.0) * F64(min(rng.below(4), 1)))
-  line = "load 0,-1 along {placed([(-70.0, 0.0), (90.0, 0.0)], origin, slant)}"
-  base = block(-40.0, -20.0, 0.0, 0.0, origin, slant)
+  at = Frame.draw_level_or_slanted(edit rng)
+  line = "load 0,-1 along {at.points([(-70.0, 0.0), (90.0, 0.0)])}"
+  base = "solid {at.rect(-40.0, -20.0, 0.0, 0.0)}"
 
   // A disk that only touches the line leaves it so slowly that the grid blurs where the load ends.
   for (shapes, middle, pixels) in [
-    ("solid circle {placed([(7.0, -20.0)], origin, slant)} 20", 7.0, 4.0),
-    ("solid circle {placed([(7.0, -17.0)], origin, slant)} 20", 7.0, 2.0),
-    (base + block(0.0, -20.0, 10.0, 20.0, origin, slant), -15.0, 1.0),
-    (base + block(0.0, -20.0, 60.0, 20.0, origin, slant), 10.0, 1.0),
-    (base + block(-10.0, 0.0, 30.0, 20.0, origin, slant), -5.0, 0.5),
-    (base + block(30.0, -20.0, 40.0, 0.0, origin, slant), -9.0, 0.5),
+    ("solid {at.circle(7.0, -20.0, 20.0)}", 7.0, 4.0),
+    ("solid {at.circle(7.0, -17.0, 20.0)}", 7.0, 2.0),
+    ("{base}\nsolid {at.rect(0.0, -20.0, 10.0, 20.0)}", -15.0, 1.0),
+    ("{base}\nsolid {at.rect(0.0, -20.0, 60.0, 20.0)}", 10.0, 1.0),
+    ("{base}\nsolid {at.rect(-10.0, 0.0, 30.0, 20.0)}", -5.0, 0.5),
+    ("{base}\nsolid {at.rect(30.0, -20.0, 40.0, 0.0)}", -9.0, 0.5),
   ] {
     (shares, pixel_mm) = spread_of("{shapes}\n{line}", 10 + rng.below(20))
-    expect (footprint.center(shares) - (origin + slant * middle)).length() < pixels * pixel_mm
+    expect (footprint.center(shares) - at.placed(vec2(middle, 0.0))).length() < pixels * pixel_mm
   }
 }

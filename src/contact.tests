@@ -3,7 +3,7 @@ import ./description
 import ./fixtures { mask_of }
 import ./holding { holds }
 import ./loading { Push, push }
-import ./random_parts { between, placed }
+import ./random_parts { Frame, between }
 import ./side { Side }
 
 // A pixel is 1 mm, and the margin is 16 pixels.
@@ -48,13 +48,11 @@ test "a line touches an edge that runs through the centers of pixels" {
 
 test "a load or a support on one side of a drawn gap acts on that side alone" (seed: u64) {
   var rng = random.new(seed)
-  origin = random_parts.near_middle(edit rng, 999.0)
-  slants = [vec2(1.0, 0.0), vec2(0.0, 1.0), outline.direction(between(edit rng, 0.0, 4.0))]
-  slant = slants[min(rng.below(4), 2)] * [1.0, -1.0][rng.below(2)]
+  at = Frame.draw_square_or_slanted(edit rng)
   (gap, depth) = (10.0.pow(between(edit rng, -3.0, 0.3)), between(edit rng, 20.0, 40.0))
   shapes = """
-    solid polygon {placed([(0.0, 0.0), (40.0, 0.0), (40.0, depth), (0.0, depth)], origin, slant)}
-    solid polygon {placed([(0.0, -gap), (60.0, -gap), (60.0, -20.0), (0.0, -20.0)], origin, slant)}
+    solid {at.rect(0.0, 0.0, 40.0, depth)}
+    solid {at.rect(0.0, -gap, 60.0, -20.0)}
     """
   plastic = mask_of(shapes, 8 + rng.below(8))
   x = between(edit rng, 5.0, 35.0)
@@ -70,7 +68,7 @@ test "a load or a support on one side of a drawn gap acts on that side alone" (s
     [(x, 0.0), (20.0, 10.0)],
   ]
   for points in places {
-    place = "{if points.size == 1 { "at" } else { "along" }} {placed(points, origin, slant)}"
+    place = "{if points.size == 1 { "at" } else { "along" }} {at.points(points)}"
     described = description.parse("hold {["", "x", "y"][rng.below(3)]} {place}\nload 1,1 {place}")
     var shares = push(plastic, described.loads[0]).footprint
     for hold in holds(plastic, described.supports[0]) {
@@ -78,7 +76,7 @@ test "a load or a support on one side of a drawn gap acts on that side alone" (s
       if hold.spring is some(spring) { shares.extend(spring.footprint) }
     }
 
-    strays = shares.filter(share => slant.cross(plastic.grid.center_mm(share.pixel) - origin) < 0.0)
+    strays = shares.filter(share => at.height_of(plastic.grid.center_mm(share.pixel)) < 0.0)
     expect (points, strays) == (points, [])
   }
 }
@@ -95,19 +93,14 @@ fn means_lower_face(ends: [Point], length: F64, gap: F64, allowance: F64) -> Boo
 // Two planks face each other across a gap. The lower one is described in two overlapping parts.
 test "a line that's typed near a drawn edge acts as one that's on it" (seed: u64) {
   var rng = random.new(seed)
-  origin = random_parts.near_middle(edit rng, 999.0)
-  slant = outline.direction(between(edit rng, -4.0, 4.0) * F64(min(rng.below(4), 1)))
+  at = Frame.draw_level_or_slanted(edit rng)
   (length, gap) = (between(edit rng, 10.0, 60.0), 10.0.pow(between(edit rng, -2.0, 0.5)))
   (seam, depth) = (length * between(edit rng, 0.2, 0.7), length * between(edit rng, 0.1, 0.2))
   shapes = [
     (0.0, seam + F64(rng.below(2)), 0.0, -depth),
     (seam, length, 0.0, -depth),
     (0.0, length, gap, gap + depth),
-  ].map(((left, right, face, back)) => {
-    corners = [(left, face), (right, face), (right, back), (left, back)]
-    "solid polygon {placed(corners, origin, slant)}"
-  })
-
+  ].map(((left, right, face, back)) => "solid {at.rect(left, face, right, back)}")
   plastic = mask_of(shapes.join("\n"), 8 + rng.below(30))
   allowance = min(0.75, plastic.grid.longer_side_mm() / 50.0)
   var typed = [max(between(edit rng, -0.2, 0.4), 0.0), min(between(edit rng, 0.6, 1.2), 1.0)].map(
@@ -116,19 +109,19 @@ test "a line that's typed near a drawn edge acts as one that's on it" (seed: u64
   rng.shuffle(edit typed)
   is_lower = means_lower_face(typed, length, gap, allowance)
   exact = typed.map(end => vec2(end.x.clamp(0.0, length), if is_lower { 0.0 } else { gap }))
-  ends = placed(typed.map(end => (end.x, end.y)), origin, slant)
+  ends = at.points(typed.map(end => (end.x, end.y)))
   described = description.parse("hold along {ends}\nload 1,1 along {ends}")
-  [from, to] = exact.map(end => plastic.grid.to_pixels(origin + end.rotate(slant)))
-    else panic("a line has two ends")
+  [from, to] =
+    exact.map(end => plastic.grid.to_pixels(at.placed(end))) else panic("a line has two ends")
 
   // Both act on the nearer plank alone.
   shares = push(plastic, described.loads[0]).footprint
   held = holds(plastic, described.supports[0]).filter(hold => hold.spring is not none)
   for pixel in shares.map(share => share.pixel) + held.map(hold => hold.contact.pixel) {
-    expect (slant.cross(plastic.grid.center_mm(pixel) - origin) < gap / 2.0) == is_lower
+    expect (at.height_of(plastic.grid.center_mm(pixel)) < gap / 2.0) == is_lower
   }
 
-  on_edge = placed(exact.map(end => (end.x, end.y)), origin, slant)
+  on_edge = at.points(exact.map(end => (end.x, end.y)))
   meant = push(plastic, description.parse("load 1,1 along {on_edge}").loads[0]).footprint
   expect (footprint.center(shares) - footprint.center(meant)).length() < 1e-6
 

@@ -3,7 +3,7 @@ import math { pi }
 import random
 import ./description
 import ./fixtures { solved }
-import ./random_parts { between, pair, placed }
+import ./random_parts { Frame, between, pair }
 
 fn Solution.stress_near(self, x: F64, y: F64) -> Stress {
   at = @mask.grid.to_pixels(vec2(x, y))
@@ -393,16 +393,16 @@ test "a bench with round feet on a floor of rollers bends as beam theory says" {
   expect percent_off(solved(text, 50).stress_near(100.25, 20.25).xx, moment * 3.75 / inertia) < 2.0
 }
 
-// Returns a foot that stands on a floor at `under`, and how far it meets the floor to each side.
-fn drawn_foot(edit rng: random.Rng, under: Point, slant: Point) -> (Text, F64) {
+// Returns a foot that stands on a floor at the origin, and how far it meets the floor to each side.
+fn drawn_foot(edit rng: random.Rng, at: Frame) -> (Text, F64) {
   size = between(edit rng, 3.0, 7.0)
-  top = placed([(10.0, 14.0), (-10.0, 14.0)], under, slant)
+  top = at.points([(10.0, 14.0), (-10.0, 14.0)])
   match rng.below(4) {
-    0 => ("circle {placed([(0.0, 5.0 + size)], under, slant)} {5.0 + size}", 0.0)
-    1 => ("polygon {top} {placed([(-10.0, size), (0.0, 0.0), (10.0, 2.0)], under, slant)}", 0.0)
-    2 => ("circle {placed([(0.0, 10.0)], under, slant)} {size.hypot(10.0)}", size)
+    0 => (at.circle(0.0, 5.0 + size, 5.0 + size), 0.0)
+    1 => ("polygon {top} {at.points([(-10.0, size), (0.0, 0.0), (10.0, 2.0)])}", 0.0)
+    2 => (at.circle(0.0, 10.0, size.hypot(10.0)), size)
     else => {
-      heels = [-10.0, 10.0].map(x => "{placed([(x, 0.0)], under, slant)} round {size}")
+      heels = [-10.0, 10.0].map(x => "{at.point(x, 0.0)} round {size}")
       ("polygon {top} {heels.join(" ")}", 10.0 - size)
     }
   }
@@ -417,19 +417,20 @@ test "a floor holds drawn feet as supports would that cover only where they meet
     else => ("hold", outline.direction(between(edit rng, -pi, pi)))
   }
 
+  at = Frame { origin, slant }
   var bench = """
-    solid polygon {placed([(-40.0, 13.0), (40.0, 13.0), (40.0, 17.0), (-40.0, 17.0)], origin, slant)}
-    {if hold == "hold y" { "hold x" } else { "hold y" }} at {placed([(-30.0, 15.0)], origin, slant)}
-    load {pair(slant.perpendicular() * -20.0)} at {placed([(0.0, 15.0)], origin, slant)}
+    solid {at.rect(-40.0, 13.0, 40.0, 17.0)}
+    {if hold == "hold y" { "hold x" } else { "hold y" }} at {at.point(-30.0, 15.0)}
+    load {pair(slant.perpendicular() * -20.0)} at {at.point(0.0, 15.0)}
     """
   var one_by_one = ""
   for x in [-30.0, 30.0] {
-    (foot, reach) = drawn_foot(edit rng, origin + slant * x, slant)
+    (foot, reach) = drawn_foot(edit rng, Frame { ..at, origin: at.placed(vec2(x, 0.0)) })
     bench.add("\nsolid {foot}")
-    one_by_one.add("\n{hold} along {placed([(x - reach, 0.0), (x + reach, 0.0)], origin, slant)}")
+    one_by_one.add("\n{hold} along {at.points([(x - reach, 0.0), (x + reach, 0.0)])}")
   }
 
-  floor = "\n{hold} along {placed([(-50.0, 0.0), (50.0, 0.0)], origin, slant)}"
+  floor = "\n{hold} along {at.points([(-50.0, 0.0), (50.0, 0.0)])}"
   cells = 16 + rng.below(12)
   sags = [floor, one_by_one].map(supports => solved(bench + supports, cells).largest_movement_mm())
   expect percent_off(sags[0], sags[1]) < 3.0

@@ -542,7 +542,7 @@ test "a drawn neck or tie is told of if it's broken, and not if it's thick" (see
   blocks = """
     solid {at.rect(-25.0, -25.0, -10.0, 20.0)}
     solid {at.rect(10.0, -25.0, 25.0, 20.0)}
-    hold along {random_parts.placed([(-25.0, -25.0), (-25.0, 20.0)], at.origin, at.slant)}
+    hold along {at.points([(-25.0, -25.0), (-25.0, 20.0)])}
     """
   pixel_mm = mask_of(blocks, cells).grid.pixel_mm
   with_part("", () => {
@@ -578,7 +578,7 @@ test "a drawn piece is told of if it's lost, and not if it's thick" (seed: u64) 
     solid {at.rect(-25.0, -20.0, 25.0, 0.0)}
     solid {at.rect(-25.0, -20.0, -10.0, 40.0)}
     solid {at.rect(-25.0, 30.0, 25.0, 40.0)}
-    hold along {random_parts.placed([(-25.0, -20.0), (25.0, -20.0)], at.origin, at.slant)}
+    hold along {at.points([(-25.0, -20.0), (25.0, -20.0)])}
     """
   pixel_mm = mask_of(body, cells).grid.pixel_mm
   with_part("", () => {

@@ -4,7 +4,7 @@ import vectors { vec2 }
 import ./description
 import ./fixtures { mask_of }
 import ./outline { direction }
-import ./random_parts { between, pair, placed }
+import ./random_parts { Frame, between, pair }
 
 fn area_of(text: Str) -> Int { mask_of(text).solid.count(is_solid => is_solid) }
 
@@ -51,7 +51,7 @@ test "a flat curve that touches a rail just beside a scan is still a piece of it
 
 test "a drawn disk is a piece of its own, whatever kind of edge it touches" (seed: u64) {
   var rng = random.new(seed)
-  at = random_parts.Frame.draw(edit rng)
+  at = Frame.draw(edit rng)
   (radius, bend) = (between(edit rng, 3.0, 15.0), between(edit rng, 16.0, 99.0))
   for base in [
     "solid {at.rect(-15.0, -5.0, 15.0, 0.0)}",
@@ -109,16 +109,19 @@ test "the pixels' bulk adds up to the true area" {
 
 test "the grid fits the plastic that's left, whatever was cut away" (seed: u64) {
   var rng = random.new(seed)
-  (center, slant) =
-    (random_parts.near_middle(edit rng, 99.0), direction(between(edit rng, -pi, pi)))
+  at = Frame {
+    origin: random_parts.near_middle(edit rng, 99.0),
+    slant: direction(between(edit rng, -pi, pi)),
+  }
+
   (radius, spread) = (between(edit rng, 20.0, 200.0), between(edit rng, 0.8, 3.0))
 
   // A cap is cut from a disk, and a star may be added. `rim` has points all around what's left.
   chord = radius * spread.cos()
-  cut = placed([(chord, -999.0), (chord, 999.0), (-999.0, 999.0), (-999.0, -999.0)], center, slant)
-  var text = "solid circle {pair(center)} {radius}\nhole polygon {cut}"
+  cut = at.points([(chord, -999.0), (chord, 999.0), (-999.0, 999.0), (-999.0, -999.0)])
+  var text = "solid {at.circle(0.0, 0.0, radius)}\nhole polygon {cut}"
   var rim = List.filled_by(2001, i => {
-    center + slant.rotate(direction(spread * (F64(i) / 1000.0 - 1.0))) * radius
+    at.placed(direction(spread * (F64(i) / 1000.0 - 1.0)) * radius)
   })
 
   if rng.below(2) == 0 {
@@ -150,12 +153,16 @@ test "a disk that fills the round end of a slanted slot leaves no crack" {
 
 test "shapes that share a drawn curve have no crack between them" (seed: u64) {
   var rng = random.new(seed)
-  (center, slant) = (random_parts.near_middle(edit rng, 9.0), direction(between(edit rng, -pi, pi)))
+  at = Frame {
+    origin: random_parts.near_middle(edit rng, 9.0),
+    slant: direction(between(edit rng, -pi, pi)),
+  }
+
   size = between(edit rng, 1.0, 30.0)
   corners = [(-size, -size), (size, -size), (size, size), (-size, size)].map(
-    corner => "{placed([corner], center, slant)} round {size}"
+    ((x, y)) => "{at.point(x, y)} round {size}"
   )
-  plugged = "hole polygon {corners.join(" ")}\nsolid circle {pair(center)} {size}"
+  plugged = "hole polygon {corners.join(" ")}\nsolid {at.circle(0.0, 0.0, size)}"
   expect area_of("solid rect -40,-40 40,40\n{plugged}") == 6400
 }
 

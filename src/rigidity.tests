@@ -1,9 +1,7 @@
 import random
-import vectors { vec2 }
 import ./description
 import ./grid { Cells }
-import ./outline { direction }
-import ./random_parts { between }
+import ./random_parts { Frame, between }
 
 fn verdict(text: Str, cells: Cells = 10) -> Text {
   described = description.parse(text)
@@ -107,19 +105,16 @@ test "a floor or two pins hold legs that taper slowly to their points" {
 
 test "supports hold drawn legs at their tips, down to a taper of 5 degrees" (seed: u64) {
   var rng = random.new(seed)
-  origin = random_parts.near_middle(edit rng, 999.0)
-  slant = direction(between(edit rng, -4.0, 4.0) * F64(min(rng.below(4), 1)))
-  seat =
-    random_parts.placed([(-40.0, 50.0), (40.0, 50.0), (40.0, 70.0), (-40.0, 70.0)], origin, slant)
-  var stool = "solid polygon {seat}", pins = ""
+  at = Frame.draw_level_or_slanted(edit rng)
+  var stool = "solid {at.rect(-40.0, 50.0, 40.0, 70.0)}", pins = ""
   for x in [-20.0, 20.0] {
     (foot, half) = (x + between(edit rng, -12.0, 12.0), 2.75 * 4.0.pow(rng.float()))
-    top = random_parts.placed([(x + half, 60.0), (x - half, 60.0)], origin, slant)
-    point = random_parts.placed([(foot, 0.0)], origin, slant)
+    top = at.points([(x + half, 60.0), (x - half, 60.0)])
+    point = at.point(foot, 0.0)
     tip: Text = match rng.below(3) {
       0 => point
       1 => "{point} round 0.002"
-      else => random_parts.placed([(foot - 0.02, 0.0), (foot + 0.02, 0.0)], origin, slant)
+      else => at.points([(foot - 0.02, 0.0), (foot + 0.02, 0.0)])
     }
 
     stool.add("\nsolid polygon {top} {tip}")
@@ -128,7 +123,7 @@ test "supports hold drawn legs at their tips, down to a taper of 5 degrees" (see
 
   // Rounded numbers may put a floor a little above or below the tips.
   level = F64(rng.below(2)) * between(edit rng, -0.1, 0.1)
-  floor = "\nhold along {random_parts.placed([(-50.0, level), (50.0, level)], origin, slant)}"
+  floor = "\nhold along {at.points([(-50.0, level), (50.0, level)])}"
   cells = 10 + rng.below(15)
   for supports in [pins, floor] { expect verdict(stool + supports, cells) == "held" }
 }
@@ -158,12 +153,10 @@ test "at any slant, a clamp holds a flat or sunken foot, or two feet, but not on
   seed: u64,
 ) {
   var rng = random.new(seed)
-  origin = vec2(between(edit rng, -999.0, 999.0), between(edit rng, -999.0, 999.0))
-  slant = direction(between(edit rng, -4.0, 4.0) * F64(min(rng.below(4), 1)))
+  at = Frame.draw_level_or_slanted(edit rng)
   (cells, size) = (8 + rng.below(12), between(edit rng, 8.0, 15.0))
-  var text =
-    "solid polygon {random_parts.placed([(-40.0, 7.0), (40.0, 7.0), (0.0, 40.0)], origin, slant)}"
-  text.add("\nhold along {random_parts.placed([(-50.0, 0.0), (50.0, 0.0)], origin, slant)}")
+  var text = "solid {at.polygon([(-40.0, 7.0), (40.0, 7.0), (0.0, 40.0)])}"
+  text.add("\nhold along {at.points([(-50.0, 0.0), (50.0, 0.0)])}")
 
   var points = 0
   for x in [-20.0, 20.0] {
@@ -174,7 +167,7 @@ test "at any slant, a clamp holds a flat or sunken foot, or two feet, but not on
       else => ("polygon", [(x - size, 0.0), (x + size, 0.0), (x, 25.0)], "", 2)
     }
 
-    text.add("\nsolid {shape} {random_parts.placed(corners, origin, slant)} {radius}")
+    text.add("\nsolid {shape} {at.points(corners)} {radius}")
     points += touches
     expect verdict(text, cells)
       .starts_with(if points > 1 { "held" } else { "the part is free to spin" })

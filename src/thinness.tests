@@ -61,12 +61,11 @@ test "a drawn tip of 5 degrees or more isn't too thin" (seed: u64) {
   at = Frame.draw(edit rng)
   slope = (2.5 * 12.0.pow(rng.float().powi(3))).to_radians().tan()
   blunt = 10.0.pow(between(edit rng, -7.0, -0.5))
-  point = random_parts.placed([(0.0, 0.0)], at.origin, at.slant)
+  point = at.point(0.0, 0.0)
   tip: Text = match rng.below(3) {
     0 => point
     1 => "{point} round {blunt}"
-    else =>
-      random_parts.placed([(-blunt, blunt / slope), (blunt, blunt / slope)], at.origin, at.slant)
+    else => at.points([(-blunt, blunt / slope), (blunt, blunt / slope)])
   }
 
   var text = "solid {at.polygon([(80.0 * slope, 80.0), (-80.0 * slope, 80.0)])} {tip}"
