@@ -3,6 +3,7 @@ import random
 import ./description
 import ./grid { Cells }
 import ./loading
+import ./part { Refusal }
 import ./random_parts { Frame, between, near_middle, pair }
 
 // A polygon with a round hole, and a load along a line.
@@ -86,14 +87,30 @@ fn Loaded.is_doubtful(self, point: Point, pixel_aside: Point) -> Bool {
   not ways.any(way => @is_plastic(point + way * 2.0))
 }
 
+fn Loaded.has_plastic_within(self, mm: F64, point: Point) -> Bool {
+  offsets.any(offset => @is_plastic(point + offset.point() * mm / 10.0))
+}
+
+const offsets: List<Pixel> = grid.disk(10)
+
+const in_the_air = Refusal { line: 3, reason: "this load doesn't touch the plastic" }
+
 fn expect_even_spread(loaded: Loaded) {
-  (shares, pixel_mm) = spread_of(loaded.text(), loaded.cells)
   length = (loaded.to - loaded.from).length()
   heading = (loaded.to - loaded.from) / length
 
   step = length / 2000.0
   samples = List.filled_by(2000, i => loaded.from + heading * ((F64(i) + 0.5) * step))
   met = samples.filter(point => loaded.is_plastic(point))
+
+  // The hole may take all that a line would meet. Then it's refused, unless it only just misses.
+  (shares, pixel_mm) = spread_of(loaded.text(), loaded.cells) catch refusal {
+    expect met.is_empty() and refusal == in_the_air
+    return
+  }
+
+  expect samples.any(point => loaded.has_plastic_within(2.5 * pixel_mm, point))
+
   width = step * F64(met.size)
   doubt = step
     * F64(samples.count(point => loaded.is_doubtful(point, heading.perpendicular() * pixel_mm)))
@@ -117,6 +134,13 @@ test "a drawn load is spread evenly over just the plastic that its line meets" (
 
 test "a load stays near its line where a hole leaves a sliver at its corner" {
   expect_even_spread(Loaded.draw(30540))
+}
+
+test "a load whose line is all in the hole is refused, unless it only just misses the plastic" {
+  (missed, grazed) = (Loaded.draw(12001), Loaded.draw(126025))
+  expect spread_of(missed.text(), missed.cells) fails in_the_air
+  expect not spread_of(grazed.text(), grazed.cells).0.is_empty()
+  for loaded in [missed, grazed] { expect_even_spread(loaded) }
 }
 
 test "a load is centered where it should be on a curve, a post, a zigzag and two feet" (seed: u64) {
