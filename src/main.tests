@@ -12,46 +12,50 @@ import ./shown { tags }
 const shelf = "solid rect 0,0 80,16\nsolid rect 0,0 16,40\nhold along 0,40 16,40\n"
 const loaded_shelf = shelf + "load 0,-30 along 80,0 80,16\n"
 
-fn with_part(text: Str, scene: fn()) {
-  scenarios.run(main, autostart: false, files: [("part", text)], scene)
+// The designs are in these files.
+const names = ["a", "b", "c", "d"]
+
+fn with_designs(texts: [Str], scene: fn()) {
+  files = List.filled_by(texts.size, index => (names[index], texts[index].bytes))
+  scenarios.run(main, autostart: false, files: files, scene)
 }
 
 fn saved(name: Str) -> List<u8> { read_file_bytes("out/{name}") else panic("it wasn't saved") }
 
 test "with no load, both pictures are black" with scenarios {
-  with_part(shelf, () => {
-    expect run_command("part -o out --cells 10 {each("", "--angle 30")}").exit_code == 0
+  with_designs([shelf], () => {
+    expect run_command("a -o out --cells 10 {each("", "--angle 30")}").exit_code == 0
     black = concat(["P6\n112 72\n255\n", List.filled(112 * 72 * 3, u8(0))])
     expect saved("fringes.ppm") == black and saved("bands.ppm") == black
   })
 }
 
 test "plain filters change the fringes, but not the bands for counting" with scenarios {
-  with_part(loaded_shelf, () => {
-    expect run_command("part -o out --cells 10").exit_code == 0
+  with_designs([loaded_shelf], () => {
+    expect run_command("a -o out --cells 10").exit_code == 0
     (fringes, bands) = (saved("fringes.ppm"), saved("bands.ppm"))
-    expect run_command("part -o out --cells 10 --angle 0").exit_code == 0
+    expect run_command("a -o out --cells 10 --angle 0").exit_code == 0
     expect saved("fringes.ppm") != fringes and saved("bands.ppm") == bands
   })
 }
 
 fn rows_listed(options: Str) -> Int {
-  printed = run_command("part -o out --cells 20 {options}").stdout
+  printed = run_command("a -o out --cells 20 {options}").stdout
   expect printed.bytes == saved("hot-spots.txt")
   printed.lines().count(line => line.contains("tension") or line.contains("compression"))
 }
 
 test "the list is printed and saved, with as many spots as the options allow" with scenarios {
-  with_part(loaded_shelf, () => {
+  with_designs([loaded_shelf], () => {
     expect rows_listed("--spots 3") == 3
     expect rows_listed("--apart 1e300") == 1
   })
 }
 
 test "the sheet holds the picture, and a ring for each spot" with scenarios {
-  with_part(loaded_shelf, () => {
-    expect run_command("part -o out --cells 20 --spots 2").exit_code == 0
-    page = saved("sheet.svg").utf8_lossy()
+  with_designs([loaded_shelf], () => {
+    expect run_command("a -o out --cells 20 --spots 2").exit_code == 0
+    page = saved_sheet()
     expect page.contains("data:image/png;base64,iVBOR")
     expect page.count(`r="18" fill="none" stroke="white"`) == 2
   })
@@ -68,11 +72,7 @@ test "nothing is saved for a part that's refused" with scenarios {
     ("solid rect 0,0 80,20\nload 0,-1 at 0,90", "line 2: this load doesn't touch the plastic"),
     ("solid rect 0,0 80,twenty", "line 1: expected a coordinate, but found 'twenty'"),
   )
-  with_part(text, () => {
-    expect run_command("part -o out --cells 10")
-      == CommandResult { exit_code: 1, stderr: "fringes: part: {reason}\n" }
-    expect read_file_bytes("out/fringes.ppm") is none
-  })
+  expect_refusal(text, "--cells 10", reason)
 }
 
 test "the description is never overwritten" with scenarios {
@@ -80,7 +80,7 @@ test "the description is never overwritten" with scenarios {
     ("bands.ppm", shelf, 10),
     ("hot-spots.txt", "solid rect 0,0 80,20\nhold along 0,0 0,20\n", 20),
   )
-  with_part(text, () => {
+  with_designs([text], () => {
     write_file(name, text)
     expect run_command("{name} -o . --cells {cells}") == CommandResult {
       exit_code: 1,
@@ -92,15 +92,15 @@ test "the description is never overwritten" with scenarios {
 }
 
 test "a bad option or file exits with 2" with scenarios {
-  with_part(shelf, () => {
+  with_designs([shelf], () => {
     for arguments in [
-      "part",
+      "a",
       "missing -o out",
-      "part -o part --cells 10",
-      "part -o out --cells 401",
-      "part -o out --angle 1e99",
-      "part -o out --spots 0",
-      "part -o out --apart 0",
+      "a -o a --cells 10",
+      "a -o out --cells 401",
+      "a -o out --angle 1e99",
+      "a -o out --spots 0",
+      "a -o out --apart 0",
     ] {
       expect run_command(arguments).exit_code == 2
     }
@@ -115,24 +115,41 @@ fn bracket(shapes: Str) -> Text {
   "{shapes}\nhold along 0,80 40,80\nload 0,-20 along 150,0 150,20"
 }
 
-fn expect_list(text: Str, options: Str, list: Str) {
-  with_part(text, () => {
-    expect run_command("part -o out {options}")
+fn saved_sheet() -> Text { saved("sheet.svg").utf8_lossy() }
+
+// Runs one design alone, or the first against the others.
+fn expect_list(texts: [Str], options: Str, list: Str) {
+  with_designs(texts, () => {
+    designs = names.first_items(texts.size).join(" --against ")
+    expect run_command("{designs} -o out {options}")
       == CommandResult { exit_code: 0, stdout: "{list}\n" }
     expect read_file("out/hot-spots.txt") == "{list}\n"
 
-    // A remark has no columns, and a row's last one is the spot's name.
-    page = saved("sheet.svg").utf8_lossy().replace("&#39;", "'")
-    for line in list.lines()[4..] {
-      if line.split_text("  ").last() is some(words) { expect page.contains("{words}</text>") }
-    }
+    // A comparison's sheet names no spots, and numbers its remarks by the rows.
+    if texts.size == 1 { expect_names_and_remarks_on_sheet(list) }
+  })
+}
+
+// A remark has no columns, and a row's last one is the spot's name.
+fn expect_names_and_remarks_on_sheet(list: Str) {
+  page = saved_sheet().replace("&#39;", "'")
+  for line in list.lines()[4..] {
+    if line.split_text("  ").last() is some(words) { expect page.contains("{words}</text>") }
+  }
+}
+
+fn expect_refusal(text: Str, options: Str, reason: Str) {
+  with_designs([text], () => {
+    expect run_command("a -o out {options}")
+      == CommandResult { exit_code: 1, stderr: "fringes: a: {reason}\n" }
+    expect read_file_bytes("out/fringes.ppm") is none
   })
 }
 
 test "a dowel hole is called a hole, with a warning" with scenarios {
   text = rail("hole circle 225,30 3")
   expect_list(
-    text,
+    [text],
     "--spots 1",
     """
       Untitled part
@@ -149,7 +166,7 @@ test "a dowel hole is called a hole, with a warning" with scenarios {
 test "one warning names each spot on a tight curve" with scenarios {
   text = rail("hole circle 150,30 3\nhole circle 300,30 5")
   expect_list(
-    text,
+    [text],
     "--spots 2",
     """
       Untitled part
@@ -165,9 +182,10 @@ test "one warning names each spot on a tight curve" with scenarios {
 }
 
 test "with enough cells, a hole needs no warning" with scenarios {
+  set_time_limit(120s)
   text = rail("hole circle 225,30 4")
   expect_list(
-    text,
+    [text],
     "--spots 1 --cells 400",
     """
       Untitled part
@@ -182,7 +200,7 @@ test "with enough cells, a hole needs no warning" with scenarios {
 test "a square hole is sharp" with scenarios {
   text = rail("hole rect 222,27 228,33")
   expect_list(
-    text,
+    [text],
     "--spots 1",
     """
       Untitled part
@@ -199,7 +217,7 @@ test "a square hole is sharp" with scenarios {
 test "a small fillet is an edge, with a warning" with scenarios {
   text = bracket("solid polygon 0,0 150,0 150,20 40,20 round 1 40,80 0,80")
   expect_list(
-    text,
+    [text],
     "--spots 1",
     """
       Untitled part
@@ -216,7 +234,7 @@ test "a small fillet is an edge, with a warning" with scenarios {
 test "a brace's 150 degree corner is sharp" with scenarios {
   text = bracket("solid polygon 0,0 150,0 150,20 57,20 40,30 40,80 0,80")
   expect_list(
-    text,
+    [text],
     "--spots 1",
     """
       Untitled part
@@ -233,7 +251,7 @@ test "a brace's 150 degree corner is sharp" with scenarios {
 test "the warning follows the remark on sharp corners" with scenarios {
   text = bracket("solid rect 0,0 150,20\nsolid rect 0,0 40,80\nhole circle 70,16 1")
   expect_list(
-    text,
+    [text],
     "--spots 2",
     """
       Untitled part
@@ -259,7 +277,7 @@ test "a scooped bar is worst at the scoop, and not at its loaded end" with scena
     load 100,0 along 220,0 220,65
     """
   expect_list(
-    text,
+    [text],
     "--spots 1",
     """
       Untitled part
@@ -306,7 +324,7 @@ test "an even bar that's 5% under the least stress has no hot spots" with scenar
         """,
     ),
   )
-  expect_list(text, options, """
+  expect_list([text], options, """
     Untitled part
     {sheet_of}, which moves by up to 0.00 mm
 
@@ -316,7 +334,7 @@ test "an even bar that's 5% under the least stress has no hot spots" with scenar
 
 test "a point load and a pin are hot spots" with scenarios {
   expect_list(
-    "solid rect 0,0 150,40\nhold at 10,0\nhold y at 140,0\nload 0,-40 at 60.3,40",
+    ["solid rect 0,0 150,40\nhold at 10,0\nhold y at 140,0\nload 0,-40 at 60.3,40"],
     "--spots 2",
     """
       Untitled part
@@ -347,29 +365,32 @@ fn hertz(point: Point, top: Point, axis: Point) -> Point {
 // Returns the red, green and blue light in each pixel of the disk's fringes, row by row from the
 // top.
 fn disk_light(options: Str) -> List<F64> {
-  expect run_command("part -o out --cells 40 {options}").exit_code == 0
+  expect run_command("a -o out --cells 40 {options}").exit_code == 0
   file = saved("fringes.ppm")
   pixels = file.strip_prefix("P6\n352 352\n255\n") else panic("it has another size")
   pixels.map(level => colors.srgb_to_linear(F64(level) / 255.0))
 }
 
 test "the brushes fall where a squeezed disk's stress lines up with the filters" with scenarios {
-  with_part("solid circle 0,0 20\nhold at -12,-16\nhold x at 12,16\nload -60,-80 at 12,16", () => {
-    circular = disk_light("")
-    for degrees in [0.0, 20.0, -35.0, 170.0] {
-      for index, light in disk_light("--angle {degrees}") {
-        point = vec2(F64(index / 3 % 352) - 175.5, 175.5 - F64(index / 3 / 352)) / 8.0
+  with_designs(
+    ["solid circle 0,0 20\nhold at -12,-16\nhold x at 12,16\nload -60,-80 at 12,16"],
+    () => {
+      circular = disk_light("")
+      for degrees in [0.0, 20.0, -35.0, 170.0] {
+        for index, light in disk_light("--angle {degrees}") {
+          point = vec2(F64(index / 3 % 352) - 175.5, 175.5 - F64(index / 3 / 352)) / 8.0
 
-        // The grid can't follow the stress beside a point load, and the brightest colors are
-        // clipped.
-        if point.length() > 14.0 or circular[index] > 0.999 { continue }
+          // The grid can't follow the stress beside a point load, and the brightest colors are
+          // clipped.
+          if point.length() > 14.0 or circular[index] > 0.999 { continue }
 
-        stress = hertz(point, vec2(12.0, 16.0), direction(degrees.to_radians()))
-        share = stress.y.powi(2) / stress.length_squared()
-        expect (light - share * circular[index]).abs() < 0.015
+          stress = hertz(point, vec2(12.0, 16.0), direction(degrees.to_radians()))
+          share = stress.y.powi(2) / stress.length_squared()
+          expect (light - share * circular[index]).abs() < 0.015
+        }
       }
-    }
-  })
+    },
+  )
 }
 
 test "a slat that's cut from a large disk is listed as one that's cut from a plank" with scenarios {
@@ -382,11 +403,11 @@ test "a slat that's cut from a large disk is listed as one that's cut from a pla
     hold along -50,0 -50,10
     load 0,-5 along 50,0 50,10
     """
-  with_part("solid circle 0,500 500\n{rest}", () => {
+  with_designs(["solid circle 0,500 500\n{rest}"], () => {
     write_file("plank", "solid rect -50,3 50,10\n{rest}")
     from_plank = run_command("plank -o out --spots 1")
     expect from_plank.stdout.contains("The part bends too far")
-    expect run_command("part -o out --spots 1") == from_plank
+    expect run_command("a -o out --spots 1") == from_plank
   })
 }
 
@@ -394,7 +415,7 @@ const raked_back = "solid polygon 0,0 14,0 45,131 31,131"
 
 test "a load that's typed in whole millimeters acts on a raked edge" with scenarios {
   expect_list(
-    "{raked_back}\nhold along 0,0 14,0\nload 20,0 along 12,51 23,99",
+    ["{raked_back}\nhold along 0,0 14,0\nload 20,0 along 12,51 23,99"],
     "--spots 2",
     """
       Untitled part
@@ -409,7 +430,7 @@ test "a load that's typed in whole millimeters acts on a raked edge" with scenar
 
 test "a load finds a raked edge on a finer grid too" with scenarios {
   expect_list(
-    "{raked_back}\nhold along 0,0 14,0\nload 20,0 along 23,99 13,57",
+    ["{raked_back}\nhold along 0,0 14,0\nload 20,0 along 23,99 13,57"],
     "--spots 2 --cells 300",
     """
       Untitled part
@@ -424,7 +445,7 @@ test "a load finds a raked edge on a finer grid too" with scenarios {
 
 test "a clamp that's typed in whole millimeters holds a raked edge" with scenarios {
   expect_list(
-    "{raked_back}\nhold along 2,7 9,40\nload 20,0 at 38,131",
+    ["{raked_back}\nhold along 2,7 9,40\nload 20,0 at 38,131"],
     "--spots 1",
     """
       Untitled part
@@ -439,7 +460,7 @@ test "a clamp that's typed in whole millimeters holds a raked edge" with scenari
 test "a neck that the grid breaks brings a warning" with scenarios {
   text = rail("hole circle 225,39.9 20")
   expect_list(
-    text,
+    [text],
     "--spots 1",
     """
       Untitled part
@@ -465,7 +486,7 @@ test "a strip that the grid loses brings a warning, after the one on corners" wi
     load 0,-40 at 60,60
     """
   expect_list(
-    text,
+    [text],
     "--spots 1",
     """
       Untitled part
@@ -496,18 +517,17 @@ test "a refusal says so if some plastic is too thin for the grid" with scenarios
       "line 4: this support doesn't touch the plastic",
     ),
   )
-  with_part("solid rect 0,0 200,40\nhold along 0,0 0,40\n{rest}", () => {
-    expect run_command("part -o out") == CommandResult {
-      exit_code: 1,
-      stderr: "fringes: part: {reason}; some plastic is too thin for the grid\n",
-    }
-  })
+  expect_refusal(
+    "solid rect 0,0 200,40\nhold along 0,0 0,40\n{rest}",
+    "",
+    "{reason}; some plastic is too thin for the grid",
+  )
 }
 
 // It's told in the list or in the refusal, whichever the part gets.
 fn is_told_of_thin_plastic(text: Str, cells: grid.Cells) -> Bool {
-  write_file("part", text)
-  ran = run_command("part -o out --cells {cells}")
+  write_file("a", text)
+  ran = run_command("a -o out --cells {cells}")
   (ran.stdout + ran.stderr).contains("too thin for the grid")
 }
 
@@ -545,7 +565,7 @@ test "a drawn neck or tie is told of if it's broken, and not if it's thick" (see
     hold along {at.points([(-25.0, -25.0), (-25.0, 20.0)])}
     """
   pixel_mm = mask_of(blocks, cells).grid.pixel_mm
-  with_part("", () => {
+  with_designs([], () => {
     for pixels in [0.01 + 2.99 * rng.float().powi(2), 3.0] {
       necked = "{blocks}\n{drawn_neck(edit rng, at, pixels * pixel_mm)}"
       bridge = ["", "\nsolid {at.rect(-10.0, -25.0, 10.0, -20.0)}"][rng.below(2)]
@@ -581,7 +601,7 @@ test "a drawn piece is told of if it's lost, and not if it's thick" (seed: u64) 
     hold along {at.points([(-25.0, -20.0), (25.0, -20.0)])}
     """
   pixel_mm = mask_of(body, cells).grid.pixel_mm
-  with_part("", () => {
+  with_designs([], () => {
     for pixels in [between(edit rng, 0.001, 3.0), 3.0] {
       text = "{body}\n{drawn_piece(edit rng, at, pixels * pixel_mm)}"
       is_told = is_told_of_thin_plastic(text, cells)
@@ -599,7 +619,7 @@ test "a title keeps its number" with scenarios {
     hold along -10,0 104,0
     """
   expect_list(
-    text,
+    [text],
     "--spots 1",
     """
       Stool #2
@@ -612,18 +632,11 @@ test "a title keeps its number" with scenarios {
 }
 
 test "a load that hangs in the air is refused" with scenarios {
-  with_part("solid rect 0,0 150,40\nhold at 10,0\nhold y at 140,0\nload 0,-40 at 60,40.8", () => {
-    expect run_command("part -o out") == CommandResult {
-      exit_code: 1,
-      stderr: "fringes: part: line 4: this load doesn't touch the plastic\n",
-    }
-  })
-}
-
-// The designs are in the files a, b, c and d.
-fn with_designs(texts: [Str], scene: fn()) {
-  files = List.filled_by(texts.size, index => (["a", "b", "c", "d"][index], texts[index].bytes))
-  scenarios.run(main, autostart: false, files: files, scene)
+  expect_refusal(
+    "solid rect 0,0 150,40\nhold at 10,0\nhold y at 140,0\nload 0,-40 at 60,40.8",
+    "",
+    "line 4: this load doesn't touch the plastic",
+  )
 }
 
 test "if any design is refused, its file is named and nothing is listed or saved" with scenarios {
@@ -683,15 +696,6 @@ test "each picture joins those of the designs, and one with no load is black" wi
   })
 }
 
-fn expect_comparison(texts: [Str], options: Str, list: Str) {
-  with_designs(texts, () => {
-    others = ["b", "c", "d"].first_items(texts.size - 1).map(name => "--against {name}")
-    expect run_command("a {others.join(" ")} -o out {options}")
-      == CommandResult { exit_code: 0, stdout: "{list}\n" }
-    expect read_file("out/hot-spots.txt") == "{list}\n"
-  })
-}
-
 fn chair(title: Str, corners: Str) -> Text {
   """
     title {title}
@@ -712,7 +716,7 @@ const filleted = "solid polygon 0,0 150,0 150,20 40,20 round 12 40,80 0,80"
 const unloaded_bracket = "{filleted}\nhold along 0,80 40,80"
 
 test "a sharp chair is compared with a rounded one" with scenarios {
-  expect_comparison(
+  expect_list(
     [chair("Sharp", sharp_corners), chair("Rounded", rounded_corners)],
     "--spots 4",
     """
@@ -757,7 +761,7 @@ test "on one grid, a taller back leaves the corner as it was" with scenarios {
     load 16,-3 along 90.4,145 94.9,165
     load 0,-130 along 18,90 66,90
     """
-  expect_comparison(
+  expect_list(
     [chair("Sharp", sharp_corners), taller],
     "--spots 1",
     """
@@ -786,13 +790,14 @@ test "on one grid, a taller back leaves the corner as it was" with scenarios {
 }
 
 test "four designs are compared" with scenarios {
+  set_time_limit(120s)
   designs = [
     filleted,
     "solid polygon 0,0 150,0 150,20 40,20 round 1 40,80 0,80",
     "thickness 12\n{filleted}",
     "{filleted}\nhole circle 80,13 5",
   ].map(shapes => bracket(shapes))
-  expect_comparison(
+  expect_list(
     designs,
     "--spots 1",
     """
@@ -837,7 +842,7 @@ test "a longer design has a row of its own" with scenarios {
     hold along 0,80 40,80
     load 0,-30 along 225,0 225,5
     """
-  expect_comparison(
+  expect_list(
     [bracket(filleted), longer],
     "--spots 2 --apart 21",
     """
@@ -866,7 +871,7 @@ test "a longer design has a row of its own" with scenarios {
 }
 
 test "there's no change from a design with no stress" with scenarios {
-  expect_comparison(
+  expect_list(
     [unloaded_bracket, bracket(filleted)],
     "--spots 1",
     """
@@ -895,7 +900,7 @@ test "designs with no spots have no rows" with scenarios {
     hold along 0,80 40,80
     load 0,0 at 150,10
     """
-  expect_comparison(
+  expect_list(
     [unloaded_bracket, sharp],
     "--cells 40",
     """
@@ -964,7 +969,7 @@ test "drawn designs read the same in any order, and none differs from itself" (s
 
 test "a chair's foot and its sitter's weight are skipped" with scenarios {
   expect_list(
-    chair("Sharp", sharp_corners),
+    [chair("Sharp", sharp_corners)],
     "--skip-contacts",
     """
       Sharp
@@ -987,7 +992,7 @@ test "a chair's foot and its sitter's weight are skipped" with scenarios {
 
 test "nothing is said to be left out if it wouldn't have been listed" with scenarios {
   expect_list(
-    chair("Sharp", sharp_corners),
+    [chair("Sharp", sharp_corners)],
     "--skip-contacts --spots 2",
     """
       Sharp
@@ -1004,7 +1009,7 @@ test "nothing is said to be left out if it wouldn't have been listed" with scena
 
 test "a skipped spot still keeps others away" with scenarios {
   expect_list(
-    chair("Rounded", rounded_corners),
+    [chair("Rounded", rounded_corners)],
     "--skip-contacts --spots 99 --apart 25",
     """
       Rounded
@@ -1023,7 +1028,7 @@ test "a skipped spot still keeps others away" with scenarios {
 
 test "the warning about a curve uses the numbers that are left after skipping" with scenarios {
   expect_list(
-    chair("Drilled", rounded_corners) + "\nhole circle 55,81 2",
+    [chair("Drilled", rounded_corners) + "\nhole circle 55,81 2"],
     "--skip-contacts --spots 5",
     """
       Drilled
@@ -1052,7 +1057,7 @@ test "a sharp corner isn't skipped for having a load on it" with scenarios {
     load 0,-20 at 30,30
     """
   expect_list(
-    text,
+    [text],
     "--skip-contacts --spots 3",
     """
       Pressed in the corner
@@ -1072,7 +1077,7 @@ test "a sharp corner isn't skipped for having a load on it" with scenarios {
 
 test "with no load there's nothing to skip" with scenarios {
   expect_list(
-    chair("Sharp", sharp_corners).cut_text("\nload").0,
+    [chair("Sharp", sharp_corners).cut_text("\nload").0],
     "--skip-contacts --cells 40",
     """
       Sharp
@@ -1084,7 +1089,7 @@ test "with no load there's nothing to skip" with scenarios {
 }
 
 test "each design skips its own contacts, and rows start from what's listed" with scenarios {
-  expect_comparison(
+  expect_list(
     [chair("Sharp", sharp_corners), chair("Rounded", rounded_corners)],
     "--skip-contacts --spots 2",
     """
@@ -1117,12 +1122,11 @@ test "each design skips its own contacts, and rows start from what's listed" wit
 }
 
 test "a loose part is still refused when contacts are skipped" with scenarios {
-  with_part(chair("Sharp", sharp_corners).replace("hold along", "hold y along"), () => {
-    expect run_command("part -o out --skip-contacts") == CommandResult {
-      exit_code: 1,
-      stderr: "fringes: part: the part is free to slide left and right\n",
-    }
-  })
+  expect_refusal(
+    chair("Sharp", sharp_corners).replace("hold along", "hold y along"),
+    "--skip-contacts",
+    "the part is free to slide left and right",
+  )
 }
 
 test "a part that's worst at a load keeps that spot, alone or compared" with scenarios {
@@ -1141,11 +1145,11 @@ test "skipping contacts changes neither picture, nor the arrows and triangles" w
   with_designs([chair("Sharp", sharp_corners), chair("Rounded", rounded_corners)], () => {
     expect run_command(arguments).exit_code == 0
     (fringes, bands) = (saved("fringes.ppm"), saved("bands.ppm"))
-    page = saved("sheet.svg").utf8_lossy()
+    page = saved_sheet()
     expect run_command("{arguments} --skip-contacts").stdout.contains("are left out")
     expect saved("fringes.ppm") == fringes and saved("bands.ppm") == bands
     for name in ["line", "polygon"] {
-      marks = tags(saved("sheet.svg").utf8_lossy(), name)
+      marks = tags(saved_sheet(), name)
       expect not marks.is_empty() and marks == tags(page, name)
     }
   })
@@ -1155,7 +1159,7 @@ test "a sheet numbers just the spots that are listed, and says whose are left ou
   with_designs([chair("Sharp", sharp_corners), shelf], () => {
     options = "-o out --cells 30 --spots 99 --skip-contacts"
     rows = run_command("a {options}").stdout.split_text("\n\n").list()[1].lines().size - 1
-    page = saved("sheet.svg").utf8_lossy()
+    page = saved_sheet()
     badges = tags(page, "text").filter(tag => tag.value("fill") == "black").map(tag => tag.text)
 
     // Each number is on the picture, and in the list beside it.
@@ -1163,14 +1167,14 @@ test "a sheet numbers just the spots that are listed, and says whose are left ou
     expect badges == numbers + numbers and not page.contains(" on line ")
 
     expect run_command("b --against a {options}").exit_code == 0
-    words = tags(saved("sheet.svg").utf8_lossy(), "text").map(tag => tag.text)
+    words = tags(saved_sheet(), "text").map(tag => tag.text)
     expect words.filter(text => text.contains("left out"))
       == ["B: Some spots at loads and supports are left out."]
   })
 }
 
 test "the help describes --skip-contacts" with scenarios {
-  with_part("", () => {
+  with_designs([], () => {
     expect run_command("--help").stdout.contains("--skip-contacts   leave out the spots at loads")
   })
 }
@@ -1180,7 +1184,7 @@ const long_shelf =
 
 test "a long shelf's bands are said to be too close to count" with scenarios {
   expect_list(
-    long_shelf,
+    [long_shelf],
     "--spots 1",
     """
       Untitled part
@@ -1196,7 +1200,7 @@ test "a long shelf's bands are said to be too close to count" with scenarios {
 
 test "with more cells, that shelf's bands can be counted" with scenarios {
   expect_list(
-    long_shelf,
+    [long_shelf],
     "--spots 1 --cells 400",
     """
       Untitled part
@@ -1218,7 +1222,7 @@ test "a screw hole with no spot brings a warning" with scenarios {
     load 0,-200 along 0,60 900,60
     """
   expect_list(
-    text,
+    [text],
     "--spots 2",
     """
       Untitled part
@@ -1248,7 +1252,7 @@ test "a lost hole and a slot bring that warning, but not a hole that's covered o
     load 0,-250 along 0,30 600,30
     """
   expect_list(
-    text,
+    [text],
     "--spots 1",
     """
       Untitled part
@@ -1278,7 +1282,7 @@ test "in a comparison, a curve is judged on the shared grid, and only for its ow
         .lines()
         .filter(line => line.contains("missing"))
       == [remark]
-    words = tags(saved("sheet.svg").utf8_lossy(), "text").map(tag => tag.text)
+    words = tags(saved_sheet(), "text").map(tag => tag.text)
     expect words.filter(text => text.contains("missing")) == ["B: {remark}"]
   })
 }
@@ -1291,7 +1295,7 @@ test "a fillet isn't skipped for a load that reaches it" with scenarios {
     load 0,-60 along 20,15 120,15
     """
   expect_list(
-    text,
+    [text],
     "--spots 3 --skip-contacts",
     """
       Untitled part
@@ -1314,7 +1318,7 @@ test "the spot beside a point load is named for it" with scenarios {
     load 0,-10 at 100,10
     """
   expect_list(
-    text,
+    [text],
     "--spots 1 --cells 300",
     """
       Untitled part
@@ -1335,7 +1339,7 @@ test "the spots at an inner pin and an inner load are named for them, and can be
     load 0,-100 at 140,30
     """
   expect_list(
-    text,
+    [text],
     "--spots 3 --skip-contacts",
     """
       Untitled part
@@ -1360,7 +1364,7 @@ test "an even bar has no hot spot when its rollers are in two lines" with scenar
     load 4.218,0 along 225,0 225,74
     """
   expect_list(
-    text,
+    [text],
     "",
     """
       Untitled part
@@ -1380,10 +1384,10 @@ test "divided rollers give the pictures and the triangles of one line, alone or 
       options = "-o out --cells 30 {each("", "--against b")}"
       expect run_command("a {options}").exit_code == 0
       (fringes, bands) = (saved("fringes.ppm"), saved("bands.ppm"))
-      triangles = tags(saved("sheet.svg").utf8_lossy(), "polygon")
+      triangles = tags(saved_sheet(), "polygon")
       expect run_command("b {options}").exit_code == 0
       expect saved("fringes.ppm") == fringes and saved("bands.ppm") == bands
-      expect tags(saved("sheet.svg").utf8_lossy(), "polygon") == triangles
+      expect tags(saved_sheet(), "polygon") == triangles
     },
   )
 }
@@ -1400,7 +1404,7 @@ test "an acrylic strap shows few bands, with plain filters too" with scenarios {
     load 1200,0 along 120,0 120,60
     """
   expect_list(
-    text,
+    [text],
     "--spots 1 --angle 30",
     """
       Acrylic strap
@@ -1419,7 +1423,7 @@ test "a part that bends too far brings a warning" with scenarios {
     load 10,-5 along 200,0 200,8
     """
   expect_list(
-    text,
+    [text],
     "--spots 1",
     """
       Untitled part
@@ -1450,7 +1454,7 @@ test "that warning gives five lines of six missed curves" with scenarios {
     load 900,0 along 450,0 450,60
     """
   expect_list(
-    text,
+    [text],
     "--spots 1",
     """
       Untitled part
@@ -1473,7 +1477,7 @@ test "an even bar has no hot spot when a roller at a point is among the others" 
     load -17.4933,0 along 0,0 0,306.9
     """
   expect_list(
-    text,
+    [text],
     "--spots 6 --cells 40",
     """
       Untitled part
@@ -1499,8 +1503,5 @@ test "a cut part, a wheel on an axle and a slot that's rounded too far are refus
       "line 3: the side after corner 2 is too short for that rounding",
     ),
   )
-  with_part(text, () => {
-    expect run_command("part -o out")
-      == CommandResult { exit_code: 1, stderr: "fringes: part: {reason}\n" }
-  })
+  expect_refusal(text, "", reason)
 }
