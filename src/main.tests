@@ -1,124 +1,27 @@
-// These tests run the real main on a simulated machine.
-import colors
-import math { pi }
+// Helpers that run the real main on a simulated machine. Its tests are in command/, by subject.
 import random
-import vectors { vec2 }
 import server/scenarios { CommandResult, read_file, read_file_bytes, run_command, write_file }
 import ./fixtures { mask_of }
-import ./outline { Point, direction }
 import ./random_parts { Frame, between }
 import ./shown { tags }
-
-const shelf = "solid rect 0,0 80,16\nsolid rect 0,0 16,40\nhold along 0,40 16,40\n"
-const loaded_shelf = shelf + "load 0,-30 along 80,0 80,16\n"
+import ./command/parts {
+  bracket, chair, filleted, loaded_shelf, rail, rounded_corners, sharp_corners, shelf,
+}
 
 // The designs are in these files.
 const names = ["a", "b", "c", "d"]
 
-fn with_designs(texts: [Str], scene: fn()) {
+pub fn with_designs(texts: [Str], scene: fn()) {
   files = List.filled_by(texts.size, index => (names[index], texts[index].bytes))
   scenarios.run(main, autostart: false, files: files, scene)
 }
 
-fn saved(name: Str) -> List<u8> { read_file_bytes("out/{name}") else panic("it wasn't saved") }
+pub fn saved(name: Str) -> List<u8> { read_file_bytes("out/{name}") else panic("it wasn't saved") }
 
-test "with no load, both pictures are black" with scenarios {
-  with_designs([shelf], () => {
-    expect run_command("a -o out --cells 10 {each("", "--angle 30")}").exit_code == 0
-    black = concat(["P6\n112 72\n255\n", List.filled(112 * 72 * 3, u8(0))])
-    expect saved("fringes.ppm") == black and saved("bands.ppm") == black
-  })
-}
-
-test "plain filters change the fringes, but not the bands for counting" with scenarios {
-  with_designs([loaded_shelf], () => {
-    expect run_command("a -o out --cells 10").exit_code == 0
-    (fringes, bands) = (saved("fringes.ppm"), saved("bands.ppm"))
-    expect run_command("a -o out --cells 10 --angle 0").exit_code == 0
-    expect saved("fringes.ppm") != fringes and saved("bands.ppm") == bands
-  })
-}
-
-fn rows_listed(options: Str) -> Int {
-  printed = run_command("a -o out --cells 20 {options}").stdout
-  expect printed.bytes == saved("hot-spots.txt")
-  printed.lines().count(line => line.contains("tension") or line.contains("compression"))
-}
-
-test "the list is printed and saved, with as many spots as the options allow" with scenarios {
-  with_designs([loaded_shelf], () => {
-    expect rows_listed("--spots 3") == 3
-    expect rows_listed("--apart 1e300") == 1
-  })
-}
-
-test "the sheet holds the picture, and a ring for each spot" with scenarios {
-  with_designs([loaded_shelf], () => {
-    expect run_command("a -o out --cells 20 --spots 2").exit_code == 0
-    page = saved_sheet()
-    expect page.contains("data:image/png;base64,iVBOR")
-    expect page.count(`r="18" fill="none" stroke="white"`) == 2
-  })
-}
-
-test "nothing is saved for a part that's refused" with scenarios {
-  (text, reason) = each(
-    ("solid rect 0,0 80,20", "the part is free to slide left and right"),
-    ("solid rect 0,0 80,20\nhold at 5,5", "the part is free to spin about 5.0,5.0"),
-    (
-      "solid circle 0,0 20\nhold y along -30,-20 30,-20\nhold at 0,0\nload 0,-10 at 20,0",
-      "the part is free to spin about 0.0,0.0",
-    ),
-    ("solid rect 0,0 80,20\nload 0,-1 at 0,90", "line 2: this load doesn't touch the plastic"),
-    ("solid rect 0,0 80,twenty", "line 1: expected a coordinate, but found 'twenty'"),
-  )
-  expect_refusal(text, "--cells 10", reason)
-}
-
-test "the description is never overwritten" with scenarios {
-  (name, text, cells) = each(
-    ("bands.ppm", shelf, 10),
-    ("hot-spots.txt", "solid rect 0,0 80,20\nhold along 0,0 0,20\n", 20),
-  )
-  with_designs([text], () => {
-    write_file(name, text)
-    expect run_command("{name} -o . --cells {cells}") == CommandResult {
-      exit_code: 1,
-      stderr: "fringes: {name}: saving {name} would overwrite this description\n",
-    }
-
-    expect read_file(name) == text
-  })
-}
-
-test "a bad option or file exits with 2" with scenarios {
-  with_designs([shelf], () => {
-    for arguments in [
-      "a",
-      "missing -o out",
-      "a -o a --cells 10",
-      "a -o out --cells 401",
-      "a -o out --angle 1e99",
-      "a -o out --spots 0",
-      "a -o out --apart 0",
-    ] {
-      expect run_command(arguments).exit_code == 2
-    }
-  })
-}
-
-fn rail(holes: Str) -> Text {
-  "solid rect 0,0 450,60\n{holes}\nhold x along 0,0 0,60\nhold y at 0,30\nload 900,0 along 450,0 450,60"
-}
-
-fn bracket(shapes: Str) -> Text {
-  "{shapes}\nhold along 0,80 40,80\nload 0,-20 along 150,0 150,20"
-}
-
-fn saved_sheet() -> Text { saved("sheet.svg").utf8_lossy() }
+pub fn saved_sheet() -> Text { saved("sheet.svg").utf8_lossy() }
 
 // Runs one design alone, or the first against the others.
-fn expect_list(texts: [Str], options: Str, list: Str) {
+pub fn expect_list(texts: [Str], options: Str, list: Str) {
   with_designs(texts, () => {
     designs = names.first_items(texts.size).join(" --against ")
     expect run_command("{designs} -o out {options}")
@@ -138,7 +41,7 @@ fn expect_names_and_remarks_on_sheet(list: Str) {
   }
 }
 
-fn expect_refusal(text: Str, options: Str, reason: Str) {
+pub fn expect_refusal(text: Str, options: Str, reason: Str) {
   with_designs([text], () => {
     expect run_command("a -o out {options}")
       == CommandResult { exit_code: 1, stderr: "fringes: a: {reason}\n" }
@@ -344,52 +247,6 @@ test "a point load and a pin are hot spots" with scenarios {
       1  6.41    1.7  60.3,39.9  compression  load on line 4
       2  3.06    0.5  9.9,0.0    compression  support on line 2
       """,
-  )
-}
-
-// A disk of radius 20 is squeezed by 100 N between `top` and the point opposite. Hertz's stress is
-// a push that spreads from each, and an even pull that doesn't show. Returns the difference between
-// the stresses along and across `axis`, and twice the shear, both times the thickness.
-fn hertz(point: Point, top: Point, axis: Point) -> Point {
-  var total = vec2(0.0, 0.0)
-  for ray in [point - top, point + top] {
-    push = 2.0 * 100.0 / pi * (ray.dot(top) / 20.0).abs() / ray.length_squared()
-    (along, across) = (axis.dot(ray), axis.cross(ray))
-    total -= vec2(along * along - across * across, 2.0 * along * across) * push
-      / ray.length_squared()
-  }
-
-  total
-}
-
-// Returns the red, green and blue light in each pixel of the disk's fringes, row by row from the
-// top.
-fn disk_light(options: Str) -> List<F64> {
-  expect run_command("a -o out --cells 40 {options}").exit_code == 0
-  file = saved("fringes.ppm")
-  pixels = file.strip_prefix("P6\n352 352\n255\n") else panic("it has another size")
-  pixels.map(level => colors.srgb_to_linear(F64(level) / 255.0))
-}
-
-test "the brushes fall where a squeezed disk's stress lines up with the filters" with scenarios {
-  with_designs(
-    ["solid circle 0,0 20\nhold at -12,-16\nhold x at 12,16\nload -60,-80 at 12,16"],
-    () => {
-      circular = disk_light("")
-      for degrees in [0.0, 20.0, -35.0, 170.0] {
-        for index, light in disk_light("--angle {degrees}") {
-          point = vec2(F64(index / 3 % 352) - 175.5, 175.5 - F64(index / 3 / 352)) / 8.0
-
-          // The grid can't follow the stress beside a point load, and the brightest colors are
-          // clipped.
-          if point.length() > 14.0 or circular[index] > 0.999 { continue }
-
-          stress = hertz(point, vec2(12.0, 16.0), direction(degrees.to_radians()))
-          share = stress.y.powi(2) / stress.length_squared()
-          expect (light - share * circular[index]).abs() < 0.015
-        }
-      }
-    },
   )
 }
 
@@ -611,108 +468,6 @@ test "a drawn piece is told of if it's lost, and not if it's thick" (seed: u64) 
   })
 }
 
-test "a title keeps its number" with scenarios {
-  text = """
-    title Stool #2   # pointed legs
-    solid polygon 0,0 15,98 79,98 94,0 94,110 0,110
-    load 0,-10 at 40,110
-    hold along -10,0 104,0
-    """
-  expect_list(
-    [text],
-    "--spots 1",
-    """
-      Stool #2
-      6 mm polycarbonate, which moves by up to 0.15 mm
-
-      #    MPa  bands  at (mm)    kind         where
-      1  47.55   42.8  0.00,0.27  compression  support on line 4
-      """,
-  )
-}
-
-test "a load that hangs in the air is refused" with scenarios {
-  expect_refusal(
-    "solid rect 0,0 150,40\nhold at 10,0\nhold y at 140,0\nload 0,-40 at 60,40.8",
-    "",
-    "line 4: this load doesn't touch the plastic",
-  )
-}
-
-test "if any design is refused, its file is named and nothing is listed or saved" with scenarios {
-  (text, reason) = each(
-    ("solid rect 0,0 80,20\nhold at 5,5", "the part is free to spin about 5.0,5.0"),
-    ("solid rect 0,0 80,twenty", "line 1: expected a coordinate, but found 'twenty'"),
-    ("hold at 0,0", "the part has no solid shape"),
-    (
-      "solid rect 0,0 0.1,0.1\nhold along 0,0 0.1,0",
-      "no plastic is left, or it's all too thin for the grid",
-    ),
-  )
-  with_designs([loaded_shelf, text], () => {
-    for designs in ["a --against b", "b --against a", "a --against a --against b --against a"] {
-      expect run_command("{designs} -o out --cells 10")
-        == CommandResult { exit_code: 1, stderr: "fringes: b: {reason}\n" }
-      expect read_file_bytes("out/fringes.ppm") is none
-    }
-  })
-}
-
-test "a fifth design, or one that can't be read, exits with 2" with scenarios {
-  with_designs([shelf, "nonsense"], () => {
-    for designs in ["a{" --against a".repeat(4)}", "a --against missing", "b --against missing"] {
-      ran = run_command("{designs} -o out --cells 10")
-      expect ran.exit_code == 2 and ran.stdout == "" and read_file_bytes("out/fringes.ppm") is none
-    }
-  })
-}
-
-test "no design's description is overwritten" with scenarios {
-  name = each("fringes.ppm", "bands.ppm", "hot-spots.txt", "sheet.svg")
-  with_designs([shelf], () => {
-    write_file(name, shelf)
-    expect run_command("a --against a --against {name} -o . --cells 10") == CommandResult {
-      exit_code: 1,
-      stderr: "fringes: {name}: saving {name} would overwrite this description\n",
-    }
-
-    expect read_file(name) == shelf
-  })
-}
-
-test "each picture joins those of the designs, and one with no load is black" with scenarios {
-  name = each("fringes.ppm", "bands.ppm")
-  with_designs([loaded_shelf, "solid rect 8,8 24,24\nhold along 8,8 24,8"], () => {
-    expect run_command("a -o out --cells 10 --angle 30").exit_code == 0
-    alone = saved(name)
-    expect run_command("a --against b --against a -o out --cells 10 --angle 30").exit_code == 0
-
-    var joined = copy "P6\n336 72\n255\n".bytes
-    for row in alone.last_items(112 * 72 * 3).chunks(112 * 3) {
-      joined.append(concat([row, List.filled(112 * 3, u8(0)), row]))
-    }
-
-    expect saved(name) == joined
-  })
-}
-
-fn chair(title: Str, corners: Str) -> Text {
-  """
-    title {title}
-    solid polygon 0,0 11,0 {corners} 0,90 round 5
-    hold y along 0,0 11,0
-    hold along 88,0 99,0
-    load 0,-130 along 18,90 66,90
-    load 16,-3 along 90.4,145 94.9,165
-    """
-}
-
-const sharp_corners = "16,72 78,72 88,0 99,0 93,84 106,170 96,170 78,90"
-
-const rounded_corners =
-  "16,72 round 14 78,72 round 14 88,0 99,0 93,84 106,170 96,170 78,90 round 14"
-
-const filleted = "solid polygon 0,0 150,0 150,20 40,20 round 12 40,80 0,80"
 const unloaded_bracket = "{filleted}\nhold along 0,80 40,80"
 
 test "a sharp chair is compared with a rounded one" with scenarios {
@@ -917,16 +672,6 @@ test "designs with no spots have no rows" with scenarios {
   )
 }
 
-test "a design that spins is refused by name" with scenarios {
-  spins = "{filleted}\nhold at 20,80\nload 0,-20 along 150,0 150,20"
-  with_designs([bracket(filleted), spins], () => {
-    expect run_command("a --against b -o out") == CommandResult {
-      exit_code: 1,
-      stderr: "fringes: b: the part is free to spin about 20.0,80.0\n",
-    }
-  })
-}
-
 test "a design is warned of bending by its own length" with scenarios {
   strip = "solid rect 0,0 20,2\nhold along 0,0 0,2\nload 0,-12 along 20,0 20,2"
   with_designs([strip, loaded_shelf], () => {
@@ -1121,14 +866,6 @@ test "each design skips its own contacts, and rows start from what's listed" wit
   )
 }
 
-test "a loose part is still refused when contacts are skipped" with scenarios {
-  expect_refusal(
-    chair("Sharp", sharp_corners).replace("hold along", "hold y along"),
-    "--skip-contacts",
-    "the part is free to slide left and right",
-  )
-}
-
 test "a part that's worst at a load keeps that spot, alone or compared" with scenarios {
   bar = "solid rect 0,0 80,20\nhold along 0,0 0,20\nload 600,0 at 80,10"
   with_designs([bar], () => {
@@ -1171,45 +908,6 @@ test "a sheet numbers just the spots that are listed, and says whose are left ou
     expect words.filter(text => text.contains("left out"))
       == ["B: Some spots at loads and supports are left out."]
   })
-}
-
-test "the help describes --skip-contacts" with scenarios {
-  with_designs([], () => {
-    expect run_command("--help").stdout.contains("--skip-contacts   leave out the spots at loads")
-  })
-}
-
-const long_shelf =
-  "solid rect 0,0 600,20\nhold at 0,0\nhold y at 600,0\nload 0,-120 along 0,20 600,20"
-
-test "a long shelf's bands are said to be too close to count" with scenarios {
-  expect_list(
-    [long_shelf],
-    "--spots 1",
-    """
-      Untitled part
-      6 mm polycarbonate, which moves by up to 35.32 mm
-
-      #    MPa  bands  at (mm)    kind     where
-      1  21.94   18.8  300.0,0.0  tension  edge
-
-      Some bands are too close to count. Try a lighter load or more cells.
-      """,
-  )
-}
-
-test "with more cells, that shelf's bands can be counted" with scenarios {
-  expect_list(
-    [long_shelf],
-    "--spots 1 --cells 400",
-    """
-      Untitled part
-      6 mm polycarbonate, which moves by up to 35.33 mm
-
-      #    MPa  bands  at (mm)    kind         where
-      1  36.43   33.0  599.8,0.0  compression  support on line 3
-      """,
-  )
 }
 
 test "a screw hole with no spot brings a warning" with scenarios {
@@ -1392,30 +1090,6 @@ test "divided rollers give the pictures and the triangles of one line, alone or 
   )
 }
 
-test "an acrylic strap shows few bands, with plain filters too" with scenarios {
-  text = """
-    title Acrylic strap
-    material acrylic
-    thickness 5
-    solid rect 0,0 120,60
-    hole circle 0,0 15
-    hold x along 0,0 0,60
-    hold y along 0,0 120,0
-    load 1200,0 along 120,0 120,60
-    """
-  expect_list(
-    [text],
-    "--spots 1 --angle 30",
-    """
-      Acrylic strap
-      5 mm acrylic, which moves by up to 0.17 mm
-
-      #    MPa  bands  at (mm)   kind     where
-      1  13.01    0.5  1.2,14.9  tension  hole on line 5
-      """,
-  )
-}
-
 test "a part that bends too far brings a warning" with scenarios {
   text = """
     solid rect 0,0 200,8
@@ -1486,22 +1160,4 @@ test "an even bar has no hot spot when a roller at a point is among the others" 
       No hot spots: there's no stress to speak of.
       """,
   )
-}
-
-test "a cut part, a wheel on an axle and a slot that's rounded too far are refused" with scenarios {
-  (text, reason) = each(
-    (
-      "solid rect 0,0 150,30\nhole rect 90,-1 90.01,31\nhold along 0,0 0,30\nload 0,-10 at 60,30",
-      "the part is in 2 pieces on this grid, and the one at 90.1,0.0 is free to slide left and right",
-    ),
-    (
-      "solid circle 50,20 20\nhold y along 0,0 100,0\nhold at 50,20\nload 0,-10 at 70,20",
-      "the part is free to spin about 50.00,20.00",
-    ),
-    (
-      "title Slot\nsolid rect 0,0 120,40\nhole rect 40,15 80,25 round 6\nhold along 0,0 0,40",
-      "line 3: the side after corner 2 is too short for that rounding",
-    ),
-  )
-  expect_refusal(text, "", reason)
 }
