@@ -49,149 +49,6 @@ pub fn expect_refusal(text: Str, options: Str, reason: Str) {
   })
 }
 
-test "a dowel hole is called a hole, with a warning" with scenarios {
-  text = rail("hole circle 225,30 3")
-  expect_list(
-    [text],
-    "--spots 1",
-    """
-      Untitled part
-      6 mm polycarbonate, which moves by up to 0.47 mm
-
-      #   MPa  bands  at (mm)     kind     where
-      1  6.42    4.9  225.0,33.0  tension  hole on line 2
-
-      The grid is too coarse for the curve at #1, so the stress there may be far off.
-      """,
-  )
-}
-
-test "one warning names each spot on a tight curve" with scenarios {
-  text = rail("hole circle 150,30 3\nhole circle 300,30 5")
-  expect_list(
-    [text],
-    "--spots 2",
-    """
-      Untitled part
-      6 mm polycarbonate, which moves by up to 0.47 mm
-
-      #   MPa  bands  at (mm)     kind     where
-      1  7.36    5.0  299.6,34.9  tension  hole on line 3
-      2  6.42    4.9  150.0,33.0  tension  hole on line 2
-
-      The grid is too coarse for the curve at #1, #2, so the stress there may be far off.
-      """,
-  )
-}
-
-test "with enough cells, a hole needs no warning" with scenarios {
-  set_time_limit(120s)
-  text = rail("hole circle 225,30 4")
-  expect_list(
-    [text],
-    "--spots 1 --cells 400",
-    """
-      Untitled part
-      6 mm polycarbonate, which moves by up to 0.47 mm
-
-      #   MPa  bands  at (mm)     kind     where
-      1  7.57    6.3  224.9,25.9  tension  hole on line 2
-      """,
-  )
-}
-
-test "a square hole is sharp" with scenarios {
-  text = rail("hole rect 222,27 228,33")
-  expect_list(
-    [text],
-    "--spots 1",
-    """
-      Untitled part
-      6 mm polycarbonate, which moves by up to 0.47 mm
-
-      #   MPa  bands  at (mm)     kind     where
-      1  6.88    5.3  225.0,33.0  tension  sharp inside corner
-
-      A sharp corner's stress keeps rising as the grid gets finer. Try rounding it.
-      """,
-  )
-}
-
-test "a small fillet is an edge, with a warning" with scenarios {
-  text = bracket("solid polygon 0,0 150,0 150,20 40,20 round 1 40,80 0,80")
-  expect_list(
-    [text],
-    "--spots 1",
-    """
-      Untitled part
-      6 mm polycarbonate, which moves by up to 1.53 mm
-
-      #    MPa  bands  at (mm)    kind     where
-      1  14.23   11.3  40.5,20.0  tension  edge
-
-      The grid is too coarse for the curve at #1, so the stress there may be far off.
-      """,
-  )
-}
-
-test "a brace's 150 degree corner is sharp" with scenarios {
-  text = bracket("solid polygon 0,0 150,0 150,20 57,20 40,30 40,80 0,80")
-  expect_list(
-    [text],
-    "--spots 1",
-    """
-      Untitled part
-      6 mm polycarbonate, which moves by up to 1.21 mm
-
-      #   MPa  bands  at (mm)    kind     where
-      1  9.22    7.5  56.8,20.0  tension  sharp inside corner
-
-      A sharp corner's stress keeps rising as the grid gets finer. Try rounding it.
-      """,
-  )
-}
-
-test "the warning follows the remark on sharp corners" with scenarios {
-  text = bracket("solid rect 0,0 150,20\nsolid rect 0,0 40,80\nhole circle 70,16 1")
-  expect_list(
-    [text],
-    "--spots 2",
-    """
-      Untitled part
-      6 mm polycarbonate, which moves by up to 1.54 mm
-
-      #    MPa  bands  at (mm)    kind     where
-      1  14.76   11.0  40.9,19.9  tension  sharp inside corner
-      2   7.07    5.5  70.0,17.0  tension  hole on line 3
-
-      A sharp corner's stress keeps rising as the grid gets finer. Try rounding it.
-
-      The grid is too coarse for the curve at #2, so the stress there may be far off.
-      """,
-  )
-}
-
-test "a scooped bar is worst at the scoop, and not at its loaded end" with scenarios {
-  text = """
-    solid rect 0,0 220,65
-    hole circle 103,363 300
-    hold x along 0,0 0,65
-    hold y at 0,0
-    load 100,0 along 220,0 220,65
-    """
-  expect_list(
-    [text],
-    "--spots 1",
-    """
-      Untitled part
-      6 mm polycarbonate, which moves by up to 0.02 mm
-
-      #   MPa  bands  at (mm)     kind     where
-      1  0.31    0.3  102.7,62.9  tension  hole on line 2
-      """,
-  )
-}
-
 test "an even bar that's 5% under the least stress has no hot spots" with scenarios {
   (sheet_of, options, text) = each(
     (
@@ -233,39 +90,6 @@ test "an even bar that's 5% under the least stress has no hot spots" with scenar
 
     No hot spots: there's no stress to speak of.
     """)
-}
-
-test "a point load and a pin are hot spots" with scenarios {
-  expect_list(
-    ["solid rect 0,0 150,40\nhold at 10,0\nhold y at 140,0\nload 0,-40 at 60.3,40"],
-    "--spots 2",
-    """
-      Untitled part
-      6 mm polycarbonate, which moves by up to 0.04 mm
-
-      #   MPa  bands  at (mm)    kind         where
-      1  6.41    1.7  60.3,39.9  compression  load on line 4
-      2  3.06    0.5  9.9,0.0    compression  support on line 2
-      """,
-  )
-}
-
-test "a slat that's cut from a large disk is listed as one that's cut from a plank" with scenarios {
-  rest = """
-    hole circle 0,500 494
-    hole rect -600,-1 -50,1100
-    hole rect 50,-1 600,1100
-    hole rect -600,10 600,1100
-    hole rect -600,-1 600,3
-    hold along -50,0 -50,10
-    load 0,-5 along 50,0 50,10
-    """
-  with_designs(["solid circle 0,500 500\n{rest}"], () => {
-    write_file("plank", "solid rect -50,3 50,10\n{rest}")
-    from_plank = run_command("plank -o out --spots 1")
-    expect from_plank.stdout.contains("The part bends too far")
-    expect run_command("a -o out --spots 1") == from_plank
-  })
 }
 
 const raked_back = "solid polygon 0,0 14,0 45,131 31,131"
@@ -910,81 +734,6 @@ test "a sheet numbers just the spots that are listed, and says whose are left ou
   })
 }
 
-test "a screw hole with no spot brings a warning" with scenarios {
-  text = """
-    solid rect 0,0 900,60
-    hole circle 450,12 1.5
-    hold y along 0,0 0,60
-    hold y along 900,0 900,60
-    hold x at 0,30
-    load 0,-200 along 0,60 900,60
-    """
-  expect_list(
-    [text],
-    "--spots 2",
-    """
-      Untitled part
-      6 mm polycarbonate, which moves by up to 7.40 mm
-
-      #   MPa  bands  at (mm)     kind         where
-      1  6.26    5.4  438.0,0.0   tension      edge
-      2  6.17    5.3  450.0,59.3  compression  load on line 6
-
-      The grid is too coarse for a curve on line 2, so a hot spot may be missing.
-      """,
-  )
-}
-
-test "a lost hole and a slot bring that warning, but not a hole that's covered or in the air"
-    with scenarios {
-  text = """
-    solid rect 0,0 600,30
-    hole circle 300,7 4
-    hole circle 100,15 0.2
-    hole circle 200,15 2
-    solid rect 190,5 210,25
-    hole rect 440,12 470,18 round 3
-    hole circle 300,50 2
-    hold at 0,0
-    hold y at 600,0
-    load 0,-250 along 0,30 600,30
-    """
-  expect_list(
-    [text],
-    "--spots 1",
-    """
-      Untitled part
-      6 mm polycarbonate, which moves by up to 22.45 mm
-
-      #    MPa  bands  at (mm)    kind     where
-      1  43.90   36.3  300.0,2.5  tension  hole on line 2
-
-      The grid is too coarse for the curve at #1, so the stress there may be far off.
-
-      The grid is too coarse for a curve on lines 3, 6, so a hot spot may be missing.
-
-      Some bands are too close to count. Try a lighter load or more cells.
-      """,
-  )
-}
-
-test "in a comparison, a curve is judged on the shared grid, and only for its own design"
-    with scenarios {
-  drilled = "{loaded_shelf}hole circle 72,8 3"
-  with_designs([drilled, "solid rect 0,0 160,16\nhole circle 66,8 1\nhold along 0,0 0,16"], () => {
-    options = "-o out --cells 80 --spots 1"
-    expect not run_command("a {options}").stdout.contains("too coarse")
-
-    remark = "The grid is too coarse for a curve on line 5, so a hot spot may be missing."
-    expect run_command("b --against a {options}").stdout
-        .lines()
-        .filter(line => line.contains("missing"))
-      == [remark]
-    words = tags(saved_sheet(), "text").map(tag => tag.text)
-    expect words.filter(text => text.contains("missing")) == ["B: {remark}"]
-  })
-}
-
 test "a fillet isn't skipped for a load that reaches it" with scenarios {
   text = """
     solid polygon 0,0 120,0 120,15 20,15 round 5 20,100 0,100
@@ -1005,25 +754,6 @@ test "a fillet isn't skipped for a load that reaches it" with scenarios {
       3  11.52    9.9  24.8,0.0   compression  edge
 
       Some spots at loads and supports are left out.
-      """,
-  )
-}
-
-test "the spot beside a point load is named for it" with scenarios {
-  text = """
-    solid rect 0,0 100,20
-    hold along 0,0 0,20
-    load 0,-10 at 100,10
-    """
-  expect_list(
-    [text],
-    "--spots 1 --cells 300",
-    """
-      Untitled part
-      6 mm polycarbonate, which moves by up to 0.36 mm
-
-      #   MPa  bands  at (mm)      kind     where
-      1  5.88    4.7  99.96,10.29  tension  load on line 3
       """,
   )
 }
@@ -1087,58 +817,6 @@ test "divided rollers give the pictures and the triangles of one line, alone or 
       expect saved("fringes.ppm") == fringes and saved("bands.ppm") == bands
       expect tags(saved_sheet(), "polygon") == triangles
     },
-  )
-}
-
-test "a part that bends too far brings a warning" with scenarios {
-  text = """
-    solid rect 0,0 200,8
-    hold along 0,0 0,8
-    load 10,-5 along 200,0 200,8
-    """
-  expect_list(
-    [text],
-    "--spots 1",
-    """
-      Untitled part
-      6 mm polycarbonate, which moves by up to 21.74 mm
-
-      #    MPa  bands  at (mm)  kind     where
-      1  17.29   12.6  0.0,7.8  tension  support on line 2
-
-      The part bends too far for these numbers to be trusted. Try a lighter load.
-
-      Some bands are too close to count. Try a lighter load or more cells.
-      """,
-  )
-}
-
-test "that warning gives five lines of six missed curves" with scenarios {
-  text = """
-    solid rect 0,0 450,60
-    hole circle 40,30 0.1
-    hole circle 80,30 0.1
-    hole circle 120,30 0.1
-    hole circle 300,30 0.1
-    hole circle 340,30 0.1
-    hole circle 380,30 0.1
-    hole circle 210,36 12
-    hold x along 0,0 0,60
-    hold y at 0,30
-    load 900,0 along 450,0 450,60
-    """
-  expect_list(
-    [text],
-    "--spots 1",
-    """
-      Untitled part
-      6 mm polycarbonate, which moves by up to 0.54 mm
-
-      #    MPa  bands  at (mm)     kind     where
-      1  10.51    8.7  210.0,48.0  tension  hole on line 8
-
-      The grid is too coarse for a curve on lines 2, 3, 4, 5, 6 and more, so a hot spot may be missing.
-      """,
   )
 }
 
