@@ -19,6 +19,11 @@ for part in "$examples"/*.part; do
   done
 done
 
+# README.md shows the bracket, and what's printed for it.
+shown() { sed -n "/^    $1/,/^    $2/p" "$examples/../README.md" | sed 's/^    //'; }
+shown 'title Shelf bracket' 'load ' | cmp - "$examples/bracket.part"
+shown 'Shelf bracket' '6  ' | cmp - bracket/hot-spots.txt
+
 # The lesson: the chair is worst at a sharp corner, and rounding more than halves its worst stress.
 worst() { awk '$1 == "1" { print $2 }' "$1/hot-spots.txt"; }
 grep -q '^1 .*tension *sharp inside corner' chair/hot-spots.txt
