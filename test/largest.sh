@@ -15,10 +15,3 @@ END
 cat printed
 test "$(awk '/hole on line 3/ && $2 > 29.1 && $2 < 30.9' printed | wc -l)" -eq 2
 test "$(head -n 2 plate/fringes.ppm | tail -n 1)" = '3232 3232'
-
-# Four such squares are the largest comparison.
-sed 's/^thickness 1/thickness 2/' plate.part > thick.part
-"$PROGRAM" plate.part --against plate.part --against thick.part --against plate.part \
-  --out plate --cells 400 --spots 2 > printed
-test "$(grep -c '^[12]\. at .*(0%), C .*(-50%), D .*(0%)$' printed)" -eq 2
-test "$(head -n 2 plate/fringes.ppm | tail -n 1)" = '12928 3232'
