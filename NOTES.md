@@ -57,15 +57,21 @@
 - Where shapes touch at just a point, that's a sharp inside corner if all the plastic around it adds up to more than the air. So a disk that rests on a rail makes one, and two squares that share a corner don't.
 - A load of nothing, or a hole that cuts nothing there, can name a spot that's near it.
 - If spots tie exactly for the worst, `--skip-contacts` keeps one at a load or a support only if they're all at one, and then just the first. The one that's kept counts toward `--spots`, and doesn't bring the remark that some are left out.
+- With `--skip-contacts`, the sheet and the remarks use the listed spots and their new numbers, and the sheet draws every load and support. In a comparison, each design skips its own spots and has its own remark, and a figure may be at a load or a support.
 
 ### Warnings
 - The warning about a tight curve comes whatever the spot is named. Each rounded corner needs a spot of its own, or its line is warned of. One spot does for a whole circle, if it's near what's left of it. A hole that's given twice is warned of on both lines.
+- The warning about missed curves gives at most five lines, and none for a part with no hot spots. A curve that's covered, cut away or in the air doesn't count.
+- A neck is a place where the plastic gets no thinner in either direction, so an even strip is one, and a corner or a tapering tip isn't.
+- If a part with plastic that's too thin is refused as loose, or because something doesn't touch it, the refusal gives that warning too.
 - Plastic that's three pixels thick is warned of too, in the rare case that the grid breaks or loses it. A blunted tip brings no warning however sharp it is, so a needle that tapers by under 3 degrees may just be said to miss its support.
 
 ### Comparisons
 - Designs that are far apart, or of very different sizes, get few cells each on their shared grid. One that the grid loses is refused.
 - A row's distances are measured in whole pixels, as those between spots are. If a design's highest stress in a row is in several pixels, as it is with no load, its figure is at the one that's nearest to the row's position.
-- A change that's just half a percent from two whole ones is rounded away from 0.
+- A change is left out if either design has no plastic in the row, or A is under 0.01 MPa. One that's just half a percent from two whole ones is rounded away from 0.
+- A line's allowance, and the warning that a part bends too far, go by each design's own size.
+- Designs carry the same loads if their nonzero forces match one for one, in any order, wherever they act.
 
 ### The sheet
 - Each stretch of plastic that a line meets has an odd number of arrows or triangles, with one at its middle.

@@ -88,7 +88,7 @@ The first description is design A, and the others are B, C and D. They keep thei
 
 A figure is that design's highest stress near the place, or `-` if it has no plastic there, and the change is from A. Each PPM has the designs from left to right. The sheet has them two across at one scale, each with its own key, and rings each figure with its row's number.
 
-### Skipping the spots at loads and supports
+### Skipping loads and supports
 
     tmp/main examples/chair.part --skip-contacts --out tmp/chair
 
@@ -106,7 +106,7 @@ The chair's spots 3 and 6 are at a foot and under the sitter's weight. This opti
 
 The part has no weight of its own, and never yields, buckles or touches itself. A support pulls as well as pushes, so a foot never lifts off the floor. The list warns if the part moves by over a tenth of its length.
 
-The stress keeps rising as the grid gets finer at a sharp inside corner, at a single point that's loaded or held, at the end of a clamp, and where rollers stop partway along a side. So compare such spots only on one grid, as `--against` does. A leg needs to be a few cells across, and a hole or a fillet needs a radius of three cells, or its stress can be a third too low. If the list says that the grid is too coarse or the plastic too thin, raise `--cells`.
+The stress keeps rising as the grid gets finer at a sharp inside corner, at a single point that's loaded or held, at the end of a clamp, and where rollers stop partway along a side. So compare such spots only on one grid, as `--against` does. A leg needs to be a few cells across, and a hole or a fillet needs a radius of three cells, or its stress can be a third too low. If the list says that the grid is too coarse, raise `--cells`.
 
 ### What is proved
 
@@ -143,14 +143,13 @@ A part is refused unless every load and support touches the plastic, once roller
 
 **Loads and supports**
 - A line holds a wheel or a tip at one point, where it can rock, and holds a flat side, a chord or two feet still, at any slant. A floor or a pin holds a leg that tapers by as little as 5 degrees.
-- A point may miss a level or upright side by four pixels, and no more. A line that's within the allowance of a straight edge acts on it from end to end.
-- A load or a support on one side of a cut acts on that side alone, however thin the cut is.
-- A load is spread evenly over the plastic that its line meets. On polygons with holes, the force on each side of any cut is right to three pixels' share, and its center is within 0.6 of a pixel of the line. On a disk that it just touches, it's centered within half a cell. It's less even where the line misses by under a pixel, on plastic that's under two pixels thick, and on the face of a slanted hairline cut.
+- Points and lines may miss the plastic by just as much as is given below. One that's beside a cut acts on its own side alone, however thin the cut is.
+- A load is spread evenly over the plastic that its line meets. On polygons with holes, the force on each side of any cut is right to three pixels' share, and its center is within 0.6 of a pixel of the line. On a disk that it just touches, it's centered within half a cell. It's less even after a near miss, on plastic that's under two pixels thick, and on the face of a slanted hairline cut.
 
 **The list and comparisons**
 - The list and the rows of random parts match a slow search of all their pixels, and obey `--spots` and `--apart`. At most one spot is within two cells of each corner.
 - The real hot spots at a point load, a pin and the end of a clamp are listed. `--skip-contacts` changes neither the other spots nor the pictures.
-- Names, remarks, stars and changes follow the rules below.
+- Names, remarks, stars and changes follow the rules below and in NOTES.md.
 - A design's report is the same in any order, and one that's compared with itself shows no change.
 
 **Pictures and files**
@@ -197,20 +196,16 @@ A spot gets the first of these names that fits.
 
 The list and the sheet both give these warnings.
 
-- **The grid is too coarse** for an inward curve whose radius is under three cells. The warning names each spot within two cells of one. If such a circle or rounded corner has no listed spot that near, another warning gives its shape's line and says that a hot spot may be missing, even if the grid has lost the hole. That one gives at most five lines, and none for a part with no hot spots. What's covered, cut away or in the air doesn't count.
-- **Some plastic is too thin for the grid** whenever the grid breaks a neck or a tie, or loses a whole piece, and if any neck is under two and a half pixels thick. A neck is a place where the plastic gets no thinner in either direction, so an even strip is one, and a corner or a tapering tip isn't. If such a part is refused as loose, or because something doesn't touch it, the refusal says so too.
-- **Some bands are too close to count** if over 2% of a part's plastic is crowded. A pixel of plastic is crowded if its bands differ by over 0.4 from those of plastic directly left, right, above or below. Such pixels would make broad false bands, so bands.ppm gives them one even tone, with half a bright band's light.
+- **The grid is too coarse** for an inward curve whose radius is under three cells. The warning names each spot within two cells of one. If such a circle or rounded corner has no listed spot that near, another warning gives its shape's line and says that a hot spot may be missing, even if the grid has lost the hole.
+- **Some plastic is too thin for the grid** whenever the grid breaks a neck or a tie, or loses a whole piece, and if any neck is under two and a half pixels thick. Thicken the plastic, or raise `--cells`.
+- **Some bands are too close to count** if over 2% of a part's plastic is crowded. A pixel of plastic is crowded if its bands differ by over 0.4 from those of plastic directly left, right, above or below. Such pixels would make broad false bands, so bands.ppm gives them half a bright band's light.
 
 ### Which spots are skipped
 
-`--skip-contacts` takes the list as it would be with no limit, and passes over the spots that are named for a load or a support. The others move up, and `--spots` counts those that are listed. A spot that's passed over still keeps others away, as `--apart` says.
-
-The sheet and the remarks use the listed spots and their new numbers, and the sheet still draws every load and support. If a spot is missing that would have been listed, the last remark says that some are left out. With `--against`, each design skips its own spots and has its own remark, and a figure may still be at a load or a support.
+`--skip-contacts` takes the list as it would be with no limit, and passes over the spots that are named for a load or a support. Those still keep others away. The rest move up, and `--spots` counts them. If a spot is missing that would have been listed, the last remark says so.
 
 ### How designs are compared
 
-Every option applies to all the designs. `--cells` and the default `--apart` go by the box around all their plastic, so a design's numbers may differ from those that it has alone. A line's allowance, and the warning that a part bends too far, go by each design's own size. Four full squares at 400 cells take about 40 seconds and 1.4 GB, and save 420 MB.
+Every option applies to all the designs. `--cells` and the default `--apart` go by the box around all their plastic, so a design's numbers may differ from those that it has alone. Four full squares at 400 cells take about 40 seconds and 1.4 GB, and save 420 MB.
 
-Each listed spot starts a row, unless an earlier row covers it. The rows go worst first, with the earlier design first in a tie. A row covers the pixels that are nearer to it than spots may be to each other, and that no earlier row covers. A figure is the highest stress in those pixels, and has a `*` if its pixel is at a sharp inside corner, or on a curve that's too tight for the grid. The change is left out if either design has no plastic there, or A is under 0.01 MPa.
-
-A last remark says if the designs don't carry the same loads. Loads are the same if their nonzero forces match one for one, in any order, wherever they act.
+Each listed spot starts a row, unless an earlier row covers it. The rows go worst first, with the earlier design first in a tie. A row covers the pixels that are nearer to it than spots may be to each other, and that no earlier row covers. A figure is the highest stress in those pixels, and has a `*` if its pixel is at a sharp inside corner, or on a curve that's too tight for the grid. A last remark says if the designs don't carry the same loads.
