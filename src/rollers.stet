@@ -5,7 +5,7 @@
 // Joining doesn't decide whether the line gets a rail (rail.stet), and the two tests have to
 // differ. This one follows README.md's promise about the part as it's described, so one covered
 // side is enough, even if it ends in a rounded corner or the line stops partway along the next.
-// Such a line has a real peak at its end and gets no rail, just as if it had been typed as one.
+// A rail would hide the real peak there, so the joined line is judged as if it were typed as one.
 part proofs/rollers
 
 import graph
@@ -22,8 +22,7 @@ import ./side { Side, meetings }
 
 // Returns the supports as they act. A joined line takes the place of the first that went into it.
 pub fn joined(mask: Mask, supports: [Support]) -> List<Support> {
-  // No support is made up or lost, and none is changed but by joining it with rollers that it
-  // meets.
+  // No support is made up or lost. Only a roller can change, by joining those that it meets.
   claim every acting in result {
     any index in 0..supports.size { stands_for(acting, mask, supports, index) }
   }
