@@ -111,12 +111,17 @@ pub fn is_plastic(shapes: [Shape], point: Point) -> Bool {
   shapes.last_where(shape => shape.outline.encloses(point)) is some(top) and top.is_solid
 }
 
-// The edge in a vicinity.
-pub type Boundary { pub readonly vicinity: Vicinity, pub readonly stretches: List<Side> }
+// The edge in a vicinity. `traced` has the stretches again, with where each comes from.
+pub type Boundary {
+  pub readonly vicinity: Vicinity,
+  pub readonly stretches: List<Side>,
+  pub readonly traced: List<Traced>,
+}
 
 pub fn Boundary.new(shapes: [Shape], vicinity: Vicinity) -> Boundary {
   // This goes a little farther, so that a corner at the very limit has all of its stretches.
-  Boundary { vicinity, stretches: stretches(shapes, edge => vicinity.nearly_meets(edge)) }
+  traced = trace_edge(shapes, edge => vicinity.nearly_meets(edge))
+  Boundary { vicinity, stretches: traced.map(found => found.stretch), traced }
 }
 
 // Returns the stretch that's nearest to a point.

@@ -1,5 +1,5 @@
 // Finds the inward curves of the plastic's edge, such as round holes and fillets.
-import ./boundary { beside }
+import ./boundary { Boundary, Traced, beside }
 import ./grid { Grid }
 import ./part { Shape }
 import ./side { Side, same_place_mm }
@@ -15,27 +15,23 @@ fn InwardCurve.meets(self, vicinity: Vicinity) -> Bool {
   @stretches.any(stretch => vicinity.meets(stretch))
 }
 
-// Returns the curves under a radius that are near enough to matter, in the order of their shapes.
-fn inward_curves(shapes: [Shape], radius: F64, is_near: fn(Side) -> Bool) -> List<InwardCurve> {
+// Gathers the stretches that curve inward with less than this radius, in the order of their shapes.
+fn inward_curves(shapes: [Shape], edge: [Traced], radius: F64) -> List<InwardCurve> {
   var curves = Map<(Int, Int), InwardCurve>()
-  for traced in boundary.trace_edge(
-    shapes,
-    arc => arc.radius() < radius - same_place_mm and is_near(arc),
-  ) {
+  for Traced { stretch, layer, side } in edge {
     // With the plastic on its left, an inward curve turns right.
-    if traced.stretch.curvature > 0.0 { continue }
-
-    // A circle's two halves are one curve.
-    key = (traced.layer, if shapes[traced.layer].outline.is_circle { 0 } else { traced.side })
-    curves.get_or_insert(key, InwardCurve { layer: traced.layer }).stretches.push(traced.stretch)
+    if stretch.curvature < 0.0 and stretch.radius() < radius - same_place_mm {
+      // A circle's two halves are one curve.
+      key = (layer, if shapes[layer].outline.is_circle { 0 } else { side })
+      curves.get_or_insert(key, InwardCurve { layer }).stretches.push(stretch)
+    }
   }
 
   curves.values()
 }
 
-pub fn has_inward_curve(shapes: [Shape], vicinity: Vicinity, under_mm: F64) -> Bool {
-  inward_curves(shapes, under_mm, arc => vicinity.nearly_meets(arc))
-    .any(curve => curve.meets(vicinity))
+pub fn has_inward_curve(shapes: [Shape], edge: Boundary, under_mm: F64) -> Bool {
+  inward_curves(shapes, edge.traced, under_mm).any(curve => curve.meets(edge.vicinity))
 }
 
 // Returns the lines of the shapes with an inward curve that no vicinity meets, rising, each once.
@@ -52,7 +48,8 @@ pub fn missed_lines(shapes: [Shape], vicinities: [Vicinity], under_mm: F64) -> L
 
 // Leaves out what's undone, so that a line isn't blamed for a later shape's curve.
 fn surviving_curves(shapes: [Shape], radius: F64) -> List<InwardCurve> {
-  var curves = inward_curves(shapes, radius, _ => true)
+  arcs = boundary.trace_edge(shapes, arc => arc.radius() < radius)
+  var curves = inward_curves(shapes, arcs, radius)
   for edit curve in curves {
     layer = curve.layer
     curve.stretches.retain(stretch => not is_undone(shapes, layer, stretch))

@@ -7,7 +7,8 @@ fn on_rail(shapes: Str) -> List<Shape> {
 }
 
 fn is_tight(shapes: Str) -> Bool {
-  has_inward_curve(on_rail(shapes), Vicinity(vec2(50.0, 20.0), 2.0), under_mm: 3.0)
+  layers = on_rail(shapes)
+  has_inward_curve(layers, Boundary(layers, Vicinity(vec2(50.0, 20.0), 2.0)), under_mm: 3.0)
 }
 
 test "a curve is tight if its radius is under the limit, however small it is" {

@@ -16,9 +16,9 @@ pub fn Site.is_contact(self) -> Bool { self is :load(_) | :support(_) }
 
 // The first name that fits wins.
 pub fn site_of(part: Part, mask: Mask, at: Pixel) -> Site {
-  vicinity = Vicinity.of_spot(mask.grid, at)
-  if has_sharp_inside_corner(Boundary(part.shapes, vicinity)) { return :sharp_corner }
-  if load_or_support(part, mask, at, vicinity) is some(site) { return site }
+  edge = Boundary(part.shapes, Vicinity.of_spot(mask.grid, at))
+  if has_sharp_inside_corner(edge) { return :sharp_corner }
+  if load_or_support(part, mask, at, edge) is some(site) { return site }
   if is_a_cell_deep(mask, at) { return :interior }
   if hole_within_a_cell(part.shapes, mask.grid, at) is some(line) { return :hole(line) }
   :edge
@@ -26,14 +26,16 @@ pub fn site_of(part: Part, mask: Mask, at: Pixel) -> Site {
 
 // Returns the first that touches the plastic within a cell. Failing that, it returns the first at a
 // point in the vicinity, since the splines can put a point's peak over a cell from its plastic.
-fn load_or_support(part: Part, mask: Mask, at: Pixel, vicinity: Vicinity) -> Site? {
+fn load_or_support(part: Part, mask: Mask, at: Pixel, edge: Boundary) -> Site? {
   var nearby_point: Site? = none
-  for (site, place) in candidates(part, vicinity) {
+  for (site, place) in candidates(part, edge) {
     if contact.touching(mask, place).any(touch => touch.pixel.is_within(pixels_per_cell, at)) {
       return site
     }
 
-    if nearby_point is none and place is :at(point) and vicinity.has(point) { nearby_point = site }
+    if nearby_point is none and place is :at(point) and edge.vicinity.has(point) {
+      nearby_point = site
+    }
   }
 
   nearby_point
@@ -41,8 +43,8 @@ fn load_or_support(part: Part, mask: Mask, at: Pixel, vicinity: Vicinity) -> Sit
 
 // Returns the loads and then the supports that may name a spot. A line of load that reaches a
 // fillet or a hole is left out, so that it doesn't hide the spot that the shape makes.
-fn candidates(part: Part, vicinity: Vicinity) -> List<(Site, Place)> {
-  is_on_curve = has_inward_curve(part.shapes, vicinity, under_mm: F64.infinity())
+fn candidates(part: Part, edge: Boundary) -> List<(Site, Place)> {
+  is_on_curve = has_inward_curve(part.shapes, edge, under_mm: F64.infinity())
   loads = part.loads.filter(load => load.place is :at(_) or not is_on_curve)
   loads.map(load => (Site.load(load.line), load.place))
     + part.supports.map(support => (Site.support(support.line), support.place))

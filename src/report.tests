@@ -3,7 +3,6 @@ import ./description
 import ./design { Design }
 import ./elasticity
 import ./fixtures { spot_at }
-import ./grid
 import ./hot_spots
 import ./outline { Point, direction }
 

@@ -1,4 +1,5 @@
 // A peak of stress, and what's there.
+import ./boundary { Boundary }
 import ./curves { has_inward_curve, tight_radius_mm }
 import ./elasticity { Solution }
 import ./element { Stress }
@@ -15,13 +16,13 @@ pub fn describe(part: Part, solution: Solution, peak: Peak) -> HotSpot {
   claim identical(result.peak, peak)
 
   (area, stress) = (solution.mask.grid, solution.stress(peak.at))
-  vicinity = Vicinity.of_spot(area, peak.at)
+  edge = Boundary(part.shapes, Vicinity.of_spot(area, peak.at))
   HotSpot {
     peak,
     bands: solution.band_count(stress),
     kind: kind_of(stress),
     site: site_of(part, solution.mask, peak.at),
-    is_on_tight_curve: has_inward_curve(part.shapes, vicinity, under_mm: tight_radius_mm(area)),
+    is_on_tight_curve: has_inward_curve(part.shapes, edge, under_mm: tight_radius_mm(area)),
   }
 }
 
